@@ -1,0 +1,37 @@
+# Notes
+
+## Open questions
+The brief leaves these open. Each says what the app does today.
+
+- **Which size scale?** Sizes run from 1 to 18 in halves. A member may use US or UK sizes, men's or women's, but has to use the same scale for every pair, since only the differences between their own sizes are shared. EU sizes have a different step, and aren't offered.
+- **What's the median of an even number of differences?** It's halfway between the middle two. If that's a quarter size, it's rounded toward no difference, so a link reads the same from either end.
+- **Which of several equally short chains is followed?** The one whose weakest link has the most runners behind it. If that's a tie too, the same reports always give the same chain.
+- **What happens to fits when a model is removed?** A model that anyone has a fit in can't be removed, since that would change their fits. A moderator can still correct its name.
+
+## Rules that always hold
+Who may see and do what:
+
+- A visitor can join and sign in, and sees nothing of the club.
+- A member sees the models, the differences between them, and their own fits and suggestions.
+- Only a moderator lists, corrects or removes a model. Moderators also invite and disable members.
+- An admin is a moderator who also gives out roles.
+- Nobody adds, changes or removes another person's fit, not even a moderator or an admin.
+- Nobody is shown another person's sizes, or who is behind a difference.
+
+Fits and links:
+
+- A member has at most one fit in a model, and it's always in a model that's listed.
+- No model is listed twice, whatever its capitals or spacing.
+- Two models are linked when, and only when, somebody has a fit in both.
+- Each member counts once for any pair of models.
+- A link's difference is the median of those members' differences, in half sizes.
+
+Suggestions:
+
+- A suggestion starts from a pair that the member owns, and shows each comparison on the way.
+- No chain from any of their pairs has fewer links than the one that's followed.
+- The suggested size is their size in that pair, plus the differences along the chain.
+- A model that no chain reaches gets no suggestion.
+- Nobody is suggested a size that doesn't exist, or a size for a model that they've reported on.
+
+## Other rules
