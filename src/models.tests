@@ -1,0 +1,61 @@
+import test_tabs { css, open_tab }
+import server/scenarios { TestClient, anonymous, becomes_true }
+import ./account { join_by_form, joined, signed_in }
+import ./main { play }
+import ./people { invited }
+
+// Describes a road shoe whose brand is the first word of `title`.
+pub fn road_shoe(title: Str) -> Details {
+  (brand, name) = title.cut(' ')
+  Details { brand, name: name else panic("a title has a brand and a name") }
+}
+
+pub fn list_model(moderator: TestClient, title: Str) -> Text {
+  moderator.send(Server.models.add(road_shoe(title)))
+}
+
+test "only a moderator lists a model, and only members see it" with scenarios {
+  play(() => {
+    ((mo, _), ann) = (invited("mo", :moderator), joined("ann"))
+    expect list_model(ann, "Nike Pegasus") fails e and e.kind is :forbidden
+    id = list_model(mo, "Brooks Ghost")
+    expect ann.send(Server.models.list())
+      == [ListedModel { id, details: road_shoe("Brooks Ghost") }]
+    expect anonymous().send(Server.models.list()) fails e and e.kind is :signed_out
+  })
+}
+
+test "no model is listed twice, whatever its capitals or spacing" with scenarios {
+  play(() => {
+    admin = signed_in("admin")
+    _ = list_model(admin, "Brooks  Ghost   16 ")
+    for title in ["Brooks Ghost 16", "BROOKS ghost16", "Brooks Ghost\u{a0}16"] {
+      expect list_model(admin, title) fails e
+        and e.message == "The Brooks Ghost 16 is already listed."
+    }
+  })
+}
+
+test "a name that's only unusual spaces is refused, so tidying never leaves one empty" {
+  for space in ["\u{a0}", "\u{85}", "\u{200b}", "\u{2028}", "\u{3000}", "\u{feff}", "\u{1f}"] {
+    expect ModelName.of(space) is none or ModelName.of(single_spaced(space)) is not none
+  }
+}
+
+// ## Through the page
+
+test "a model that a moderator lists appears on a member's screen" with scenarios, test_tabs {
+  play(() => {
+    (office, ann) = (signed_in("admin").open_tab("/"), open_tab("/", browser: "phone"))
+    join_by_form(ann, "ann")
+    expect ann.is_visible("No models have been listed yet.") and not ann.is_visible("List a model")
+
+    office.click("List a model")
+    office.type("Brand", "Hoka")
+    office.type("Model and version", "Speedgoat 6")
+    office.type("Made for", "Trail")
+    office.click("List it")
+    expect becomes_true(2s, () => ann.is_visible("The club lists 1 model."))
+    expect ann.texts(css("tbody td")) == ["Hoka Speedgoat 6", "Trail"]
+  })
+}
