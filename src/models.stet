@@ -1,5 +1,5 @@
 // The shoe models that the club knows. Every member reads the list, and moderators keep it.
-import calls
+import calls { Edit, Seen }
 import unicode
 import server/backend { Staff, Tx, User }
 import ./access
@@ -26,13 +26,27 @@ export query list(_: User, db: State) -> List<ListedModel> {
 // Returns the new model's id.
 export mutation add(_: Staff, edit db: State, edit tx: Tx, details: Details) -> Text {
   (id, model) = (tx.new_id(), tidied(details))
-  check_unlisted(db, model)
+  check_title_is_free(db, id, model)
   db.models.insert(id, model)
   id
 }
 
-fn check_unlisted(db: State, model: Model) {
-  if db.models.find(it => it.title, model.title_key()) is some((_, other)) {
+export mutation correct(_: Staff, edit db: State, id: Text, change: Edit<Details>) -> Details {
+  model = tidied(change.over(listed(id, access.model(db, id)).details))
+  check_title_is_free(db, id, model)
+  db.models.put(id, model)
+  listed(id, model).details
+}
+
+export mutation remove(_: Staff, edit db: State, seen: Seen<ListedModel>) {
+  id = seen.value.id
+  seen.check_unchanged(listed(id, access.model(db, id)))
+  db.models.remove(id)
+}
+
+fn check_title_is_free(db: State, id: Str, model: Model) {
+  (other_id, other) = db.models.find(it => it.title, model.title_key()) else return
+  if other_id != id {
     fail calls.invalid("The {other.brand} {other.name} is already listed.", field: "name")
   }
 }

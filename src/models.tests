@@ -42,6 +42,31 @@ test "a name that's only unusual spaces is refused, so tidying never leaves one 
   }
 }
 
+test "a correction may respell a model, but not give it another's title" with scenarios {
+  play(() => {
+    admin = signed_in("admin")
+    (id, _) = (list_model(admin, "Asics Nimbus"), list_model(admin, "Asics Kayano"))
+    was = road_shoe("Asics Nimbus")
+    expect admin.send(Server.models.correct(id, Edit.of(was, road_shoe("Asics Kayano")))) fails e
+      and e.message == "The Asics Kayano is already listed."
+    respelling = Server.models.correct(id, Edit.of(was, road_shoe("ASICS Nimbus")))
+    expect joined("ann").send(respelling) fails e and e.kind is :forbidden
+    expect admin.send(respelling).brand == "ASICS"
+  })
+}
+
+test "a model isn't corrected or removed from a screen that's out of date" with scenarios {
+  play(() => {
+    (admin, was) = (signed_in("admin"), road_shoe("Nike Pegasis"))
+    id = admin.send(Server.models.add(was))
+    _ = admin.send(Server.models.correct(id, Edit.of(was, road_shoe("Nike Pegasus"))))
+    expect admin.send(Server.models.correct(id, Edit.of(was, road_shoe("Nike Vomero")))) fails e
+      and e.code == "changed_elsewhere"
+    expect admin.send(Server.models.remove(Seen.of(ListedModel { id, details: was }))) fails e
+      and e.code == "changed_elsewhere"
+  })
+}
+
 // ## Through the page
 
 test "a model that a moderator lists appears on a member's screen" with scenarios, test_tabs {
@@ -57,5 +82,23 @@ test "a model that a moderator lists appears on a member's screen" with scenario
     office.click("List it")
     expect becomes_true(2s, () => ann.is_visible("The club lists 1 model."))
     expect ann.texts(css("tbody td")) == ["Hoka Speedgoat 6", "Trail"]
+  })
+}
+
+test "a moderator corrects a model, but not to a blank, and then removes it"
+    with scenarios, test_tabs {
+  play(() => {
+    admin = signed_in("admin")
+    _ = list_model(admin, "Nike Pegasis")
+    tab = admin.open_tab("/")
+    tab.click("Correct Nike Pegasis")
+    tab.type("Model and version", " ")
+    tab.click("Save")
+    expect tab.is_visible("Enter a model of up to 50 characters.")
+    tab.type("Model and version", "Pegasus")
+    tab.click("Save")
+    tab.click("Remove Nike Pegasus")
+    tab.click("Remove")
+    expect tab.is_visible("No models have been listed yet.")
   })
 }

@@ -1,8 +1,10 @@
 // The forms in which a model is described.
+import calls
 import editing { Draft }
+import icons { Icon }
 import widgets/dialog
 import widgets/toasts
-import ../../src/models { Category, Details }
+import ../../src/models { Category, Details, ListedModel }
 import ./layout { Field }
 import ./wording
 
@@ -24,6 +26,54 @@ pub view NewModelDialog(on.close) {
       <footer>
         <button type="button" on.click={on.close()}>"Cancel"</button>
         <button class="primary">"List it"</button>
+      </footer>
+    </form>
+  </dialog.Dialog>
+}
+
+// A moderator's buttons for one model.
+pub view ModelButtons(model: ListedModel) {
+  live title = wording.title(model.details)
+  live decision = calls.deciding_on(model)
+  var is_correcting = false
+
+  <button class="ghost icon small" aria-label="Correct {@title}" on.click={@is_correcting = true}>
+    <Icon name={icons.pencil}/>
+  </button>
+  <button
+    class="ghost icon small"
+    aria-label="Remove {@title}"
+    on.click={
+      if await dialog.confirm("Remove the {@title}?", accept: "Remove", is_destructive: true) {
+        await Server.models.remove(@decision.seen)
+      }
+    }
+  >
+    <Icon name={icons.trash_2}/>
+  </button>
+  if @is_correcting {
+    <CorrectionDialog model={model} on.close={@is_correcting = false}/>
+  }
+}
+
+view CorrectionDialog(model: ListedModel, on.close) {
+  var draft = Draft.of(model.details)
+
+  <dialog.Dialog aria-label="Correct a model" on.close={on.close()}>
+    <h2>"Correct a model"</h2>
+    <p class="muted">"Members' fits stay with it, so list a new version as a model of its own."</p>
+    <form
+      edits={edit @draft}
+      key={model.id}
+      on.submit={
+        await Server.models.correct(model.id, form)
+        on.close()
+      }
+    >
+      <ModelFields model={edit @draft}/>
+      <footer>
+        <button type="button" on.click={on.close()}>"Cancel"</button>
+        <button class="primary">"Save"</button>
       </footer>
     </form>
   </dialog.Dialog>
