@@ -2,6 +2,8 @@
 // test the user themselves.
 import calls
 import server/backend { User }
+import server/private_rows
+import ../share/sizes { ShoeSize }
 import ./roles { Role }
 import ./state { Model, State }
 
@@ -12,4 +14,20 @@ pub fn models(db: State) -> Map<Text, Model> { db.models.all().to_map() }
 
 pub fn model(db: State, id: Str) -> Model {
   db.models.get(id) else fail calls.not_found("That model is no longer listed.")
+}
+
+pub fn has_fits(db: State, model_id: Str) -> Bool { db.fits.count_by(it => it.model, model_id) > 0 }
+
+// The size that fits this user in each model that they've reported on, by the model's id.
+pub fn own_sizes(db: State, user: User) -> Map<Text, ShoeSize> {
+  var own = Map<Text, ShoeSize>()
+  for row in db.fits.all().under(user.id) {
+    if row.value().read(private_rows.read_as(user.id)) is some(size) { own[row.key().1] = size }
+  }
+
+  own
+}
+
+pub fn own_size(db: State, user: User, model_id: Str) -> ShoeSize {
+  own_sizes(db, user).get(model_id) else fail calls.not_found("That pair isn't among your shoes.")
 }

@@ -41,6 +41,10 @@ export mutation correct(_: Staff, edit db: State, id: Text, change: Edit<Details
 export mutation remove(_: Staff, edit db: State, seen: Seen<ListedModel>) {
   id = seen.value.id
   seen.check_unchanged(listed(id, access.model(db, id)))
+  if access.has_fits(db, id) {
+    fail calls.invalid("Someone has reported their size in this model, so it can't be removed.")
+  }
+
   db.models.remove(id)
 }
 

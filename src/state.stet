@@ -2,8 +2,10 @@
 // synced to a log on disk before the reply is sent.
 import unicode
 import server/members
+import server/private_rows { Private }
 import server/saved_state
 import server/store
+import ../share/sizes { ShoeSize }
 import ./roles { Role }
 
 // A form shows the message that follows each `where`.
@@ -31,10 +33,20 @@ pub ModelIndexes is store.Indexes<Text, Model> {
   fn add_keys(edit self, _id: Text, model: Model) { @title.add_unique(model.title_key()) }
 }
 
+// A fit's key is its member's id and its model's, so nobody can have two fits in one model.
+pub type FitKey = (Text, Text)
+
+pub data FitIndexes { model: store.Index<Text> }
+
+pub FitIndexes is store.Indexes<FitKey, Private<ShoeSize>> {
+  fn add_keys(edit self, key: FitKey, _fit: Private<ShoeSize>) { @model.add(key.1) }
+}
+
 pub type State {
   // By user id. Show these to others, and not email addresses.
   pub names: store.Table<Text, UserName> = store.Table(),
   pub models: store.Table<Text, Model, store.InMemory, ModelIndexes> = store.Table(),  // by id
+  pub fits: store.Table<FitKey, Private<ShoeSize>, store.InMemory, FitIndexes> = store.Table(),
 }
 
 pub State is store.Tables
@@ -58,10 +70,9 @@ pub State is saved_state.Stored {
   staff_role = Role.moderator.rank()  // The lowest rank for an export that takes `Staff`.
 
   // This runs after every change, whichever mutation, job or sign-up made it. If a rule is broken,
-  // nothing is saved. To add a rule, copy one of these, and test it in state.tests.
+  // nothing is saved.
   fn rules(before: State, after: State, edit tx: saved_state.Tx) {
-    // A new table won't compile until it's listed here. Give it a rule, or write `name: _`.
-    State { names, models } = after
+    State { names, models, fits } = after
 
     only_own_name = names.all_changes(before.names, (member_id, _, _) => member_id == tx.user_id)
     tx.guard_rule(
@@ -75,5 +86,30 @@ pub State is saved_state.Stored {
       models_are_unchanged or tx.role >= Role.moderator.rank(),
     )
     proved require kept_models
+
+    only_own_fits = fits.all_changes(before.fits, (key, _, new_fit) => {
+      key.0 == tx.user_id and (new_fit is none or new_fit?.owner == tx.user_id)
+    })
+
+    kept_fits = tx.keeps_rule("members can change only their own fits", only_own_fits)
+    proved require kept_fits
+  }
+
+  fn invariants(before: State, after: State, edit checks: saved_state.Checks) {
+    State { models, fits, .. } = after
+
+    are_listed = fits.all_changes(before.fits, (key, old_fit, new_fit) => {
+      old_fit is not none or new_fit is none or models.has(key.1)
+    })
+
+    kept_listed = checks.keeps_rule("a new fit is in a model that's listed", are_listed)
+    proved require kept_listed
+
+    none_are_stranded = models.all_changes(before.models, (id, _, _) => {
+      models.has(id) or fits.count_by(it => it.model, id) == 0
+    })
+
+    kept_worn = checks.keeps_rule("a model that has fits isn't removed", none_are_stranded)
+    proved require kept_worn
   }
 }

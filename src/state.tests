@@ -3,10 +3,13 @@
 
 fn road_shoe(name: ModelName) -> Model { Model { brand: "Brooks", name, category: :road } }
 
-// Returns whether the rules let `user_id` make this edit, in a club that lists one model.
+// Returns whether the rules let `user_id` make this edit, in a club that lists two models. Ann has
+// a fit in the Glycerin.
 fn is_allowed(user_id: Str, role: Int = 0, make_edit: fn(edit State)) -> Bool {
   var before = State {}
   before.models.insert("ghost", road_shoe("Ghost"))
+  before.models.insert("glycerin", road_shoe("Glycerin"))
+  before.fits.insert(("ann", "glycerin"), Private("ann", 18))
   var after = copy before, tx = saved_state.fake_tx(user_id, Moment.epoch(), role)
   make_edit(edit after)
   saved_state.run_rules(before, after, edit tx)
@@ -24,4 +27,18 @@ test "only a moderator can list, correct or remove a model" {
   may = role is not :member
   expect is_allowed("bo", role.rank(), current => current.models.put(id, road_shoe("Beast"))) == may
   expect is_allowed("bo", role.rank(), current => current.models.remove("ghost")) == may
+}
+
+test "members can change only their own fits, whatever their role" {
+  (user, rank) = (each("ann", "bo"), each(Role.member, Role.admin).rank())
+  key: FitKey = ("ann", each("ghost", "glycerin"))
+  is_ann = user == "ann"
+  expect is_allowed(user, rank, current => current.fits.put(key, Private("ann", 20))) == is_ann
+  expect is_allowed(user, rank, current => current.fits.remove(("ann", "glycerin"))) == is_ann
+  expect not is_allowed(user, rank, current => current.fits.put(key, Private("bo", 20)))
+}
+
+test "a fit is always in a model that's listed" {
+  expect not is_allowed("ann", current => current.fits.put(("ann", "unlisted"), Private("ann", 18)))
+  expect not is_allowed("mo", Role.admin.rank(), current => current.models.remove("glycerin"))
 }

@@ -1,0 +1,46 @@
+// A member's own fits: the size that fits them in each model that they've owned.
+import calls { Edit, Seen }
+import server/backend { Tx, User }
+import server/private_rows { Private }
+import ../share/sizes { ShoeSize }
+import ./access
+import ./models { ListedModel }
+import ./state { State }
+
+pub data Fit { model: ListedModel, size: ShoeSize }
+
+fn shown(db: State, model_id: Str, size: ShoeSize) -> Fit {
+  Fit { model: models.listed(model_id, access.model(db, model_id)), size }
+}
+
+export query mine(user: User, db: State) -> List<Fit> {
+  access.own_sizes(db, user).map((model_id, size) => shown(db, model_id, size))
+}
+
+// This never replaces a fit, which may have been reported from another device a moment ago.
+export mutation report(user: User, edit db: State, edit tx: Tx, model_id: Text, size: ShoeSize) {
+  _ = access.model(db, model_id)
+  if access.own_sizes(db, user).get(model_id) is some(reported) {
+    fail calls.invalid("You've already reported size {sizes.text(reported)} in this model.")
+  }
+
+  db.fits.put((tx.user_id, model_id), Private(tx.user_id, size))
+}
+
+export mutation change(
+  user: User,
+  edit db: State,
+  edit tx: Tx,
+  model_id: Text,
+  size: Edit<ShoeSize>,
+) -> ShoeSize {
+  new_size = size.over(access.own_size(db, user, model_id))
+  db.fits.put((tx.user_id, model_id), Private(tx.user_id, new_size))
+  new_size
+}
+
+export mutation remove(user: User, edit db: State, edit tx: Tx, seen: Seen<Fit>) {
+  model_id = seen.value.model.id
+  seen.check_unchanged(shown(db, model_id, access.own_size(db, user, model_id)))
+  db.fits.remove((tx.user_id, model_id))
+}

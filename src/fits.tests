@@ -1,0 +1,77 @@
+import server/scenarios { TestClient }
+import ./account { joined, signed_in }
+import ./main { play }
+import ./models { list_model }
+
+// A member's fits, each as "Ghost 9½".
+pub fn fits_of(member: TestClient) -> List<Text> {
+  member.send(Server.fits.mine()).map(fit => "{fit.model.details.name} {sizes.text(fit.size)}")
+}
+
+test "a member reports a fit once, and can then change or remove it" with scenarios {
+  play(() => {
+    (ann, ghost) = (joined("ann"), list_model(signed_in("admin"), "Brooks Ghost"))
+    ann.send(Server.fits.report(ghost, 19))
+    expect ann.send(Server.fits.report(ghost, 20)) fails e
+      and e.message == "You've already reported size 9½ in this model."
+    expect fits_of(ann) == ["Ghost 9½"]
+    expect ann.send(Server.fits.change(ghost, Edit.of(19, 20))) == 20
+    expect fits_of(ann) == ["Ghost 10"]
+    ann.send(Server.fits.remove(Seen.of(ann.send(Server.fits.mine())[0])))
+    expect fits_of(ann).is_empty()
+  })
+}
+
+test "nobody else sees or changes a member's fit, not even an admin" with scenarios {
+  play(() => {
+    (ann, admin) = (joined("ann"), signed_in("admin"))
+    ghost = list_model(admin, "Brooks Ghost")
+    ann.send(Server.fits.report(ghost, 19))
+    anns_fit = Seen.of(ann.send(Server.fits.mine())[0])
+    for other in [joined("bo"), admin] {
+      expect fits_of(other).is_empty()
+      expect other.send(Server.fits.change(ghost, Edit.of(19, 24))) fails e and e.kind is :not_found
+      expect other.send(Server.fits.remove(anns_fit)) fails e and e.kind is :not_found
+      other.send(Server.fits.report(ghost, 24))
+    }
+
+    expect fits_of(ann) == ["Ghost 9½"]
+  })
+}
+
+test "a fit isn't changed or removed from a screen that's out of date" with scenarios {
+  play(() => {
+    (ann, ghost) = (joined("ann"), list_model(signed_in("admin"), "Brooks Ghost"))
+    ann.send(Server.fits.report(ghost, 19))
+    as_it_was = Seen.of(ann.send(Server.fits.mine())[0])
+    _ = ann.send(Server.fits.change(ghost, Edit.of(19, 20)))
+    expect ann.send(Server.fits.change(ghost, Edit.of(19, 18))) fails e
+      and e.code == "changed_elsewhere"
+    expect ann.send(Server.fits.remove(as_it_was)) fails e and e.code == "changed_elsewhere"
+    expect fits_of(ann) == ["Ghost 10"]
+  })
+}
+
+test "a fit needs a listed model and a real size" with scenarios {
+  play(() => {
+    (ann, ghost) = (joined("ann"), list_model(signed_in("admin"), "Brooks Ghost"))
+    expect ann.send(Server.fits.report("unlisted", 19)) fails e
+      and e.message == "That model is no longer listed."
+    for (size, status) in [("1", 400), ("37", 400), ("18.5", 400), ("36", 200)] {
+      body = "\{\"model_id\":\"{ghost}\",\"size\":{size}}"
+      expect ann.post("/_calls/fits/report", body).status() == status
+    }
+  })
+}
+
+test "a model can't be removed while anyone has a fit in it" with scenarios {
+  play(() => {
+    (ann, admin) = (joined("ann"), signed_in("admin"))
+    ann.send(Server.fits.report(list_model(admin, "Brooks Ghost"), 19))
+    fit = copy ann.send(Server.fits.mine())[0]
+    expect admin.send(Server.models.remove(Seen.of(fit.model))) fails e
+      and e.message == "Someone has reported their size in this model, so it can't be removed."
+    ann.send(Server.fits.remove(Seen.of(fit)))
+    admin.send(Server.models.remove(Seen.of(fit.model)))
+  })
+}
