@@ -1,9 +1,12 @@
+import calls { Edit, Seen }
 import server/access_test { Customer }
-import server/scenarios { anonymous }
+import server/scenarios { TestClient, anonymous }
 import server/two_worlds
 import ./account { joined, signed_in }
 import ./main { play }
+import ./models { list_model }
 import ./people { invited }
+import ./fits
 
 // This fails if a user can see or change what's another's, or use what's only for staff. It finds
 // each export by itself, so keep it when you replace the example. If the app is meant to share
@@ -14,6 +17,7 @@ test "each route keeps users apart" with scenarios {
     :shared("/_calls/account/join"),
     :shared("/_calls/reset/*"),
     :shared("/_calls/models/list"),
+    :shared_input("POST /_calls/fits/report", "model_id"),
   ])
 }
 
@@ -30,6 +34,7 @@ test "only staff can tell what a member's email address is" with scenarios {
       () => admin.post_call(Server.people.invite("Ann", "ann@example.com", :member)),
       () => admin.post_call(Server.people.invite("Ann", "amy@example.com", :member)),
     )
+    try_a_pair(bo, list_model(admin, "Brooks Ghost"))
   })
 }
 
@@ -46,11 +51,25 @@ fn set_up_users(name: Str) -> Customer {
   expect signed_out.post("/_calls/sign_out", "").status() == 204
   ((clerk, _), (leaver, leaver_id)) =
     (invited("clerk-{name}", :moderator), invited("left-{name}", :moderator))
+
+  // Models belong to the whole club, so they aren't named after this user.
+  version = admin.send(Server.models.list()).size
+  user.send(Server.fits.report(list_model(admin, "Brooks Ghost {version}"), 19))
+  try_a_pair(user, list_model(admin, "Hoka Clifton {version}"))
   Customer {
     people: [user],
     staff: [copy admin, copy clerk],  // They may see every user's data.
     staff_only: ["/_calls/people/*", "/_calls/models/* except /_calls/models/list"],
     refused: [(signed_out, "/_calls/account/my_name"), (clerk, only_for_admins)],
     leavers: [(leaver, admin.new_call(Server.people.set_disabled(leaver_id, true)))],
+  }
+}
+
+// Sends the writes whose arguments the tests above can't make up.
+fn try_a_pair(member: TestClient, model_id: Str) {
+  member.send(Server.fits.report(model_id, 18))
+  _ = member.send(Server.fits.change(model_id, Edit.of(18, 20)))
+  for fit in member.send(Server.fits.mine()) {
+    if fit.model.id == model_id { member.send(Server.fits.remove(Seen.of(fit))) }
   }
 }

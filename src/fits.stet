@@ -34,6 +34,7 @@ export mutation change(
   model_id: Text,
   size: Edit<ShoeSize>,
 ) -> ShoeSize {
+  _ = access.model(db, model_id)
   new_size = size.over(access.own_size(db, user, model_id))
   db.fits.put((tx.user_id, model_id), Private(tx.user_id, new_size))
   new_size

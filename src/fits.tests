@@ -1,3 +1,4 @@
+import test_tabs { css }
 import server/scenarios { TestClient }
 import ./account { joined, signed_in }
 import ./main { play }
@@ -73,5 +74,47 @@ test "a model can't be removed while anyone has a fit in it" with scenarios {
       and e.message == "Someone has reported their size in this model, so it can't be removed."
     ann.send(Server.fits.remove(Seen.of(fit)))
     admin.send(Server.models.remove(Seen.of(fit.model)))
+  })
+}
+
+// ## Through the page
+
+test "a member adds two pairs, changes one and removes the other" with scenarios, test_tabs {
+  play(() => {
+    admin = signed_in("admin")
+    for title in ["Nike Pegasus", "Brooks Ghost"] { _ = list_model(admin, title) }
+    tab = joined("ann").open_tab("/my-shoes")
+    expect tab.is_visible("Add a pair that fits you, and your suggestions will start from it.")
+    for (search, size) in [("peg nike", "9½"), ("GHO", "9")] {
+      tab.type("Add a pair", search)
+      tab.press("enter")
+      tab.click(size)
+      tab.click("Add to my shoes")
+    }
+
+    expect tab.texts(css(".box h2")) == ["Brooks Ghost", "Nike Pegasus"]
+    expect tab.texts(css(".box .size")) == ["9", "9½"]
+
+    tab.click("Change Nike Pegasus")
+    expect tab.is_checked("9½")
+    tab.click("10")
+    tab.click("Save")
+    tab.click("Remove Brooks Ghost")
+    tab.click("Remove")
+    expect tab.texts(css(".box .size")) == ["10"]
+
+    tab.type("Add a pair", "s")
+    expect tab.texts(css("[role=option]")) == ["Brooks Ghost"]
+  })
+}
+
+test "a pair isn't added until a size is chosen" with scenarios, test_tabs {
+  play(() => {
+    (ann, _) = (joined("ann"), list_model(signed_in("admin"), "Brooks Ghost"))
+    tab = ann.open_tab("/my-shoes")
+    tab.type("Add a pair", "ghost")
+    tab.press("enter")
+    tab.click("Add to my shoes")
+    expect tab.is_visible("Which size fits you?") and fits_of(ann).is_empty()
   })
 }

@@ -33,6 +33,9 @@ pub view Shell(children: view()) in Layout {
     <header>
       <a class="brand" href="/"><Icon name={icons.footprints}/>"My Size in That"</a>
       <nav>
+        <a href="/my-shoes" aria-current={current_if("my-shoes")}>
+          <Icon name={icons.archive}/>"My shoes"
+        </a>
         <a href="/" aria-current={current_if("")}><Icon name={icons.list}/>"Models"</a>
         if @is_moderator {
           <a href="/people" aria-current={current_if("people")}>

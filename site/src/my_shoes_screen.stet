@@ -1,0 +1,83 @@
+// The pairs that a member has owned, each with the size that fits them.
+import calls
+import icons { Icon }
+import locale
+import widgets/dialog
+import ../../share/sizes
+import ../../src/fits { Fit }
+import ../../src/models { ListedModel }
+import ./fit_forms { ChangeFitDialog, NewFitDialog }
+import ./layout { Shell }
+import ./model_search { ModelSearch }
+import ./wording
+
+view MyShoesScreen() at "/my-shoes" in Shell {
+  live my_fits = await Server.fits.mine()
+  live listed = await Server.models.list()
+  live unreported = @listed.filter(model => @my_fits.all(fit => fit.model.id != model.id))
+  var adding: ListedModel? = none
+
+  <title>"My shoes"</title>
+  <header>
+    <hgroup>
+      <h1>"My shoes"</h1>
+      <p>
+        "Old pairs count too. The club sees the differences between your sizes, but not the sizes."
+      </p>
+    </hgroup>
+  </header>
+  <label class="short-form">
+    "Add a pair"
+    <ModelSearch label="Add a pair" models={@unreported} on.pick={@adding = value}/>
+  </label>
+  if @my_fits.is_empty() {
+    <p class="empty">"Add a pair that fits you, and your suggestions will start from it."</p>
+  }
+  <ul class="shelf" tabindex="-1">
+    for fit in by_title(@my_fits) key fit.model.id { <ShoeBox fit={fit}/> }
+  </ul>
+  if @my_fits.size == 1 {
+    <p class="muted">"Add a second pair, and the club will learn how the two compare."</p>
+  }
+  if @adding is some(model) { <NewFitDialog model={model} on.close={@adding = none}/> }
+}
+
+fn by_title(take list: List<Fit>) -> List<Fit> {
+  locale.sort_by(edit list, fit => wording.title(fit.model.details))
+  list
+}
+
+view ShoeBox(fit: Fit) {
+  live title = wording.title(fit.model.details)
+  live decision = calls.deciding_on(fit)
+  var is_changing = false
+
+  <li class="box">
+    <strong class="size">{sizes.text(fit.size)}</strong>
+    <div class="title">
+      <h2>{@title}</h2>
+      <small class="muted">{wording.category_label(fit.model.details.category)}</small>
+    </div>
+    <button class="ghost icon small" aria-label="Change {@title}" on.click={@is_changing = true}>
+      <Icon name={icons.pencil}/>
+    </button>
+    <button
+      class="ghost icon small"
+      aria-label="Remove {@title}"
+      on.click={
+        is_sure = await dialog.confirm(
+          "Remove your {@title}?",
+          detail: "If it's only worn out, keep it, since its size still helps the club.",
+          accept: "Remove",
+          is_destructive: true,
+        )
+        if is_sure { await Server.fits.remove(@decision.seen) }
+      }
+    >
+      <Icon name={icons.trash_2}/>
+    </button>
+    if @is_changing {
+      <ChangeFitDialog fit={fit} on.close={@is_changing = false}/>
+    }
+  </li>
+}
