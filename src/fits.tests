@@ -114,7 +114,6 @@ test "a pair isn't added until a size is chosen" with scenarios, test_tabs {
     tab = ann.open_tab("/my-shoes")
     tab.type("Add a pair", "ghost")
     tab.press("enter")
-    tab.click("Add to my shoes")
-    expect tab.is_visible("Which size fits you?") and fits_of(ann).is_empty()
+    expect tab.is_disabled("Add to my shoes") and fits_of(ann).is_empty()
   })
 }

@@ -23,7 +23,7 @@ pub view NewFitDialog(model: ListedModel, on.close) {
       <SizePicker size={edit @draft}/>
       <footer>
         <button type="button" on.click={on.close()}>"Cancel"</button>
-        <button class="primary">"Add to my shoes"</button>
+        <button class="primary" disabled={@draft.value() is none}>"Add to my shoes"</button>
       </footer>
     </form>
   </dialog.Dialog>

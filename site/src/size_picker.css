@@ -3,8 +3,9 @@ fieldset { display: grid; gap: 0.5rem; border: 0; padding: 0 }
 
 label {
   position: relative;
-  display: grid;
-  place-items: center;
+  display: flex;
+  align-items: center;
+  justify-content: center;
   min-height: 2.5rem;
   border: 1px solid var(--border);
   border-radius: var(--radius);
