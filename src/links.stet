@@ -1,0 +1,87 @@
+// Turns members' fits into links between models. A link has differences, and nobody's size or name.
+import ../share/sizes { ShoeSize }
+import ./median { median }
+
+// One member's fits: their size in each model, by the model's id.
+pub type Shelf = Map<Text, ShoeSize>
+
+// Each member who has worn both models reports how many half sizes more they take in `to` than in
+// `from`. `difference` is the median of those reports.
+pub data Link { from: Text, to: Text, reports: List<Int>, difference: Int }
+
+// Returns a link in each direction for every two models that somebody has worn.
+pub fn between_models(shelves: [Shelf]) -> List<Link> {
+  claim every link in result { is_faithful(link, shelves) }
+  claim every shelf in shelves {
+    every from, _ in shelf {
+      every to, _ in shelf {
+        from == to or result.any(link => link.from == from and link.to == to)
+      }
+    }
+  }
+
+  models_on(shelves).flat_map(from => links_from(from, shelves))
+}
+
+// A link has one report from each member who has worn both models, and no others.
+spec fn is_faithful(link: Link, shelves: [Shelf]) -> Bool {
+  link.from != link.to
+    and link.reports.size == shelves.count(shelf => shelf.has(link.from) and shelf.has(link.to))
+    and link.reports == shelves.filter_map(shelf => report(shelf, link.from, link.to))
+    and not link.reports.is_empty()
+    and link.difference == median(link.reports)
+}
+
+fn links_from(from: Str, shelves: [Shelf]) -> List<Link> {
+  claim every link in result { is_faithful(link, shelves) }
+  claim every shelf in shelves {
+    every to, _ in shelf {
+      if shelf.has(from) and from != to { result.any(link => link.from == from and link.to == to) }
+    }
+  }
+
+  // Most members haven't worn a given model, so it's much quicker to set those aside once.
+  wearers = shelves.filter(shelf => shelf.has(from))
+  others = models_on(wearers)
+  var links = List<Link>()
+  for done, to in others {
+    invariant every link in links { is_faithful(link, shelves) }
+    invariant every other in others[..done] {
+      every shelf in shelves {
+        if shelf.has(from) and shelf.has(other) and from != other {
+          links.any(link => link.from == from and link.to == other)
+        }
+      }
+    }
+
+    proof only_wearers_report(shelves, from, to)
+    reports = wearers.filter_map(shelf => report(shelf, from, to))
+    if from == to or reports.is_empty() { continue }
+    links.push(Link { from, to, reports, difference: median(reports) })
+  }
+
+  links
+}
+
+proof fn only_wearers_report(shelves: [Shelf], from: Str, to: Str) {
+  spec reports = shelves.filter_map(shelf => report(shelf, from, to))
+  claim reports
+    == shelves.filter(shelf => shelf.has(from)).filter_map(shelf => report(shelf, from, to))
+  claim reports.size == shelves.count(shelf => shelf.has(from) and shelf.has(to))
+}
+
+fn report(shelf: Shelf, from: Str, to: Str) -> Int? {
+  claim (result is not none) == (shelf.has(from) and shelf.has(to))
+  claim if result is some(change) { shelf[from] + change == shelf[to] }
+
+  Int(try shelf.get(to)) - Int(try shelf.get(from))
+}
+
+// They're sorted so that the links' order doesn't depend on who joined first.
+fn models_on(shelves: [Shelf]) -> List<Text> {
+  claim every shelf in shelves {
+    every id, _ in shelf { result.has(id) }
+  }
+
+  Set.of(shelves.flat_map(shelf => shelf.keys())).into_list().sorted()
+}
