@@ -1,0 +1,101 @@
+// Finds the chains of links that lead from some models to all the others.
+import ./links { Link }
+
+pub data Chain { start: Text, links: List<Link> }
+
+// How many half sizes more the model at the end takes than the one at the start.
+pub fn Chain.difference(self) -> Int { @links.sum(link => link.difference) }
+
+// How many members are behind the link that has the fewest.
+fn Chain.support(self) -> Int {
+  @links.map(link => Int(link.reports.size)).min() else Int.max_value()
+}
+
+// Returns a chain to each model that can be reached from one of `starts`, by that model's id. It
+// has the fewest links, and of those that do, the most support.
+pub fn shortest(starts: [Text], links: [Link]) -> Map<Text, Chain> {
+  claim every id, chain in result { chain.follows(starts, links) and chain.end() == id }
+  claim every other: Chain {
+    if other.follows(starts, links) {
+      result.get(other.end()) is some(found) and found.links.size <= other.links.size
+    }
+  } by {
+    nothing_is_shorter(result, starts, links, other, other.links.size)
+  }
+
+  var best = Map.of(starts, start => (start, Chain { start, links: [] }))
+  loop {
+    invariant is_sound(best, starts, links)
+
+    if not improve(edit best, starts, links) { return best }
+  }
+}
+
+// Tries each link on the end of the best chain that leads to it. Returns whether any of them
+// helped.
+fn improve(edit best: Map<Text, Chain>, starts: [Text], links: [Link]) -> Bool {
+  proved require is_sound(best, starts, links)
+  claim is_sound(best, starts, links)
+  claim result or every link in links { is_no_shortcut(link, best) }
+
+  var has_improved = false
+  for done, link in links {
+    invariant is_sound(best, starts, links)
+    invariant has_improved or every tried in links[..done] { is_no_shortcut(tried, best) }
+
+    chain = best.get(link.from) else continue
+    if best.get(link.to) is some(rival) and not would_beat(chain, link, rival) { continue }
+    best[link.to] = Chain { start: chain.start, links: chain.links + [link] }
+    has_improved = true
+  }
+
+  has_improved
+}
+
+fn would_beat(chain: Chain, next: Link, rival: Chain) -> Bool {
+  length = chain.links.size + 1
+  if length != rival.links.size { return length < rival.links.size }
+  min(chain.support(), next.reports.size) > rival.support()
+}
+
+// ## What the claims mean
+
+// The model that a chain has reached after `count` of its links.
+spec fn Chain.model_after(self, count: Int) -> Text {
+  if 0 < count <= @links.size { @links[count - 1].to } else { @start }
+}
+
+pub spec fn Chain.end(self) -> Text { @model_after(@links.size) }
+
+// It begins at one of `starts`, and each of its links is a real one that begins where the last
+// ended.
+pub spec fn Chain.follows(self, starts: [Text], links: [Link]) -> Bool {
+  starts.has(@start)
+    and every i in 0..@links.size { links.has(@links[i]) and @links[i].from == @model_after(i) }
+}
+
+spec fn is_sound(best: Map<Text, Chain>, starts: [Text], links: [Link]) -> Bool {
+  (every id, chain in best { chain.follows(starts, links) and chain.end() == id })
+    and every start in starts { best.get(start) is some(chain) and chain.links.is_empty() }
+}
+
+spec fn is_no_shortcut(link: Link, best: Map<Text, Chain>) -> Bool {
+  if best.get(link.from) is some(near) {
+    best.get(link.to) is some(far) and far.links.size <= near.links.size + 1
+  }
+}
+
+// Once no link is a shortcut, no other chain gets anywhere sooner, by induction along that chain.
+proof fn nothing_is_shorter(
+  best: Map<Text, Chain>,
+  starts: [Text],
+  links: [Link],
+  other: Chain,
+  count: Int,
+) {
+  require is_sound(best, starts, links) and every link in links { is_no_shortcut(link, best) }
+  require other.follows(starts, links) and 0 <= count <= other.links.size
+  claim best.get(other.model_after(count)) is some(found) and found.links.size <= count
+
+  if count > 0 { nothing_is_shorter(best, starts, links, other, count - 1) }
+}
