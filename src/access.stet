@@ -4,6 +4,7 @@ import calls
 import server/backend { User }
 import server/private_rows
 import ../share/sizes { ShoeSize }
+import ./links { Link, Shelf }
 import ./roles { Role }
 import ./state { Model, State }
 
@@ -19,8 +20,8 @@ pub fn model(db: State, id: Str) -> Model {
 pub fn has_fits(db: State, model_id: Str) -> Bool { db.fits.count_by(it => it.model, model_id) > 0 }
 
 // The size that fits this user in each model that they've reported on, by the model's id.
-pub fn own_sizes(db: State, user: User) -> Map<Text, ShoeSize> {
-  var own = Map<Text, ShoeSize>()
+pub fn own_sizes(db: State, user: User) -> Shelf {
+  var own = Shelf()
   for row in db.fits.all().under(user.id) {
     if row.value().read(private_rows.read_as(user.id)) is some(size) { own[row.key().1] = size }
   }
@@ -30,4 +31,20 @@ pub fn own_sizes(db: State, user: User) -> Map<Text, ShoeSize> {
 
 pub fn own_size(db: State, user: User, model_id: Str) -> ShoeSize {
   own_sizes(db, user).get(model_id) else fail calls.not_found("That pair isn't among your shoes.")
+}
+
+// What any member may know of everyone's fits. It has no sizes, and doesn't say who has worn what.
+pub data ClubFits { links: List<Link>, wearer_counts: Map<Text, Int> }
+
+pub fn club_fits(db: State) -> ClubFits {
+  var shelves = Map<Text, Shelf>(), wearer_counts = Map<Text, Int>()
+  for row in db.fits.all() {
+    (member_id, model_id) = row.key()
+    if row.value().read(private_rows.read_as(member_id)) is some(size) {
+      shelves.get_or_insert(member_id, Shelf())[model_id] = size
+      wearer_counts.get_or_insert(model_id, 0) += 1
+    }
+  }
+
+  ClubFits { links: links.between_models(shelves.values()), wearer_counts }
 }

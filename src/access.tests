@@ -6,6 +6,7 @@ import ./account { joined, signed_in }
 import ./main { play }
 import ./models { list_model }
 import ./people { invited }
+import ./club { model_id, runner }
 import ./fits
 
 // This fails if a user can see or change what's another's, or use what's only for staff. It finds
@@ -17,6 +18,7 @@ test "each route keeps users apart" with scenarios {
     :shared("/_calls/account/join"),
     :shared("/_calls/reset/*"),
     :shared("/_calls/models/list"),
+    :shared("/_calls/network/overview"),
     :shared_input("POST /_calls/fits/report", "model_id"),
   ])
 }
@@ -35,6 +37,31 @@ test "only staff can tell what a member's email address is" with scenarios {
       () => admin.post_call(Server.people.invite("Ann", "amy@example.com", :member)),
     )
     try_a_pair(bo, list_model(admin, "Brooks Ghost"))
+  })
+}
+
+test "nobody can tell a member's sizes, or whose a difference is" with scenarios {
+  set_time_limit(5m)
+  two_worlds.run(play, worlds => {
+    admin = signed_in("admin")
+    (ghost, pegasus) = (list_model(admin, "Brooks Ghost"), list_model(admin, "Nike Pegasus"))
+    (ann, _) = (joined("ann"), runner("di", [("Ghost", 20), ("Pegasus", 20)]))
+    (bo, cy) = (runner("bo", [("Ghost", 18)]), joined("cy"))
+
+    // Either Ann or Cy goes up a size in the Pegasus, and their feet are far apart.
+    _ = worlds.secretly_either(
+      owner: ann,
+      outsiders: [bo, admin, anonymous()],
+      () => {
+        ann.send(Server.fits.report(ghost, 10))
+        ann.post_call(Server.fits.report(pegasus, 12))
+      },
+      () => {
+        cy.send(Server.fits.report(ghost, 25))
+        cy.post_call(Server.fits.report(pegasus, 27))
+      },
+    )
+    for outsider in [bo, admin] { try_a_pair(outsider, pegasus) }
   })
 }
 

@@ -9,7 +9,7 @@ import ./state { State }
 
 pub data Fit { model: ListedModel, size: ShoeSize }
 
-fn shown(db: State, model_id: Str, size: ShoeSize) -> Fit {
+pub fn shown(db: State, model_id: Str, size: ShoeSize) -> Fit {
   Fit { model: models.listed(model_id, access.model(db, model_id)), size }
 }
 

@@ -5,6 +5,7 @@ import ./account
 import ./account_mail
 import ./fits
 import ./models
+import ./network
 import ./people
 import ./reset
 import ./state { database }
@@ -21,6 +22,7 @@ pub fn add(edit router: backend.Router) {
   account.add_routes(edit router)
   fits.add_routes(edit router)
   models.add_routes(edit router)
+  network.add_routes(edit router)
   people.add_routes(edit router)
   reset.add_routes(edit router)
   backend.add_sign_out(edit router, database)
