@@ -71,7 +71,7 @@ test "a model isn't corrected or removed from a screen that's out of date" with 
 
 test "a model that a moderator lists appears on a member's screen" with scenarios, test_tabs {
   play(() => {
-    (office, ann) = (signed_in("admin").open_tab("/"), open_tab("/", browser: "phone"))
+    (office, ann) = (signed_in("admin").open_tab("/models"), open_tab("/models", browser: "phone"))
     join_by_form(ann, "ann")
     expect ann.is_visible("No models have been listed yet.") and not ann.is_visible("List a model")
 
@@ -90,7 +90,7 @@ test "a moderator corrects a model, but not to a blank, and then removes it"
   play(() => {
     admin = signed_in("admin")
     _ = list_model(admin, "Nike Pegasis")
-    tab = admin.open_tab("/")
+    tab = admin.open_tab("/models")
     tab.click("Correct Nike Pegasis")
     tab.type("Model and version", " ")
     tab.click("Save")

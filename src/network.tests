@@ -1,7 +1,8 @@
 import calls { Edit, Seen }
-import server/scenarios { TestClient, anonymous }
+import test_tabs { BrowserTab, css }
+import server/scenarios { TestClient, anonymous, becomes_true }
 import ./account { signed_in }
-import ./club { model_id, small_club }
+import ./club { model_id, runner, small_club }
 import ./main { play }
 
 // What a member is told about a model, as in "Ghost 9 > Pegasus 9½".
@@ -56,5 +57,79 @@ test "a member counts once, however often they change or report a fit" with scen
     expect bo.send(Server.fits.report(pegasus, 30)) fails _
     expect ann.send(Server.network.overview()).comparisons.filter(it => it.from == ghost)
       == [Comparison { from: ghost, to: pegasus, difference: 2, runners: 3 }]
+  })
+}
+
+// ## Through the page
+
+fn find(tab: BrowserTab, words: Str) {
+  tab.type("Find a shoe", words)
+  tab.press("enter")
+}
+
+fn answer(tab: BrowserTab) -> List<Text> { tab.texts(css(".answer > *")) }
+
+test "a member picks a shoe, and reads their size and each step to it" with scenarios, test_tabs {
+  play(() => {
+    tab = small_club().open_tab("/")
+    expect tab.is_visible("From your 1 pair, the club can size you in 3 more models.")
+    find(tab, "clifton")
+    expect answer(tab) == ["8½", "Your suggested size"]
+    expect tab.texts(css(".facts")) == ["Road · 1 runner · Runs 1 large"]
+    expect tab.texts(css(".stop span")) == ["Brooks Ghost", "Nike Pegasus", "Hoka Clifton"]
+    expect tab.texts(css(".stop b")) == ["9", "9½", "8½"]
+    expect tab.texts(css(".comparison > *"))
+      == ["Go up ½, from 3 runners", "The median of +½ (2), +2 (1)", "Go down 1, from 1 runner"]
+    expect tab.has_text(css("article"), "just one runner")
+
+    find(tab, "pegasus")
+    tab.reload()
+    expect tab.texts(css(".facts")) == ["Road · 4 runners · Typical fit"]
+    expect answer(tab)[0] == "9½" and not tab.has_text(css("article"), "just one runner")
+  })
+}
+
+test "a shoe with no suggestion says why" with scenarios, test_tabs {
+  play(() => {
+    tab = small_club().open_tab("/?shoe=gone")
+    expect tab.is_visible("That model is no longer listed.")
+    find(tab, "torin")
+    expect answer(tab) == ["?", "No suggestion yet"] and tab.has_text(css(".excuse"), "No chain")
+    find(tab, "cloud")
+    expect tab.has_text(css(".excuse"), "nothing to compare")
+
+    newcomer = signed_in("admin").open_tab("/")
+    expect newcomer.is_visible("Add my first pair")
+    find(newcomer, "ghost")
+    expect newcomer.has_text(css(".excuse"), "Add a pair")
+
+    giant = runner("gus", [("Ghost", 36)]).open_tab("/")
+    expect giant.is_visible("From your 1 pair, the club can size you in 1 more model.")
+    find(giant, "pegasus")
+    expect answer(giant) == ["–", "This would be outside sizes 1 to 18"]
+  })
+}
+
+test "a member's own report replaces the suggestion" with scenarios, test_tabs {
+  play(() => {
+    tab = small_club().open_tab("/")
+    find(tab, "clifton")
+    tab.click("I've worn this one")
+    tab.click("11")
+    tab.click("Add to my shoes")
+    expect answer(tab) == ["11", "The size that you reported"]
+    tab.click("Change my size")
+    tab.click("7½")
+    tab.click("Save")
+    expect answer(tab)[0] == "7½"
+  })
+}
+
+test "an open suggestion follows other members' reports" with scenarios, test_tabs {
+  play(() => {
+    tab = small_club().open_tab("/")
+    find(tab, "cloud")
+    _ = runner("gus", [("Ghost", 24), ("Cloud", 26)])
+    expect becomes_true(3s, () => answer(tab) == ["10", "Your suggested size"])
   })
 }

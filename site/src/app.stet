@@ -4,6 +4,7 @@ import calls { CallError }
 import site
 import ./layout { Layout }
 import ./account_screen
+import ./finder_screen
 import ./models_screen
 import ./my_shoes_screen
 import ./people_screen

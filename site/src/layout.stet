@@ -33,10 +33,11 @@ pub view Shell(children: view()) in Layout {
     <header>
       <a class="brand" href="/"><Icon name={icons.footprints}/>"My Size in That"</a>
       <nav>
+        <a href="/" aria-current={current_if("")}><Icon name={icons.waypoints}/>"Find my size"</a>
         <a href="/my-shoes" aria-current={current_if("my-shoes")}>
           <Icon name={icons.archive}/>"My shoes"
         </a>
-        <a href="/" aria-current={current_if("")}><Icon name={icons.list}/>"Models"</a>
+        <a href="/models" aria-current={current_if("models")}><Icon name={icons.list}/>"Models"</a>
         if @is_moderator {
           <a href="/people" aria-current={current_if("people")}>
             <Icon name={icons.users}/>"People"

@@ -33,7 +33,7 @@ fn columns_for(is_moderator: Bool) -> List<data_table.Column> {
   columns
 }
 
-view ModelsScreen() at "/" in Shell {
+view ModelsScreen() at "/models" in Shell {
   live listed = await Server.models.list()
   live is_moderator = await Server.account.is_moderator()
   live columns = columns_for(@is_moderator)

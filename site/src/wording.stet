@@ -1,4 +1,5 @@
 // How the page words what the server sends.
+import ../../share/sizes { ShoeSize }
 import ../../src/models { Category, Details }
 
 pub fn title(model: Details) -> Text { "{model.brand} {model.name}" }
@@ -8,4 +9,25 @@ pub table category_label(category: Category) -> Str {
   :racing => "Racing"
   :trail  => "Trail"
   :track  => "Track"
+}
+
+pub fn runners(count: Int) -> Text { count.with_noun("runner", "runners") }
+
+// A size that's off the scale is none.
+pub fn size(halves: ShoeSize?) -> Text { halves.map(it => sizes.text(it)) else "–" }
+
+pub fn signed(difference: Int) -> Text {
+  sign = if difference > 0 { "+" } else if difference < 0 { "−" } else { "±" }
+  "{sign}{sizes.text(difference)}"
+}
+
+pub fn instruction(difference: Int) -> Text {
+  if difference == 0 { return "Same size" }
+  "Go {if difference > 0 { "up" } else { "down" }} {sizes.text(difference)}"
+}
+
+// People take a bigger size in a shoe that runs small.
+pub fn lean(halves: Int) -> Text {
+  if halves == 0 { return "Typical fit" }
+  "Runs {sizes.text(halves)} {if halves > 0 { "small" } else { "large" }}"
 }

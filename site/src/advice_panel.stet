@@ -1,0 +1,100 @@
+// A member's size in the shoe that they've picked, and the chain of comparisons that leads to it.
+import icons { Icon }
+import ../../share/sizes { ShoeSize }
+import ../../src/fits { Fit }
+import ../../src/models { ListedModel }
+import ../../src/network { Reasoning, Shoe, Step }
+import ./fit_forms { ChangeFitDialog, NewFitDialog }
+import ./wording
+
+pub view AdvicePanel(shoe: Shoe, has_pairs: Bool) {
+  var is_reporting = false
+  var is_changing = false
+
+  <article class="card stack" aria-live="polite">
+    <header>
+      <div>
+        <h2>{wording.title(shoe.model.details)}</h2>
+        <small class="facts muted">{facts(shoe)}</small>
+      </div>
+      <a class="button ghost icon small" href="/" aria-label="Close"><Icon name={icons.x}/></a>
+    </header>
+    match shoe.advice {
+      :owned(size) => <Answer size={wording.size(size)} caption="The size that you reported"/>
+      :suggested(why) => <Suggestion why={why}/>
+      :unconnected => {
+        <Answer size="?" caption="No suggestion yet"/>
+        <p class="excuse">{why_unconnected(has_pairs, is_linked: shoe.standing is not none)}</p>
+      }
+    }
+    if shoe.advice is :owned(_) {
+      <button on.click={@is_changing = true}>"Change my size"</button>
+    } else {
+      <button on.click={@is_reporting = true}>"I've worn this one"</button>
+    }
+  </article>
+  if @is_reporting {
+    <NewFitDialog model={shoe.model} on.close={@is_reporting = false}/>
+  }
+  if @is_changing and shoe.advice is :owned(size) {
+    <ChangeFitDialog fit={Fit { model: shoe.model, size }} on.close={@is_changing = false}/>
+  }
+}
+
+fn facts(shoe: Shoe) -> Text {
+  basics = "{wording.category_label(shoe.model.details.category)} · {wording.runners(shoe.runners)}"
+  if shoe.standing is some(standing) { "{basics} · {wording.lean(standing.lean)}" } else { basics }
+}
+
+table why_unconnected(has_pairs: Bool, is_linked: Bool) -> Str {
+  _     | false => "Nobody has reported both this model and another, so there's nothing to compare."
+  false | true  => "Add a pair to My shoes, so that there's a size to start from."
+  true  | true  => "No chain of comparisons leads here from your pairs. Adding an old pair may make one."
+}
+
+view Answer(size: Str, caption: Str) {
+  <p class="answer"><strong>{size}</strong><span>{caption}</span></p>
+}
+
+view Suggestion(why: Reasoning) {
+  <Answer
+    size={wording.size(why.size)}
+    caption={
+      if why.size is none { "This would be outside sizes 1 to 18" } else { "Your suggested size" }
+    }
+  />
+  <ol class="chain" aria-label="Chain of comparisons">
+    <li><Stop model={why.start.model} size={why.start.size} is_owned={true}/></li>
+    for step in why.steps key step.model.id {
+      <li><Comparison step={step}/><Stop model={step.model} size={step.size} is_owned={false}/></li>
+    }
+  </ol>
+  if why.steps.any(step => runners_behind(step) == 1) {
+    <p class="alert warning">
+      "A link here rests on just one runner, so try the shoe on if you can."
+    </p>
+  }
+}
+
+view Stop(model: ListedModel, size: ShoeSize?, is_owned: Bool) {
+  <div class="stop" class.owned={is_owned}>
+    <b>{wording.size(size)}</b>
+    <span>{wording.title(model.details)}</span>
+    if is_owned { <small class="badge">"Yours"</small> }
+  </div>
+}
+
+view Comparison(step: Step) {
+  <div class="comparison">
+    <p>
+      <strong>{wording.instruction(step.difference)}</strong>
+      ", from {wording.runners(runners_behind(step))}"
+    </p>
+    if step.votes.size > 1 {
+      spread = step.votes.map(vote => "{wording.signed(vote.difference)} ({vote.runners})")
+      <small class="muted">"The median of {spread.join(", ")}"</small>
+    }
+  </div>
+}
+
+fn runners_behind(step: Step) -> Int { step.votes.sum(vote => vote.runners) }

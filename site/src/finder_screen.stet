@@ -1,0 +1,69 @@
+// The first screen, where a member picks a shoe and gets their size in it.
+import router
+import ../../src/network { Shoe }
+import ./advice_panel { AdvicePanel }
+import ./layout { Shell }
+import ./model_search { ModelSearch }
+
+// `shoe` is the id of the model that's picked, so a link to it can be passed around the club.
+view FinderScreen(shoe: Text = "") at "/" in Shell {
+  live overview = await Server.network.overview()
+  live picked = @overview.shoes.first_where(it => it.model.id == shoe)
+
+  <title>"My Size in That"</title>
+  <div class="finder">
+    <div id="finder-panel" class="panel stack">
+      <h1>"What's my size in…"</h1>
+      <ModelSearch
+        label="Find a shoe"
+        models={@overview.shoes.map(it => it.model)}
+        on.pick={pick(value.id)}
+      />
+      if @picked is some(picked) {
+        <AdvicePanel key={picked.model.id} shoe={picked} has_pairs={@overview.shoes.any(is_owned)}/>
+      } else {
+        if not shoe.is_empty() {
+          <p class="alert warning">"That model is no longer listed."</p>
+        }
+        <Introduction shoes={@overview.shoes}/>
+      }
+    </div>
+  </div>
+}
+
+fn pick(id: Str) {
+  router.step("/?shoe={id}")
+  Window.scroll_into_view("finder-panel")
+}
+
+fn is_owned(shoe: Shoe) -> Bool { shoe.advice is :owned(_) }
+
+view Introduction(shoes: List<Shoe>) {
+  live pairs = shoes.count(is_owned)
+  live sized = shoes.count(shoe => shoe.advice is :suggested(why) and why.size is not none)
+
+  <div class="card stack">
+    if shoes.is_empty() {
+      <p>
+        "The club has no shoe models yet. Once a moderator lists some, report the ones you've worn."
+      </p>
+      <a class="button primary" href="/models">"Go to the models"</a>
+    } else if @pairs == 0 {
+      <h2>"Start with a pair that fits"</h2>
+      <p>
+        "Tell the club your size in one shoe, and its comparisons will lead from there to the others."
+      </p>
+      <a class="button primary" href="/my-shoes">"Add my first pair"</a>
+    } else {
+      <p class="reach">
+        "From your {@pairs.with_noun("pair", "pairs")}, the club can size you in "
+        <strong>{@sized.with_noun("more model", "more models")}</strong>
+        "."
+      </p>
+      <p class="muted">
+        "Search for one, or pick it on the map, to see the comparisons that lead there."
+      </p>
+      <a class="button" href="/my-shoes">"Add another pair"</a>
+    }
+  </div>
+}
