@@ -1,0 +1,34 @@
+import ./map_layout { link, node }
+
+test "a link is straight, unless it has to bend around a bib" {
+  layout = map_layout.arrange([node("a", 1), node("b", 0), node("c", -1)], [], 3)
+  arcs = trace_links([link("a", "b"), link("a", "c"), link("c", "a")], layout)
+  b = layout.places["b"]
+  expect arcs[0].curve.control.x == b.x and arcs[0].curve.degrees_at(0.5) == 90.0
+  expect (arcs[1].curve.at(0.5).x - b.x).abs() > bib_width / 2.0
+  expect arcs[1].curve.control == arcs[2].curve.control
+  expect arcs[1].label_at == 0.5 and arcs[2].label_at != 0.5
+}
+
+test "there's room for a label between neighbors in a full row" {
+  layout = map_layout.arrange([node("a", 0), node("b", 0), node("c", 0)], [], 3)
+  expect trace_links([link("a", "b")], layout)[0].label_at == 0.5
+}
+
+test "a crowded map keeps each model's best links, and a small one keeps all" {
+  var links = List<Comparison>()
+  for a in 0..20 {
+    for b in 0..a { links.push(link("{a}", "{b}", runners: a + b)) }
+  }
+
+  kept = worth_drawing(links)
+  expect kept.size <= 40 and worth_drawing(links[..60]).size == 60
+  for id in 0..20 {
+    expect leading_from("{id}", kept)[..2] == leading_from("{id}", links)[..2]
+  }
+}
+
+test "a link that's read from its other end has the opposite difference" {
+  links = [link("a", "b", difference: 1), link("b", "c", difference: 2), link("a", "c")]
+  expect leading_from("b", links) == [link("b", "c", difference: 2), link("b", "a", difference: -1)]
+}
