@@ -80,12 +80,12 @@ test "a member picks a shoe, and reads their size and each step to it" with scen
     expect tab.texts(css(".stop b")) == ["9", "9½", "8½"]
     expect tab.texts(css(".comparison > *"))
       == ["Go up ½, from 3 runners", "The median of +½ (2), +2 (1)", "Go down 1, from 1 runner"]
-    expect tab.has_text(css("article"), "just one runner")
+    expect tab.has_text(css(".advice"), "just one runner")
 
     find(tab, "pegasus")
     tab.reload()
     expect tab.texts(css(".facts")) == ["Road · 4 runners · Typical fit"]
-    expect answer(tab)[0] == "9½" and not tab.has_text(css("article"), "just one runner")
+    expect answer(tab)[0] == "9½" and not tab.has_text(css(".advice"), "just one runner")
   })
 }
 
@@ -131,5 +131,60 @@ test "an open suggestion follows other members' reports" with scenarios, test_ta
     find(tab, "cloud")
     _ = runner("gus", [("Ghost", 24), ("Cloud", 26)])
     expect becomes_true(3s, () => answer(tab) == ["10", "Your suggested size"])
+  })
+}
+
+// ## The map
+
+// The sizes on the bibs are in this order: Ghost, Pegasus, Clifton, Boston, Torin, Phantom, Cloud.
+test "the map shows each model with the member's size, and each link with its difference"
+    with scenarios, test_tabs {
+  play(() => {
+    tab = small_club().open_tab("/")
+    expect tab.texts(css(".bib .size")) == ["9", "9½", "8½", "10", "?", "?", "?"]
+    expect tab.texts(css(".bib.owned .name")) == ["Ghost"]
+    expect tab.count(css(".resting .line")) == 5
+    expect tab.texts(css(".difference text")) == ["+½", "+1", "+½", "+1½", "+1"]
+  })
+}
+
+test "each model is drawn in the lane that says how it runs" with scenarios, test_tabs {
+  play(() => {
+    tab = small_club().open_tab("/")
+    expect tab.texts(css(".lane-label")) == [
+      "Runs ½ small", "Typical fit", "Runs ½ large", "Runs 1 large", "Runs ½ small", "Runs ½ large",
+      "Not compared yet",
+    ]
+
+    names = tab.texts(css(".bib .name"))
+    heights = Map.of(names, name => (name, height_of(tab, name)))
+    expect names.sorted_by(name => heights[name])
+      == ["Boston", "Pegasus", "Ghost", "Clifton", "Phantom", "Torin", "Cloud"]
+
+    // Every label reads upward, toward the model that takes the bigger size.
+    expect tab.count(css(`.difference path[transform^="rotate(-"]`)) == 5
+  })
+}
+
+fn height_of(tab: BrowserTab, name: Str) -> Int {
+  transform = tab.attribute(css("g:has(> .bib[aria-label*={name}])"), "transform") else ""
+  (transform.cut(' ').1 else "").replace(")", "").to_int() else panic("it isn't placed")
+}
+
+test "picking a model on the map lights its chain, and pointing at one lights its links"
+    with scenarios, test_tabs {
+  play(() => {
+    tab = small_club().open_tab("/")
+    tab.click("Hoka Clifton: try 8½")
+    expect answer(tab)[0] == "8½"
+    expect tab.texts(css(".bib:not(.faded) .name")) == ["Ghost", "Pegasus", "Clifton"]
+    expect tab.texts(css(".difference text")) == ["+½", "−1"] and tab.count(css(".lit .line")) == 2
+
+    tab.hover("Adidas Boston: try 10")
+    expect tab.texts(css(".bib:not(.faded) .name")) == ["Pegasus", "Clifton", "Boston"]
+    expect tab.texts(css(".difference text")) == ["−½", "−1½"]
+
+    tab.click("Close")
+    expect tab.count(css(".faded")) == 0 and answer(tab).is_empty()
   })
 }

@@ -1,4 +1,4 @@
-header { display: flex; align-items: start; justify-content: space-between; gap: 0.5rem }
+header { display: flex; align-items: start; justify-content: space-between; gap: 0.5rem; margin: 0 }
 h2 { margin: 0; overflow-wrap: anywhere }
 
 .answer {

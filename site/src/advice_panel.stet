@@ -11,7 +11,7 @@ pub view AdvicePanel(shoe: Shoe, has_pairs: Bool) {
   var is_reporting = false
   var is_changing = false
 
-  <article class="card stack" aria-live="polite">
+  <div class="advice card stack" aria-live="polite">
     <header>
       <div>
         <h2>{wording.title(shoe.model.details)}</h2>
@@ -32,7 +32,7 @@ pub view AdvicePanel(shoe: Shoe, has_pairs: Bool) {
     } else {
       <button on.click={@is_reporting = true}>"I've worn this one"</button>
     }
-  </article>
+  </div>
   if @is_reporting {
     <NewFitDialog model={shoe.model} on.close={@is_reporting = false}/>
   }

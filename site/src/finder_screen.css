@@ -5,4 +5,5 @@
 
 @media (width >= 60rem) {
   .finder { grid-template-columns: 22rem minmax(0, 1fr) }
+  .panel { position: sticky; top: 4.5rem }
 }

@@ -4,6 +4,7 @@ import ../../src/network { Shoe }
 import ./advice_panel { AdvicePanel }
 import ./layout { Shell }
 import ./model_search { ModelSearch }
+import ./shoe_map { ShoeMap }
 
 // `shoe` is the id of the model that's picked, so a link to it can be passed around the club.
 view FinderScreen(shoe: Text = "") at "/" in Shell {
@@ -28,6 +29,9 @@ view FinderScreen(shoe: Text = "") at "/" in Shell {
         <Introduction shoes={@overview.shoes}/>
       }
     </div>
+    if not @overview.shoes.is_empty() {
+      <ShoeMap network={@overview} picked_id={shoe} on.pick={pick(value)}/>
+    }
   </div>
 }
 

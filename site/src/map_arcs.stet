@@ -1,6 +1,6 @@
 // The curves that stand for links on the map.
 import ../../src/network { Comparison }
-import ./map_layout { MapLayout, Point, bib_height, bib_width }
+import ./map_layout { Lane, MapLayout, Point, bib_height, bib_width }
 
 // A quadratic Bézier curve.
 pub data Curve { start: Point, control: Point, end: Point }
@@ -66,7 +66,12 @@ fn obstacles(curve: Curve, bibs: [Point], layout: MapLayout) -> Int {
 
 fn has_room(point: Point, layout: MapLayout, labels: [Point]) -> Bool {
   not layout.places.any((_, bib) => is_near(point, bib, margin: label_radius))
+    and not layout.lanes.any(lane => covers_title(point, lane))
     and labels.all(label => label.distance_to(point) >= 2.0 * label_radius)
+}
+
+fn covers_title(label: Point, lane: Lane) -> Bool {
+  label.x < 135.0 and lane.top - 4.0 < label.y < lane.top + 34.0
 }
 
 fn is_near(point: Point, bib: Point, margin: F64) -> Bool {

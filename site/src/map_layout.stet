@@ -4,10 +4,10 @@ import ../../src/network { Comparison, Standing }
 
 // A model is drawn as a race bib.
 pub const bib_width = 108.0
-pub const bib_height = 60.0
+pub const bib_height = 72.0
 
 pub const column_width = 136.0
-const row_height = 112.0
+const row_height = 136.0
 const lane_label_height = 14.0
 const heading_height = 44.0
 

@@ -11,20 +11,23 @@ pub view ModelSearch(label: Str, models: List<ListedModel>, on.pick: ListedModel
   var typed = ""
   live options = matching(models, @typed)
 
-  <Combobox
-    aria-label={label}
-    placeholder="Search by brand or model"
-    text={@typed}
-    options={@options}
-    mode={:auto_highlight}
-    on.input={@typed = value}
-    on.pick={
-      @typed = ""
-      on.pick(value)
-    }
-  >
-    view row(model) { {wording.title(model.details)} }
-  </Combobox>
+  <div>
+    <Combobox
+      aria-label={label}
+      style.width="100%"
+      placeholder="Search by brand or model"
+      text={@typed}
+      options={@options}
+      mode={:auto_highlight}
+      on.input={@typed = value}
+      on.pick={
+        @typed = ""
+        on.pick(value)
+      }
+    >
+      view row(model) { {wording.title(model.details)} }
+    </Combobox>
+  </div>
 }
 
 fn matching(models: [ListedModel], typed: Str) -> List<ListedModel> {

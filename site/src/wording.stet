@@ -1,6 +1,7 @@
 // How the page words what the server sends.
 import ../../share/sizes { ShoeSize }
 import ../../src/models { Category, Details }
+import ../../src/network { Advice }
 
 pub fn title(model: Details) -> Text { "{model.brand} {model.name}" }
 
@@ -15,6 +16,14 @@ pub fn runners(count: Int) -> Text { count.with_noun("runner", "runners") }
 
 // A size that's off the scale is none.
 pub fn size(halves: ShoeSize?) -> Text { halves.map(it => sizes.text(it)) else "–" }
+
+pub fn your_size(advice: Advice) -> Text {
+  match advice {
+    :owned(reported) => size(reported)
+    :suggested(why) => size(why.size)
+    :unconnected => "?"
+  }
+}
 
 pub fn signed(difference: Int) -> Text {
   sign = if difference > 0 { "+" } else if difference < 0 { "−" } else { "±" }
