@@ -134,6 +134,30 @@ test "an open suggestion follows other members' reports" with scenarios, test_ta
   })
 }
 
+test "a model's links are listed as steps toward it" with scenarios, test_tabs {
+  play(() => {
+    tab = small_club().open_tab("/")
+    find(tab, "pegasus")
+    tab.click("Compared with 3 models")
+    expect tab.texts(css(".link-list span"))
+      == ["From your Brooks Ghost", "From the Hoka Clifton", "From the Adidas Boston"]
+    expect tab.texts(css(".link-list small"))
+      == ["Go up ½, from 3 runners", "Go up 1, from 1 runner", "Go down ½, from 1 runner"]
+  })
+}
+
+test "the shortest chain is followed, with a warning, though the rest disagree"
+    with scenarios, test_tabs {
+  play(() => {
+    ann = small_club()
+    _ = runner("gus", [("Pegasus", 20), ("Clifton", 18)])
+    _ = runner("hal", [("Ghost", 20), ("Clifton", 22)])
+    tab = ann.open_tab("/")
+    find(tab, "clifton")
+    expect answer(tab)[0] == "10" and tab.has_text(css(".advice"), "point to a smaller size")
+  })
+}
+
 // ## The map
 
 // The sizes on the bibs are in this order: Ghost, Pegasus, Clifton, Boston, Torin, Phantom, Cloud.

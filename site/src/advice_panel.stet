@@ -3,11 +3,13 @@ import icons { Icon }
 import ../../share/sizes { ShoeSize }
 import ../../src/fits { Fit }
 import ../../src/models { ListedModel }
-import ../../src/network { Reasoning, Shoe, Step }
+import ../../src/network { Network, Reasoning, Shoe, Step }
 import ./fit_forms { ChangeFitDialog, NewFitDialog }
+import ./link_list { LinkList }
 import ./wording
 
-pub view AdvicePanel(shoe: Shoe, has_pairs: Bool) {
+pub view AdvicePanel(shoe: Shoe, network: Network) {
+  live has_pairs = network.shoes.any(it => it.advice is :owned(_))
   var is_reporting = false
   var is_changing = false
 
@@ -21,10 +23,15 @@ pub view AdvicePanel(shoe: Shoe, has_pairs: Bool) {
     </header>
     match shoe.advice {
       :owned(size) => <Answer size={wording.size(size)} caption="The size that you reported"/>
-      :suggested(why) => <Suggestion why={why}/>
+      :suggested(why) => {
+        <Suggestion why={why}/>
+        if doubt(shoe, why, network) is some(reason) {
+          <p class="alert warning">"{reason}, so try the shoe on if you can."</p>
+        }
+      }
       :unconnected => {
         <Answer size="?" caption="No suggestion yet"/>
-        <p class="excuse">{why_unconnected(has_pairs, is_linked: shoe.standing is not none)}</p>
+        <p class="excuse">{why_unconnected(@has_pairs, is_linked: shoe.standing is not none)}</p>
       }
     }
     if shoe.advice is :owned(_) {
@@ -32,6 +39,7 @@ pub view AdvicePanel(shoe: Shoe, has_pairs: Bool) {
     } else {
       <button on.click={@is_reporting = true}>"I've worn this one"</button>
     }
+    <LinkList model_id={shoe.model.id} network={network}/>
   </div>
   if @is_reporting {
     <NewFitDialog model={shoe.model} on.close={@is_reporting = false}/>
@@ -69,11 +77,23 @@ view Suggestion(why: Reasoning) {
       <li><Comparison step={step}/><Stop model={step.model} size={step.size} is_owned={false}/></li>
     }
   </ol>
-  if why.steps.any(step => runners_behind(step) == 1) {
-    <p class="alert warning">
-      "A link here rests on just one runner, so try the shoe on if you can."
-    </p>
+}
+
+// The shortest chain can be thin, or at odds with where the map puts the shoe.
+fn doubt(shoe: Shoe, why: Reasoning, network: Network) -> Text? {
+  start = try network.shoes.first_where(it => it.model.id == why.start.model.id)
+  by_map = (try shoe.standing).lean - (try start.standing).lean
+  by_chain = why.steps.sum(step => step.difference)
+  if by_map < by_chain {
+    return "The club's other comparisons point to a smaller size"
   }
+
+  if by_map > by_chain { return "The club's other comparisons point to a bigger size" }
+  if why.steps.any(step => runners_behind(step) == 1) {
+    return "A link here rests on just one runner"
+  }
+
+  none
 }
 
 view Stop(model: ListedModel, size: ShoeSize?, is_owned: Bool) {

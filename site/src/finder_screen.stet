@@ -21,7 +21,7 @@ view FinderScreen(shoe: Text = "") at "/" in Shell {
         on.pick={pick(value.id)}
       />
       if @picked is some(picked) {
-        <AdvicePanel key={picked.model.id} shoe={picked} has_pairs={@overview.shoes.any(is_owned)}/>
+        <AdvicePanel key={picked.model.id} shoe={picked} network={@overview}/>
       } else {
         if not shoe.is_empty() {
           <p class="alert warning">"That model is no longer listed."</p>
@@ -40,10 +40,8 @@ fn pick(id: Str) {
   Window.scroll_into_view("finder-panel")
 }
 
-fn is_owned(shoe: Shoe) -> Bool { shoe.advice is :owned(_) }
-
 view Introduction(shoes: List<Shoe>) {
-  live pairs = shoes.count(is_owned)
+  live pairs = shoes.count(shoe => shoe.advice is :owned(_))
   live sized = shoes.count(shoe => shoe.advice is :suggested(why) and why.size is not none)
 
   <div class="card stack">
