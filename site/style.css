@@ -3,6 +3,8 @@
 /* The red of a running track. */
 @palette { color: #c8442a; gray: warm }
 
+:root { --runs-small: #e8772e; --runs-large: #2f8fd6 }
+
 .account-link { text-decoration: none }
 .short-form { max-width: 28rem }
 

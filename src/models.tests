@@ -1,6 +1,7 @@
 import test_tabs { css, open_tab }
 import server/scenarios { TestClient, anonymous, becomes_true }
 import ./account { join_by_form, joined, signed_in }
+import ./club { small_club }
 import ./main { play }
 import ./people { invited }
 
@@ -81,7 +82,8 @@ test "a model that a moderator lists appears on a member's screen" with scenario
     office.type("Made for", "Trail")
     office.click("List it")
     expect becomes_true(2s, () => ann.is_visible("The club lists 1 model."))
-    expect ann.texts(css("tbody td")) == ["Hoka Speedgoat 6", "Trail"]
+    expect ann.texts(css("tbody td"))
+      == ["Hoka Speedgoat 6", "Trail", "0", "Not compared yet", "No suggestion"]
   })
 }
 
@@ -100,5 +102,26 @@ test "a moderator corrects a model, but not to a blank, and then removes it"
     tab.click("Remove Nike Pegasus")
     tab.click("Remove")
     expect tab.is_visible("No models have been listed yet.")
+  })
+}
+
+test "the table says how each model runs, and the member's size in it" with scenarios, test_tabs {
+  play(() => {
+    tab = small_club().open_tab("/models")
+    expect tab.texts(css("tbody td")).chunks(5).map(cells => cells.join(" | ")) == [
+      "Adidas Boston | Road | 1 | Runs ½ small | Try 10",
+      "Altra Torin | Road | 1 | Runs ½ large for its group | No suggestion",
+      "Brooks Ghost | Road | 4 | Runs ½ large | You wear 9",
+      "Hoka Clifton | Road | 1 | Runs 1 large | Try 8½",
+      "Nike Pegasus | Road | 4 | Typical fit | Try 9½",
+      "On Cloud | Road | 0 | Not compared yet | No suggestion",
+      "Topo Phantom | Road | 1 | Runs ½ small for its group | No suggestion",
+    ]
+
+    tab.click("Hoka Clifton")
+    expect tab.texts(css(".answer strong")) == ["8½"]
+
+    office = signed_in("admin").open_tab("/models")
+    expect office.is_disabled("Remove Brooks Ghost") and not office.is_disabled("Remove On Cloud")
   })
 }

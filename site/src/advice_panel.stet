@@ -51,7 +51,7 @@ pub view AdvicePanel(shoe: Shoe, network: Network) {
 
 fn facts(shoe: Shoe) -> Text {
   basics = "{wording.category_label(shoe.model.details.category)} · {wording.runners(shoe.runners)}"
-  if shoe.standing is some(standing) { "{basics} · {wording.lean(standing.lean)}" } else { basics }
+  if shoe.standing is some(standing) { "{basics} · {wording.standing(standing)}" } else { basics }
 }
 
 table why_unconnected(has_pairs: Bool, is_linked: Bool) -> Str {

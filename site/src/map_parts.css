@@ -1,6 +1,6 @@
 .lane { fill: var(--muted-foreground) }
-.lane.runs-small { fill: #e8772e }
-.lane.runs-large { fill: #2f8fd6 }
+.lane.runs-small { fill: var(--runs-small) }
+.lane.runs-large { fill: var(--runs-large) }
 .heading { fill: var(--foreground); font-size: 14px; font-weight: 600 }
 .lane-label { fill: var(--foreground); font-size: 12px; font-weight: 700; letter-spacing: 0.06em; text-transform: uppercase }
 

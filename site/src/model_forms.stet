@@ -32,7 +32,7 @@ pub view NewModelDialog(on.close) {
 }
 
 // A moderator's buttons for one model.
-pub view ModelButtons(model: ListedModel) {
+pub view ModelButtons(model: ListedModel, is_worn: Bool) {
   live title = wording.title(model.details)
   live decision = calls.deciding_on(model)
   var is_correcting = false
@@ -43,6 +43,8 @@ pub view ModelButtons(model: ListedModel) {
   <button
     class="ghost icon small"
     aria-label="Remove {@title}"
+    disabled={is_worn}
+    title={if is_worn { "A model that has fits can't be removed." }}
     on.click={
       if await dialog.confirm("Remove the {@title}?", accept: "Remove", is_destructive: true) {
         await Server.models.remove(@decision.seen)

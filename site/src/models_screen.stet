@@ -2,21 +2,30 @@
 import fields
 import icons { Icon }
 import extra/data_table { DataTable }
+import ../../share/sizes { ShoeSize }
 import ../../src/account
-import ../../src/models { ListedModel }
+import ../../src/network { Shoe }
 import ./layout { Shell }
 import ./model_forms { ModelButtons, NewModelDialog }
 import ./wording
 
-data ModelRow { id: Text, title: Text, category: Text }
+// What the table sorts and searches by.
+data ModelRow { id: Text, title: Text, category: Text, lean: Int?, runners: Int, size: ShoeSize? }
 
 ModelRow is fields.Fields
 
-fn row_for(model: ListedModel) -> ModelRow {
+fn row_for(shoe: Shoe) -> ModelRow {
   ModelRow {
-    id: model.id,
-    title: wording.title(model.details),
-    category: wording.category_label(model.details.category),
+    id: shoe.model.id,
+    title: wording.title(shoe.model.details),
+    category: wording.category_label(shoe.model.details.category),
+    lean: shoe.standing?.lean,
+    runners: shoe.runners,
+    size: match shoe.advice {
+      :owned(size) => some(size)
+      :suggested(why) => why.size
+      :unconnected => none
+    },
   }
 }
 
@@ -24,6 +33,9 @@ fn columns_for(is_moderator: Bool) -> List<data_table.Column> {
   var columns: List<data_table.Column> = [
     data_table.column("title", "Model"),
     data_table.column("category", "Type", filter: true),
+    data_table.column("runners", "Runners", searchable: false),
+    data_table.column("lean", "How it runs", searchable: false),
+    data_table.column("size", "Your size", searchable: false),
   ]
 
   if is_moderator {
@@ -34,17 +46,18 @@ fn columns_for(is_moderator: Bool) -> List<data_table.Column> {
 }
 
 view ModelsScreen() at "/models" in Shell {
-  live listed = await Server.models.list()
+  live overview = await Server.network.overview()
   live is_moderator = await Server.account.is_moderator()
+  live shoes = @overview.shoes
   live columns = columns_for(@is_moderator)
-  live table =
-    data_table.table(@listed.map(row_for), row => row.id, @columns, default_sort: "title")
+  live table = data_table.table(@shoes.map(row_for), row => row.id, @columns, default_sort: "title")
   var is_adding = false
 
   <title>"Models"</title>
   <header>
     <hgroup>
-      <h1>"Models"</h1><p>"The club lists {@listed.size.with_noun("model", "models")}."</p>
+      <h1>"Models"</h1>
+      <p>"The club lists {@shoes.size.with_noun("model", "models")}."</p>
     </hgroup>
     if @is_moderator {
       <button class="primary" on.click={@is_adding = true}>
@@ -54,12 +67,35 @@ view ModelsScreen() at "/models" in Shell {
   </header>
   <DataTable table={@table} label="Models" empty="No models have been listed yet.">
     view cell(row, field) {
-      if field != "actions" {
-        {@table.cell_text(row, field)}
-      } else if @listed.first_where(it => it.id == row.id) is some(model) {
-        <ModelButtons model={model}/>
+      shoe = @shoes.first_where(it => it.model.id == row.id) else return
+      match field {
+        "title" => <a href="/?shoe={row.id}">{row.title}</a>
+        "lean" => <LeanCell shoe={shoe}/>
+        "size" => <SizeCell size={row.size} is_owned={shoe.advice is :owned(_)}/>
+        "actions" => <ModelButtons model={shoe.model} is_worn={shoe.runners > 0}/>
+        else => "{@table.cell_text(row, field)}"
       }
     }
   </DataTable>
   if @is_adding { <NewModelDialog on.close={@is_adding = false}/> }
+}
+
+view LeanCell(shoe: Shoe) {
+  if shoe.standing is some(standing) {
+    <span class="badge" class.runs-small={standing.lean > 0} class.runs-large={standing.lean < 0}>
+      {wording.standing(standing)}
+    </span>
+  } else {
+    <span class="muted">"Not compared yet"</span>
+  }
+}
+
+view SizeCell(size: ShoeSize?, is_owned: Bool) {
+  if size is none {
+    <span class="muted">"No suggestion"</span>
+  } else {
+    <span>
+      if is_owned { "You wear " } else { "Try " }<strong>{wording.size(size)}</strong>
+    </span>
+  }
 }

@@ -1,7 +1,7 @@
 // How the page words what the server sends.
 import ../../share/sizes { ShoeSize }
 import ../../src/models { Category, Details }
-import ../../src/network { Advice }
+import ../../src/network { Advice, Standing }
 
 pub fn title(model: Details) -> Text { "{model.brand} {model.name}" }
 
@@ -39,4 +39,8 @@ pub fn instruction(difference: Int) -> Text {
 pub fn lean(halves: Int) -> Text {
   if halves == 0 { return "Typical fit" }
   "Runs {sizes.text(halves)} {if halves > 0 { "small" } else { "large" }}"
+}
+
+pub fn standing(place: Standing) -> Text {
+  if place.group == 0 { lean(place.lean) } else { "{lean(place.lean)} for its group" }
 }
