@@ -7,6 +7,7 @@ The brief leaves these open. Each says what the app does today.
 - **What's the median of an even number of differences?** It's halfway between the middle two. If that's a quarter size, it's rounded toward no difference, so a link reads the same from either end.
 - **Which of several equally short chains is followed?** The one whose weakest link has the most runners behind it. If that's a tie too, the same reports always give the same chain.
 - **What happens to fits when a model is removed?** A model that anyone has a fit in can't be removed, since that would change their fits. A moderator can still correct its name.
+- **What can be done about made-up fits?** Anyone can join, and nobody can change another's fits. So a disabled account's fits are kept, but don't count until it's enabled again.
 
 ## Rules that always hold
 Who may see and do what:
@@ -22,7 +23,7 @@ Fits and links:
 
 - A member has at most one fit in a model, and it's always in a model that's listed.
 - No model is listed twice, whatever its capitals or spacing.
-- Two models are linked when, and only when, somebody has a fit in both.
+- Two models are linked when, and only when, a member who isn't disabled has a fit in both.
 - Each member counts once for any pair of models.
 - A link's difference is the median of those members' differences, in half sizes.
 

@@ -36,10 +36,13 @@ pub fn own_size(db: State, user: User, model_id: Str) -> ShoeSize {
 // What any member may know of everyone's fits. It has no sizes, and doesn't say who has worn what.
 pub data ClubFits { links: List<Link>, wearer_counts: Map<Text, Int> }
 
+// A disabled account's fits are left out. Nobody else may touch them, so that's how a moderator
+// deals with made-up reports.
 pub fn club_fits(db: State) -> ClubFits {
   var shelves = Map<Text, Shelf>(), wearer_counts = Map<Text, Int>()
   for row in db.fits.all() {
     (member_id, model_id) = row.key()
+    if db.disabled_since.has(member_id) { continue }
     if row.value().read(private_rows.read_as(member_id)) is some(size) {
       shelves.get_or_insert(member_id, Shelf())[model_id] = size
       wearer_counts.get_or_insert(model_id, 0) += 1

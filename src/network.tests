@@ -1,9 +1,10 @@
 import calls { Edit, Seen }
 import test_tabs { BrowserTab, css }
-import server/scenarios { TestClient, anonymous, becomes_true }
+import server/scenarios { TestClient, anonymous, becomes_true, wait }
 import ./account { signed_in }
 import ./club { model_id, runner, small_club }
 import ./main { play }
+import ./people { invited }
 
 // What a member is told about a model, as in "Ghost 9 > Pegasus 9½".
 pub fn advice_for(member: TestClient, name: Str) -> Text {
@@ -131,6 +132,20 @@ test "an open suggestion follows other members' reports" with scenarios, test_ta
     find(tab, "cloud")
     _ = runner("gus", [("Ghost", 24), ("Cloud", 26)])
     expect becomes_true(3s, () => answer(tab) == ["10", "Your suggested size"])
+  })
+}
+
+test "a disabled member's fits stop counting until they're enabled" with scenarios, test_tabs {
+  play(() => {
+    (tab, admin, (mal, mal_id)) = (small_club().open_tab("/"), signed_in("admin"), invited("mal"))
+    find(tab, "clifton")
+    mal.send(Server.fits.report(model_id(mal, "Ghost"), 10))
+    mal.send(Server.fits.report(model_id(mal, "Clifton"), 20))
+    for (is_disabled, size) in [(true, "8½"), (false, "14"), (true, "8½")] {
+      admin.send(Server.people.set_disabled(mal_id, is_disabled))
+      wait(3s)
+      expect answer(tab)[0] == size
+    }
   })
 }
 

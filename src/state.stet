@@ -47,6 +47,9 @@ pub type State {
   pub names: store.Table<Text, UserName> = store.Table(),
   pub models: store.Table<Text, Model, store.InMemory, ModelIndexes> = store.Table(),  // by id
   pub fits: store.Table<FitKey, Private<ShoeSize>, store.InMemory, FitIndexes> = store.Table(),
+
+  // By user id. The accounts know who is disabled too, but a query of these tables can't ask them.
+  pub disabled_since: store.Table<Text, Moment> = store.Table(),
 }
 
 pub State is store.Tables
@@ -72,7 +75,7 @@ pub State is saved_state.Stored {
   // This runs after every change, whichever mutation, job or sign-up made it. If a rule is broken,
   // nothing is saved.
   fn rules(before: State, after: State, edit tx: saved_state.Tx) {
-    State { names, models, fits } = after
+    State { names, models, fits, disabled_since } = after
 
     only_own_name = names.all_changes(before.names, (member_id, _, _) => member_id == tx.user_id)
     tx.guard_rule(
@@ -93,6 +96,13 @@ pub State is saved_state.Stored {
 
     kept_fits = tx.keeps_rule("members can change only their own fits", only_own_fits)
     proved require kept_fits
+
+    same_are_disabled = disabled_since.all_changes(before.disabled_since, (_, _, _) => false)
+    kept_disabled = tx.keeps_rule(
+      "only a moderator decides whose fits count",
+      same_are_disabled or tx.role >= Role.moderator.rank(),
+    )
+    proved require kept_disabled
   }
 
   fn invariants(before: State, after: State, edit checks: saved_state.Checks) {

@@ -42,3 +42,9 @@ test "a fit is always in a model that's listed" {
   expect not is_allowed("ann", current => current.fits.put(("ann", "unlisted"), Private("ann", 18)))
   expect not is_allowed("mo", Role.admin.rank(), current => current.models.remove("glycerin"))
 }
+
+test "only a moderator decides whose fits count" {
+  role = each(Role.member, Role.moderator)
+  may = is_allowed("bo", role.rank(), current => current.disabled_since.put("ann", Moment.epoch()))
+  expect may == (role is :moderator)
+}

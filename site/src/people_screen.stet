@@ -10,7 +10,12 @@ view PeopleScreen() at "/people" in Shell {
   live is_admin = await Server.account.is_admin()
 
   <title>"People"</title>
-  <h1>"People"</h1>
+  <hgroup>
+    <h1>"People"</h1>
+    <p>
+      "Someone who is disabled can't sign in, and their fits don't count until they're enabled again."
+    </p>
+  </hgroup>
   <ul class="list">
     for person in @everyone { <PersonRow person={person} is_admin={@is_admin}/> }
   </ul>
