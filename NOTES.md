@@ -36,3 +36,5 @@ Suggestions:
 - Nobody is suggested a size that doesn't exist, or a size for a model that they've reported on.
 
 ## Other rules
+- A member can ask for a model that isn't listed, and have up to ten requests at a time. Only they and the moderators see a request.
+- Listing a model clears every request for it. A declined request stays until its asker removes it.

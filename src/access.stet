@@ -1,14 +1,16 @@
 // Who may see and do what. Queries and mutations get their rows from these functions, and don't
 // test the user themselves.
 import calls
-import server/backend { User }
+import server/backend { Staff, User }
 import server/private_rows
 import ../share/sizes { ShoeSize }
 import ./links { Link, Shelf }
 import ./roles { Role }
-import ./state { Model, State }
+import ./state { Model, Request, State }
 
 pub fn is_moderator(user: User) -> Bool { user.role >= Role.moderator.rank() }
+
+// ## Models
 
 // Every member may see every model. They're given by id.
 pub fn models(db: State) -> Map<Text, Model> { db.models.all().to_map() }
@@ -16,6 +18,8 @@ pub fn models(db: State) -> Map<Text, Model> { db.models.all().to_map() }
 pub fn model(db: State, id: Str) -> Model {
   db.models.get(id) else fail calls.not_found("That model is no longer listed.")
 }
+
+// ## Fits
 
 pub fn has_fits(db: State, model_id: Str) -> Bool { db.fits.count_by(it => it.model, model_id) > 0 }
 
@@ -50,4 +54,26 @@ pub fn club_fits(db: State) -> ClubFits {
   }
 
   ClubFits { links: links.between_models(shelves.values()), wearer_counts }
+}
+
+// ## Requests
+
+const request_is_gone = "That request has already been answered or withdrawn."
+
+pub fn own_requests(db: State, user: User) -> Map<Text, Request> {
+  db.requests.all_with_key(it => it.asker, user.id).to_map()
+}
+
+pub fn own_request(db: State, user: User, id: Str) -> Request {
+  if db.requests.get(id) is some(request) and request.asker_id == user.id { return request }
+  fail calls.not_found(request_is_gone)
+}
+
+pub fn waiting_requests(db: State, _moderator: Staff) -> Map<Text, Request> {
+  db.requests.all().to_map().filter((_, request) => not request.is_declined)
+}
+
+pub fn waiting_request(db: State, _moderator: Staff, id: Str) -> Request {
+  if db.requests.get(id) is some(request) and not request.is_declined { return request }
+  fail calls.not_found(request_is_gone)
 }

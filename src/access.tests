@@ -6,6 +6,7 @@ import ./account { joined, signed_in }
 import ./main { play }
 import ./models { list_model }
 import ./people { invited }
+import ./requests { ask_for }
 import ./club { model_id, runner }
 import ./fits
 
@@ -83,10 +84,15 @@ fn set_up_users(name: Str) -> Customer {
   version = admin.send(Server.models.list()).size
   user.send(Server.fits.report(list_model(admin, "Brooks Ghost {version}"), 19))
   try_a_pair(user, list_model(admin, "Hoka Clifton {version}"))
+  _ = ask_for(user, "Nike {name}")
   Customer {
     people: [user],
     staff: [copy admin, copy clerk],  // They may see every user's data.
-    staff_only: ["/_calls/people/*", "/_calls/models/* except /_calls/models/list"],
+    staff_only: [
+      "/_calls/people/*",
+      "/_calls/models/* except /_calls/models/list",
+      "/_calls/requests/* except /_calls/requests/mine /_calls/requests/ask /_calls/requests/withdraw",
+    ],
     refused: [(signed_out, "/_calls/account/my_name"), (clerk, only_for_admins)],
     leavers: [(leaver, admin.new_call(Server.people.set_disabled(leaver_id, true)))],
   }

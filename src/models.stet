@@ -7,16 +7,17 @@ import ./state { Brand, Model, ModelName, State }
 
 pub type Category = state.Category
 
-// What a moderator types about a model.
+// What someone types about a model.
 pub data Details { brand: Brand, name: ModelName, category: Category = :road }
 
 pub data ListedModel { key id: Text, details: Details }
 
+pub fn details_of(model: Model) -> Details {
+  Details { brand: model.brand, name: model.name, category: model.category }
+}
+
 pub fn listed(id: Str, model: Model) -> ListedModel {
-  ListedModel {
-    id,
-    details: Details { brand: model.brand, name: model.name, category: model.category },
-  }
+  ListedModel { id, details: details_of(model) }
 }
 
 export query list(_: User, db: State) -> List<ListedModel> {
@@ -25,17 +26,15 @@ export query list(_: User, db: State) -> List<ListedModel> {
 
 // Returns the new model's id.
 export mutation add(_: Staff, edit db: State, edit tx: Tx, details: Details) -> Text {
-  (id, model) = (tx.new_id(), tidied(details))
-  check_title_is_free(db, id, model)
-  db.models.insert(id, model)
+  id = tx.new_id()
+  save(edit db, id, tidied(details))
   id
 }
 
 export mutation correct(_: Staff, edit db: State, id: Text, change: Edit<Details>) -> Details {
-  model = tidied(change.over(listed(id, access.model(db, id)).details))
-  check_title_is_free(db, id, model)
-  db.models.put(id, model)
-  listed(id, model).details
+  model = tidied(change.over(details_of(access.model(db, id))))
+  save(edit db, id, model)
+  details_of(model)
 }
 
 export mutation remove(_: Staff, edit db: State, seen: Seen<ListedModel>) {
@@ -48,14 +47,23 @@ export mutation remove(_: Staff, edit db: State, seen: Seen<ListedModel>) {
   db.models.remove(id)
 }
 
-fn check_title_is_free(db: State, id: Str, model: Model) {
+// Saving a model answers every request for it.
+pub fn save(edit db: State, id: Str, model: Model) {
+  check_title_is_free(db, model, own_id: id)
+  db.models.put(id, model)
+  for request_id in db.requests.all_with_key(it => it.title, model.title_key()).keys() {
+    db.requests.remove(request_id)
+  }
+}
+
+pub fn check_title_is_free(db: State, model: Model, own_id: Str? = none) {
   (other_id, other) = db.models.find(it => it.title, model.title_key()) else return
-  if other_id != id {
+  if own_id != other_id {
     fail calls.invalid("The {other.brand} {other.name} is already listed.", field: "name")
   }
 }
 
-fn tidied(details: Details) -> Model {
+pub fn tidied(details: Details) -> Model {
   Model {
     brand: single_spaced(details.brand),
     name: single_spaced(details.name),

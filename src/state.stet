@@ -42,11 +42,24 @@ pub FitIndexes is store.Indexes<FitKey, Private<ShoeSize>> {
   fn add_keys(edit self, key: FitKey, _fit: Private<ShoeSize>) { @model.add(key.1) }
 }
 
+// A member's request for a model to be listed.
+pub data Request { asker_id: Text, model: Model, is_declined: Bool = false }
+
+pub data RequestIndexes { asker: store.Index<Text>, title: store.Index<Text> }
+
+pub RequestIndexes is store.Indexes<Text, Request> {
+  fn add_keys(edit self, _id: Text, request: Request) {
+    @asker.add(request.asker_id)
+    @title.add(request.model.title_key())
+  }
+}
+
 pub type State {
   // By user id. Show these to others, and not email addresses.
   pub names: store.Table<Text, UserName> = store.Table(),
   pub models: store.Table<Text, Model, store.InMemory, ModelIndexes> = store.Table(),  // by id
   pub fits: store.Table<FitKey, Private<ShoeSize>, store.InMemory, FitIndexes> = store.Table(),
+  pub requests: store.Table<Text, Request, store.InMemory, RequestIndexes> = store.Table(),
 
   // By user id. The accounts know who is disabled too, but a query of these tables can't ask them.
   pub disabled_since: store.Table<Text, Moment> = store.Table(),
@@ -75,18 +88,16 @@ pub State is saved_state.Stored {
   // This runs after every change, whichever mutation, job or sign-up made it. If a rule is broken,
   // nothing is saved.
   fn rules(before: State, after: State, edit tx: saved_state.Tx) {
-    State { names, models, fits, disabled_since } = after
+    State { names, models, fits, requests, disabled_since } = after
+    is_moderator = tx.role >= Role.moderator.rank()
 
     only_own_name = names.all_changes(before.names, (member_id, _, _) => member_id == tx.user_id)
-    tx.guard_rule(
-      "only a moderator can set someone else's name",
-      only_own_name or tx.role >= Role.moderator.rank(),
-    )
+    tx.guard_rule("only a moderator can set someone else's name", only_own_name or is_moderator)
 
     models_are_unchanged = models.all_changes(before.models, (_, _, _) => false)
     kept_models = tx.keeps_rule(
       "only a moderator can list, correct or remove a model",
-      models_are_unchanged or tx.role >= Role.moderator.rank(),
+      models_are_unchanged or is_moderator,
     )
     proved require kept_models
 
@@ -98,11 +109,18 @@ pub State is saved_state.Stored {
     proved require kept_fits
 
     same_are_disabled = disabled_since.all_changes(before.disabled_since, (_, _, _) => false)
-    kept_disabled = tx.keeps_rule(
-      "only a moderator decides whose fits count",
-      same_are_disabled or tx.role >= Role.moderator.rank(),
-    )
+    kept_disabled =
+      tx.keeps_rule("only a moderator decides whose fits count", same_are_disabled or is_moderator)
     proved require kept_disabled
+
+    asks_as_self =
+      requests.all_new_values(before.requests, it => it.asker_id, id => id == tx.user_id)
+    only_own_requests = requests.all_old_rows(before.requests, it => it.asker_id == tx.user_id)
+    kept_requests = tx.keeps_rule(
+      "a request is in its asker's name, and only they or a moderator can change it",
+      asks_as_self and (only_own_requests or is_moderator),
+    )
+    proved require kept_requests
   }
 
   fn invariants(before: State, after: State, edit checks: saved_state.Checks) {

@@ -4,12 +4,13 @@
 fn road_shoe(name: ModelName) -> Model { Model { brand: "Brooks", name, category: :road } }
 
 // Returns whether the rules let `user_id` make this edit, in a club that lists two models. Ann has
-// a fit in the Glycerin.
+// a fit in the Glycerin, and has asked for the Launch.
 fn is_allowed(user_id: Str, role: Int = 0, make_edit: fn(edit State)) -> Bool {
   var before = State {}
   before.models.insert("ghost", road_shoe("Ghost"))
   before.models.insert("glycerin", road_shoe("Glycerin"))
   before.fits.insert(("ann", "glycerin"), Private("ann", 18))
+  before.requests.insert("launch", Request { asker_id: "ann", model: road_shoe("Launch") })
   var after = copy before, tx = saved_state.fake_tx(user_id, Moment.epoch(), role)
   make_edit(edit after)
   saved_state.run_rules(before, after, edit tx)
@@ -47,4 +48,12 @@ test "only a moderator decides whose fits count" {
   role = each(Role.member, Role.moderator)
   may = is_allowed("bo", role.rank(), current => current.disabled_since.put("ann", Moment.epoch()))
   expect may == (role is :moderator)
+}
+
+test "a request is in its asker's name, and only they or a moderator can change it" {
+  (user, role) = (each("ann", "bo"), each(Role.member, Role.moderator))
+  for_ann = Request { asker_id: "ann", model: road_shoe("Trace") }
+  may_add = is_allowed(user, role.rank(), current => current.requests.put("new", for_ann))
+  may_remove = is_allowed(user, role.rank(), current => current.requests.remove("launch"))
+  expect may_add == (user == "ann") and may_remove == (user == "ann" or role is :moderator)
 }

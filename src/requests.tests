@@ -1,0 +1,49 @@
+import server/scenarios { TestClient }
+import ./account { joined, signed_in }
+import ./main { play }
+import ./models { list_model, road_shoe }
+
+// Returns the request's id.
+pub fn ask_for(member: TestClient, title: Str) -> Text {
+  member.send(Server.requests.ask(road_shoe(title)))
+  copy (member.send(Server.requests.mine()).last() else panic("it wasn't saved")).id
+}
+
+test "listing a model answers everyone who asked for it" with scenarios {
+  play(() => {
+    (ann, bo, admin) = (joined("ann"), joined("bo"), signed_in("admin"))
+    (first, second) = (ask_for(ann, "Hoka Mach"), ask_for(bo, "HOKA mach"))
+    _ = ask_for(bo, "Nike Vomero")
+    admin.send(Server.requests.accept(first))
+    expect ann.send(Server.models.list()).map(model => model.details) == [road_shoe("Hoka Mach")]
+    expect admin.send(Server.requests.accept(second)) fails e
+      and e.message == "That request has already been answered or withdrawn."
+    expect bo.send(Server.requests.mine()).size == 1
+    _ = list_model(admin, "Nike Vomero")
+    expect admin.send(Server.requests.waiting()).is_empty()
+  })
+}
+
+test "only a moderator answers a request, and only its asker withdraws it" with scenarios {
+  play(() => {
+    (ann, bo, admin) = (joined("ann"), joined("bo"), signed_in("admin"))
+    id = ask_for(ann, "Hoka Mach")
+    expect ann.send(Server.requests.accept(id)) fails e and e.kind is :forbidden
+    expect bo.send(Server.requests.decline(id)) fails e and e.kind is :forbidden
+    expect bo.send(Server.requests.waiting()) fails e and e.kind is :forbidden
+    expect bo.send(Server.requests.withdraw(id)) fails e and e.kind is :not_found
+    admin.send(Server.requests.decline(id))
+    expect admin.send(Server.requests.accept(id)) fails e and e.kind is :not_found
+    ann.send(Server.requests.withdraw(id))
+  })
+}
+
+test "nobody asks for what's listed, asks twice, or has more than ten requests" with scenarios {
+  play(() => {
+    (ann, _) = (joined("ann"), list_model(signed_in("admin"), "Nike Vomero"))
+    expect ask_for(ann, "nike vomero") fails e and e.message == "The Nike Vomero is already listed."
+    for version in 1..=10 { _ = ask_for(ann, "Hoka Mach {version}") }
+    expect ask_for(ann, "Hoka Mach 1") fails e and e.message.contains("already asked")
+    expect ask_for(ann, "Hoka Mach 11") fails e and e.message.contains("10 requests at a time")
+  })
+}
