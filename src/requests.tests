@@ -1,3 +1,4 @@
+import test_tabs { css, wait }
 import server/scenarios { TestClient }
 import ./account { joined, signed_in }
 import ./main { play }
@@ -45,5 +46,31 @@ test "nobody asks for what's listed, asks twice, or has more than ten requests" 
     for version in 1..=10 { _ = ask_for(ann, "Hoka Mach {version}") }
     expect ask_for(ann, "Hoka Mach 1") fails e and e.message.contains("already asked")
     expect ask_for(ann, "Hoka Mach 11") fails e and e.message.contains("10 requests at a time")
+  })
+}
+
+test "a member asks for two models, and sees one listed and one declined"
+    with scenarios, test_tabs {
+  play(() => {
+    (ann, office) = (joined("ann").open_tab("/models"), signed_in("admin").open_tab("/models"))
+    for name in ["Mach", "Slipper"] {
+      ann.click("Ask for a model")
+      ann.type("Brand", "Hoka")
+      ann.type("Model and version", name)
+      ann.click("Ask the moderators")
+    }
+
+    wait(3s)
+    expect office.has_text(css(".waiting-count"), "2")
+    expect office.texts(css(".requests small")) == ["Road · from ann", "Road · from ann"]
+    office.click("List Hoka Mach")
+    office.click("Decline Hoka Slipper")
+    expect office.count(css(".waiting-count")) == 0
+
+    wait(3s)
+    expect ann.texts(css("tbody a")) == ["Hoka Mach"]
+    expect ann.texts(css(".requests small")) == ["Declined by a moderator"]
+    ann.click("Remove the request for Hoka Slipper")
+    expect not ann.is_visible("You asked for")
   })
 }

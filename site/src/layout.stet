@@ -5,6 +5,7 @@ import router
 import widgets/dialog
 import widgets/toasts
 import ../../src/account
+import ./request_lists { WaitingCount }
 import ./sign_in { SignInAgain }
 
 // Goes around every screen.
@@ -37,7 +38,10 @@ pub view Shell(children: view()) in Layout {
         <a href="/my-shoes" aria-current={current_if("my-shoes")}>
           <Icon name={icons.archive}/>"My shoes"
         </a>
-        <a href="/models" aria-current={current_if("models")}><Icon name={icons.list}/>"Models"</a>
+        <a href="/models" aria-current={current_if("models")}>
+          <Icon name={icons.list}/>"Models"
+          if @is_moderator { <WaitingCount/> }
+        </a>
         if @is_moderator {
           <a href="/people" aria-current={current_if("people")}>
             <Icon name={icons.users}/>"People"

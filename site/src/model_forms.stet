@@ -7,25 +7,35 @@ import widgets/toasts
 import ../../src/models { Category, Details, ListedModel }
 import ./layout { Field }
 import ./wording
+import ../../src/requests
 
-pub view NewModelDialog(on.close) {
+// A moderator lists the model, and anyone else asks for it.
+pub view NewModelDialog(is_moderator: Bool, on.close) {
   var draft = Draft<Details>.blank()
 
   <dialog.Dialog aria-label="New model" on.close={on.close()}>
-    <h2>"List a model"</h2>
+    <h2>
+      if is_moderator { "List a model" } else { "Ask for a model" }
+    </h2>
     <form
       edits={edit @draft}
       key="new"
       on.submit={
-        _ = await Server.models.add(form)
-        toasts.show("It's listed, and members can report their size in it.", kind: :success)
+        if is_moderator {
+          _ = await Server.models.add(form)
+          toasts.show("It's listed, and members can report their size in it.", kind: :success)
+        } else {
+          await Server.requests.ask(form)
+        }
         on.close()
       }
     >
       <ModelFields model={edit @draft}/>
       <footer>
         <button type="button" on.click={on.close()}>"Cancel"</button>
-        <button class="primary">"List it"</button>
+        <button class="primary">
+          if is_moderator { "List it" } else { "Ask the moderators" }
+        </button>
       </footer>
     </form>
   </dialog.Dialog>

@@ -7,6 +7,7 @@ import ../../src/account
 import ../../src/network { Shoe }
 import ./layout { Shell }
 import ./model_forms { ModelButtons, NewModelDialog }
+import ./request_lists { OwnRequests, WaitingRequests }
 import ./wording
 
 // What the table sorts and searches by.
@@ -59,12 +60,13 @@ view ModelsScreen() at "/models" in Shell {
       <h1>"Models"</h1>
       <p>"The club lists {@shoes.size.with_noun("model", "models")}."</p>
     </hgroup>
-    if @is_moderator {
-      <button class="primary" on.click={@is_adding = true}>
-        <Icon name={icons.plus}/>"List a model"
-      </button>
-    }
+    <button class="primary" on.click={@is_adding = true}>
+      <Icon name={icons.plus}/>
+      if @is_moderator { "List a model" } else { "Ask for a model" }
+    </button>
   </header>
+  if @is_moderator { <WaitingRequests/> }
+  <OwnRequests/>
   <DataTable table={@table} label="Models" empty="No models have been listed yet.">
     view cell(row, field) {
       shoe = @shoes.first_where(it => it.model.id == row.id) else return
@@ -77,7 +79,9 @@ view ModelsScreen() at "/models" in Shell {
       }
     }
   </DataTable>
-  if @is_adding { <NewModelDialog on.close={@is_adding = false}/> }
+  if @is_adding {
+    <NewModelDialog is_moderator={@is_moderator} on.close={@is_adding = false}/>
+  }
 }
 
 view LeanCell(shoe: Shoe) {

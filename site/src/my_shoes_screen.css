@@ -1,3 +1,5 @@
+.adding { display: grid; gap: 0.5rem }
+
 .shelf {
   display: grid;
   grid-template-columns: repeat(auto-fill, minmax(min(20rem, 100%), 1fr));

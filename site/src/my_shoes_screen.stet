@@ -26,10 +26,13 @@ view MyShoesScreen() at "/my-shoes" in Shell {
       </p>
     </hgroup>
   </header>
-  <label class="short-form">
-    "Add a pair"
+  <div class="short-form adding">
+    <h2>"Add a pair"</h2>
     <ModelSearch label="Add a pair" models={@unreported} on.pick={@adding = value}/>
-  </label>
+    <small class="muted">
+      "Can't find it? Ask for it on the "<a href="/models">"list of models"</a>"."
+    </small>
+  </div>
   if @my_fits.is_empty() {
     <p class="empty">"Add a pair that fits you, and your suggestions will start from it."</p>
   }
