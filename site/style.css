@@ -8,6 +8,9 @@
 .account-link { text-decoration: none }
 .short-form { max-width: 28rem }
 
+/* One that's opened from a table would otherwise be aligned as its cell is. */
+dialog { text-align: start }
+
 .sign-in { width: 100%; max-width: 24rem; margin-inline: auto }
 .signed-out { visibility: hidden }
 .sign-in-again { width: 26rem; border: 0; background: none; box-shadow: none }

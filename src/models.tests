@@ -93,13 +93,15 @@ test "a moderator corrects a model, but not to a blank, and then removes it"
     admin = signed_in("admin")
     _ = list_model(admin, "Nike Pegasis")
     tab = admin.open_tab("/models")
-    tab.click("Correct Nike Pegasis")
+    tab.click("Change Nike Pegasis")
+    tab.click("Correct it")
     tab.type("Model and version", " ")
     tab.click("Save")
     expect tab.is_visible("Enter a model of up to 50 characters.")
     tab.type("Model and version", "Pegasus")
     tab.click("Save")
-    tab.click("Remove Nike Pegasus")
+    tab.click("Change Nike Pegasus")
+    tab.click("Remove it")
     tab.click("Remove")
     expect tab.is_visible("No models have been listed yet.")
   })
@@ -122,6 +124,7 @@ test "the table says how each model runs, and the member's size in it" with scen
     expect tab.texts(css(".answer strong")) == ["8½"]
 
     office = signed_in("admin").open_tab("/models")
-    expect office.is_disabled("Remove Brooks Ghost") and not office.is_disabled("Remove On Cloud")
+    office.click("Change Brooks Ghost")
+    expect office.is_disabled("It has fits, so it can't be removed")
   })
 }

@@ -34,6 +34,7 @@ pub view ChangeFitDialog(fit: Fit, on.close) {
 
   <dialog.Dialog aria-label="Change your size" on.close={on.close()}>
     <h2>{wording.title(fit.model.details)}</h2>
+    <p class="muted">"You've reported size {wording.size(fit.size)}."</p>
     <form
       edits={edit @draft}
       key={fit.model.id}

@@ -3,6 +3,7 @@ import calls
 import editing { Draft }
 import icons { Icon }
 import widgets/dialog
+import widgets/menus { Menu, MenuItem }
 import widgets/toasts
 import ../../src/models { Category, Details, ListedModel }
 import ./layout { Field }
@@ -41,28 +42,27 @@ pub view NewModelDialog(is_moderator: Bool, on.close) {
   </dialog.Dialog>
 }
 
-// A moderator's buttons for one model.
-pub view ModelButtons(model: ListedModel, is_worn: Bool) {
+// A moderator's menu for one model.
+pub view ModelMenu(model: ListedModel, is_worn: Bool) {
   live title = wording.title(model.details)
   live decision = calls.deciding_on(model)
   var is_correcting = false
 
-  <button class="ghost icon small" aria-label="Correct {@title}" on.click={@is_correcting = true}>
-    <Icon name={icons.pencil}/>
-  </button>
-  <button
-    class="ghost icon small"
-    aria-label="Remove {@title}"
-    disabled={is_worn}
-    title={if is_worn { "A model that has fits can't be removed." }}
-    on.click={
-      if await dialog.confirm("Remove the {@title}?", accept: "Remove", is_destructive: true) {
-        await Server.models.remove(@decision.seen)
-      }
+  action remove() {
+    skip if running
+
+    if await dialog.confirm("Remove the {@title}?", accept: "Remove", is_destructive: true) {
+      await Server.models.remove(@decision.seen)
     }
-  >
-    <Icon name={icons.trash_2}/>
-  </button>
+  }
+
+  <Menu class="ghost icon small" aria-label="Change {@title}">
+    view label() { <Icon name={icons.ellipsis}/> }
+    <MenuItem on.click={@is_correcting = true}>"Correct it"</MenuItem>
+    <MenuItem disabled={is_worn} on.click={remove()}>
+      if is_worn { "It has fits, so it can't be removed" } else { "Remove it" }
+    </MenuItem>
+  </Menu>
   if @is_correcting {
     <CorrectionDialog model={model} on.close={@is_correcting = false}/>
   }

@@ -6,7 +6,7 @@ import ../../share/sizes { ShoeSize }
 import ../../src/account
 import ../../src/network { Shoe }
 import ./layout { Shell }
-import ./model_forms { ModelButtons, NewModelDialog }
+import ./model_forms { ModelMenu, NewModelDialog }
 import ./request_lists { OwnRequests, WaitingRequests }
 import ./wording
 
@@ -74,7 +74,7 @@ view ModelsScreen() at "/models" in Shell {
         "title" => <a href="/?shoe={row.id}">{row.title}</a>
         "lean" => <LeanCell shoe={shoe}/>
         "size" => <SizeCell size={row.size} is_owned={shoe.advice is :owned(_)}/>
-        "actions" => <ModelButtons model={shoe.model} is_worn={shoe.runners > 0}/>
+        "actions" => <ModelMenu model={shoe.model} is_worn={shoe.runners > 0}/>
         else => "{@table.cell_text(row, field)}"
       }
     }
