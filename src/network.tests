@@ -4,6 +4,7 @@ import server/scenarios { TestClient, anonymous, becomes_true, wait }
 import ./account { signed_in }
 import ./club { model_id, runner, small_club }
 import ./main { play }
+import ./models { list_model }
 import ./people { invited }
 
 // What a member is told about a model, as in "Ghost 9 > Pegasus 9½".
@@ -79,8 +80,11 @@ test "a member picks a shoe, and reads their size and each step to it" with scen
     expect tab.texts(css(".facts")) == ["Road · 1 runner · Runs 1 large"]
     expect tab.texts(css(".stop span")) == ["Brooks Ghost", "Nike Pegasus", "Hoka Clifton"]
     expect tab.texts(css(".stop b")) == ["9", "9½", "8½"]
-    expect tab.texts(css(".comparison > *"))
-      == ["Go up ½, from 3 runners", "The median of +½ (2), +2 (1)", "Go down 1, from 1 runner"]
+    expect tab.texts(css(".comparison > *")) == [
+      "Go up ½, from 3 runners",
+      "The median of +½ (2 runners), +2 (1 runner)",
+      "Go down 1, from 1 runner",
+    ]
     expect tab.has_text(css(".advice"), "just one runner")
 
     find(tab, "pegasus")
@@ -225,5 +229,15 @@ test "picking a model on the map lights its chain, and pointing at one lights it
 
     tab.click("Close")
     expect tab.count(css(".faded")) == 0 and answer(tab).is_empty()
+  })
+}
+
+test "a new club's map is empty until a model is listed" with scenarios, test_tabs {
+  play(() => {
+    admin = signed_in("admin")
+    tab = admin.open_tab("/")
+    expect tab.is_visible("The club's map will grow here")
+    _ = list_model(admin, "Brooks Ghost")
+    expect becomes_true(3s, () => tab.texts(css(".bib .size")) == ["?"])
   })
 }

@@ -32,3 +32,5 @@ h2 { margin: 0; overflow-wrap: anywhere }
   padding-inline-start: calc(2.25rem - 1.5px);
   border-inline-start: 3px solid var(--primary);
 }
+
+.comparison > * { margin: 0 }

@@ -111,7 +111,9 @@ view Comparison(step: Step) {
       ", from {wording.runners(runners_behind(step))}"
     </p>
     if step.votes.size > 1 {
-      spread = step.votes.map(vote => "{wording.signed(vote.difference)} ({vote.runners})")
+      spread = step.votes.map(
+        vote => "{wording.signed(vote.difference)} ({wording.runners(vote.runners)})"
+      )
       <small class="muted">"The median of {spread.join(", ")}"</small>
     }
   </div>

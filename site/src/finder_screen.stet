@@ -1,4 +1,5 @@
 // The first screen, where a member picks a shoe and gets their size in it.
+import icons { Icon }
 import router
 import ../../src/network { Shoe }
 import ./advice_panel { AdvicePanel }
@@ -29,7 +30,13 @@ view FinderScreen(shoe: Text = "") at "/" in Shell {
         <Introduction shoes={@overview.shoes}/>
       }
     </div>
-    if not @overview.shoes.is_empty() {
+    if @overview.shoes.is_empty() {
+      <div class="empty blank-map">
+        <Icon name={icons.waypoints}/>
+        <h2>"The club's map will grow here"</h2>
+        <p>"Each time that someone has worn two models, a link shows how their sizes differ."</p>
+      </div>
+    } else {
       <ShoeMap network={@overview} picked_id={shoe} on.pick={pick(value)}/>
     }
   </div>
@@ -37,6 +44,7 @@ view FinderScreen(shoe: Text = "") at "/" in Shell {
 
 fn pick(id: Str) {
   router.step("/?shoe={id}")
+  Window.scroll("finder-panel", 0, 0)
   Window.scroll_into_view("finder-panel")
 }
 

@@ -141,6 +141,8 @@ pub view Legend(is_thinned: Bool) {
     <li><span class="swatch owned"></span>"Your pairs"</li>
     <li><span class="swatch"></span>"Suggested for you"</li>
     <li><span class="swatch stroke"></span>"A size difference, thicker with more runners"</li>
-    if is_thinned { <li>"Only each model's strongest links are drawn."</li> }
+    if is_thinned {
+      <li>"Only each model's strongest links are drawn. Point at one to see the rest."</li>
+    }
   </ul>
 }
