@@ -3,16 +3,15 @@ import server/access_test { Customer }
 import server/scenarios { TestClient, anonymous }
 import server/two_worlds
 import ./account { joined, signed_in }
+import ./club { runner }
+import ./fits
 import ./main { play }
 import ./models { list_model }
 import ./people { invited }
 import ./requests { ask_for }
-import ./club { model_id, runner }
-import ./fits
 
-// This fails if a user can see or change what's another's, or use what's only for staff. It finds
-// each export by itself, so keep it when you replace the example. If the app is meant to share
-// something, list that here.
+// This fails if a user can see or change what's another's, or use what's only for moderators. It
+// finds each export by itself, and the list has what the whole club is meant to share.
 test "each route keeps users apart" with scenarios {
   set_time_limit(5m)
   access_test.run(play, set_up_users, [
@@ -25,9 +24,8 @@ test "each route keeps users apart" with scenarios {
 }
 
 // The test above lets a `:shared` route send anything. This one plays a scene twice, changing only
-// a secret, and fails if any route then sends an outsider something different. Copy it for each
-// thing that your app hides, such as a private title or a bid.
-test "only staff can tell what a member's email address is" with scenarios {
+// a secret, and fails if any route then sends an outsider something different.
+test "only moderators can tell what a member's email address is" with scenarios {
   set_time_limit(5m)
   two_worlds.run(play, worlds => {
     (admin, (bo, _)) = (signed_in("admin"), invited("bo"))
@@ -62,6 +60,7 @@ test "nobody can tell a member's sizes, or whose a difference is" with scenarios
         cy.post_call(Server.fits.report(pegasus, 27))
       },
     )
+    _ = admin.post_call(Server.models.remove(Seen.of(admin.send(Server.models.list())[0])))
     for outsider in [bo, admin] { try_a_pair(outsider, pegasus) }
   })
 }
@@ -87,7 +86,7 @@ fn set_up_users(name: Str) -> Customer {
   _ = ask_for(user, "Nike {name}")
   Customer {
     people: [user],
-    staff: [copy admin, copy clerk],  // They may see every user's data.
+    staff: [copy admin, copy clerk],  // That they can't see fits is tested above.
     staff_only: [
       "/_calls/people/*",
       "/_calls/models/* except /_calls/models/list",
