@@ -120,6 +120,8 @@ test "the table says how each model runs, and the member's size in it" with scen
       "Topo Phantom | Road | 1 | Runs ½ small for its group | No suggestion",
     ]
 
+    tab.click(css("th button", text: "How it runs"))
+    expect tab.texts(css("tbody a"))[0] == "Hoka Clifton"
     tab.click("Hoka Clifton")
     expect tab.texts(css(".answer strong")) == ["8½"]
 

@@ -170,10 +170,11 @@ test "the shortest chain is followed, with a warning, though the rest disagree"
   play(() => {
     ann = small_club()
     _ = runner("gus", [("Pegasus", 20), ("Clifton", 18)])
-    _ = runner("hal", [("Ghost", 20), ("Clifton", 22)])
+    (odd_size, suggested, hint) = each((22, "10", "a smaller size"), (16, "7", "a bigger size"))
+    _ = runner("hal", [("Ghost", 20), ("Clifton", odd_size)])
     tab = ann.open_tab("/")
     find(tab, "clifton")
-    expect answer(tab)[0] == "10" and tab.has_text(css(".advice"), "point to a smaller size")
+    expect answer(tab)[0] == suggested and tab.has_text(css(".advice"), hint)
   })
 }
 
@@ -209,9 +210,31 @@ test "each model is drawn in the lane that says how it runs" with scenarios, tes
   })
 }
 
-fn height_of(tab: BrowserTab, name: Str) -> Int {
+// Where a model's bib is, as "x y".
+fn place_of(tab: BrowserTab, name: Str) -> Text {
   transform = tab.attribute(css("g:has(> .bib[aria-label*={name}])"), "transform") else ""
-  (transform.cut(' ').1 else "").replace(")", "").to_int() else panic("it isn't placed")
+  transform.replace("translate(", "").replace(")", "")
+}
+
+fn height_of(tab: BrowserTab, name: Str) -> Int {
+  place = place_of(tab, name)
+  place.cut(' ').1?.to_int() else panic("it isn't placed")
+}
+
+test "each line joins its two models, and is thicker with more runners" with scenarios, test_tabs {
+  play(() => {
+    tab = small_club().open_tab("/")
+    for (from, to, width) in [
+      ("Ghost", "Pegasus", "3.5"),
+      ("Clifton", "Pegasus", "1.5"),
+      ("Pegasus", "Boston", "1.5"),
+      ("Clifton", "Boston", "1.5"),
+      ("Torin", "Phantom", "1.5"),
+    ] {
+      line = css(".line[d^='M {place_of(tab, from)} '][d$=' {place_of(tab, to)}']")
+      expect tab.attribute(line, "stroke-width") == width
+    }
+  })
 }
 
 test "picking a model on the map lights its chain, and pointing at one lights its links"

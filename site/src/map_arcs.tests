@@ -32,3 +32,17 @@ test "a link that's read from its other end has the opposite difference" {
   links = [link("a", "b", difference: 1), link("b", "c", difference: 2), link("a", "c")]
   expect leading_from("b", links) == [link("b", "c", difference: 2), link("b", "a", difference: -1)]
 }
+
+test "a map of 300 models that are all linked to each other can still be drawn" {
+  set_time_limit(120s)
+  nodes = List.filled_by(300, i => node("{i}", i % 5))
+  var links = List<Comparison>()
+  for a in 0..300 {
+    for b in 0..a { links.push(link("{a}", "{b}", runners: 1 + a * b % 7)) }
+  }
+
+  drawn = worth_drawing(links)
+  layout = map_layout.arrange(nodes, drawn, 6)
+  expect 300 <= trace_links(drawn, layout).size <= 600
+  expect trace_links(leading_from("0", links), layout).size == 299
+}
