@@ -60,8 +60,11 @@ test "nobody can tell a member's sizes, or whose a difference is" with scenarios
         cy.post_call(Server.fits.report(pegasus, 27))
       },
     )
-    _ = admin.post_call(Server.models.remove(Seen.of(admin.send(Server.models.list())[0])))
     for outsider in [bo, admin] { try_a_pair(outsider, pegasus) }
+    _ = list_model(admin, "On Cloud")
+    for model in admin.send(Server.models.list()) {
+      _ = admin.post_call(Server.models.remove(Seen.of(model)))
+    }
   })
 }
 
