@@ -1,23 +1,30 @@
 #!/usr/bin/env python3
-"""Fills the built server with a large club, and checks every suggestion that one member gets.
+"""Fills the built server with a large club, and checks every link and suggestion that it sends.
 
-Each model has a hidden offset that all its wearers agree on, so any chain has one right answer.
+The runners disagree, so a wrong median, a longer chain or a weaker one would give another size.
+The answers are worked out again here, from SPEC.md and NOTES.md.
 """
 import http.client
 import json
+import math
 import os
 import random
 import re
+import statistics
 import subprocess
 import time
+from collections import Counter, defaultdict
+from itertools import permutations
 
 MODELS, MEMBERS, PAIRS_EACH = 300, 150, 12
+FAVORITES, FAVORITES_EACH = 20, 4  # So that many links have several runners.
 PASSWORD = "a-password"
 
 
 class Client:
     def __init__(self):
         self.cookie = ""
+        self.shelf = {}  # The sizes that they've reported, by the model's id.
 
     def call(self, route, **arguments):
         connection = http.client.HTTPConnection("127.0.0.1", int(os.environ["PORT"]), timeout=60)
@@ -50,42 +57,117 @@ def join(name):
     return member
 
 
-def report(member, foot, model_ids, offsets):
+def runner(name, foot, model_ids, offsets):
+    """Has someone join, and report sizes that are up to a size and a half from the usual."""
+    member = join(name)
     for model_id in model_ids:
-        member.call("fits/report", model_id=model_id, size=foot + offsets[model_id])
+        member.shelf[model_id] = foot + offsets[model_id] + random.randint(-3, 3)
+        member.call("fits/report", model_id=model_id, size=member.shelf[model_id])
+    return member
 
 
-def check_suggestions(member, foot, offsets, expected_ids):
+def reports_by_pair(club):
+    reports = defaultdict(list)
+    for member in club:
+        for first, second in permutations(member.shelf, 2):
+            reports[first, second].append(member.shelf[second] - member.shelf[first])
+    return dict(reports)
+
+
+def median(differences):
+    return math.trunc(statistics.median(differences))
+
+
+def on_scale(size):
+    return size if 2 <= size <= 36 else None
+
+
+def best_chains(shelf, reports):
+    """Gives each connected model the fewest links to it, and the best weakest link of so few."""
+    best = {model_id: (0, math.inf) for model_id in shelf}
+    while True:
+        next_ring = {}
+        for (near, far), differences in reports.items():
+            if near in best and far not in best:
+                chain = (best[near][0] + 1, min(best[near][1], len(differences)))
+                next_ring[far] = max(chain, next_ring.get(far, chain))
+        if not next_ring:
+            return best
+        best |= next_ring
+
+
+def follow(why, shelf, reports):
+    """Checks each step of a suggestion, and returns its last model, length and weakest link."""
+    here = why["start"]["model"]["id"]
+    size, support = shelf[here], math.inf
+    assert why["start"]["size"] == size, why
+    for step in why["steps"]:
+        differences = reports[here, step["model"]["id"]]
+        here, size = step["model"]["id"], size + median(differences)
+        support = min(support, len(differences))
+        votes = [(vote["difference"], vote["runners"]) for vote in step["votes"]]
+        assert votes == sorted(Counter(differences).items()), step
+        assert step["difference"] == median(differences), step
+        assert step.get("size") == on_scale(size), step
+    assert why.get("size") == on_scale(size), why
+    return here, len(why["steps"]), support
+
+
+def check_overview(member, club):
+    """Returns the kinds of advice that the member was given."""
     began = time.monotonic()
     network = member.call("network/overview")
     print(f"{len(network['comparisons'])} links in {time.monotonic() - began:.2f} s")
-    suggested = {
-        shoe["model"]["id"]: shoe["advice"]["suggested"]["size"]
-        for shoe in network["shoes"]
-        if "suggested" in shoe["advice"]
-    }
-    assert suggested == {model_id: foot + offsets[model_id] for model_id in expected_ids}
+
+    reports, sent = reports_by_pair(club), network["comparisons"]
+    assert [(it["from"], it["to"], it["difference"], it["runners"]) for it in sent] == sorted(
+        (first, second, median(differences), len(differences))
+        for (first, second), differences in reports.items()
+        if first < second
+    )
+
+    best, kinds = best_chains(member.shelf, reports), set()
+    assert len(network["shoes"]) == MODELS
+    for shoe in network["shoes"]:
+        model_id, advice = shoe["model"]["id"], shoe["advice"]
+        assert shoe["runners"] == sum(model_id in other.shelf for other in club), shoe
+        if model_id in member.shelf:
+            assert advice == {"owned": member.shelf[model_id]}, shoe
+        elif model_id in best:
+            why = advice["suggested"]
+            assert follow(why, member.shelf, reports) == (model_id, *best[model_id]), shoe
+            kinds.add(f"{len(why['steps'])} links" if "size" in why else "off the scale")
+        else:
+            assert advice == "unconnected", shoe
+            kinds.add("worn but unconnected" if shoe["runners"] else "unworn")
+    return kinds
 
 
 def try_club():
-    admin, offsets, worn = Client(), {}, set()
+    admin, offsets = Client(), {}
     admin.call("account/sign_in", email="admin@example.com", password=PASSWORD)
     for number in range(MODELS):
         details = {"brand": "Brand", "name": f"Model {number}", "category": "road"}
         offsets[admin.call("models/add", details=details)] = random.randint(-2, 2)
 
+    ids = random.sample(list(offsets), MODELS)
+    favorites, others, spikes = ids[:FAVORITES], ids[FAVORITES:-2], ids[-2:]
+    club = [runner("sprinter", 18, spikes, offsets)]
     for number in range(MEMBERS):
-        pairs = random.sample(list(offsets), PAIRS_EACH)
-        report(join(f"runner{number}"), random.randint(10, 26), pairs, offsets)
-        worn.update(pairs)
+        pairs = random.sample(favorites, FAVORITES_EACH)
+        pairs += random.sample(others, PAIRS_EACH - FAVORITES_EACH)
+        club.append(runner(f"runner{number}", random.randint(10, 26), pairs, offsets))
 
-    newcomer, own_id = join("newcomer"), min(worn)
-    report(newcomer, 18, [own_id], offsets)
-    check_suggestions(newcomer, 18, offsets, worn - {own_id})
+    newcomer = runner("newcomer", 18, others[:1], offsets)
+    child = runner("child", 7, others[:3], offsets)
+    club += [newcomer, child]
+    kinds = set().union(*(check_overview(member, club) for member in club[:3] + [newcomer, child]))
+    assert kinds >= {"1 links", "2 links", "off the scale", "worn but unconnected"}, kinds
 
     # One member who reports on every model makes as many links as there can be.
-    report(join("collector"), 20, offsets, offsets)
-    check_suggestions(newcomer, 18, offsets, set(offsets) - {own_id})
+    club.append(runner("collector", 20, ids, offsets))
+    for member in [newcomer, child]:
+        check_overview(member, club)
 
 
 random.seed(1)
