@@ -20,7 +20,23 @@ pub fn between_models(shelves: [Shelf]) -> List<Link> {
     }
   }
 
-  models_on(shelves).flat_map(from => links_from(from, shelves))
+  claim are_in_order(result)
+
+  models = models_on(shelves)
+  var links = List<Link>()
+  for done, from in models {
+    invariant every link in links { is_faithful(link, shelves) }
+    invariant are_in_order(links)
+    invariant every link in links {
+      every k in done..models.size { link.from < models[k] }
+    }
+
+    invariant every model in models[..done] { has_links_from(links, model, shelves) }
+
+    links.append(links_from(from, shelves))
+  }
+
+  links
 }
 
 // A link has one report from each member who has worn both models, and no others.
@@ -32,20 +48,41 @@ spec fn is_faithful(link: Link, shelves: [Shelf]) -> Bool {
     and link.difference == median(link.reports)
 }
 
-fn links_from(from: Str, shelves: [Shelf]) -> List<Link> {
-  claim every link in result { is_faithful(link, shelves) }
-  claim every shelf in shelves {
-    every to, _ in shelf {
-      if shelf.has(from) and from != to { result.any(link => link.from == from and link.to == to) }
+// They go by their models' ids, with no ties. So no pair has two links in one direction, and the
+// order says nothing of who reported what.
+pub spec fn are_in_order(links: [Link]) -> Bool {
+  every j, later in links {
+    every i in 0..j {
+      spec earlier = links[i]
+      earlier.from < later.from or (earlier.from == later.from and earlier.to < later.to)
     }
   }
+}
+
+spec fn has_links_from(links: [Link], from: Str, shelves: [Shelf]) -> Bool {
+  every shelf in shelves {
+    every to, _ in shelf {
+      if shelf.has(from) and from != to { links.any(link => link.from == from and link.to == to) }
+    }
+  }
+}
+
+fn links_from(from: Str, shelves: [Shelf]) -> List<Link> {
+  claim every link in result { link.from == from and is_faithful(link, shelves) }
+  claim are_in_order(result)
+  claim has_links_from(result, from, shelves)
 
   // Most members haven't worn a given model, so it's much quicker to set those aside once.
   wearers = shelves.filter(shelf => shelf.has(from))
   others = models_on(wearers)
   var links = List<Link>()
   for done, to in others {
-    invariant every link in links { is_faithful(link, shelves) }
+    invariant every link in links { link.from == from and is_faithful(link, shelves) }
+    invariant are_in_order(links)
+    invariant every link in links {
+      every k in done..others.size { link.to < others[k] }
+    }
+
     invariant every other in others[..done] {
       every shelf in shelves {
         if shelf.has(from) and shelf.has(other) and from != other {
@@ -81,6 +118,10 @@ fn report(shelf: Shelf, from: Str, to: Str) -> Int? {
 fn models_on(shelves: [Shelf]) -> List<Text> {
   claim every shelf in shelves {
     every id, _ in shelf { result.has(id) }
+  }
+
+  claim every j in 0..result.size {
+    every i in 0..j { result[i] < result[j] }
   }
 
   Set.of(shelves.flat_map(shelf => shelf.keys())).into_list().sorted()
