@@ -1,6 +1,6 @@
 // Turns members' fits into links between models. A link has differences, and nobody's size or name.
 import ../share/sizes { ShoeSize }
-import ./median { median }
+import ./median { is_mirrored, median }
 
 // One member's fits: their size in each model, by the model's id.
 pub type Shelf = Map<Text, ShoeSize>
@@ -21,6 +21,15 @@ pub fn between_models(shelves: [Shelf]) -> List<Link> {
   }
 
   claim are_in_order(result)
+
+  // Going to a model and back again never changes anyone's size.
+  claim every there in result {
+    every back in result {
+      if back.from == there.to and back.to == there.from { there.difference + back.difference == 0 }
+    }
+  } by {
+    reads_the_same_backward(there, back, shelves)
+  }
 
   models = models_on(shelves)
   var links = List<Link>()
@@ -98,6 +107,23 @@ fn links_from(from: Str, shelves: [Shelf]) -> List<Link> {
   }
 
   links
+}
+
+proof fn reads_the_same_backward(there: Link, back: Link, shelves: [Shelf]) {
+  require is_faithful(there, shelves) and is_faithful(back, shelves)
+  require back.from == there.to and back.to == there.from
+  claim back.difference == -there.difference
+
+  reports_are_opposite(shelves, there.from, there.to)
+  is_mirrored(there.reports, back.reports)
+}
+
+proof fn reports_are_opposite(shelves: [Shelf], from: Str, to: Str) {
+  spec there = shelves.filter_map(shelf => report(shelf, from, to))
+  spec back = shelves.filter_map(shelf => report(shelf, to, from))
+  claim back.size == there.size and every i, change in there { back[i] == -change }
+
+  if shelves.size > 0 { reports_are_opposite(shelves[..shelves.size - 1], from, to) }
 }
 
 proof fn only_wearers_report(shelves: [Shelf], from: Str, to: Str) {

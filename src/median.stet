@@ -16,3 +16,19 @@ pub fn median(values: [Int]) -> Int {
   middle = sorted.size / 2
   if sorted.size % 2 == 1 { sorted[middle] } else { (sorted[middle - 1] + sorted[middle]) / 2 }
 }
+
+// Measuring every difference from the other end only changes the median's sign.
+pub proof fn is_mirrored(values: [Int], opposites: [Int]) {
+  require not values.is_empty() and opposites.size == values.size
+  require every i, value in values { opposites[i] == -value }
+  claim median(opposites) == -median(values)
+
+  spec up = values.sorted()
+  spec down = up.reversed().map(value => -value)
+  prove opposites == values.map(value => -value)
+  permutation_map(up.reversed(), values, value => -value)
+  prove is_permutation(down, opposites)
+  prove every i in 0..down.size { down[i] == -up[up.size - 1 - i] }
+  prove every i in 1..down.size { down[i - 1] <= down[i] }
+  permutation_sorted(opposites.sorted(), down, (a, b) => a < b)
+}
