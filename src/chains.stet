@@ -8,6 +8,13 @@ pub fn Chain.difference(self) -> Int { @links.sum(link => link.difference) }
 
 // How many members are behind the link that has the fewest.
 fn Chain.support(self) -> Int {
+  claim every link in @links { result <= link.reports.size }
+  claim if @links.is_empty() {
+    result == Int.max_value()
+  } else {
+    any link in @links { result == link.reports.size }
+  }
+
   @links.map(link => Int(link.reports.size)).min() else Int.max_value()
 }
 
@@ -17,10 +24,10 @@ pub fn shortest(starts: [Text], links: [Link]) -> Map<Text, Chain> {
   claim every id, chain in result { chain.follows(starts, links) and chain.end() == id }
   claim every other: Chain {
     if other.follows(starts, links) {
-      result.get(other.end()) is some(found) and found.links.size <= other.links.size
+      result.get(other.end()) is some(found) and found.is_as_good_as(other.links)
     }
   } by {
-    nothing_is_shorter(result, starts, links, other, other.links.size)
+    nothing_is_better(result, starts, links, other, other.links.size)
   }
 
   var best = Map.of(starts, start => (start, Chain { start, links: [] }))
@@ -36,12 +43,12 @@ pub fn shortest(starts: [Text], links: [Link]) -> Map<Text, Chain> {
 fn improve(edit best: Map<Text, Chain>, starts: [Text], links: [Link]) -> Bool {
   proved require is_sound(best, starts, links)
   claim is_sound(best, starts, links)
-  claim result or every link in links { is_no_shortcut(link, best) }
+  claim result or every link in links { is_no_help(link, best) }
 
   var has_improved = false
   for done, link in links {
     invariant is_sound(best, starts, links)
-    invariant has_improved or every tried in links[..done] { is_no_shortcut(tried, best) }
+    invariant has_improved or every tried in links[..done] { is_no_help(tried, best) }
 
     chain = best.get(link.from) else continue
     if best.get(link.to) is some(rival) and not would_beat(chain, link, rival) { continue }
@@ -53,6 +60,8 @@ fn improve(edit best: Map<Text, Chain>, starts: [Text], links: [Link]) -> Bool {
 }
 
 fn would_beat(chain: Chain, next: Link, rival: Chain) -> Bool {
+  claim result or rival.is_as_good_as(chain.links + [next])
+
   length = chain.links.size + 1
   if length != rival.links.size { return length < rival.links.size }
   min(chain.support(), next.reports.size) > rival.support()
@@ -74,28 +83,37 @@ pub spec fn Chain.follows(self, starts: [Text], links: [Link]) -> Bool {
     and every i in 0..@links.size { links.has(@links[i]) and @links[i].from == @model_after(i) }
 }
 
+// It has fewer links than `others`, or else as many, and none is weaker than the weakest of those.
+pub spec fn Chain.is_as_good_as(self, others: [Link]) -> Bool {
+  if @links.size != others.size { return @links.size < others.size }
+  every link in @links {
+    any other in others { other.reports.size <= link.reports.size }
+  }
+}
+
 spec fn is_sound(best: Map<Text, Chain>, starts: [Text], links: [Link]) -> Bool {
   (every id, chain in best { chain.follows(starts, links) and chain.end() == id })
     and every start in starts { best.get(start) is some(chain) and chain.links.is_empty() }
 }
 
-spec fn is_no_shortcut(link: Link, best: Map<Text, Chain>) -> Bool {
+spec fn is_no_help(link: Link, best: Map<Text, Chain>) -> Bool {
   if best.get(link.from) is some(near) {
-    best.get(link.to) is some(far) and far.links.size <= near.links.size + 1
+    best.get(link.to) is some(far) and far.is_as_good_as(near.links + [link])
   }
 }
 
-// Once no link is a shortcut, no other chain gets anywhere sooner, by induction along that chain.
-proof fn nothing_is_shorter(
+// Once no link helps, no other chain is better, by induction along that chain.
+proof fn nothing_is_better(
   best: Map<Text, Chain>,
   starts: [Text],
   links: [Link],
   other: Chain,
   count: Int,
 ) {
-  require is_sound(best, starts, links) and every link in links { is_no_shortcut(link, best) }
+  require is_sound(best, starts, links) and every link in links { is_no_help(link, best) }
   require other.follows(starts, links) and 0 <= count <= other.links.size
-  claim best.get(other.model_after(count)) is some(found) and found.links.size <= count
+  claim best.get(other.model_after(count)) is some(found)
+    and found.is_as_good_as(other.links[..count])
 
-  if count > 0 { nothing_is_shorter(best, starts, links, other, count - 1) }
+  if count > 0 { nothing_is_better(best, starts, links, other, count - 1) }
 }

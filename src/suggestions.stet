@@ -14,10 +14,10 @@ pub fn for_shelf(shelf: Shelf, links: [Link]) -> Map<Text, Suggestion> {
     chain.follows(shelf.keys(), links) and chain.end() == id and adds_up(suggestion, shelf)
   }
 
-  // Any unfamiliar model that some chain reaches has a suggestion, and by no longer a chain.
+  // Any unfamiliar model that some chain reaches has a suggestion, and by no worse a chain.
   claim every other: Chain {
     if other.follows(shelf.keys(), links) and not shelf.has(other.end()) {
-      result.get(other.end()) is some(found) and found.chain.links.size <= other.links.size
+      result.get(other.end()) is some(found) and found.chain.is_as_good_as(other.links)
     }
   }
 

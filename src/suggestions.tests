@@ -20,3 +20,24 @@ test "a chain that runs off the scale gives no size" {
   expect sizes_for([(:a, 35)]) == [("b", 36), ("c", none)]
   expect sizes_for([(:c, 4)]) == [("b", 2), ("a", none)]
 }
+
+test "of two pairs that are equally near, the one with more runners behind it decides the size" {
+  (up_from_a, down_from_b): (Worn, Worn) = ([(:a, 16), (:c, 18)], [(:b, 16), (:c, 15)])
+  (via_a, via_b, size) = each((2, 1, 22), (1, 2, 19))
+  links = links_of(List.filled(via_a, up_from_a) + List.filled(via_b, down_from_b))
+  expect for_shelf(shelf_of([(:a, 20), (:b, 20)]), links)["c"].size == ShoeSize.of(size)
+}
+
+fn routes(own: Worn, members: [Worn]) -> List<Text> {
+  for_shelf(shelf_of(own), links_of(members))
+    .map((_, it) => it.chain.start + it.chain.links.map(link => link.to).join(""))
+    .sorted()
+}
+
+test "the same reports give the same chains, whatever order they came in" (
+  own: Worn,
+  members: List<Worn>,
+) {
+  backward = members.reversed().map(worn => worn.reversed())
+  expect routes(own, members) == routes(own.reversed(), backward)
+}
