@@ -1,4 +1,6 @@
 // Finds the chains of links that lead from some models to all the others.
+part proofs/chains
+
 import ./links { Link }
 
 pub data Chain { start: Text, links: List<Link> }
@@ -30,9 +32,12 @@ pub fn shortest(starts: [Text], links: [Link]) -> Map<Text, Chain> {
     nothing_is_better(result, starts, links, other, other.links.size)
   }
 
+  claim terminates
+
   var best = Map.of(starts, start => (start, Chain { start, links: [] }))
   loop {
     invariant is_sound(best, starts, links)
+    decreases room_to_improve(best, links)
 
     if not improve(edit best, starts, links) { return best }
   }
@@ -44,15 +49,22 @@ fn improve(edit best: Map<Text, Chain>, starts: [Text], links: [Link]) -> Bool {
   proved require is_sound(best, starts, links)
   claim is_sound(best, starts, links)
   claim result or every link in links { is_no_help(link, best) }
+  claim if result {
+    room_to_improve(best, links) < room_to_improve(old best, links)
+  }
 
   var has_improved = false
   for done, link in links {
     invariant is_sound(best, starts, links)
     invariant has_improved or every tried in links[..done] { is_no_help(tried, best) }
+    invariant room_to_improve(best, links) + Int(has_improved) <= room_to_improve(old best, links)
 
     chain = best.get(link.from) else continue
     if best.get(link.to) is some(rival) and not would_beat(chain, link, rival) { continue }
+    spec before = best
     best[link.to] = Chain { start: chain.start, links: chain.links + [link] }
+    prove badness(best.get(link.to)) < badness(before.get(link.to))
+    proof has_less_room(before, best, links, link.to)
     has_improved = true
   }
 
@@ -89,31 +101,4 @@ pub spec fn Chain.is_as_good_as(self, others: [Link]) -> Bool {
   every link in @links {
     any other in others { other.reports.size <= link.reports.size }
   }
-}
-
-spec fn is_sound(best: Map<Text, Chain>, starts: [Text], links: [Link]) -> Bool {
-  (every id, chain in best { chain.follows(starts, links) and chain.end() == id })
-    and every start in starts { best.get(start) is some(chain) and chain.links.is_empty() }
-}
-
-spec fn is_no_help(link: Link, best: Map<Text, Chain>) -> Bool {
-  if best.get(link.from) is some(near) {
-    best.get(link.to) is some(far) and far.is_as_good_as(near.links + [link])
-  }
-}
-
-// Once no link helps, no other chain is better, by induction along that chain.
-proof fn nothing_is_better(
-  best: Map<Text, Chain>,
-  starts: [Text],
-  links: [Link],
-  other: Chain,
-  count: Int,
-) {
-  require is_sound(best, starts, links) and every link in links { is_no_help(link, best) }
-  require other.follows(starts, links) and 0 <= count <= other.links.size
-  claim best.get(other.model_after(count)) is some(found)
-    and found.is_as_good_as(other.links[..count])
-
-  if count > 0 { nothing_is_better(best, starts, links, other, count - 1) }
 }
