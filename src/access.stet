@@ -25,8 +25,19 @@ pub fn has_fits(db: State, model_id: Str) -> Bool { db.fits.count_by(it => it.mo
 
 // The size that fits this user in each model that they've reported on, by the model's id.
 pub fn own_sizes(db: State, user: User) -> Shelf {
+  claim every model_id: Text { result.get(model_id) == saved_size(db, user.id, model_id) }
+
   var own = Shelf()
   for row in db.fits.all().under(user.id) {
+    invariant every model_id: Text {
+      own.get(model_id)
+        == if _rest.rows_left().has((user.id, model_id)) {
+          none
+        } else {
+          saved_size(db, user.id, model_id)
+        }
+    }
+
     if row.value().read(private_rows.read_as(user.id)) is some(size) { own[row.key().1] = size }
   }
 
@@ -38,13 +49,38 @@ pub fn own_size(db: State, user: User, model_id: Str) -> ShoeSize {
 }
 
 // What any member may know of everyone's fits. It has no sizes, and doesn't say who has worn what.
-pub data ClubFits { links: List<Link>, wearer_counts: Map<Text, Int> }
+// Only a proof can read `shelves`, which are the fits that it came from, by member.
+pub data ClubFits {
+  links: List<Link>,
+  wearer_counts: Map<Text, Int>,
+  shelves: ProofOnly<Map<Text, Shelf>>,
+}
 
-// A disabled account's fits are left out. Nobody else may touch them, so that's how a moderator
-// deals with made-up reports.
 pub fn club_fits(db: State) -> ClubFits {
+  claim are_counted(result.shelves, db)
+  claim links.are_those_of(result.links, result.shelves.values())
+  claim every model_id: Text {
+    (result.wearer_counts.get(model_id) else 0)
+      == result.shelves.values().count(it => it.has(model_id))
+  }
+
   var shelves = Map<Text, Shelf>(), wearer_counts = Map<Text, Int>()
   for row in db.fits.all() {
+    invariant every member: Text {
+      every model: Text {
+        shelves.get(member)?.get(model)
+          == if _rest.rows_left().has((member, model)) {
+            none
+          } else {
+            counted_size(db, member, model)
+          }
+      }
+    }
+
+    invariant every model: Text {
+      (wearer_counts.get(model) else 0) == shelves.values().count(it => it.has(model))
+    }
+
     (member_id, model_id) = row.key()
     if db.disabled_since.has(member_id) { continue }
     if row.value().read(private_rows.read_as(member_id)) is some(size) {
@@ -53,7 +89,30 @@ pub fn club_fits(db: State) -> ClubFits {
     }
   }
 
-  ClubFits { links: links.between_models(shelves.values()), wearer_counts }
+  ClubFits {
+    links: links.between_models(shelves.values()),
+    wearer_counts,
+    shelves: proof_only(shelves),
+  }
+}
+
+pub spec fn saved_size(db: State, member_id: Text, model_id: Text) -> ShoeSize? {
+  (try db.fits.row((member_id, model_id))).read(private_rows.read_as(member_id))
+}
+
+// A disabled account's fits are left out. Nobody else may touch them, so that's how a moderator
+// deals with made-up reports.
+spec fn counted_size(db: State, member_id: Text, model_id: Text) -> ShoeSize? {
+  if db.disabled_since.row(member_id) is none { saved_size(db, member_id, model_id) } else { none }
+}
+
+// A member has just one shelf, with all of their fits that count and nothing else.
+spec fn are_counted(shelves: Map<Text, Shelf>, db: State) -> Bool {
+  every member_id: Text {
+    every model_id: Text {
+      shelves.get(member_id)?.get(model_id) == counted_size(db, member_id, model_id)
+    }
+  }
 }
 
 // ## Requests

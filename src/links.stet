@@ -11,16 +11,7 @@ pub data Link { from: Text, to: Text, reports: List<Int>, difference: Int }
 
 // Returns a link in each direction for every two models that somebody has worn.
 pub fn between_models(shelves: [Shelf]) -> List<Link> {
-  claim every link in result { is_faithful(link, shelves) }
-  claim every shelf in shelves {
-    every from, _ in shelf {
-      every to, _ in shelf {
-        from == to or result.any(link => link.from == from and link.to == to)
-      }
-    }
-  }
-
-  claim are_in_order(result)
+  claim are_those_of(result, shelves)
 
   // Going to a model and back again never changes anyone's size.
   claim every there in result {
@@ -46,6 +37,12 @@ pub fn between_models(shelves: [Shelf]) -> List<Link> {
   }
 
   links
+}
+
+pub spec fn are_those_of(links: [Link], shelves: [Shelf]) -> Bool {
+  (every link in links { is_faithful(link, shelves) })
+    and (every from: Text { has_links_from(links, from, shelves) })
+    and are_in_order(links)
 }
 
 // A link has one report from each member who has worn both models, and no others.
