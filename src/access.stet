@@ -13,7 +13,11 @@ pub fn is_moderator(user: User) -> Bool { user.role >= Role.moderator.rank() }
 // ## Models
 
 // Every member may see every model. They're given by id.
-pub fn models(db: State) -> Map<Text, Model> { db.models.all().to_map() }
+pub fn models(db: State) -> Map<Text, Model> {
+  claim every id: Text { result.get(id) == db.models.row(id) }
+
+  db.models.all().to_map()
+}
 
 pub fn model(db: State, id: Str) -> Model {
   db.models.get(id) else fail calls.not_found("That model is no longer listed.")

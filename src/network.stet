@@ -2,12 +2,13 @@
 import server/backend { User }
 import ../share/sizes { ShoeSize }
 import ./access
+import ./chains { Chain }
 import ./fits { Fit }
 import ./leans
 import ./links { Link, Shelf }
 import ./models { ListedModel }
-import ./state { State }
-import ./suggestions { Suggestion }
+import ./state { Model, State }
+import ./suggestions { is_best, is_size_for, is_unconnected, Suggestion }
 
 pub data Network { shoes: List<Shoe>, comparisons: List<Comparison> }
 
@@ -32,16 +33,34 @@ pub data Vote { key difference: Int, runners: Int }
 pub data Comparison { from: Text, to: Text, difference: Int, runners: Int }
 
 export query overview(user: User, db: State) -> Network {
-  (club, own) = (access.club_fits(db), access.own_sizes(db, user))
+  spec counted = access.club_fits(db)
+  spec shelf = access.own_sizes(db, user)
+
+  // Each listed model is sent once, with its number of runners and the right advice.
+  claim succeeds
+    and result.shoes.map(shoe => shoe.model)
+      == access.models(db).map((id, model) => models.listed(id, model))
+  claim succeeds and every shoe in result.shoes {
+    shoe.runners == counted.shelves.values().count(it => it.has(shoe.model.id))
+  }
+
+  claim succeeds and every shoe in result.shoes {
+    is_right(shoe.advice, shoe.model.id, shelf, counted.links, access.models(db))
+  }
+
+  // Each link is sent, in one direction, and nothing else is.
+  claim succeeds and are_comparisons_of(result.comparisons, counted.links)
+
+  (listed, club, own) = (access.models(db), access.club_fits(db), access.own_sizes(db, user))
   (groups, suggested) = (leans.groups(club.links), suggestions.for_shelf(own, club.links))
-  shoes = access.models(db).map((id, model) => Shoe {
+  shoes = listed.map((id, model) => Shoe {
     model: models.listed(id, model),
     runners: club.wearer_counts.get(id) else 0,
     standing: standing_of(id, groups),
-    advice: advice_on(db, id, own, suggested),
+    advice: advice_on(listed, id, own, suggested),
   })
 
-  Network { shoes, comparisons: club.links.filter_map(comparison_for) }
+  Network { shoes, comparisons: comparisons_for(club.links) }
 }
 
 fn standing_of(id: Str, groups: [leans.Group]) -> Standing? {
@@ -49,8 +68,14 @@ fn standing_of(id: Str, groups: [leans.Group]) -> Standing? {
   Standing { group, lean: groups[group][id] }
 }
 
+fn comparisons_for(links: [Link]) -> List<Comparison> {
+  claim are_comparisons_of(result, links)
+
+  links.filter_map(comparison_for)
+}
+
 fn comparison_for(link: Link) -> Comparison? {
-  if link.from > link.to { return none }
+  if link.from >= link.to { return none }
   Comparison {
     from: link.from,
     to: link.to,
@@ -59,22 +84,33 @@ fn comparison_for(link: Link) -> Comparison? {
   }
 }
 
-fn advice_on(db: State, id: Str, own: Shelf, suggested: Map<Text, Suggestion>) -> Advice {
+fn advice_on(
+  listed: Map<Text, Model>,
+  id: Str,
+  own: Shelf,
+  suggested: Map<Text, Suggestion>,
+) -> Advice {
+  claim every links: List<Link> {
+    if suggestions.are_right(suggested, own, links) { is_right(result, id, own, links, listed) }
+  }
+
   if own.get(id) is some(size) { return :owned(size) }
   suggestion = suggested.get(id) else return :unconnected
-  :suggested(explain(db, suggestion, own))
+  :suggested(explain(listed, suggestion, own))
 }
 
-fn explain(db: State, suggestion: Suggestion, own: Shelf) -> Reasoning {
-  start = fits.shown(db, suggestion.chain.start, own[suggestion.chain.start])
-  var steps = List<Step>(), size_so_far = Int(start.size)
-  for link in suggestion.chain.links {
-    size_so_far += link.difference
+fn explain(listed: Map<Text, Model>, suggestion: Suggestion, own: Shelf) -> Reasoning {
+  claim shows(result, suggestion.chain, own, listed) and result.size == suggestion.size
+
+  chain = suggestion.chain
+  start = Fit { model: models.listed(chain.start, listed[chain.start]), size: own[chain.start] }
+  var steps = List<Step>()
+  for done, link in chain.links {
     steps.push(Step {
-      model: models.listed(link.to, access.model(db, link.to)),
+      model: models.listed(link.to, listed[link.to]),
       difference: link.difference,
       votes: tally(link.reports),
-      size: ShoeSize.of(size_so_far),
+      size: suggestions.size_along(start.size, chain.links[..done + 1]),
     })
   }
 
@@ -83,7 +119,77 @@ fn explain(db: State, suggestion: Suggestion, own: Shelf) -> Reasoning {
 
 // Sorting also hides the members' order, which could tell whose report is whose.
 fn tally(reports: [Int]) -> List<Vote> {
+  claim are_votes_of(result, reports)
+
   reports.sorted()
     .group_by(it => it)
     .map((difference, same) => Vote { difference, runners: same.size })
+}
+
+// ## What the claims mean
+
+spec fn is_right(
+  advice: Advice,
+  id: Str,
+  own: Shelf,
+  links: [Link],
+  listed: Map<Text, Model>,
+) -> Bool {
+  match advice {
+    :owned(size) => own.get(id) == size
+    :suggested(why) => not own.has(id) and any chain: Chain {
+      is_best(chain, id, own, links)
+        and shows(why, chain, own, listed)
+        and is_size_for(why.size, why.start.size + chain.links.sum(link => link.difference))
+    }
+    :unconnected => not own.has(id) and is_unconnected(id, own, links)
+  }
+}
+
+// It starts from the member's own size, and has a step for each link, with the size so far.
+spec fn shows(why: Reasoning, chain: Chain, own: Shelf, listed: Map<Text, Model>) -> Bool {
+  names(why.start.model, chain.start, listed)
+    and own.get(chain.start) == why.start.size
+    and why.steps.size == chain.links.size
+    and every i, step in why.steps {
+      names(step.model, chain.links[i].to, listed)
+        and step.difference == chain.links[i].difference
+        and are_votes_of(step.votes, chain.links[i].reports)
+        and is_size_for(
+          step.size,
+          why.start.size + chain.links[..i + 1].sum(link => link.difference),
+        )
+    }
+}
+
+spec fn names(shown: ListedModel, id: Str, listed: Map<Text, Model>) -> Bool {
+  model = listed.get(id) else return false
+  shown.id == id and shown.details.brand == model.brand and shown.details.name == model.name
+}
+
+spec fn are_votes_of(votes: [Vote], reports: [Int]) -> Bool {
+  votes.all_distinct(vote => vote.difference)
+    and (every vote in votes {
+      0 < vote.runners and vote.runners == reports.count(it => it == vote.difference)
+    })
+    and every report in reports { votes.any(vote => vote.difference == report) }
+}
+
+spec fn are_comparisons_of(sent: [Comparison], links: [Link]) -> Bool {
+  sent.size == links.count(link => link.from < link.to)
+    and (every comparison in sent {
+      any link in links { tells_of(comparison, link) }
+    })
+    and every link in links {
+      if link.from < link.to {
+        any comparison in sent { tells_of(comparison, link) }
+      }
+    }
+}
+
+spec fn tells_of(sent: Comparison, link: Link) -> Bool {
+  sent.from == link.from
+    and sent.to == link.to
+    and sent.difference == link.difference
+    and sent.runners == link.reports.size
 }

@@ -8,18 +8,7 @@ pub data Suggestion { chain: Chain, size: ShoeSize? }
 
 // Returns a suggestion for each model that's linked to this shelf and isn't on it, by its id.
 pub fn for_shelf(shelf: Shelf, links: [Link]) -> Map<Text, Suggestion> {
-  // Each chain leads from a pair that they own, and its differences add up to the suggested size.
-  claim every id, suggestion in result {
-    spec chain = suggestion.chain
-    chain.follows(shelf.keys(), links) and chain.end() == id and adds_up(suggestion, shelf)
-  }
-
-  // Any unfamiliar model that some chain reaches has a suggestion, and by no worse a chain.
-  claim every other: Chain {
-    if other.follows(shelf.keys(), links) and not shelf.has(other.end()) {
-      result.get(other.end()) is some(found) and found.chain.is_as_good_as(other.links)
-    }
-  }
+  claim are_right(result, shelf, links)
 
   // The club never overrules a member's own fit, or guesses at a model that has no link.
   claim every id, _ in result { not shelf.has(id) and links.any(link => link.to == id) }
@@ -32,15 +21,52 @@ pub fn for_shelf(shelf: Shelf, links: [Link]) -> Map<Text, Suggestion> {
     }
 
     if shelf.has(id) { continue }
-    size = ShoeSize.of(shelf[chain.start] + chain.difference())
-    suggestions[id] = Suggestion { chain, size }
+    suggestions[id] = Suggestion { chain, size: size_along(shelf[chain.start], chain.links) }
   }
 
   suggestions
 }
 
+// The size that these links lead to, for someone who takes `start` where they begin.
+pub fn size_along(start: ShoeSize, links: [Link]) -> ShoeSize? {
+  claim is_size_for(result, start + links.sum(link => link.difference))
+
+  ShoeSize.of(start + links.sum(link => link.difference))
+}
+
+// ## What the claims mean
+
+// Each suggestion follows a best chain, whose differences add up to its size. Any unfamiliar model
+// that some chain reaches has one.
+pub spec fn are_right(suggested: Map<Text, Suggestion>, shelf: Shelf, links: [Link]) -> Bool {
+  (every id, suggestion in suggested {
+    is_best(suggestion.chain, id, shelf, links) and adds_up(suggestion, shelf)
+  })
+    and every id: Text {
+      shelf.has(id) or suggested.has(id) or is_unconnected(id, shelf, links)
+    }
+}
+
+pub spec fn is_best(chain: Chain, id: Str, shelf: Shelf, links: [Link]) -> Bool {
+  leads_to(chain, id, shelf, links) and every other: Chain {
+    if leads_to(other, id, shelf, links) { chain.is_as_good_as(other.links) }
+  }
+}
+
+pub spec fn is_unconnected(id: Str, shelf: Shelf, links: [Link]) -> Bool {
+  every chain: Chain { not leads_to(chain, id, shelf, links) }
+}
+
+spec fn leads_to(chain: Chain, id: Str, shelf: Shelf, links: [Link]) -> Bool {
+  chain.follows(shelf.keys(), links) and chain.end() == id
+}
+
 spec fn adds_up(suggestion: Suggestion, shelf: Shelf) -> Bool {
   own_size = shelf.get(suggestion.chain.start) else return false
-  total = own_size + suggestion.chain.links.sum(link => link.difference)
-  if suggestion.size is some(size) { size == total } else { total < 2 * 1 or total > 2 * 18 }
+  is_size_for(suggestion.size, own_size + suggestion.chain.links.sum(link => link.difference))
+}
+
+// A size is withheld when, and only when, it's outside 1 to 18.
+pub spec fn is_size_for(size: ShoeSize?, halves: Int) -> Bool {
+  if 2 * 1 <= halves <= 2 * 18 { size is some(given) and given == halves } else { size is none }
 }
