@@ -1,14 +1,16 @@
 import calls { Edit, Seen }
 import server/access_test { Customer }
-import server/scenarios { TestClient, anonymous }
+import server/scenarios { Reply, TestClient, anonymous, checkpoint }
 import server/two_worlds
-import ./account { joined, signed_in }
+import ./account { joined, mailed_code, signed_in }
 import ./club { runner }
 import ./fits
 import ./main { play }
-import ./models { list_model }
+import ./models { list_model, road_shoe }
+import ./network
 import ./people { invited }
 import ./requests { ask_for }
+import ./reset
 
 // This fails if a user can see or change what's another's, or use what's only for moderators. It
 // finds each export by itself, and the list has what the whole club is meant to share.
@@ -51,20 +53,44 @@ test "nobody can tell a member's sizes, or whose a difference is" with scenarios
     _ = worlds.secretly_either(
       owner: ann,
       outsiders: [bo, admin, anonymous()],
-      () => {
-        ann.send(Server.fits.report(ghost, 10))
-        ann.post_call(Server.fits.report(pegasus, 12))
-      },
-      () => {
-        cy.send(Server.fits.report(ghost, 25))
-        cy.post_call(Server.fits.report(pegasus, 27))
-      },
+      () => go_up_a_size(ann, ghost, pegasus, 10),
+      () => go_up_a_size(cy, ghost, pegasus, 25),
     )
     for outsider in [bo, admin] { try_a_pair(outsider, pegasus) }
-    _ = list_model(admin, "On Cloud")
-    for model in admin.send(Server.models.list()) {
-      _ = admin.post_call(Server.models.remove(Seen.of(model)))
-    }
+    for i, outsider in [bo, admin, anonymous()] { use_a_mailed_link(outsider, admin, "new{i}") }
+    try_removing_each_model(admin)
+  })
+}
+
+// They do learn which models and differences went with that account. NOTES.md asks about that.
+test "a moderator can't learn a member's sizes by disabling them" with scenarios {
+  set_time_limit(5m)
+  two_worlds.run(play, worlds => {
+    (admin, (ann, ann_id)) = (signed_in("admin"), invited("ann"))
+    (ghost, pegasus) = (list_model(admin, "Brooks Ghost"), list_model(admin, "Nike Pegasus"))
+    _ = worlds.secretly_either(
+      owner: ann,
+      outsiders: [admin],
+      () => go_up_a_size(ann, ghost, pegasus, 10),
+      () => go_up_a_size(ann, ghost, pegasus, 25),
+    )
+    _ = ann.send(Server.fits.mine())  // This is her last chance to see that the worlds differ.
+    admin.send(Server.people.set_disabled(ann_id, true))
+    try_a_pair(admin, pegasus)
+    use_a_mailed_link(admin, admin, "new")
+    try_removing_each_model(admin)
+  })
+}
+
+test "only moderators can tell what a member has asked for" with scenarios {
+  set_time_limit(5m)
+  two_worlds.run(play, worlds => {
+    (admin, ann, bo) = (signed_in("admin"), joined("ann"), joined("bo"))
+    asking = Server.requests.ask(road_shoe("Hoka Mach"))
+    _ = worlds.secretly(owner: ann, outsiders: [bo], () => ann.post_call(asking))
+    bo.send(Server.requests.withdraw(ask_for(bo, "Hoka Mach")))
+    try_a_pair(bo, list_model(admin, "Brooks Ghost"))
+    use_a_mailed_link(bo, admin, "new")
   })
 }
 
@@ -107,4 +133,22 @@ fn try_a_pair(member: TestClient, model_id: Str) {
   for fit in member.send(Server.fits.mine()) {
     if fit.model.id == model_id { member.send(Server.fits.remove(Seen.of(fit))) }
   }
+}
+
+fn use_a_mailed_link(sender: TestClient, admin: TestClient, name: Str) {
+  since = checkpoint()
+  admin.send(Server.people.invite(name, "{name}@example.com", :member))
+  sender.send(Server.reset.set_password(mailed_code(name, since), "a-password"))
+}
+
+fn try_removing_each_model(admin: TestClient) {
+  _ = list_model(admin, "On Cloud")
+  for model in admin.send(Server.models.list()) {
+    _ = admin.post_call(Server.models.remove(Seen.of(model)))
+  }
+}
+
+fn go_up_a_size(member: TestClient, from: Str, to: Str, size: ShoeSize) -> Reply {
+  member.send(Server.fits.report(from, size))
+  member.post_call(Server.fits.report(to, size + 2))
 }
