@@ -78,6 +78,7 @@ test "a moderator can't learn a member's sizes by disabling them" with scenarios
     admin.send(Server.people.set_disabled(ann_id, true))
     try_a_pair(admin, pegasus)
     use_a_mailed_link(admin, admin, "new")
+    _ = admin.post_call(Server.people.withdraw(ann_id))
     try_removing_each_model(admin)
   })
 }
@@ -100,6 +101,11 @@ const only_for_admins = """
   /_calls/people/set_disabled
   """
 
+const only_for_members = """
+  /_calls/* except /_calls/account/join /_calls/account/sign_in /_calls/reset/* /_calls/session
+  /_calls/sign_out
+  """
+
 // This is called for each of two users, on one server. If the test can't make an export work, it
 // prints a line to add here, and a release waits for that.
 fn set_up_users(name: Str) -> Customer {
@@ -110,7 +116,13 @@ fn set_up_users(name: Str) -> Customer {
 
   // Models belong to the whole club, so they aren't named after this user.
   version = admin.send(Server.models.list()).size
-  user.send(Server.fits.report(list_model(admin, "Brooks Ghost {version}"), 19))
+  ghost = list_model(admin, "Brooks Ghost {version}")
+  (gone, gone_id) = invited("gone-{name}", :admin)
+  gone.send(Server.fits.report(ghost, 19))
+  _ = ask_for(gone, "Puma {name}")
+  admin.send(Server.people.set_disabled(gone_id, true))
+
+  user.send(Server.fits.report(ghost, 19))
   try_a_pair(user, list_model(admin, "Hoka Clifton {version}"))
   _ = ask_for(user, "Nike {name}")
   Customer {
@@ -121,7 +133,14 @@ fn set_up_users(name: Str) -> Customer {
       "/_calls/models/* except /_calls/models/list",
       "/_calls/requests/* except /_calls/requests/mine /_calls/requests/ask /_calls/requests/withdraw",
     ],
-    refused: [(signed_out, "/_calls/account/my_name"), (clerk, only_for_admins)],
+    refused: [
+      (signed_out, "/_calls/account/my_name"),
+      (clerk, only_for_admins),
+      (gone, only_for_members),
+      (anonymous(), only_for_members),
+    ],
+    // No query takes an id, so this notes that it tried none of a leaver's. `gone` tries each route
+    // instead, and leavers.tests tries the ids that worked before.
     leavers: [(leaver, admin.new_call(Server.people.set_disabled(leaver_id, true)))],
   }
 }
