@@ -7,7 +7,6 @@ import ./club { runner }
 import ./fits
 import ./main { play }
 import ./models { list_model, road_shoe }
-import ./network
 import ./people { invited }
 import ./requests { ask_for }
 import ./reset

@@ -1,4 +1,6 @@
 // Turns members' fits into links between models. A link has differences, and nobody's size or name.
+part proofs/links
+
 import ../share/sizes { ShoeSize }
 import ./median { is_mirrored, median }
 
@@ -6,7 +8,8 @@ import ./median { is_mirrored, median }
 pub type Shelf = Map<Text, ShoeSize>
 
 // Each member who has worn both models reports how many half sizes more they take in `to` than in
-// `from`. `difference` is the median of those reports.
+// `from`. `difference` is the median of those reports. They're sorted, since the members' order
+// could tell whose is whose.
 pub data Link { from: Text, to: Text, reports: List<Int>, difference: Int }
 
 // Returns a link in each direction for every two models that somebody has worn.
@@ -49,9 +52,14 @@ pub spec fn are_those_of(links: [Link], shelves: [Shelf]) -> Bool {
 spec fn is_faithful(link: Link, shelves: [Shelf]) -> Bool {
   link.from != link.to
     and link.reports.size == shelves.count(shelf => shelf.has(link.from) and shelf.has(link.to))
-    and link.reports == shelves.filter_map(shelf => report(shelf, link.from, link.to))
+    and is_permutation(link.reports, reports_on(shelves, link.from, link.to))
+    and link.reports.is_sorted()
     and not link.reports.is_empty()
     and link.difference == median(link.reports)
+}
+
+pub spec fn reports_on(shelves: [Shelf], from: Str, to: Str) -> [Int] {
+  shelves.filter_map(shelf => report(shelf, from, to))
 }
 
 // They go by their models' ids, with no ties. So no pair has two links in one direction, and the
@@ -98,36 +106,16 @@ fn links_from(from: Str, shelves: [Shelf]) -> List<Link> {
     }
 
     proof only_wearers_report(shelves, from, to)
-    reports = wearers.filter_map(shelf => report(shelf, from, to))
+    reports = wearers.filter_map(shelf => report(shelf, from, to)).sorted()
     if from == to or reports.is_empty() { continue }
-    links.push(Link { from, to, reports, difference: median(reports) })
+    prove is_permutation(reports, reports_on(shelves, from, to))
+    prove reports.is_sorted()
+    new_link = Link { from, to, reports, difference: median(reports) }
+    prove is_faithful(new_link, shelves)
+    links.push(new_link)
   }
 
   links
-}
-
-proof fn reads_the_same_backward(there: Link, back: Link, shelves: [Shelf]) {
-  require is_faithful(there, shelves) and is_faithful(back, shelves)
-  require back.from == there.to and back.to == there.from
-  claim back.difference == -there.difference
-
-  reports_are_opposite(shelves, there.from, there.to)
-  is_mirrored(there.reports, back.reports)
-}
-
-proof fn reports_are_opposite(shelves: [Shelf], from: Str, to: Str) {
-  spec there = shelves.filter_map(shelf => report(shelf, from, to))
-  spec back = shelves.filter_map(shelf => report(shelf, to, from))
-  claim back.size == there.size and every i, change in there { back[i] == -change }
-
-  if shelves.size > 0 { reports_are_opposite(shelves[..shelves.size - 1], from, to) }
-}
-
-proof fn only_wearers_report(shelves: [Shelf], from: Str, to: Str) {
-  spec reports = shelves.filter_map(shelf => report(shelf, from, to))
-  claim reports
-    == shelves.filter(shelf => shelf.has(from)).filter_map(shelf => report(shelf, from, to))
-  claim reports.size == shelves.count(shelf => shelf.has(from) and shelf.has(to))
 }
 
 fn report(shelf: Shelf, from: Str, to: Str) -> Int? {
@@ -148,4 +136,12 @@ fn models_on(shelves: [Shelf]) -> List<Text> {
   }
 
   Set.of(shelves.flat_map(shelf => shelf.keys())).into_list().sorted()
+}
+
+pub spec fn have_same_reports(one: [Shelf], other: [Shelf]) -> Bool {
+  every from: Text {
+    every to: Text {
+      is_permutation(reports_on(one, from, to), reports_on(other, from, to))
+    }
+  }
 }

@@ -19,13 +19,11 @@ pub fn median(values: [Int]) -> Int {
 
 // Measuring every difference from the other end only changes the median's sign.
 pub proof fn is_mirrored(values: [Int], opposites: [Int]) {
-  require not values.is_empty() and opposites.size == values.size
-  require every i, value in values { opposites[i] == -value }
+  require not values.is_empty() and is_permutation(opposites, values.map(value => -value))
   claim median(opposites) == -median(values)
 
   spec up = values.sorted()
   spec down = up.reversed().map(value => -value)
-  prove opposites == values.map(value => -value)
   permutation_map(up.reversed(), values, value => -value)
   prove is_permutation(down, opposites)
   prove every i in 0..down.size { down[i] == -up[up.size - 1 - i] }

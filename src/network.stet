@@ -117,13 +117,10 @@ fn explain(listed: Map<Text, Model>, suggestion: Suggestion, own: Shelf) -> Reas
   Reasoning { start, steps, size: suggestion.size }
 }
 
-// Sorting also hides the members' order, which could tell whose report is whose.
 fn tally(reports: [Int]) -> List<Vote> {
   claim are_votes_of(result, reports)
 
-  reports.sorted()
-    .group_by(it => it)
-    .map((difference, same) => Vote { difference, runners: same.size })
+  reports.group_by(it => it).map((difference, same) => Vote { difference, runners: same.size })
 }
 
 // ## What the claims mean

@@ -1,0 +1,82 @@
+// Lemmas about the reports behind a link.
+part of links
+
+proof fn reads_the_same_backward(there: Link, back: Link, shelves: [Shelf]) {
+  require is_faithful(there, shelves) and is_faithful(back, shelves)
+  require back.from == there.to and back.to == there.from
+  claim back.difference == -there.difference
+
+  reports_are_opposite(shelves, there.from, there.to)
+  spec forward = reports_on(shelves, there.from, there.to)
+  prove reports_on(shelves, back.from, back.to) == forward.map(change => -change)
+  permutation_map(forward, there.reports, change => -change)
+  prove every change in forward { -34 <= change <= 34 }
+  prove every change in there.reports { -34 <= change <= 34 }
+  prove every change in back.reports { -34 <= change <= 34 }
+  is_mirrored(there.reports, back.reports)
+}
+
+proof fn reports_are_opposite(shelves: [Shelf], from: Str, to: Str) {
+  spec there = shelves.filter_map(shelf => report(shelf, from, to))
+  spec back = shelves.filter_map(shelf => report(shelf, to, from))
+  claim back.size == there.size and every i, change in there { back[i] == -change }
+
+  if shelves.size > 0 { reports_are_opposite(shelves[..shelves.size - 1], from, to) }
+}
+
+proof fn only_wearers_report(shelves: [Shelf], from: Str, to: Str) {
+  spec reports = shelves.filter_map(shelf => report(shelf, from, to))
+  claim reports
+    == shelves.filter(shelf => shelf.has(from)).filter_map(shelf => report(shelf, from, to))
+  claim reports.size == shelves.count(shelf => shelf.has(from) and shelf.has(to))
+}
+
+// Links depend only on which differences were reported, and not on who reported them or their
+// sizes.
+pub proof fn follow_from_reports(
+  links: [Link],
+  shelves: [Shelf],
+  other_links: [Link],
+  other_shelves: [Shelf],
+) {
+  require are_those_of(links, shelves) and are_those_of(other_links, other_shelves)
+  require have_same_reports(shelves, other_shelves)
+  claim identical(links, other_links)
+
+  prove every link in links {
+    any other in other_links { identical(link, other) }
+  } by {
+    has_twin(link, shelves, other_links, other_shelves)
+  }
+
+  prove every link in other_links {
+    any other in links { identical(link, other) }
+  } by {
+    has_twin(link, other_shelves, links, shelves)
+  }
+
+  same_members_sorted(
+    links,
+    other_links,
+    (a, b) => a.from < b.from or (a.from == b.from and a.to < b.to),
+  )
+}
+
+proof fn has_twin(link: Link, shelves: [Shelf], other_links: [Link], other_shelves: [Shelf]) {
+  require is_faithful(link, shelves) and are_those_of(other_links, other_shelves)
+  require is_permutation(
+    reports_on(shelves, link.from, link.to),
+    reports_on(other_shelves, link.from, link.to),
+  )
+  claim any other in other_links { identical(link, other) }
+
+  only_wearers_report(other_shelves, link.from, link.to)
+  prove any shelf in other_shelves { shelf.has(link.from) and shelf.has(link.to) }
+  prove has_links_from(other_links, link.from, other_shelves)
+  prove other_links.any(it => it.from == link.from and it.to == link.to)
+  if other_links.first_where(it => it.from == link.from and it.to == link.to) is some(twin) {
+    prove is_faithful(twin, other_shelves)
+    permutation_sorted(link.reports, twin.reports, (a, b) => a < b)
+    prove identical(link, twin)
+  }
+}
