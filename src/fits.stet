@@ -3,7 +3,7 @@ import calls { Edit, Seen }
 import server/backend { Tx, User }
 import server/private_rows { Private }
 import ../share/sizes { ShoeSize }
-import ./access
+import ./access { saved_size }
 import ./models { ListedModel }
 import ./state { State }
 
@@ -14,11 +14,21 @@ pub fn shown(db: State, model_id: Str, size: ShoeSize) -> Fit {
 }
 
 export query mine(user: User, db: State) -> List<Fit> {
+  claim if succeeds {
+    (every fit in result { saved_size(db, user.id, fit.model.id) == fit.size }) and every id: Text {
+      saved_size(db, user.id, id) is none or result.any(fit => fit.model.id == id)
+    }
+  }
+
   access.own_sizes(db, user).map((model_id, size) => shown(db, model_id, size))
 }
 
 // This never replaces a fit, which may have been reported from another device a moment ago.
 export mutation report(user: User, edit db: State, edit tx: Tx, model_id: Text, size: ShoeSize) {
+  claim succeeds
+    == ((old db).models.row(model_id) is not none and saved_size(old db, user.id, model_id) is none)
+  claim if succeeds { sets_one_fit(old db, db, tx.user_id, model_id, size) }
+
   _ = access.model(db, model_id)
   if access.own_sizes(db, user).get(model_id) is some(reported) {
     fail calls.invalid("You've already reported size {sizes.text(reported)} in this model.")
@@ -34,6 +44,8 @@ export mutation change(
   model_id: Text,
   size: Edit<ShoeSize>,
 ) -> ShoeSize {
+  claim if succeeds { sets_one_fit(old db, db, tx.user_id, model_id, result) }
+
   _ = access.model(db, model_id)
   new_size = size.over(access.own_size(db, user, model_id))
   db.fits.put((tx.user_id, model_id), Private(tx.user_id, new_size))
@@ -41,7 +53,22 @@ export mutation change(
 }
 
 export mutation remove(user: User, edit db: State, edit tx: Tx, seen: Seen<Fit>) {
+  claim if succeeds {
+    sets_one_fit(old db, db, tx.user_id, seen.value.model.id, none)
+  }
+
   model_id = seen.value.model.id
   seen.check_unchanged(shown(db, model_id, access.own_size(db, user, model_id)))
   db.fits.remove((tx.user_id, model_id))
+}
+
+spec fn sets_one_fit(
+  before: State,
+  after: State,
+  member_id: Text,
+  model_id: Text,
+  size: ShoeSize?,
+) -> Bool {
+  saved_size(after, member_id, model_id) == size
+    and after.fits.differs_only_at(before.fits, (member_id, model_id))
 }
