@@ -124,6 +124,8 @@ spec fn are_counted(shelves: Map<Text, Shelf>, db: State) -> Bool {
 const request_is_gone = "That request has already been answered or withdrawn."
 
 pub fn own_requests(db: State, user: User) -> Map<Text, Request> {
+  claim every _, request in result { request.asker_id == user.id }
+
   db.requests.all_with_key(it => it.asker, user.id).to_map()
 }
 

@@ -20,6 +20,7 @@ import ./state { database }
 
 // No other code can look inside a saved fit.
 claim never uses private_rows.read_as except [access.own_sizes, access.club_fits]
+claim never uses private_rows.Private.read_for_index
 
 fn main() {
   system.private_file_modes()  // so that this machine's other users can't read what it saves

@@ -140,5 +140,14 @@ pub State is saved_state.Stored {
 
     kept_worn = checks.keeps_rule("a model that has fits isn't removed", none_are_stranded)
     proved require kept_worn
+
+    proved require if before.lists_every_fit() and checks.have_passed() { after.lists_every_fit() }
   }
 }
+
+// The overview relies on this to name each model in a chain.
+spec fn State.lists_every_fit(self) -> Bool {
+  every key: FitKey { @fits.row(key) is none or @models.row(key.1) is not none }
+}
+
+pub proof fn a_new_club_lists_every_fit() { claim State {}.lists_every_fit() }
