@@ -1,7 +1,7 @@
 // Works out a member's size in the models that they haven't worn.
 import ../share/sizes { ShoeSize }
 import ./chains { Chain }
-import ./links { Link, Shelf }
+import ./links { are_those_of, Link, reports_on, Shelf }
 
 // `size` is none if the chain leads to a size that isn't made.
 pub data Suggestion { chain: Chain, size: ShoeSize? }
@@ -32,6 +32,37 @@ pub fn size_along(start: ShoeSize, links: [Link]) -> ShoeSize? {
   claim is_size_for(result, start + links.sum(link => link.difference))
 
   ShoeSize.of(start + links.sum(link => link.difference))
+}
+
+// If each model really runs large or small by a fixed amount, and every report bears that out, then
+// any chain adds up to the true difference between its ends.
+pub proof fn is_true_if_all_agree(
+  chain: Chain,
+  links: [Link],
+  shelves: [Shelf],
+  offset: fn(Str) -> Int,
+) {
+  require are_those_of(links, shelves) and chain.follows([chain.start], links)
+  require every shelf in shelves {
+    every from, low in shelf {
+      every to, high in shelf { high - low == offset(to) - offset(from) }
+    }
+  }
+
+  claim chain.links.sum(link => link.difference) == offset(chain.end()) - offset(chain.start)
+
+  prove every link in links { link.difference == offset(link.to) - offset(link.from) } by {
+    prove every report in reports_on(shelves, link.from, link.to) {
+      report == offset(link.to) - offset(link.from)
+    }
+
+    prove every report in link.reports { report == offset(link.to) - offset(link.from) }
+  }
+
+  prove every count in 1..=chain.links.size {
+    chain.links[..count].sum(link => link.difference)
+      == offset(chain.links[count - 1].to) - offset(chain.start)
+  }
 }
 
 // ## What the claims mean
