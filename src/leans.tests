@@ -26,3 +26,19 @@ test "when everyone agrees, leans differ by just what the links say" (owned: Lis
     expect homes.map(group => group[link.to] - group[link.from]) == [link.difference]
   }
 }
+
+test "however runners disagree, each linked model is in one group, around its middle" (
+  club: List<Worn>,
+) {
+  links = links_of(club)
+  found = groups(links)
+  for link in links {
+    expect found.filter(group => group.has(link.from)).map(group => group.has(link.to)) == [true]
+  }
+
+  for group in found {
+    expect group.all((id, _) => links.any(link => link.from == id))
+    expect 2 * max(group.count((_, lean) => lean < 0), group.count((_, lean) => lean > 0))
+      <= group.size
+  }
+}

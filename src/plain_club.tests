@@ -1,0 +1,100 @@
+// Compares the server with a plain list of fits. The proofs stop short of who is calling, who is
+// disabled and what a restart reads back, and they don't show that a reply comes at all.
+import calls { Edit, Seen }
+import server/scenarios { kill, start }
+import ../share/sizes { ShoeSize }
+import ./account { signed_in }
+import ./fits
+import ./main { play }
+import ./models { list_model }
+import ./network { Comparison }
+import ./people { invited }
+
+type Member = ann | bo | cy
+type Shoe = ghost | pegasus | clifton
+
+type Action =
+  | wear(Member, Shoe, ShoeSize)
+  | remove(Member, Shoe)
+  | disable(Member)
+  | enable(Member)
+  | restart
+
+type Actions = List<Action> where it.size <= 12
+
+data PlainClub { sizes: Map<(Member, Shoe), ShoeSize> = Map(), disabled: Set<Member> = Set() }
+
+fn PlainClub.wearers(self, shoe: Shoe) -> List<Member> {
+  Member.all.filter(member => @sizes.has((member, shoe)) and not @disabled.has(member))
+}
+
+fn PlainClub.comparisons(self, ids: [Text]) -> List<Comparison> {
+  pairs: List<(Shoe, Shoe)> = [(:ghost, :pegasus), (:ghost, :clifton), (:pegasus, :clifton)]
+  pairs.filter_map(((from, to)) => {
+    both = @wearers(from).filter(member => @wearers(to).has(member))
+    if both.is_empty() { return none }
+    changes = both.map(member => Int(@sizes[(member, to)]) - Int(@sizes[(member, from)])).sorted()
+    difference = (changes[(both.size - 1) / 2] + changes[both.size / 2]) / 2
+    some(Comparison { from: ids[Int(from)], to: ids[Int(to)], difference, runners: both.size })
+  })
+}
+
+// So that most actions change a link.
+const opening: List<Action> = [
+  :wear(:ann, :ghost, 18), :wear(:ann, :pegasus, 19), :wear(:bo, :pegasus, 24),
+  :wear(:bo, :clifton, 22), :wear(:cy, :ghost, 12),
+]
+
+test "the server agrees with a plain list of fits" (actions: Actions) with scenarios {
+  set_time_limit(5m)
+  play(() => {
+    admin = signed_in("admin")
+    ids = Shoe.all.map(shoe => list_model(admin, "Brand {shoe.name}"))
+    var members = Member.all.map(member => invited(member.name)), plain = PlainClub {}
+    for action in opening + actions {
+      match action {
+        :wear(member, shoe, size) => {
+          (client, id) = (members[Int(member)].0, ids[Int(shoe)])
+          reply = match plain.sizes.get((member, shoe)) {
+            some(was) => client.post_call(Server.fits.change(id, Edit.of(was, size)))
+            none => client.post_call(Server.fits.report(id, size))
+          }
+
+          expect reply.status() == if plain.disabled.has(member) { 401 } else { 200 }
+          if not plain.disabled.has(member) { plain.sizes[(member, shoe)] = size }
+        }
+        :remove(member, shoe) => if not plain.disabled.has(member) {
+          client = members[Int(member)].0
+          for fit in client.send(Server.fits.mine()) {
+            if fit.model.id == ids[Int(shoe)] { client.send(Server.fits.remove(Seen.of(fit))) }
+          }
+
+          _ = plain.sizes.swap_remove((member, shoe))
+        }
+        :disable(member) => {
+          admin.send(Server.people.set_disabled(members[Int(member)].1, true))
+          _ = plain.disabled.add(member)
+        }
+        :enable(member) => {
+          admin.send(Server.people.set_disabled(members[Int(member)].1, false))
+          members[Int(member)].0 = signed_in(member.name)
+          _ = plain.disabled.swap_remove(member)
+        }
+        :restart => {
+          kill()
+          start([])
+        }
+      }
+
+      sent = admin.send(Server.network.overview())
+      expect sent.comparisons == plain.comparisons(ids)
+      expect sent.shoes.map(it => it.runners) == Shoe.all.map(shoe => Int(plain.wearers(shoe).size))
+    }
+
+    for member in Member.all.filter(it => not plain.disabled.has(it)) {
+      shoes = members[Int(member)].0.send(Server.network.overview()).shoes
+      expect shoes.map(it => if it.advice is :owned(size) { some(size) } else { none })
+        == Shoe.all.map(shoe => plain.sizes.get((member, shoe)))
+    }
+  })
+}
