@@ -17,6 +17,12 @@ pub fn details_of(model: Model) -> Details {
 }
 
 pub fn listed(id: Str, model: Model) -> ListedModel {
+  // The overview's claims call this too, so they wouldn't notice a slip in it.
+  claim result.id == id
+    and result.details.brand == model.brand
+    and result.details.name == model.name
+    and result.details.category == model.category
+
   ListedModel { id, details: details_of(model) }
 }
 
