@@ -36,6 +36,7 @@ pub fn shortest(starts: [Text], links: [Link]) -> Map<Text, Chain> {
 
   var best = Map.of(starts, start => (start, Chain { start, links: [] }))
   loop {
+    // Each chain so far is a real one, though it may not be the best yet.
     invariant is_sound(best, starts, links)
     decreases room_to_improve(best, links)
 

@@ -28,6 +28,7 @@ pub fn between_models(shelves: [Shelf]) -> List<Link> {
   models = models_on(shelves)
   var links = List<Link>()
   for done, from in models {
+    // The links so far are right, and are all those from the models that are done.
     invariant every link in links { is_faithful(link, shelves) }
     invariant are_in_order(links)
     invariant every link in links {

@@ -26,7 +26,5 @@ pub proof fn is_mirrored(values: [Int], opposites: [Int]) {
   spec down = up.reversed().map(value => -value)
   permutation_map(up.reversed(), values, value => -value)
   prove is_permutation(down, opposites)
-  prove every i in 0..down.size { down[i] == -up[up.size - 1 - i] }
-  prove every i in 1..down.size { down[i - 1] <= down[i] }
   permutation_sorted(opposites.sorted(), down, (a, b) => a < b)
 }

@@ -7,10 +7,8 @@ proof fn reads_the_same_backward(there: Link, back: Link, shelves: [Shelf]) {
   claim back.difference == -there.difference
 
   reports_are_opposite(shelves, there.from, there.to)
-  spec forward = reports_on(shelves, there.from, there.to)
-  prove reports_on(shelves, back.from, back.to) == forward.map(change => -change)
-  permutation_map(forward, there.reports, change => -change)
-  prove every change in forward { -34 <= change <= 34 }
+
+  // No two sizes are further apart than this, so neither median overflows.
   prove every change in there.reports { -34 <= change <= 34 }
   prove every change in back.reports { -34 <= change <= 34 }
   is_mirrored(there.reports, back.reports)
@@ -70,13 +68,7 @@ proof fn has_twin(link: Link, shelves: [Shelf], other_links: [Link], other_shelv
   )
   claim any other in other_links { identical(link, other) }
 
-  only_wearers_report(other_shelves, link.from, link.to)
-  prove any shelf in other_shelves { shelf.has(link.from) and shelf.has(link.to) }
-  prove has_links_from(other_links, link.from, other_shelves)
-  prove other_links.any(it => it.from == link.from and it.to == link.to)
   if other_links.first_where(it => it.from == link.from and it.to == link.to) is some(twin) {
-    prove is_faithful(twin, other_shelves)
     permutation_sorted(link.reports, twin.reports, (a, b) => a < b)
-    prove identical(link, twin)
   }
 }
