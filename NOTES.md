@@ -3,6 +3,7 @@
 ## Open questions
 The brief leaves these open. Each says what the app does today.
 
+- **May a moderator be able to work out who is behind a difference?** Two rules below pull against each other. A disabled account's fits stop counting at once, so a moderator who compares the map before and after disabling someone learns which models they've worn, and can work out their differences, though not their sizes. Today that's possible, and it signs the member out. To stop it, a disabled account's fits would have to go on counting, which would leave no remedy for made-up ones.
 - **Which size scale?** Sizes run from 1 to 18 in halves. A member may use US or UK sizes, men's or women's, but has to use the same scale for every pair, since only the differences between their own sizes are shared. EU sizes have a different step, and aren't offered.
 - **What's the median of an even number of differences?** It's halfway between the middle two. If that's a quarter size, it's rounded toward no difference, so a link reads the same from either end.
 - **Which of several equally short chains is followed?** The one whose weakest link has the most runners behind it. If that's a tie too, the same reports always give the same chain.

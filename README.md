@@ -8,30 +8,53 @@ A web app for one running club, written in Stet. Members report the size that fi
 Sign in as that admin and list some models. Anyone can join, with a code that's mailed to them, and `stet run` prints the mail. To go by invitation only, change share/joining.stet. Admins appoint moderators on the People screen, and can demote or disable each other.
 
 ## What's proved
-Of every mutation (src/state.stet):
+Of every mutation (src/state.stet). These are checked at each change too:
 - Nobody adds, changes or removes another person's fit.
 - Only a moderator or an admin changes the list of models, or whose fits count.
-- A new fit is in a listed model, and a model that has fits isn't removed.
+- Every fit is in a listed model, so a model that has fits isn't removed.
 - A request for a model is in its asker's name, and only they, a moderator or an admin can change it.
 
-Of the functions that work out a size, for any fits that they're given (src/links.stet, median.stet, chains.stet and suggestions.stet):
-- Two models are linked exactly when somebody has worn both, and each such member counts once.
-- A link's difference is the median of theirs, with a quarter size rounded toward zero.
-- A suggestion follows real links from a pair that the member owns, and no chain from any of their pairs is shorter.
-- Its size is that pair's plus the differences on the way, and is withheld only if it's outside 1 to 18.
+Of a member's own fits (src/fits.stet):
+- A report is accepted exactly when its model is listed and they have no fit in it yet, and it's saved in the size that they gave.
+- Reporting, changing or removing a fit leaves every other fit alone.
+- My shoes is sent all of their fits, and no others.
+
+Of the overview that a member is sent, for any saved fits (src/network.stet, and what it calls):
+- It has every listed model, with its number of runners. Every saved fit counts, apart from those of accounts that are recorded as disabled.
+- Two models have one link if somebody has worn both, and otherwise none. Each such member counts once.
+- A link's difference is the median of theirs, with a quarter size rounded toward zero, and reads the same from either end.
+- A suggestion follows real links from a pair that the member owns. No chain from any of their pairs is shorter, and none that's as short has more runners behind its weakest link. The search for it always ends.
+- Each step has that link's model, difference and votes. Its size, like the suggested one, is the member's own plus the differences so far, and is withheld only if it's outside 1 to 18.
 - Every connected model that they haven't reported on gets a chain, and no other model does.
+- If all the runners agree on how each model runs, every chain adds up to the true difference.
+- All that it tells of other people's fits is how many have worn each model, and which differences were reported for each pair. Their sizes, and who has worn what, make no other difference to it (src/privacy.stet).
+
+The compiler also checks that only two functions can read a saved size, and that no change skips a rule's proof.
+
+### Where the proofs stop
+- They take Stet's store on trust, and its sign-in to say who is calling. They end at the value that a query returns, before it's encoded and drawn.
+- They're about calls that return. That the overview doesn't panic is only tested.
+- The proof of secrecy is about one overview, and not about timing or what can be worked out from several. A clubmate who knows your shoes may guess that a link is yours. A moderator can find out, by seeing what changes when they disable you, though they still can't learn your sizes. NOTES.md asks about that.
+
+## What's checked at run time, and tested
+- No model is listed twice.
+- Only a moderator or an admin sets someone else's name.
 
 ## What's only tested
-- Gathering the saved fits for those functions, leaving out disabled accounts', and sending the answers to the page.
-- Which of two equally short chains wins, that the search ends, and how large or small each model is said to run.
-- That nobody is sent another member's sizes, or told whose a difference is. The compiler checks that only two functions can read a saved size. A clubmate who knows your shoes may still guess that a link is yours.
-- That no model is listed twice, and what happens in races, crashes, lost replies and screens that are out of date.
-- All of the page, including the map.
+- That disabling an account records it as disabled, and that neither a leaver nor a visitor can use the club's routes.
+- That changing a fit saves the size that was chosen.
+- That the same reports give the same chain, when two are equally short and equally strong.
+- How large or small each model is said to run.
+- That no other route tells anyone a member's sizes or whose a difference is, or tells another member their requests or their email address.
+- What happens in races, crashes, lost replies and screens that are out of date.
+- All of the page, including the map and the warnings.
+
+src/plain_club.tests compares the server with a plain list of fits. test/large_club.py fills the built server with runners who disagree, and works out every link and several members' suggestions for itself.
 
 The network is worked out afresh for each read. With the 300 models and 150 members of test/large_club.py, that took about a tenth of a second.
 
 ## Where things are
-- src/ is the server. Start at state.stet, access.stet and network.stet.
+- src/ is the server. Start at state.stet, access.stet and network.stet. The longer lemmas are in src/proofs/.
 - site/ is the page, which starts in site/src/app.stet. share/ is for both.
 - NOTES.md has the rules, and what was decided where SPEC.md is silent.
 
