@@ -29,7 +29,7 @@ Of the overview that a member is sent, for any saved fits (src/network.stet, and
 - If all the runners agree on how each model runs, every chain adds up to the true difference.
 - All that it tells of other people's fits is how many have worn each model, and which differences were reported for each pair. Their sizes, and who has worn what, make no other difference to it (src/privacy.stet).
 
-The compiler also checks that only two functions can read a saved size, and that no change skips a rule's proof.
+The compiler also checks that only two functions can look inside a saved fit, and that no change skips a rule's proof.
 
 ### Where the proofs stop
 - They take Stet's store on trust, and its sign-in to say who is calling. They end at the value that a query returns, before it's encoded and drawn.
@@ -42,7 +42,7 @@ The compiler also checks that only two functions can read a saved size, and that
 
 ## What's only tested
 - That disabling an account records it as disabled, and that neither a leaver nor a visitor can use the club's routes.
-- That changing a fit saves the size that was chosen.
+- That a member can list, change and remove their fits, and that a change saves the size that they chose.
 - That the same reports give the same chain, when two are equally short and equally strong.
 - How large or small each model is said to run.
 - That no other route tells anyone a member's sizes or whose a difference is, or tells another member their requests or their email address.
