@@ -18,6 +18,14 @@ test "one runner's odd report doesn't outweigh several others' by another way" {
   expect leans_in(club) == ["a 0, b 0, c 1, d 0"]
 }
 
+test "one runner's odd report doesn't skew the models beyond it" {
+  (a_and_b, b_and_c): (Worn, Worn) = ([(:a, 18), (:b, 18)], [(:b, 18), (:c, 18)])
+  (a_and_d, odd): (Worn, Worn) = ([(:a, 18), (:d, 18)], [(:a, 18), (:c, 14)])
+  (c_and_e, e_and_f): (Worn, Worn) = ([(:c, 18), (:e, 19)], [(:e, 18), (:f, 18)])
+  club = List.filled(4, a_and_b) + List.filled(3, b_and_c) + List.filled(5, a_and_d) + [odd]
+  expect leans_in(club + [c_and_e, e_and_f, e_and_f]) == ["a 0, b 0, c 0, d 0, e 1, f 1"]
+}
+
 test "when everyone agrees, leans differ by just what the links say" (owned: List<List<Shoe>>) {
   links = links_of(owned.map(shoes => shoes.map(shoe => (shoe, sizes.ShoeSize(16 + Int(shoe))))))
   found = groups(links)
