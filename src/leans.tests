@@ -1,5 +1,5 @@
 import ./links { Shoe, Worn, links_of }
-import ../share/sizes
+import ../share/sizes { ShoeSize }
 
 fn leans_in(club: [Worn]) -> List<Text> {
   groups(links_of(club)).map(group => group.map((id, lean) => "{id} {lean}").sorted().join(", "))
@@ -27,7 +27,7 @@ test "one runner's odd report doesn't skew the models beyond it" {
 }
 
 test "when everyone agrees, leans differ by just what the links say" (owned: List<List<Shoe>>) {
-  links = links_of(owned.map(shoes => shoes.map(shoe => (shoe, sizes.ShoeSize(16 + Int(shoe))))))
+  links = links_of(owned.map(shoes => shoes.map(shoe => (shoe, ShoeSize(16 + Int(shoe))))))
   found = groups(links)
   for link in links {
     homes = found.filter(group => group.has(link.from))
@@ -49,4 +49,44 @@ test "however runners disagree, each linked model is in one group, around its mi
     expect 2 * max(group.count((_, lean) => lean < 0), group.count((_, lean) => lean > 0))
       <= group.size
   }
+}
+
+// Joins a second club to the first at one model. Its other models are ones that only it has worn.
+// Returns what its links say, and then how far apart the map puts their ends.
+fn beyond(joint: Shoe, club: [Worn], second: [Worn]) -> (List<Int>, List<Int>) {
+  shelves = second.map(worn => Map.of(worn, ((shoe, size)) => {
+    (if shoe is :a { Text(joint.name) } else { "other {shoe.name}" }, size)
+  }))
+
+  found = groups(links.between_models(club.map(links.shelf_of) + shelves))
+  own_links = links.between_models(shelves)
+  gaps = own_links.flat_map(link => {
+    found.filter(group => group.has(link.from)).map(group => group[link.to] - group[link.from])
+  })
+
+  (own_links.map(link => link.difference), gaps)
+}
+
+test "the only link between two parts of the map is drawn as it reads" (
+  joint: Shoe,
+  club: List<Worn>,
+  across: List<(ShoeSize, ShoeSize)>,
+  far_side: List<Worn>,
+) {
+  only_link: List<Worn> = across.map(((near, far)) => [(Shoe.a, near), (Shoe.b, far)])
+  far_club = far_side.map(worn => worn.filter(((shoe, _)) => shoe is not :a))
+  (said, drawn) = beyond(joint, club, only_link + far_club)
+
+  // Links go by their models' ids, so the joint's is the first.
+  expect across.is_empty() or drawn[0] == said[0]
+}
+
+test "runners who agree are drawn as they reported, whoever disagrees elsewhere" (
+  joint: Shoe,
+  club: List<Worn>,
+  owned: List<List<Shoe>>,
+) {
+  agreeing = owned.map(shoes => shoes.map(shoe => (shoe, ShoeSize(16 + Int(shoe)))))
+  (said, drawn) = beyond(joint, club, agreeing)
+  expect drawn == said
 }
