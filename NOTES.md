@@ -39,7 +39,7 @@ Suggestions:
 ## Other rules
 - A member can ask for a model that isn't listed, and have up to ten requests at a time. Only they and the moderators see a request.
 - Listing a model clears every request for it. A declined request stays until its asker removes it.
-- "Runs large" and "runs small" are measured from the middle model of those that are linked together, using all of their reports. Separate groups can't be compared.
+- "Runs large" and "runs small" are measured from the middle model of those that are linked together, using all of their reports. Where two parts of the map meet at just one model, a disagreement in one doesn't bend the other. Separate groups can't be compared.
 - A suggestion comes with a warning if that overall picture disagrees with its chain, or if one of its links rests on a single runner.
 - A chain that leads outside sizes 1 to 18 is shown with no size.
 - With over 20 links, the map labels only those that several runners share, and with over 60 it draws only each model's best two. Pointing at a model shows all of its links, and picking one lists them.

@@ -23,12 +23,20 @@ pub fn groups(links: [Link]) -> List<Group> {
 }
 
 fn group_around(hub: Text, links: [Link], links_from: Map<Text, List<Link>>) -> Group {
+  branches = branches_from(hub, links)
   var group = Group()
-  for id, chain in chains.shortest([hub], links) { group[id] = chain.difference() }
+  group[hub] = 0
+  for branch in branches {
+    group[branch.stem.to] = group[branch.stem.from] + branch.stem.difference
+  }
 
-  // A chain may rest on one runner, so each model then moves to where most of its reports put it.
+  // A stem may rest on one runner, so each branch then moves to where most of its reports put it.
+  // It moves as a whole, since the models further out were measured from its first one.
   for _ in 0..settling_rounds {
-    for id in group.keys() { group[id] += correction(group, links_from[id]) }
+    for branch in branches {
+      shift = correction(branch, group, links_from)
+      for id in branch.models { group[id] += shift }
+    }
   }
 
   middle = median(group.values())
@@ -36,10 +44,36 @@ fn group_around(hub: Text, links: [Link], links_from: Map<Text, List<Link>>) -> 
   group
 }
 
-// How far a model's links say that it should move.
-fn correction(group: Group, own_links: [Link]) -> Int {
-  median(own_links.flat_map(link => {
-    gap = group[link.to] - group[link.from]
-    link.reports.map(report => gap - report)
-  }))
+// A link on the way out from the hub, and all the models that are reached through it.
+data Branch { stem: Link, models: Set<Text> = Set() }
+
+// There's one for each model but the hub, and those nearest to it are first.
+fn branches_from(hub: Text, links: [Link]) -> List<Branch> {
+  var branches = Map<Text, Branch>()
+  for chain in chains.shortest([hub], links).values().sorted_by(it => it.links.size) {
+    stem = chain.links.last() else continue
+    branches[stem.to] = Branch { stem }
+    var on_the_way = copy stem.to
+    while on_the_way != hub {
+      edit branch = branches[on_the_way]
+      _ = branch.models.add(stem.to)
+      on_the_way = branch.stem.from
+    }
+  }
+
+  branches.values()
+}
+
+// How far the links that leave a branch say that it should move.
+fn correction(branch: Branch, group: Group, links_from: Map<Text, List<Link>>) -> Int {
+  var shifts = List<Int>()
+  for id in branch.models {
+    for link in links_from[id] {
+      if branch.models.has(link.to) { continue }
+      gap = group[link.to] - group[link.from]
+      for report in link.reports { shifts.push(gap - report) }
+    }
+  }
+
+  median(shifts)
 }
