@@ -14,11 +14,17 @@ import statistics
 import subprocess
 import time
 from collections import Counter, defaultdict
+from contextlib import suppress
 from itertools import permutations
 
 MODELS, MEMBERS, PAIRS_EACH = 300, 150, 12
 FAVORITES, FAVORITES_EACH = 20, 4  # So that many links have several runners.
+MODELS_YEARS_LATER = 1000
 PASSWORD = "a-password"
+
+
+class Refused(Exception):
+    pass
 
 
 class Client:
@@ -33,6 +39,8 @@ class Client:
         reply = connection.getresponse()
         body = reply.read()
         connection.close()
+        if reply.status == 400:
+            raise Refused(route, body)
         assert reply.status == 200, (route, reply.status, body)
         if cookies := reply.headers.get_all("set-cookie"):
             self.cookie = "; ".join(cookie.split(";")[0] for cookie in cookies)
@@ -113,7 +121,7 @@ def follow(why, shelf, reports):
     return here, len(why["steps"]), support
 
 
-def check_overview(member, club):
+def check_overview(member, club, model_count=MODELS):
     """Returns the kinds of advice that the member was given."""
     began = time.monotonic()
     network = member.call("network/overview")
@@ -127,7 +135,7 @@ def check_overview(member, club):
     )
 
     best, kinds = best_chains(member.shelf, reports), set()
-    assert len(network["shoes"]) == MODELS
+    assert len(network["shoes"]) == model_count
     for shoe in network["shoes"]:
         model_id, advice = shoe["model"]["id"], shoe["advice"]
         assert shoe["runners"] == sum(model_id in other.shelf for other in club), shoe
@@ -143,12 +151,15 @@ def check_overview(member, club):
     return kinds
 
 
+def list_model(admin, number):
+    details = {"brand": "Brand", "name": f"Model {number}", "category": "road"}
+    return admin.call("models/add", details=details)
+
+
 def try_club():
-    admin, offsets = Client(), {}
+    admin = Client()
     admin.call("account/sign_in", email="admin@example.com", password=PASSWORD)
-    for number in range(MODELS):
-        details = {"brand": "Brand", "name": f"Model {number}", "category": "road"}
-        offsets[admin.call("models/add", details=details)] = random.randint(-2, 2)
+    offsets = {list_model(admin, number): random.randint(-2, 2) for number in range(MODELS)}
 
     ids = random.sample(list(offsets), MODELS)
     favorites, others, spikes = ids[:FAVORITES], ids[FAVORITES:-2], ids[-2:]
@@ -168,6 +179,16 @@ def try_club():
     club.append(runner("collector", 20, ids, offsets))
     for member in [newcomer, child]:
         check_overview(member, club)
+
+    # However long the list grows, a stranger who reports all that they can leaves the map working.
+    ids += [list_model(admin, number) for number in range(MODELS, MODELS_YEARS_LATER)]
+    stranger = join("stranger")
+    with suppress(Refused):
+        for model_id in reversed(ids):
+            size = random.randint(2, 36)
+            stranger.call("fits/report", model_id=model_id, size=size)
+            stranger.shelf[model_id] = size
+    check_overview(newcomer, club + [stranger], MODELS_YEARS_LATER)
 
 
 random.seed(1)
