@@ -36,6 +36,10 @@ pub ModelIndexes is store.Indexes<Text, Model> {
 // A fit's key is its member's id and its model's, so nobody can have two fits in one model.
 pub type FitKey = (Text, Text)
 
+// Every two of a member's fits make a link, so without a limit one account could make the network
+// too large to work out. This is six new models a year for fifty years.
+pub const max_fits_per_member = 300
+
 pub data FitIndexes { model: store.Index<Text> }
 
 pub FitIndexes is store.Indexes<FitKey, Private<ShoeSize>> {
@@ -108,6 +112,14 @@ pub State is saved_state.Stored {
 
     kept_fits = tx.keeps_rule("members can change only their own fits", only_own_fits)
     proved require kept_fits
+
+    // Someone who already has more can still change or remove them.
+    adds_no_fit = fits.all_changes(before.fits, (_, old_fit, _) => old_fit is not none)
+    kept_limit = tx.keeps_rule(
+      "a new fit never takes its member over the limit",
+      adds_no_fit or fits.count_under(tx.user_id) <= max_fits_per_member,
+    )
+    proved require kept_limit
 
     same_are_disabled = disabled_since.all_changes(before.disabled_since, (_, _, _) => false)
     kept_disabled =

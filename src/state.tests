@@ -39,6 +39,18 @@ test "members can change only their own fits, whatever their role" {
   expect not is_allowed(user, rank, current => current.fits.put(key, Private("bo", 20)))
 }
 
+test "a new fit never takes its member over 300" {
+  total = each(300, 301)
+  may = is_allowed("ann", Role.admin.rank(), current => {
+    for version in 1..total {
+      current.models.put("spare {version}", road_shoe("Spare {version}"))
+      current.fits.put(("ann", "spare {version}"), Private("ann", 18))
+    }
+  })
+
+  expect may == (total == 300)
+}
+
 test "a fit is always in a model that's listed" {
   expect not is_allowed("ann", current => current.fits.put(("ann", "unlisted"), Private("ann", 18)))
   expect not is_allowed("mo", Role.admin.rank(), current => current.models.remove("glycerin"))
