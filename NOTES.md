@@ -23,6 +23,7 @@ Who may see and do what:
 Fits and links:
 
 - A member has at most one fit in a model, and it's always in a model that's listed.
+- Nobody adds a fit once they have 300, since each two of them make a link for everyone. They can still change and remove theirs.
 - No model is listed twice, whatever its capitals or spacing.
 - Two models are linked when, and only when, a member who isn't disabled has a fit in both.
 - Each member counts once for any pair of models.

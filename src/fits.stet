@@ -5,7 +5,7 @@ import server/private_rows { Private }
 import ../share/sizes { ShoeSize }
 import ./access { saved_size }
 import ./models { ListedModel }
-import ./state { State }
+import ./state { State, max_fits_per_member }
 
 pub data Fit { model: ListedModel, size: ShoeSize }
 
@@ -26,12 +26,18 @@ export query mine(user: User, db: State) -> List<Fit> {
 // This never replaces a fit, which may have been reported from another device a moment ago.
 export mutation report(user: User, edit db: State, edit tx: Tx, model_id: Text, size: ShoeSize) {
   claim succeeds
-    == ((old db).models.row(model_id) is not none and saved_size(old db, user.id, model_id) is none)
+    == ((old db).models.row(model_id) is not none
+      and saved_size(old db, user.id, model_id) is none
+      and (old db).fits.count_under(tx.user_id) < 300)
   claim if succeeds { sets_one_fit(old db, db, tx.user_id, model_id, size) }
 
   _ = access.model(db, model_id)
   if access.own_sizes(db, user).get(model_id) is some(reported) {
     fail calls.invalid("You've already reported size {sizes.text(reported)} in this model.")
+  }
+
+  if db.fits.count_under(tx.user_id) >= max_fits_per_member {
+    fail calls.invalid("You can have {max_fits_per_member} pairs, so remove one first.")
   }
 
   db.fits.put((tx.user_id, model_id), Private(tx.user_id, size))

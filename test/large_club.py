@@ -188,6 +188,7 @@ def try_club():
             size = random.randint(2, 36)
             stranger.call("fits/report", model_id=model_id, size=size)
             stranger.shelf[model_id] = size
+    assert len(stranger.shelf) == 300
     check_overview(newcomer, club + [stranger], MODELS_YEARS_LATER)
 
 
