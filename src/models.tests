@@ -37,6 +37,16 @@ test "no model is listed twice, whatever its capitals or spacing" with scenarios
   })
 }
 
+test "a name that's pasted with an invisible character is the same model" with scenarios {
+  play(() => {
+    admin = signed_in("admin")
+    _ = list_model(admin, "Brooks Ghost 16")
+    expect list_model(admin, "Brooks Ghost\u{200b} 16") fails e
+      and e.message == "The Brooks Ghost 16 is already listed."
+    expect list_model(admin, "Brooks \u{200e}") fails e and e.kind is :invalid
+  })
+}
+
 test "a name that's only unusual spaces is refused, so tidying never leaves one empty" {
   for space in ["\u{a0}", "\u{85}", "\u{200b}", "\u{2028}", "\u{3000}", "\u{feff}", "\u{1f}"] {
     expect ModelName.of(space) is none or ModelName.of(single_spaced(space)) is not none
