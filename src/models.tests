@@ -4,6 +4,7 @@ import ./account { join_by_form, joined, signed_in }
 import ./club { small_club }
 import ./main { play }
 import ./people { invited }
+import ./requests
 
 // Describes a road shoe whose brand is the first word of `title`.
 pub fn road_shoe(title: Str) -> Details {
@@ -44,6 +45,49 @@ test "a name that's pasted with an invisible character is the same model" with s
     expect list_model(admin, "Brooks Ghost\u{200b} 16") fails e
       and e.message == "The Brooks Ghost 16 is already listed."
     expect list_model(admin, "Brooks \u{200e}") fails e and e.kind is :invalid
+  })
+}
+
+// Spaces, controls, joiners, direction marks, fillers, variation selectors and tags.
+const inkless: [Str] = [
+  " ", "\n", "\u{0}", "\u{1f}", "\u{7f}", "\u{85}", "\u{a0}", "\u{ad}", "\u{34f}", "\u{61c}",
+  "\u{200b}", "\u{200d}", "\u{200e}", "\u{2028}", "\u{202e}", "\u{2060}", "\u{2066}", "\u{3000}",
+  "\u{3164}", "\u{fe0f}", "\u{feff}", "\u{e0041}",
+]
+
+// Each says where to put an inkless character, and which one.
+type Smudges = List<(u8, u8)> where it.size <= 8
+
+fn smudged(text: Str, smudges: Smudges) -> Text {
+  var letters = text.chars.map(letter => "{letter}")
+  for (place, which) in smudges {
+    letters.insert(Int(place) % (letters.size + 1), inkless[Int(which) % inkless.size])
+  }
+
+  letters.join("")
+}
+
+test "no route takes a title that looks like a listed one, or looks blank" (
+  in_brand: Smudges,
+  in_name: Smudges,
+) with scenarios {
+  set_time_limit(5m)
+  play(() => {
+    admin = signed_in("admin")
+    _ = list_model(admin, "Hoka {smudged("Mach 6", in_brand)}")
+    (other_id, other) = (list_model(admin, "Hoka Mach 5"), road_shoe("Hoka Mach 5"))
+    var refused: List<Details> = [
+      Details { brand: smudged("Hoka", in_brand), name: smudged("Mach 6", in_name) },
+    ]
+
+    if Brand.of(smudged("", in_brand)) is some(brand) { refused.push(Details { ..other, brand }) }
+    if ModelName.of(smudged("", in_name)) is some(name) { refused.push(Details { ..other, name }) }
+    for details in refused {
+      correction = Server.models.correct(other_id, Edit.of(other, details))
+      expect admin.send(correction) fails e and e.kind is :invalid
+      expect admin.send(Server.models.add(details)) fails e and e.kind is :invalid
+      expect admin.send(Server.requests.ask(details)) fails e and e.kind is :invalid
+    }
   })
 }
 
