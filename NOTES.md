@@ -39,6 +39,7 @@ Suggestions:
 
 ## Other rules
 - A member can ask for a model that isn't listed, and have up to ten requests at a time. Only they and the moderators see a request.
+- Characters that don't show, such as a zero-width space, are dropped from a brand or a model's name as it's entered.
 - Listing a model clears every request for it. A declined request stays until its asker removes it.
 - "Runs large" and "runs small" are measured from the middle model of those that are linked together, using all of their reports. Where two parts of the map meet at just one model, a disagreement in one doesn't bend the other. Separate groups can't be compared.
 - A suggestion comes with a warning if that overall picture disagrees with its chain, or if one of its links rests on a single runner.

@@ -70,11 +70,22 @@ pub fn check_title_is_free(db: State, model: Model, own_id: Str? = none) {
 }
 
 pub fn tidied(details: Details) -> Model {
-  Model {
-    brand: single_spaced(details.brand),
-    name: single_spaced(details.name),
-    category: details.category,
+  brand = Brand.of(single_spaced(visible(details.brand)))
+    else fail calls.invalid("Enter a brand.", field: "brand")
+  name = ModelName.of(single_spaced(visible(details.name)))
+    else fail calls.invalid("Enter a model.", field: "name")
+  Model { brand, name, category: details.category }
+}
+
+// Pasted text may have characters that don't show, and that would make one title pass for two.
+fn visible(text: Str) -> Text {
+  var kept = ""
+  for letter in text.chars {
+    is_hidden = unicode.is_default_ignorable(letter) or unicode.category(letter) is :control
+    if letter.is_space() or not is_hidden { kept.push_char(letter) }
   }
+
+  kept
 }
 
 fn single_spaced(text: Str) -> Text { unicode.words(text).join(" ") }
