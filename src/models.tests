@@ -1,4 +1,4 @@
-import test_tabs { css, open_tab }
+import test_tabs { css, open_tab, wait }
 import server/scenarios { TestClient, anonymous, becomes_true }
 import ./account { join_by_form, joined, signed_in }
 import ./club { small_club }
@@ -158,6 +158,22 @@ test "a moderator corrects a model, but not to a blank, and then removes it"
     tab.click("Remove it")
     tab.click("Remove")
     expect tab.is_visible("No models have been listed yet.")
+  })
+}
+
+test "a correction stays open when its row is pushed to the next page" with scenarios, test_tabs {
+  play(() => {
+    admin = signed_in("admin")
+    _ = list_model(admin, "Nike Pegasis")
+    for version in 1..25 { _ = list_model(admin, "Adidas Boston {version}") }
+    tab = admin.open_tab("/models")
+    tab.click("Change Nike Pegasis")
+    tab.click("Correct it")
+    tab.type("Model and version", "Pegasus")
+    _ = list_model(admin, "Brooks Ghost")
+    wait(3s)
+    tab.click("Save")
+    expect admin.send(Server.models.list())[0].details == road_shoe("Nike Pegasus")
   })
 }
 
