@@ -1,7 +1,7 @@
 import test_tabs { css, open_tab, wait }
 import server/scenarios { TestClient, anonymous, becomes_true }
 import ./account { join_by_form, joined, signed_in }
-import ./club { small_club }
+import ./club { runner, small_club }
 import ./main { play }
 import ./people { invited }
 import ./requests
@@ -161,19 +161,38 @@ test "a moderator corrects a model, but not to a blank, and then removes it"
   })
 }
 
-test "a correction stays open when its row is pushed to the next page" with scenarios, test_tabs {
+type Meanwhile = listing | report | renaming
+
+test "a correction stays open, whatever pushes its row off the page" with scenarios, test_tabs {
   play(() => {
     admin = signed_in("admin")
-    _ = list_model(admin, "Nike Pegasis")
+    id = list_model(admin, "Nike Pegasis")
     for version in 1..25 { _ = list_model(admin, "Adidas Boston {version}") }
-    tab = admin.open_tab("/models")
+    _ = list_model(admin, "Topo Phantom")
+    (tab, meanwhile) =
+      (admin.open_tab("/models"), each(Meanwhile.listing, Meanwhile.report, Meanwhile.renaming))
+    if meanwhile is :report { tab.click(css("th button", text: "Runners")) }
     tab.click("Change Nike Pegasis")
     tab.click("Correct it")
     tab.type("Model and version", "Pegasus")
-    _ = list_model(admin, "Brooks Ghost")
+    match meanwhile {
+      :listing => _ = list_model(admin, "Brooks Ghost")
+      :report => _ = runner("ann", [("Pegasis", 18)])
+      :renaming => {
+        renaming = Edit.of(road_shoe("Nike Pegasis"), road_shoe("Zoom Pegasis"))
+        _ = admin.send(Server.models.correct(id, renaming))
+      }
+    }
+
     wait(3s)
+    expect not tab.texts(css("tbody a")).any(title => title.contains("Pegasis"))
     tab.click("Save")
-    expect admin.send(Server.models.list())[0].details == road_shoe("Nike Pegasus")
+    if meanwhile is :renaming {
+      expect tab.is_visible("This changed while you were editing.")
+      tab.click("Save")
+    }
+
+    expect admin.send(Server.models.list())[0].details.name == "Pegasus"
   })
 }
 
