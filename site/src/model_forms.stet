@@ -43,10 +43,9 @@ pub view NewModelDialog(is_moderator: Bool, on.close) {
 }
 
 // A moderator's menu for one model.
-pub view ModelMenu(model: ListedModel, is_worn: Bool) {
+pub view ModelMenu(model: ListedModel, is_worn: Bool, on.correct) {
   live title = wording.title(model.details)
   live decision = calls.deciding_on(model)
-  var is_correcting = false
 
   action remove() {
     skip if running
@@ -58,17 +57,14 @@ pub view ModelMenu(model: ListedModel, is_worn: Bool) {
 
   <Menu class="ghost icon small" aria-label="Change {@title}">
     view label() { <Icon name={icons.ellipsis}/> }
-    <MenuItem on.click={@is_correcting = true}>"Correct it"</MenuItem>
+    <MenuItem on.click={on.correct()}>"Correct it"</MenuItem>
     <MenuItem disabled={is_worn} on.click={remove()}>
       if is_worn { "It has fits, so it can't be removed" } else { "Remove it" }
     </MenuItem>
   </Menu>
-  if @is_correcting {
-    <CorrectionDialog model={model} on.close={@is_correcting = false}/>
-  }
 }
 
-view CorrectionDialog(model: ListedModel, on.close) {
+pub view CorrectionDialog(model: ListedModel, on.close) {
   var draft = Draft.of(model.details)
 
   <dialog.Dialog aria-label="Correct a model" on.close={on.close()}>

@@ -6,7 +6,7 @@ import ../../share/sizes { ShoeSize }
 import ../../src/account
 import ../../src/network { Shoe }
 import ./layout { Shell }
-import ./model_forms { ModelMenu, NewModelDialog }
+import ./model_forms { CorrectionDialog, ModelMenu, NewModelDialog }
 import ./request_lists { OwnRequests, WaitingRequests }
 import ./wording
 
@@ -53,6 +53,7 @@ view ModelsScreen() at "/models" in Shell {
   live columns = columns_for(@is_moderator)
   live table = data_table.table(@shoes.map(row_for), row => row.id, @columns, default_sort: "title")
   var is_adding = false
+  var correcting_id: Text? = none
 
   <title>"Models"</title>
   <header>
@@ -74,13 +75,18 @@ view ModelsScreen() at "/models" in Shell {
         "title" => <a href="/?shoe={row.id}">{row.title}</a>
         "lean" => <LeanCell shoe={shoe}/>
         "size" => <SizeCell size={row.size} is_owned={shoe.advice is :owned(_)}/>
-        "actions" => <ModelMenu model={shoe.model} is_worn={shoe.runners > 0}/>
+        "actions" => <ModelMenu model={shoe.model} is_worn={shoe.runners > 0} on.correct={@correcting_id = row.id}/>
         else => "{@table.cell_text(row, field)}"
       }
     }
   </DataTable>
   if @is_adding {
     <NewModelDialog is_moderator={@is_moderator} on.close={@is_adding = false}/>
+  }
+
+  // This isn't in its model's row, which someone else's change can push off the page.
+  if @shoes.first_where(it => it.model.id == @correcting_id) is some(shoe) {
+    <CorrectionDialog key={shoe.model.id} model={shoe.model} on.close={@correcting_id = none}/>
   }
 }
 
