@@ -17,6 +17,7 @@ Of every mutation (src/state.stet). These are checked at each change too:
 
 Of a member's own fits (src/fits.stet):
 - A report is accepted exactly when its model is listed, they have no fit in it yet, and they have fewer than 300. It's saved in the size that they gave.
+- A change that's accepted saves the size that they chose.
 - Reporting, changing or removing a fit leaves every other fit alone.
 - My shoes is sent all of their fits, and no others.
 
@@ -43,7 +44,7 @@ The compiler also checks that only two functions can look inside a saved fit, an
 
 ## What's only tested
 - That disabling an account records it as disabled, and that neither a leaver nor a visitor can use the club's routes.
-- That a member can list, change and remove their fits, and that a change saves the size that they chose.
+- That a member can list, change and remove their fits.
 - That the same reports give the same chain, when two are equally short and equally strong.
 - How large or small each model is said to run.
 - That no other route tells anyone a member's sizes or whose a difference is, or tells another member their requests or their email address.

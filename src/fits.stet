@@ -51,6 +51,11 @@ export mutation change(
   size: Edit<ShoeSize>,
 ) -> ShoeSize {
   claim if succeeds { sets_one_fit(old db, db, tx.user_id, model_id, result) }
+  claim if succeeds {
+    saved_size(old db, user.id, model_id) is some(was)
+      and size.over(was) returns chosen
+      and chosen == result
+  }
 
   _ = access.model(db, model_id)
   new_size = size.over(access.own_size(db, user, model_id))
