@@ -13,7 +13,7 @@ Of every mutation (src/state.stet). These are checked at each change too:
 - Only a moderator or an admin changes the list of models, or whose fits count.
 - Every fit is in a listed model, so a model that has fits isn't removed.
 - A new fit never takes its member over 300.
-- A request for a model is in its asker's name, and only they, a moderator or an admin can change it.
+- A request for a model is in its asker's name, and only they, a moderator or an admin can change it. What it asks for never changes.
 
 Of a member's own fits (src/fits.stet):
 - A report is accepted exactly when its model is listed, they have no fit in it yet, and they have fewer than 300. It's saved in the size that they gave.

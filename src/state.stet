@@ -134,6 +134,14 @@ pub State is saved_state.Stored {
       asks_as_self and (only_own_requests or is_moderator),
     )
     proved require kept_requests
+
+    // A moderator accepts a request by its id, so it has to be the one that they read.
+    ask_the_same = requests.all_changes(before.requests, (_, old_request, new_request) => {
+      old_request is none or new_request is none or old_request?.model == new_request?.model
+    })
+
+    kept_asking = tx.keeps_rule("what a request asks for never changes", ask_the_same)
+    proved require kept_asking
   }
 
   fn invariants(before: State, after: State, edit checks: saved_state.Checks) {

@@ -69,3 +69,10 @@ test "a request is in its asker's name, and only they or a moderator can change 
   may_remove = is_allowed(user, role.rank(), current => current.requests.remove("launch"))
   expect may_add == (user == "ann") and may_remove == (user == "ann" or role is :moderator)
 }
+
+test "a request can be declined, but what it asks for never changes" {
+  name = each("Launch", "Trace")
+  edited = Request { asker_id: "ann", model: road_shoe(name), is_declined: true }
+  may = is_allowed("ann", Role.admin.rank(), current => current.requests.put("launch", edited))
+  expect may == (name == "Launch")
+}
