@@ -3,11 +3,14 @@
 ## Open questions
 The brief leaves these open. Each says what the app does today.
 
-- **May a moderator be able to work out who is behind a difference?** Two rules below pull against each other. A disabled account's fits stop counting at once, so a moderator who compares the map before and after disabling someone learns which models they've worn, and can work out their differences, though not their sizes. Today that's possible, and it signs the member out. To stop it, a disabled account's fits would have to go on counting, which would leave no remedy for made-up ones.
+- **Should joining be by invitation only?** Today anyone can join, and it's each account that counts once, not each person. One mailbox can have many, as ann+1@ and ann+2@, and outvote the club. Even one made-up link beats any longer chain. Enough full accounts also make the overview fail for everyone, until they're disabled, and a moderator isn't shown which they are. README.md has the numbers. One line in share/joining.stet would shut strangers out.
+- **May a moderator be able to work out who is behind a difference?** Two rules below pull against each other. A disabled account's fits stop counting at once, so a moderator who compares the map before and after disabling someone learns which models they've worn, and can work out their differences. Knowing one of their sizes then gives the rest. Today that's possible, and it signs the member out. To stop it, a disabled account's fits would have to go on counting, which would leave no remedy for made-up ones.
+- **Should a link that has just one runner be shown?** It is, as SPEC.md has the app learn from anyone who has worn two models. So a clubmate who knows who has a rare shoe can read their other models and differences from its links. Asking for two or three runners would hide that, and leave many models unconnected.
+- **Should a leaver's invitations end when they're disabled?** They stay good, so an admin who had invited a second address of their own as an admin can come back by it. People lists the invitation, which an admin can delete, but doesn't say who sent it.
 - **Which size scale?** Sizes run from 1 to 18 in halves. A member may use US or UK sizes, men's or women's, but has to use the same scale for every pair, since only the differences between their own sizes are shared. EU sizes have a different step, and aren't offered.
 - **What's the median of an even number of differences?** It's halfway between the middle two. If that's a quarter size, it's rounded toward no difference, so a link reads the same from either end.
 - **Which of several equally short chains is followed?** The one whose weakest link has the most runners behind it. If that's a tie too, the same reports always give the same chain.
-- **What happens to fits when a model is removed?** A model that anyone has a fit in can't be removed, since that would change their fits. A moderator can still correct its name.
+- **What happens to fits when a model is removed?** A model that anyone has a fit in can't be removed, since that would change their fits. That includes a disabled account's, so a model that shows no runners may be refused. A moderator can still correct its name, even to another shoe's, and the fits go with it. The alternative is to retire a model instead.
 - **What can be done about made-up fits?** Anyone can join, and nobody can change another's fits. So a disabled account's fits are kept, but don't count until it's enabled again.
 
 ## Rules that always hold

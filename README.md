@@ -35,11 +35,12 @@ The compiler also checks that only two functions can look inside a saved fit, an
 
 ### Where the proofs stop
 - They take Stet's store on trust, and its sign-in to say who is calling. They end at the value that a query returns, before it's encoded and drawn.
-- They're about calls that return. That the overview doesn't panic is only tested.
-- The proof of secrecy is about one overview, and not about timing or what can be worked out from several. A clubmate who knows your shoes may guess that a link is yours. A moderator can find out, by seeing what changes when they disable you, though they still can't learn your sizes. NOTES.md asks about that.
+- They count accounts, and one person can have several.
+- They're about calls that return. That the overview doesn't panic or run out of memory is only tested.
+- The proof of secrecy is about one overview, and not about timing or what can be worked out from several. A clubmate who knows your shoes may guess that a link is yours. A moderator can find out, by seeing what changes when they disable you. Neither is sent your sizes, but if they know one, your differences give them the rest. NOTES.md asks about that.
 
 ## What's checked at run time, and tested
-- No model is listed twice.
+- No model is listed twice. Which titles count as the same is only tested.
 - Only a moderator or an admin sets someone else's name.
 
 ## What's only tested
@@ -53,7 +54,7 @@ The compiler also checks that only two functions can look inside a saved fit, an
 
 src/plain_club.tests compares the server with a plain list of fits. test/large_club.py fills the built server with runners who disagree, and works out every link and several members' suggestions for itself.
 
-The network is worked out afresh for each read. With the 300 models and 150 members of test/large_club.py, that took about a tenth of a second.
+The network is worked out afresh for each read. With the 300 models and 150 members of test/large_club.py, that took about a tenth of a second. The work grows as the square of each member's fits. One account with all 300 was no trouble, but a request ran out of memory with 13 such accounts among 1,000 models, and with 200 among 300 models.
 
 ## Where things are
 - src/ is the server. Start at state.stet, access.stet and network.stet. The longer lemmas are in src/proofs/.
