@@ -5,9 +5,6 @@ import ./links { Link }
 
 pub data Chain { start: Text, links: List<Link> }
 
-// How many half sizes more the model at the end takes than the one at the start.
-pub fn Chain.difference(self) -> Int { @links.sum(link => link.difference) }
-
 // How many members are behind the link that has the fewest.
 fn Chain.support(self) -> Int {
   claim every link in @links { result <= link.reports.size }

@@ -75,7 +75,11 @@ view ModelsScreen() at "/models" in Shell {
         "title" => <a href="/?shoe={row.id}">{row.title}</a>
         "lean" => <LeanCell shoe={shoe}/>
         "size" => <SizeCell size={row.size} is_owned={shoe.advice is :owned(_)}/>
-        "actions" => <ModelMenu model={shoe.model} is_worn={shoe.runners > 0} on.correct={@correcting_id = row.id}/>
+        "actions" => <ModelMenu
+          model={shoe.model}
+          is_worn={shoe.runners > 0}
+          on.correct={@correcting_id = row.id}
+        />
         else => "{@table.cell_text(row, field)}"
       }
     }
