@@ -10,9 +10,12 @@ import server/compression
 import server/config
 import server/earlier_pages
 import server/http
+import server/members
+import server/password_reset
 import server/private_rows
 import server/saved_state
 import ./access
+import ./account
 import ./people
 import ./privacy
 import ./routes
@@ -21,6 +24,19 @@ import ./state { database }
 // No other code can look inside a saved fit.
 claim never uses private_rows.read_as except [access.own_sizes, access.club_fits]
 claim never uses private_rows.Private.read_for_index
+
+// Only an invitation or the server's settings can add an account. `join` has a claim of its own.
+claim never uses password_reset.invite except [people.Invitation.save]
+claim never uses backend.sign_up_with_code except [account.join]
+claim never uses backend.sign_up
+claim never uses members.add_account except [password_reset.invite]
+claim never uses members.sign_up
+claim never uses members.sign_up_and_log_in except [account.join]
+claim never uses members.sign_up_with_identity
+claim never uses members.sign_up_as_guest
+claim never uses password_reset.invite_by_hand
+claim never uses members.add_admin_from_env_with except [people.add_first_admin]
+claim never uses members.add_admin_from_env
 
 fn main() {
   system.private_file_modes()  // so that this machine's other users can't read what it saves
