@@ -3,7 +3,6 @@
 ## Open questions
 The brief leaves these open. Each says what the app does today.
 
-- **Should joining be by invitation only?** Today anyone can join, and it's each account that counts once, not each person. One mailbox can have many, as ann+1@ and ann+2@, and outvote the club. Even one made-up link beats any longer chain. Enough full accounts also make the overview fail for everyone, until they're disabled, and a moderator isn't shown which they are. README.md has the numbers. One line in share/joining.stet would shut strangers out.
 - **May a moderator be able to work out who is behind a difference?** Two rules below pull against each other. A disabled account's fits stop counting at once, so a moderator who compares the map before and after disabling someone learns which models they've worn, and can work out their differences. Knowing one of their sizes then gives the rest. Today that's possible, and it signs the member out. To stop it, a disabled account's fits would have to go on counting, which would leave no remedy for made-up ones.
 - **Should a link that has just one runner be shown?** It is, as SPEC.md has the app learn from anyone who has worn two models. So a clubmate who knows who has a rare shoe can read their other models and differences from its links. Asking for two or three runners would hide that, and leave many models unconnected.
 - **Should a leaver's invitations end when they're disabled?** They stay good, so an admin who had invited a second address of their own as an admin can come back by it. People lists the invitation, which an admin can delete, but doesn't say who sent it.
@@ -11,12 +10,13 @@ The brief leaves these open. Each says what the app does today.
 - **What's the median of an even number of differences?** It's halfway between the middle two. If that's a quarter size, it's rounded toward no difference, so a link reads the same from either end.
 - **Which of several equally short chains is followed?** The one whose weakest link has the most runners behind it. If that's a tie too, the same reports always give the same chain.
 - **What happens to fits when a model is removed?** A model that anyone has a fit in can't be removed, since that would change their fits. That includes a disabled account's, so a model that shows no runners may be refused. A moderator can still correct its name, even to another shoe's, and the fits go with it. The alternative is to retire a model instead.
-- **What can be done about made-up fits?** Anyone can join, and nobody can change another's fits. So a disabled account's fits are kept, but don't count until it's enabled again.
+- **What can be done about made-up fits?** Nobody can change another's fits. So a disabled account's fits are kept, but don't count until it's enabled again.
 
 ## Rules that always hold
 Who may see and do what:
 
-- A visitor can join and sign in, and sees nothing of the club.
+- Nobody gets a new account without an invitation, apart from the admin named in the server's settings.
+- A visitor can sign in, is told to ask a moderator for an invitation, and sees nothing of the club.
 - A member sees the models, the differences between them, and their own fits and suggestions.
 - Only a moderator lists, corrects or removes a model. Moderators also invite and disable members.
 - An admin is a moderator who also gives out roles.

@@ -5,7 +5,7 @@ A web app for one running club, written in Stet. Members report the size that fi
     ADMIN_EMAIL=you@example.com ADMIN_PASSWORD=… stet run --watch    # then open http://127.0.0.1:8081
     stet prove --thorough && stet test --thorough --scripts         # needs Node 22.15, Chromium and Python 3.9, or later
 
-Sign in as that admin and list some models. Anyone can join, with a code that's mailed to them, and `stet run` prints the mail. To go by invitation only, change share/joining.stet. Admins appoint moderators on the People screen, and can demote or disable each other.
+Sign in as that admin and list some models. Joining is by invitation only. Moderators invite people on the People screen, and `stet run` prints the mail. Admins appoint moderators there, and can demote or disable each other.
 
 ## What's proved
 Of every mutation (src/state.stet). These are checked at each change too:

@@ -1,5 +1,5 @@
 // Scenes get their users from `joined`, `signed_in` and `join_by_form`, and from people.tests.
-import test_tabs { BrowserTab, open_tab }
+import test_tabs { BrowserTab, css, open_tab, wait }
 import server/scenarios {
   Checkpoint, Reply, TestClient, anonymous, as_user, becomes_true, checkpoint, last_as_reply,
 }
@@ -101,5 +101,20 @@ test "a stranger with three addresses can't outvote two members" with scenarios 
     }
 
     expect advice_for(ann, "Pegasus") == "Ghost 10 > Pegasus 10½"
+  })
+}
+
+test "a visitor is told to ask a moderator, and can't join by calling the server"
+    with scenarios, test_tabs {
+  play(() => {
+    (tab, admin) = (open_tab("/"), signed_in("admin"))
+    expect tab.is_visible("New here? Ask one of the club's moderators for an invitation.")
+    expect tab.texts(css("button")) == ["Sign in"] and not tab.is_visible("Create an account")
+
+    (everyone, since) = (admin.send(Server.people.list()), checkpoint())
+    expect post_join("mal+1", none).status() == 403
+    wait(1m)
+    expect since.outgoing_calls("MAIL").is_empty()
+    expect admin.send(Server.people.list()) == everyone
   })
 }

@@ -57,17 +57,18 @@ def wait_for_log(pattern):
     raise TimeoutError(pattern)
 
 
-def join(name):
+def invited(admin, name):
     member, email = Client(), f"{name}@example.com"
-    member.call("account/join", name=name, email=email, password=PASSWORD, code=None)
-    code = wait_for_log(rf'(?s)to "{email}".*?mail: +(\w+-\w+-\w+)\n')[1]
-    member.call("account/join", name=name, email=email, password=PASSWORD, code=code)
+    admin.call("people/invite", name=name, email=email, role="member")
+    code = wait_for_log(rf'(?s)to "{email}".*?/reset#(\w+)"')[1]
+    member.call("reset/set_password", code=code, password=PASSWORD)
+    member.call("account/sign_in", email=email, password=PASSWORD)
     return member
 
 
-def runner(name, foot, model_ids, offsets):
-    """Has someone join, and report sizes that are up to a size and a half from the usual."""
-    member = join(name)
+def runner(admin, name, foot, model_ids, offsets):
+    """Invites someone, who reports sizes that are up to a size and a half from the usual."""
+    member = invited(admin, name)
     for model_id in model_ids:
         member.shelf[model_id] = foot + offsets[model_id] + random.randint(-3, 3)
         member.call("fits/report", model_id=model_id, size=member.shelf[model_id])
@@ -163,33 +164,33 @@ def try_club():
 
     ids = random.sample(list(offsets), MODELS)
     favorites, others, spikes = ids[:FAVORITES], ids[FAVORITES:-2], ids[-2:]
-    club = [runner("sprinter", 18, spikes, offsets)]
+    club = [runner(admin, "sprinter", 18, spikes, offsets)]
     for number in range(MEMBERS):
         pairs = random.sample(favorites, FAVORITES_EACH)
         pairs += random.sample(others, PAIRS_EACH - FAVORITES_EACH)
-        club.append(runner(f"runner{number}", random.randint(10, 26), pairs, offsets))
+        club.append(runner(admin, f"runner{number}", random.randint(10, 26), pairs, offsets))
 
-    newcomer = runner("newcomer", 18, others[:1], offsets)
-    child = runner("child", 7, others[:3], offsets)
+    newcomer = runner(admin, "newcomer", 18, others[:1], offsets)
+    child = runner(admin, "child", 7, others[:3], offsets)
     club += [newcomer, child]
     kinds = set().union(*(check_overview(member, club) for member in club[:3] + [newcomer, child]))
     assert kinds >= {"1 links", "2 links", "off the scale", "worn but unconnected"}, kinds
 
     # One member who reports on every model makes as many links as there can be.
-    club.append(runner("collector", 20, ids, offsets))
+    club.append(runner(admin, "collector", 20, ids, offsets))
     for member in [newcomer, child]:
         check_overview(member, club)
 
-    # However long the list grows, a stranger who reports all that they can leaves the map working.
+    # However long the list grows, a member who reports all that they can leaves the map working.
     ids += [list_model(admin, number) for number in range(MODELS, MODELS_YEARS_LATER)]
-    stranger = join("stranger")
+    hoarder = invited(admin, "hoarder")
     with suppress(Refused):
         for model_id in reversed(ids):
             size = random.randint(2, 36)
-            stranger.call("fits/report", model_id=model_id, size=size)
-            stranger.shelf[model_id] = size
-    assert len(stranger.shelf) == 300
-    check_overview(newcomer, club + [stranger], MODELS_YEARS_LATER)
+            hoarder.call("fits/report", model_id=model_id, size=size)
+            hoarder.shelf[model_id] = size
+    assert len(hoarder.shelf) == 300
+    check_overview(newcomer, club + [hoarder], MODELS_YEARS_LATER)
 
 
 random.seed(1)
