@@ -14,7 +14,7 @@ fn invite(sender: TestClient, name: Str, role: Role = :member) -> Text {
 }
 
 // Uses a link, and returns whether it worked.
-fn accepts(code: Str) -> Bool {
+pub fn accepts(code: Str) -> Bool {
   anonymous().send(Server.reset.set_password(code, "a-password")) catch e {
     expect e.message == "This link has been used or has expired."
     return false
