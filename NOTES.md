@@ -5,7 +5,6 @@ The brief leaves these open. Each says what the app does today.
 
 - **May a moderator be able to work out who is behind a difference?** Two rules below pull against each other. A disabled account's fits stop counting at once, so a moderator who compares the map before and after disabling someone learns which models they've worn, and can work out their differences. Knowing one of their sizes then gives the rest. Today that's possible, and it signs the member out. To stop it, a disabled account's fits would have to go on counting, which would leave no remedy for made-up ones.
 - **Should a link that has just one runner be shown?** It is, as SPEC.md has the app learn from anyone who has worn two models. So a clubmate who knows who has a rare shoe can read their other models and differences from its links. Asking for two or three runners would hide that, and leave many models unconnected.
-- **Should a leaver's invitations end when they're disabled?** They stay good, so an admin who had invited a second address of their own as an admin can come back by it. People lists the invitation, which an admin can delete, but doesn't say who sent it.
 - **Which size scale?** Sizes run from 1 to 18 in halves. A member may use US or UK sizes, men's or women's, but has to use the same scale for every pair, since only the differences between their own sizes are shared. EU sizes have a different step, and aren't offered.
 - **What's the median of an even number of differences?** It's halfway between the middle two. If that's a quarter size, it's rounded toward no difference, so a link reads the same from either end.
 - **Which of several equally short chains is followed?** The one whose weakest link has the most runners behind it. If that's a tie too, the same reports always give the same chain.
@@ -22,6 +21,11 @@ Who may see and do what:
 - An admin is a moderator who also gives out roles.
 - Nobody adds, changes or removes another person's fit, not even a moderator or an admin.
 - Nobody is shown another person's sizes, or who is behind a difference.
+
+Invitations:
+
+- Whoever a waiting invitation belongs to is enabled, and could send it today. So disabling someone ends all of theirs, and demoting them ends those that they could no longer send.
+- Ending an invitation never removes an account that has been accepted, and never changes anyone's fits.
 
 Fits and links:
 
@@ -41,6 +45,9 @@ Suggestions:
 - Nobody is suggested a size that doesn't exist, or a size for a model that they've reported on.
 
 ## Other rules
+- A waiting invitation belongs to whoever last sent it or changed its role. Giving it the role that it already has, disabling or enabling it, and "Forgot your password?" don't change whose it is. It's waiting until it's accepted, even if it's disabled or its link has expired.
+- An invitation that has ended is as if deleted. Its link is refused, it leaves People, and the address can be invited afresh. Nothing revives it, not even enabling or promoting its sender.
+- An invitation that was saved before senders were recorded belongs to nobody, until it's sent again or its role is changed.
 - A member can ask for a model that isn't listed, and have up to ten requests at a time. Only they and the moderators see a request.
 - Characters that don't show, such as a zero-width space, are dropped from a brand or a model's name as it's entered.
 - Listing a model clears every request for it. A declined request stays until its asker removes it.

@@ -20,7 +20,7 @@ test "none of a leaver's ids works until they're enabled and sign in again" with
     (ghost, mach, cloud) =
       (listed(leaver, "Brooks Ghost"), listed(leaver, "Hoka Mach"), listed(leaver, "On Cloud"))
     leaver.send(Server.fits.report(ghost.id, 18))
-    leaver.send(Server.people.invite("Cy", "cy@example.com", :member))
+    admin.send(Server.people.invite("Cy", "cy@example.com", :member))
     (own_request, cy_id) = (ask_for(leaver, "Puma Velocity"), id_of(leaver, "cy"))
     (wanted, unwanted) = (ask_for(bo, "Nike Vomero"), ask_for(bo, "Nike Slipper"))
 

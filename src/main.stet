@@ -38,6 +38,9 @@ claim never uses password_reset.invite_by_hand
 claim never uses members.add_admin_from_env_with except [people.add_first_admin]
 claim never uses members.add_admin_from_env
 
+// No account is removed once it has been accepted, since withdraw_invitation refuses those.
+claim never uses members.remove_account except [members.withdraw_invitation]
+
 fn main() {
   system.private_file_modes()  // so that this machine's other users can't read what it saves
   host = settings.host("HOST") else "127.0.0.1"

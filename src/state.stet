@@ -58,6 +58,12 @@ pub RequestIndexes is store.Indexes<Text, Request> {
   }
 }
 
+pub data InviterIndexes { sender: store.Index<Text> }
+
+pub InviterIndexes is store.Indexes<Text, Text> {
+  fn add_keys(edit self, _invitee_id: Text, sender_id: Text) { @sender.add(sender_id) }
+}
+
 // access.stet says who may see each of these rows.
 pub type State {
   // By user id. Show these to others, and not email addresses.
@@ -68,6 +74,10 @@ pub type State {
 
   // By user id. The accounts know who is disabled too, but a query of these tables can't ask them.
   pub disabled_since: store.Table<Text, Moment> = store.Table(),
+
+  // Who last sent each waiting invitation or changed its role, by the invitee's id. One that was
+  // saved before there was this table has no row, and belongs to nobody.
+  pub invited_by: store.Table<Text, Text, store.InMemory, InviterIndexes> = store.Table(),
 }
 
 pub State is store.Tables
@@ -93,7 +103,7 @@ pub State is saved_state.Stored {
   // This runs after every change, whichever mutation, job or sign-up made it. If a rule is broken,
   // nothing is saved.
   fn rules(before: State, after: State, edit tx: saved_state.Tx) {
-    State { names, models, fits, requests, disabled_since } = after
+    State { names, models, fits, requests, disabled_since, invited_by } = after
     is_moderator = tx.role >= Role.moderator.rank()
 
     only_own_name = names.all_changes(before.names, (member_id, _, _) => member_id == tx.user_id)
@@ -142,6 +152,20 @@ pub State is saved_state.Stored {
 
     kept_asking = tx.keeps_rule("what a request asks for never changes", ask_the_same)
     proved require kept_asking
+
+    invites_as_self = invited_by.all_changes(before.invited_by, (_, _, sender_id) => {
+      sender_id is none or (sender_id == tx.user_id and is_moderator)
+    })
+
+    kept_sender =
+      tx.keeps_rule("an invitation only passes to the moderator who acts on it", invites_as_self)
+    proved require kept_sender
+
+    // Only a moderator can disable or demote anyone, so members' changes are spared this walk.
+    tx.guard_rule(
+      "whoever a waiting invitation belongs to is enabled, and could send it today",
+      not is_moderator or after.could_send_every_invitation(tx.members),
+    )
   }
 
   fn invariants(before: State, after: State, edit checks: saved_state.Checks) {
@@ -163,6 +187,14 @@ pub State is saved_state.Stored {
 
     proved require if before.lists_every_fit() and checks.have_passed() { after.lists_every_fit() }
   }
+}
+
+fn State.could_send_every_invitation(self, accounts: members.Members) -> Bool {
+  for row in @invited_by.all() {
+    if not roles.could_invite(accounts, row.value(), row.key()) { return false }
+  }
+
+  true
 }
 
 // The overview relies on this to name each model in a chain.

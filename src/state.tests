@@ -76,3 +76,17 @@ test "a request can be declined, but what it asks for never changes" {
   may = is_allowed("ann", Role.admin.rank(), current => current.requests.put("launch", edited))
   expect may == (name == "Launch")
 }
+
+// A fake Tx has no accounts, so nobody could send this invitation.
+test "an invitation only passes to the moderator who acts on it, if they could send it" {
+  (user, role) = (each("mo", "bo"), each(Role.member, Role.moderator))
+  var after = State {}, tx = saved_state.fake_tx(user, Moment.epoch(), role.rank())
+  after.invited_by.put("cy", "mo")
+  saved_state.run_rules(State {}, after, edit tx)
+  expect tx.broken_rule?.text()
+    == if user == "mo" and role is :moderator {
+      "whoever a waiting invitation belongs to is enabled, and could send it today"
+    } else {
+      "an invitation only passes to the moderator who acts on it"
+    }
+}
