@@ -114,6 +114,7 @@ fn PlainPeople.check_people_screen(self) {
       everyone.first_where(it => it.email == "{name.name}@example.com") else panic("not listed")
     expect (shown.role, shown.is_disabled) == (person.role, person.is_disabled)
     expect shown.is_invited == (person.invited_by is not none)
+    expect shown.invited_by?.lower_ascii() == person.invited_by?.name
   }
 }
 

@@ -15,6 +15,7 @@ view PeopleScreen() at "/people" in Shell {
     <p>
       "Someone who is disabled can't sign in, and their fits don't count until they're enabled again."
     </p>
+    <p>"Disabling or demoting someone can end their waiting invitations."</p>
   </hgroup>
   <div class="columns">
     <section class="wide">
@@ -58,6 +59,7 @@ view PersonRow(person: Person, is_admin: Bool) {
       <small>
         {person.role.name}
         if person.is_invited { ", invited" }
+        if person.invited_by is some(sender) { " by {sender}" }
         if person.is_disabled { ", disabled" }
       </small>
     </div>
