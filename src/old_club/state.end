@@ -1,0 +1,2 @@
+
+897452774 17657 35 2 4482
