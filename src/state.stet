@@ -161,10 +161,9 @@ pub State is saved_state.Stored {
       tx.keeps_rule("an invitation only passes to the moderator who acts on it", invites_as_self)
     proved require kept_sender
 
-    // Only a moderator can disable or demote anyone, so members' changes are spared this walk.
     tx.guard_rule(
       "whoever a waiting invitation belongs to is enabled, and could send it today",
-      not is_moderator or after.could_send_every_invitation(tx.members),
+      after.keeps_invitations_sendable(before, tx.members),
     )
   }
 
@@ -189,12 +188,24 @@ pub State is saved_state.Stored {
   }
 }
 
-fn State.could_send_every_invitation(self, accounts: members.Members) -> Bool {
-  for row in @invited_by.all() {
-    if not roles.could_invite(accounts, row.value(), row.key()) { return false }
-  }
+// This looks only at what the change touched: an invitation, its role or its sender.
+fn State.keeps_invitations_sendable(self, before: State, accounts: members.Members) -> Bool {
+  @invited_by.all_changes(before.invited_by, (id, _, _) => @is_sendable(accounts, id))
+    and @disabled_since.all_changes(
+      before.disabled_since,
+      (id, _, _) => @could_send_all(accounts, id),
+    )
+    and accounts.new_roles()
+      .all(it => @is_sendable(accounts, it.id) and @could_send_all(accounts, it.id))
+}
 
-  true
+fn State.is_sendable(self, accounts: members.Members, invitee_id: Str) -> Bool {
+  sender_id = @invited_by.get(invitee_id) else return true
+  roles.could_invite(accounts, sender_id, invitee_id)
+}
+
+fn State.could_send_all(self, accounts: members.Members, sender_id: Str) -> Bool {
+  @invited_by.all_with_key(it => it.sender, sender_id).keys().all(id => @is_sendable(accounts, id))
 }
 
 // The overview relies on this to name each model in a chain.
