@@ -3,6 +3,8 @@ import server/scenarios { TestClient }
 import ./account { joined, signed_in }
 import ./main { play }
 import ./models { list_model }
+import ./network
+import ./people { invited }
 
 // A member's fits, each as "Ghost 9½".
 pub fn fits_of(member: TestClient) -> List<Text> {
@@ -65,13 +67,15 @@ test "a fit needs a listed model and a real size" with scenarios {
   })
 }
 
+const has_fits_refusal = "Someone has reported their size in this model, so it can't be removed. Disabled accounts' fits keep a model listed too."
+
 test "a model can't be removed while anyone has a fit in it" with scenarios {
   play(() => {
     (ann, admin) = (joined("ann"), signed_in("admin"))
     ann.send(Server.fits.report(list_model(admin, "Brooks Ghost"), 19))
     fit = copy ann.send(Server.fits.mine())[0]
     expect admin.send(Server.models.remove(Seen.of(fit.model))) fails e
-      and e.message == "Someone has reported their size in this model, so it can't be removed."
+      and e.message == has_fits_refusal
     ann.send(Server.fits.remove(Seen.of(fit)))
     admin.send(Server.models.remove(Seen.of(fit.model)))
   })
@@ -115,5 +119,21 @@ test "a pair isn't added until a size is chosen" with scenarios, test_tabs {
     tab.type("Add a pair", "ghost")
     tab.press("enter")
     expect tab.is_disabled("Add to my shoes") and fits_of(ann).is_empty()
+  })
+}
+
+test "a disabled account's fit keeps a model listed, in the same words as anyone's"
+    with scenarios, test_tabs {
+  play(() => {
+    (admin, (lee, lee_id)) = (signed_in("admin"), invited("lee"))
+    lee.send(Server.fits.report(list_model(admin, "Hoka Mach"), 18))
+    admin.send(Server.people.set_disabled(lee_id, true))
+    expect admin.send(Server.network.overview()).shoes.map(it => it.runners) == [0]
+
+    office = admin.open_tab("/models")
+    office.click("Change Hoka Mach")
+    office.click("Remove it")
+    office.click("Remove")
+    expect office.is_visible(has_fits_refusal) and office.is_visible("The club lists 1 model.")
   })
 }
