@@ -20,7 +20,7 @@ Who may see and do what:
 - Only a moderator lists, corrects or removes a model. Moderators also invite and disable members.
 - An admin is a moderator who also gives out roles.
 - Nobody adds, changes or removes another person's fit, not even a moderator or an admin.
-- Nobody is shown another person's sizes, or who is behind a difference.
+- Nobody is shown another person's sizes, or who is behind a difference. That promises only what's shown. A moderator who compares the map before and after disabling someone, or a clubmate who knows their shoes, may work out which models and differences are theirs. One known size then gives the rest.
 
 Invitations:
 

@@ -137,3 +137,12 @@ test "a disabled account's fit keeps a model listed, in the same words as anyone
     expect office.is_visible(has_fits_refusal) and office.is_visible("The club lists 1 model.")
   })
 }
+
+test "My shoes says what the club sees, and what it may work out" with scenarios, test_tabs {
+  play(() => {
+    expect joined("ann").open_tab("/my-shoes").texts(css("hgroup p")) == [
+      "Old pairs count too. The club sees the differences between your sizes, but not the sizes.",
+      "A moderator, or a clubmate who knows your shoes, may be able to tell which differences are yours.",
+    ]
+  })
+}

@@ -24,6 +24,9 @@ view MyShoesScreen() at "/my-shoes" in Shell {
       <p>
         "Old pairs count too. The club sees the differences between your sizes, but not the sizes."
       </p>
+      <p>
+        "A moderator, or a clubmate who knows your shoes, may be able to tell which differences are yours."
+      </p>
     </hgroup>
   </header>
   <div class="short-form adding">
