@@ -1,15 +1,7 @@
 # Notes
 
 ## Open questions
-The brief leaves these open. Each says what the app does today.
-
-- **May a moderator be able to work out who is behind a difference?** Two rules below pull against each other. A disabled account's fits stop counting at once, so a moderator who compares the map before and after disabling someone learns which models they've worn, and can work out their differences. Knowing one of their sizes then gives the rest. Today that's possible, and it signs the member out. To stop it, a disabled account's fits would have to go on counting, which would leave no remedy for made-up ones.
-- **Should a link that has just one runner be shown?** It is, as SPEC.md has the app learn from anyone who has worn two models. So a clubmate who knows who has a rare shoe can read their other models and differences from its links. Asking for two or three runners would hide that, and leave many models unconnected.
-- **Which size scale?** Sizes run from 1 to 18 in halves. A member may use US or UK sizes, men's or women's, but has to use the same scale for every pair, since only the differences between their own sizes are shared. EU sizes have a different step, and aren't offered.
-- **What's the median of an even number of differences?** It's halfway between the middle two. If that's a quarter size, it's rounded toward no difference, so a link reads the same from either end.
-- **Which of several equally short chains is followed?** The one whose weakest link has the most runners behind it. If that's a tie too, the same reports always give the same chain.
-- **What happens to fits when a model is removed?** A model that anyone has a fit in can't be removed, since that would change their fits. That includes a disabled account's, so a model that shows no runners may be refused. A moderator can still correct its name, even to another shoe's, and the fits go with it. The alternative is to retire a model instead.
-- **What can be done about made-up fits?** Nobody can change another's fits. So a disabled account's fits are kept, but don't count until it's enabled again.
+There are none.
 
 ## Rules that always hold
 Who may see and do what:
@@ -55,3 +47,13 @@ Suggestions:
 - A suggestion comes with a warning if that overall picture disagrees with its chain, or if one of its links rests on a single runner.
 - A chain that leads outside sizes 1 to 18 is shown with no size.
 - With over 20 links, the map labels only those that several runners share, and with over 60 it draws only each model's best two. Pointing at a model shows all of its links, and picking one lists them.
+
+The owner has decided these, and the limit of 300 fits:
+
+- A link is shown even if it has just one runner.
+- A disabled account's fits are kept, but don't count until it's enabled again. That's the remedy for made-up fits.
+- A model that anyone has a fit in can't be removed. That includes a disabled account's fit, and the refusal says so, in the same words whoever's fit it is.
+- A moderator can correct a worn model's name, even to another shoe's, and the fits go with it.
+- Sizes run from 1 to 18 in halves. A member may use US or UK sizes, men's or women's, but has to use the same scale for every pair, since only the differences between their own sizes are shared. EU sizes have a different step, and aren't offered.
+- The median of an even number of differences is halfway between the middle two. If that's a quarter size, it's rounded toward no difference, so a link reads the same from either end.
+- Of several equally short chains, the one that's followed has the most runners behind its weakest link. If that's a tie too, the same reports always give the same chain.

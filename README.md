@@ -7,6 +7,12 @@ A web app for one running club, written in Stet. Members report the size that fi
 
 Sign in as that admin and list some models. Joining is by invitation only. Moderators invite people on the People screen, and `stet run` prints the mail. Admins appoint moderators there, and can demote or disable each other.
 
+## Limits
+- It's each account that counts once, so moderators are trusted to invite each person once.
+- Disabling someone ends their waiting invitations. A second account of theirs that was already accepted has to be disabled separately.
+- An invitation from before senders were recorded shows no "invited by", and outlasts its sender. Delete it on People if it shouldn't.
+- Enough very full accounts still overload the map, for everyone. One account with all 300 fits was no trouble, but a request ran out of memory with 12 or 13 such accounts among 1,000 models, and with 200 among 300 models.
+
 ## What's proved
 Of every mutation (src/state.stet). These are checked at each change too:
 - Nobody adds, changes or removes another person's fit.
@@ -14,6 +20,11 @@ Of every mutation (src/state.stet). These are checked at each change too:
 - Every fit is in a listed model, so a model that has fits isn't removed.
 - A new fit never takes its member over 300.
 - A request for a model is in its asker's name, and only they, a moderator or an admin can change it. What it asks for never changes.
+- An invitation is only ever put in the name of the moderator or admin who is making the change.
+
+Of accounts (src/account.stet and src/invitations.stet):
+- A request to join never reaches the code that signs someone up or mails them a code.
+- Ending someone's invitations changes nobody's fits.
 
 Of a member's own fits (src/fits.stet):
 - A report is accepted exactly when its model is listed, they have no fit in it yet, and they have fewer than 300. It's saved in the size that they gave.
@@ -31,19 +42,22 @@ Of the overview that a member is sent, for any saved fits (src/network.stet, and
 - If all the runners agree on how each model runs, every chain adds up to the true difference.
 - All that it tells of other people's fits is how many have worn each model, and which differences were reported for each pair. Their sizes, and who has worn what, make no other difference to it (src/privacy.stet).
 
-The compiler also checks that only two functions can look inside a saved fit, and that no change skips a rule's proof.
+The compiler also checks that only two functions can look inside a saved fit, and that no change skips a rule's proof. It checks that the calls that add an account, which src/main.stet lists, are only made to invite someone or to add the admin in the settings. And an account is only removed by the call that Stet refuses once an invitation has been accepted.
 
 ### Where the proofs stop
 - They take Stet's store on trust, and its sign-in to say who is calling. They end at the value that a query returns, before it's encoded and drawn.
 - They count accounts, and one person can have several.
 - They're about calls that return. That the overview doesn't panic or run out of memory is only tested.
-- The proof of secrecy is about one overview, and not about timing or what can be worked out from several. A clubmate who knows your shoes may guess that a link is yours. A moderator can find out, by seeing what changes when they disable you. Neither is sent your sizes, but if they know one, your differences give them the rest. NOTES.md asks about that.
+- The proof of secrecy is about one overview, and not about timing or what can be worked out from several. A clubmate who knows your shoes may guess that a link is yours. A moderator can find out, by seeing what changes when they disable you. Neither is sent your sizes, but if they know one, your differences give them the rest.
 
 ## What's checked at run time, and tested
 - No model is listed twice. Which titles count as the same is only tested.
 - Only a moderator or an admin sets someone else's name.
+- Whoever a waiting invitation belongs to is enabled, and could send it today. Which roles may invite which is only tested.
 
 ## What's only tested
+- That sending an invitation or changing its role makes it yours, that no invitation ends needlessly, and that an ended one's link is refused.
+- That accounts, fits and invitations from when anyone could join still work (src/old_club.tests).
 - That disabling an account records it as disabled, and that neither a leaver nor a visitor can use the club's routes.
 - That a member can list, change and remove their fits.
 - That the same reports give the same chain, when two are equally short and equally strong.
@@ -52,9 +66,9 @@ The compiler also checks that only two functions can look inside a saved fit, an
 - What happens in races, crashes, lost replies and screens that are out of date.
 - All of the page, including the map and the warnings.
 
-src/plain_club.tests compares the server with a plain list of fits. test/large_club.py fills the built server with runners who disagree, and works out every link and several members' suggestions for itself.
+src/plain_club.tests compares the server with a plain list of fits, and src/plain_people.tests with a plain list of people and invitations. test/large_club.py fills the built server with runners who disagree, and works out every link and several members' suggestions for itself.
 
-The network is worked out afresh for each read. With the 300 models and 150 members of test/large_club.py, that took about a tenth of a second. The work grows as the square of each member's fits. One account with all 300 was no trouble, but a request ran out of memory with 13 such accounts among 1,000 models, and with 200 among 300 models.
+The network is worked out afresh for each read. With the 300 models and 150 members of test/large_club.py, that took about a tenth of a second. The work grows as the square of each member's fits.
 
 ## Where things are
 - src/ is the server. Start at state.stet, access.stet and network.stet. The longer lemmas are in src/proofs/.
@@ -71,4 +85,6 @@ For a hosting service, run `stet release --verify --target x86_64-linux-gnu` and
 - STET_BEHIND_PROXY=https says that a proxy in front of it handles TLS. With no proxy, as on a local network, set it to `none`. Passwords and cookies then travel unencrypted.
 - DATA is the folder that it saves in, which has to be on a disk that lasts. After the first start, set DATA_THERE=1, so that it won't start empty if that disk is missing. Back it up with `out/backup --from FOLDER --to NEW_FOLDER`, and never with cp.
 - ADMIN_EMAIL and ADMIN_PASSWORD add an admin. Use an address that's yours, since its mail can reset the password. If no admin can sign in, a new address adds another.
-- SMTP is the mail relay's HOST:PORT, and SMTP_LOGIN is user:password@HOST if it needs a login. MAIL_FROM is the sender's address, and SITE_URL is where a mail's links lead.
+- SMTP is the mail relay's HOST:PORT, and SMTP_LOGIN is user:password@HOST if it needs a login. MAIL_FROM is the sender's address, and SITE_URL is where a mail's links lead. Without mail, nobody can be invited.
+
+A release from before invitations had senders won't start on data that has one, so take a backup before you upgrade from it.

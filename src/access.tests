@@ -61,7 +61,7 @@ test "nobody can tell a member's sizes, or whose a difference is" with scenarios
   })
 }
 
-// They do learn which models and differences went with that account. NOTES.md asks about that.
+// They do learn which models and differences went with that account, as NOTES.md allows.
 test "a moderator can't learn a member's sizes by disabling them" with scenarios {
   set_time_limit(5m)
   two_worlds.run(play, worlds => {
