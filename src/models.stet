@@ -47,7 +47,9 @@ export mutation remove(_: Staff, edit db: State, seen: Seen<ListedModel>) {
   id = seen.value.id
   seen.check_unchanged(listed(id, access.model(db, id)))
   if access.has_fits(db, id) {
-    fail calls.invalid("Someone has reported their size in this model, so it can't be removed. Disabled accounts' fits keep a model listed too.")
+    fail calls.invalid(
+      "Someone has reported their size in this model, so it can't be removed. Disabled accounts' fits keep a model listed too."
+    )
   }
 
   db.models.remove(id)
