@@ -8,11 +8,12 @@ Who may see and do what:
 
 - Nobody gets a new account without an invitation, apart from the admin named in the server's settings.
 - A visitor can sign in, is told to ask a moderator for an invitation, and sees nothing of the club.
-- A member sees the models, the differences between them, and their own fits and suggestions.
-- Only a moderator lists, corrects or removes a model. Moderators also invite and disable members.
+- A member sees the models, their labels, the differences between them, and their own fits and suggestions.
+- Only a moderator lists, corrects or removes a model, or sets its label. Moderators also invite and disable members.
 - An admin is a moderator who also gives out roles.
-- Nobody adds, changes or removes another person's fit, not even a moderator or an admin.
-- Nobody is shown another person's sizes, or who is behind a difference. That promises only what's shown. A moderator who compares the map before and after disabling someone, or a clubmate who knows their shoes, may work out which models and differences are theirs. One known size then gives the rest.
+- Nobody adds, changes or removes another person's fit, not even a moderator or an admin. Correcting a label changes no fit's number or scale.
+- Nobody chooses another person's scale.
+- Nobody is shown another person's sizes or scales, or who is behind a difference. That promises only what's shown. A moderator who compares the map before and after disabling someone, or a clubmate who knows their shoes, may work out which models and differences are theirs. One known size then gives the rest. A moderator may also work out a runner's scale by changing a label.
 
 Invitations:
 
@@ -22,17 +23,20 @@ Invitations:
 Fits and links:
 
 - A member has at most one fit in a model, and it's always in a model that's listed.
+- Nobody adds or changes a fit until they've chosen their scale: UK, US men's or US women's.
+- A fit keeps the number and the scale in which it was entered. One from before there were scales has none, and counts as UK until its member's first choice gives it one. Later choices change no fit.
 - Nobody adds a fit once they have 300, since each two of them make a link for everyone. They can still change and remove theirs.
 - No model is listed twice, whatever its capitals or spacing.
 - Two models are linked when, and only when, a member who isn't disabled has a fit in both.
 - Each member counts once for any pair of models.
-- A link's difference is the median of those members' differences, in half sizes.
+- A link's difference is the median of those members' differences, in UK half sizes. Each fit is converted by its own model's label as that is now, and counts even if it comes to less than UK 1.
+- Entering the same size in another scale, by its model's label, changes no link and nobody's suggested size.
 
 Suggestions:
 
 - A suggestion starts from a pair that the member owns, and shows each comparison on the way.
 - No chain from any of their pairs has fewer links than the one that's followed.
-- The suggested size is their size in that pair, plus the differences along the chain.
+- The suggested size is their UK size in that pair, plus the differences along the chain, converted by the suggested model's label.
 - A model that no chain reaches gets no suggestion.
 - Nobody is suggested a size that doesn't exist, or a size for a model that they've reported on.
 
@@ -44,9 +48,13 @@ Suggestions:
 - Characters that don't show, such as a zero-width space, are dropped from a brand or a model's name as it's entered.
 - Listing a model clears every request for it. A declined request stays until its asker removes it.
 - "Runs large" and "runs small" are measured from the middle model of those that are linked together, using all of their reports. Where two parts of the map meet at just one model, a disagreement in one doesn't bend the other. Separate groups can't be compared.
-- A suggestion comes with a warning if that overall picture disagrees with its chain, or if one of its links rests on a single runner.
-- A chain that leads outside sizes 1 to 18 is shown with no size.
-- With over 20 links, the map labels only those that several runners share, and with over 60 it draws only each model's best two. Pointing at a model shows all of its links, and picking one lists them.
+- A suggestion comes with a warning if that overall picture disagrees with its chain, or if one of its links rests on a single runner. Its card on the map is then marked. An assumed label isn't such a warning.
+- A model's label says how far its US men's and US women's sizes are above its UK size, each from 0 to 3 in halves. Until a moderator sets it, it's +1 and +2, marked "assumed". A moderator can also take it back to assumed.
+- A request for a model has no label. One that's sent with it is dropped.
+- A member who hasn't chosen a scale sees bare numbers, with no conversions, and can still remove a fit.
+- A suggestion is shown large in the member's scale, with the other two beside it. The map's cards and the sizes on Models are in the member's scale, and links and chains are in UK. A pair of their own that they pick is shown large as it was entered.
+- A size that's outside 1 to 18 in one scale is a dash there, and is still given in the others. That goes for a member's own pairs and a chain's UK sizes too. The club "can size you" in a model if any scale has a size.
+- With over 20 links, the map draws only each model's best two, and labels only those that several runners share. Pointing at a model shows all of its links, and picking one lists them.
 
 The owner has decided these, and the limit of 300 fits:
 
@@ -54,6 +62,6 @@ The owner has decided these, and the limit of 300 fits:
 - A disabled account's fits are kept, but don't count until it's enabled again. That's the remedy for made-up fits.
 - A model that anyone has a fit in can't be removed. That includes a disabled account's fit, and the refusal says so, in the same words whoever's fit it is.
 - A moderator can correct a worn model's name, even to another shoe's, and the fits go with it.
-- Sizes run from 1 to 18 in halves. A member may use US or UK sizes, men's or women's, but has to use the same scale for every pair, since only the differences between their own sizes are shared. EU sizes have a different step, and aren't offered.
+- Sizes run from 1 to 18 in halves, in each scale. EU sizes have a different step, and aren't offered.
 - The median of an even number of differences is halfway between the middle two. If that's a quarter size, it's rounded toward no difference, so a link reads the same from either end.
 - Of several equally short chains, the one that's followed has the most runners behind its weakest link. If that's a tie too, the same reports always give the same chain.
