@@ -12,3 +12,15 @@ pub fn text(halves: Int) -> Text {
 }
 
 expect [0, 1, 2, 19, 20, -1, -3].map(text) == ["0", "½", "1", "9½", "10", "½", "1½"]
+
+// ## Labels
+
+pub const largest_offset = 6
+
+pub type Offset = Int where 0 <= it <= largest_offset, "Choose from 0 to 3 sizes."
+
+// How far a model's US men's and US women's sizes are above its UK size.
+pub data Label { men: Offset = 2, women: Offset = 4 }
+
+// A model's label is none until a moderator sets it.
+pub fn or_assumed(label: Label?) -> Label { label else Label {} }

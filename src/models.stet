@@ -2,18 +2,19 @@
 import calls { Edit, Seen }
 import unicode
 import server/backend { Staff, Tx, User }
+import ../share/sizes { Label }
 import ./access
 import ./state { Brand, Model, ModelName, State }
 
 pub type Category = state.Category
 
 // What someone types about a model.
-pub data Details { brand: Brand, name: ModelName, category: Category = :road }
+pub data Details { brand: Brand, name: ModelName, category: Category = :road, label: Label? = none }
 
 pub data ListedModel { key id: Text, details: Details }
 
 pub fn details_of(model: Model) -> Details {
-  Details { brand: model.brand, name: model.name, category: model.category }
+  Details { brand: model.brand, name: model.name, category: model.category, label: model.label }
 }
 
 pub fn listed(id: Str, model: Model) -> ListedModel {
@@ -22,6 +23,7 @@ pub fn listed(id: Str, model: Model) -> ListedModel {
     and result.details.brand == model.brand
     and result.details.name == model.name
     and result.details.category == model.category
+    and result.details.label == model.label
 
   ListedModel { id, details: details_of(model) }
 }
@@ -38,6 +40,8 @@ export mutation add(_: Staff, edit db: State, edit tx: Tx, details: Details) -> 
 }
 
 export mutation correct(_: Staff, edit db: State, id: Text, change: Edit<Details>) -> Details {
+  claim identical(db.fits, old db.fits)
+
   model = tidied(change.over(details_of(access.model(db, id))))
   save(edit db, id, model)
   details_of(model)
@@ -76,7 +80,7 @@ pub fn tidied(details: Details) -> Model {
     else fail calls.invalid("Enter a brand.", field: "brand")
   name = ModelName.of(single_spaced(visible(details.name)))
     else fail calls.invalid("Enter a model.", field: "name")
-  Model { brand, name, category: details.category }
+  Model { brand, name, category: details.category, label: details.label }
 }
 
 // Pasted text may have characters that don't show, and that would make one title pass for two.

@@ -124,6 +124,8 @@ test "a model isn't corrected or removed from a screen that's out of date" with 
 
 // ## Through the page
 
+pub const assumed = "US men's +1, women's +2 assumed"
+
 test "a model that a moderator lists appears on a member's screen" with scenarios, test_tabs {
   play(() => {
     (office, ann) = (signed_in("admin").open_tab("/models"), open_tab("/models", browser: "phone"))
@@ -137,7 +139,7 @@ test "a model that a moderator lists appears on a member's screen" with scenario
     office.click("List it")
     expect becomes_true(2s, () => ann.is_visible("The club lists 1 model."))
     expect ann.texts(css("tbody td"))
-      == ["Hoka Speedgoat 6", "Trail", "0", "Not compared yet", "No suggestion"]
+      == ["Hoka Speedgoat 6", "Trail", "0", "Not compared yet", "No suggestion", assumed]
   })
 }
 
@@ -199,14 +201,14 @@ test "a correction stays open, whatever pushes its row off the page" with scenar
 test "the table says how each model runs, and the member's size in it" with scenarios, test_tabs {
   play(() => {
     tab = small_club().open_tab("/models")
-    expect tab.texts(css("tbody td")).chunks(5).map(cells => cells.join(" | ")) == [
-      "Adidas Boston | Road | 1 | Runs ½ small | Try 10",
-      "Altra Torin | Road | 1 | Runs ½ large for its group | No suggestion",
-      "Brooks Ghost | Road | 4 | Runs ½ large | You wear 9",
-      "Hoka Clifton | Road | 1 | Runs 1 large | Try 8½",
-      "Nike Pegasus | Road | 4 | Typical fit | Try 9½",
-      "On Cloud | Road | 0 | Not compared yet | No suggestion",
-      "Topo Phantom | Road | 1 | Runs ½ small for its group | No suggestion",
+    expect tab.texts(css("tbody td")).chunks(6).map(cells => cells.join(" | ")) == [
+      "Adidas Boston | Road | 1 | Runs ½ small | Try 10 | {assumed}",
+      "Altra Torin | Road | 1 | Runs ½ large for its group | No suggestion | {assumed}",
+      "Brooks Ghost | Road | 4 | Runs ½ large | You wear 9 | {assumed}",
+      "Hoka Clifton | Road | 1 | Runs 1 large | Try 8½ | {assumed}",
+      "Nike Pegasus | Road | 4 | Typical fit | Try 9½ | {assumed}",
+      "On Cloud | Road | 0 | Not compared yet | No suggestion | {assumed}",
+      "Topo Phantom | Road | 1 | Runs ½ small for its group | No suggestion | {assumed}",
     ]
 
     tab.click(css("th button", text: "How it runs"))

@@ -4,7 +4,7 @@ import server/backend { Staff, Tx, User }
 import ./access
 import ./account
 import ./models { Details }
-import ./state { State }
+import ./state { Model, State }
 
 // What was asked for never changes, so a decision about it only needs its id.
 pub data Request { key id: Text, details: Details, asker: Text, is_declined: Bool }
@@ -29,7 +29,8 @@ export query waiting(staff: Staff, db: State) -> List<Request> {
 }
 
 export mutation ask(user: User, edit db: State, edit tx: Tx, details: Details) {
-  (model, earlier) = (models.tidied(details), access.own_requests(db, user))
+  model = Model { ..models.tidied(details), label: none }
+  earlier = access.own_requests(db, user)
   models.check_title_is_free(db, model)
   if earlier.any((_, request) => request.model.title_key() == model.title_key()) {
     fail calls.invalid("You've already asked for that model.", field: "name")

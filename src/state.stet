@@ -5,7 +5,7 @@ import server/members
 import server/private_rows { Private }
 import server/saved_state
 import server/store
-import ../share/sizes { ShoeSize }
+import ../share/sizes { Label, ShoeSize }
 import ./roles { Role }
 
 // A form shows the message that follows each `where`.
@@ -20,7 +20,7 @@ pub type ModelName = Text
 
 pub type Category = road | racing | trail | track
 
-pub data Model { brand: Brand, name: ModelName, category: Category }
+pub data Model { brand: Brand, name: ModelName, category: Category, label: Label? = none }
 
 // Two models are the same one if their titles differ only in capitals or spacing.
 pub fn Model.title_key(self) -> Text {
@@ -152,6 +152,12 @@ pub State is saved_state.Stored {
 
     kept_asking = tx.keeps_rule("what a request asks for never changes", ask_the_same)
     proved require kept_asking
+
+    // Accepting a request lists what it asks for, and a moderator isn't shown a label there.
+    ask_for_no_label =
+      requests.all_new_values(before.requests, it => it.model, it => it.label is none)
+    kept_unlabeled = tx.keeps_rule("a request has no label", ask_for_no_label)
+    proved require kept_unlabeled
 
     invites_as_self = invited_by.all_changes(before.invited_by, (_, _, sender_id) => {
       sender_id is none or (sender_id == tx.user_id and is_moderator)

@@ -77,6 +77,12 @@ test "a request can be declined, but what it asks for never changes" {
   expect may == (name == "Launch")
 }
 
+test "a request has no label" {
+  label = each(none, some(Label {}))
+  request = Request { asker_id: "ann", model: Model { ..road_shoe("Trace"), label } }
+  expect is_allowed("ann", current => current.requests.put("new", request)) == (label is none)
+}
+
 // A fake Tx has no accounts, so nobody could send this invitation.
 test "an invitation only passes to the moderator who acts on it, if they could send it" {
   (user, role) = (each("mo", "bo"), each(Role.member, Role.moderator))

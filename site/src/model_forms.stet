@@ -5,6 +5,7 @@ import icons { Icon }
 import widgets/dialog
 import widgets/menus { Menu, MenuItem }
 import widgets/toasts
+import ../../share/sizes { Label, Offset }
 import ../../src/models { Category, Details, ListedModel }
 import ./layout { Field }
 import ./wording
@@ -32,6 +33,7 @@ pub view NewModelDialog(is_moderator: Bool, on.close) {
       }
     >
       <ModelFields model={edit @draft}/>
+      if is_moderator { <LabelFields label={edit @draft.label}/> }
       <footer>
         <button type="button" on.click={on.close()}>"Cancel"</button>
         <button class="primary">
@@ -79,6 +81,7 @@ pub view CorrectionDialog(model: ListedModel, on.close) {
       }
     >
       <ModelFields model={edit @draft}/>
+      <LabelFields label={edit @draft.label}/>
       <footer>
         <button type="button" on.click={on.close()}>"Cancel"</button>
         <button class="primary">"Save"</button>
@@ -95,6 +98,27 @@ view ModelFields(edit model: Draft<Details>) {
     <select value={edit @model.category}>
       for category in Category.all {
         <option value={category.name}>{wording.category_label(category)}</option>
+      }
+    </select>
+  </label>
+}
+
+view LabelFields(edit label: Draft<Label?>) {
+  <label><input type="checkbox" checked={edit @label}/>"I know what its size label says"</label>
+  if @label.is_on() {
+    <OffsetField label="US men's, above UK" offset={edit @label.men}/>
+    <OffsetField label="US women's, above UK" offset={edit @label.women}/>
+  } else {
+    <small class="muted">"Until then it's assumed: {wording.label(none)} above UK."</small>
+  }
+}
+
+view OffsetField(label: Str, edit offset: Draft<Offset>) {
+  <label>
+    {label}
+    <select value={edit @offset}>
+      for halves in 0..=sizes.largest_offset {
+        <option value={halves}>{wording.offset(halves)}</option>
       }
     </select>
   </label>

@@ -5,13 +5,14 @@ import extra/data_table { DataTable }
 import ../../share/sizes { ShoeSize }
 import ../../src/account
 import ../../src/network { Shoe }
+import ./label_text { LabelText }
 import ./layout { Shell }
 import ./model_forms { CorrectionDialog, ModelMenu, NewModelDialog }
 import ./request_lists { OwnRequests, WaitingRequests }
 import ./wording
 
 // What the table sorts and searches by.
-data ModelRow { id: Text, title: Text, category: Text, lean: Int?, runners: Int, size: ShoeSize? }
+data ModelRow { id: Text, title: Text, category: Text, label: Text, lean: Int?, runners: Int, size: ShoeSize? }
 
 ModelRow is fields.Fields
 
@@ -20,6 +21,7 @@ fn row_for(shoe: Shoe) -> ModelRow {
     id: shoe.model.id,
     title: wording.title(shoe.model.details),
     category: wording.category_label(shoe.model.details.category),
+    label: wording.label(shoe.model.details.label),
     lean: shoe.standing?.lean,
     runners: shoe.runners,
     size: match shoe.advice {
@@ -37,6 +39,7 @@ fn columns_for(is_moderator: Bool) -> List<data_table.Column> {
     data_table.column("runners", "Runners", searchable: false),
     data_table.column("lean", "How it runs", searchable: false),
     data_table.column("size", "Your size", searchable: false),
+    data_table.column("label", "Label, above UK", searchable: false),
   ]
 
   if is_moderator {
@@ -75,6 +78,7 @@ view ModelsScreen() at "/models" in Shell {
         "title" => <a href="/?shoe={row.id}">{row.title}</a>
         "lean" => <LeanCell shoe={shoe}/>
         "size" => <SizeCell size={row.size} is_owned={shoe.advice is :owned(_)}/>
+        "label" => <LabelText label={shoe.model.details.label}/>
         "actions" => <ModelMenu
           model={shoe.model}
           is_worn={shoe.runners > 0}

@@ -1,5 +1,5 @@
 // How the page words what the server sends.
-import ../../share/sizes { ShoeSize }
+import ../../share/sizes { Label, Offset, ShoeSize }
 import ../../src/models { Category, Details }
 import ../../src/network { Advice, Standing }
 
@@ -10,6 +10,13 @@ pub table category_label(category: Category) -> Str {
   :racing => "Racing"
   :trail  => "Trail"
   :track  => "Track"
+}
+
+pub fn offset(halves: Offset) -> Text { "+{sizes.text(halves)}" }
+
+pub fn label(set: Label?) -> Text {
+  offsets = sizes.or_assumed(set)
+  "US men's {offset(offsets.men)}, women's {offset(offsets.women)}"
 }
 
 pub fn runners(count: Int) -> Text { count.with_noun("runner", "runners") }

@@ -1,0 +1,10 @@
+// A model's label, with a mark if no moderator has set it.
+import ../../share/sizes { Label }
+import ./wording
+
+pub view LabelText(label: Label?) {
+  <span>
+    {wording.label(label)}
+    if label is none { " " <span class="badge">"assumed"</span> }
+  </span>
+}
