@@ -13,6 +13,16 @@ pub fn text(halves: Int) -> Text {
 
 expect [0, 1, 2, 19, 20, -1, -3].map(text) == ["0", "½", "1", "9½", "10", "½", "1½"]
 
+// ## Scales
+
+pub type Scale = uk | us_men | us_women
+
+pub table Scale.title(self) -> Str {
+  :uk       => "UK"
+  :us_men   => "US men's"
+  :us_women => "US women's"
+}
+
 // ## Labels
 
 pub const largest_offset = 6

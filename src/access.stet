@@ -3,7 +3,7 @@
 import calls
 import server/backend { Staff, User }
 import server/private_rows
-import ../share/sizes { ShoeSize }
+import ../share/sizes { Scale, ShoeSize }
 import ./links { Link, Shelf }
 import ./roles { Role }
 import ./state { Model, Request, State }
@@ -21,6 +21,20 @@ pub fn models(db: State) -> Map<Text, Model> {
 
 pub fn model(db: State, id: Str) -> Model {
   db.models.get(id) else fail calls.not_found("That model is no longer listed.")
+}
+
+// ## Scales
+
+// This is none until they've chosen one.
+pub fn own_scale(db: State, user: User) -> Scale? {
+  claim result == saved_scale(db, user.id)
+
+  saved = try db.scales.get(user.id)
+  saved.read(private_rows.read_as(user.id))
+}
+
+pub spec fn saved_scale(db: State, member_id: Text) -> Scale? {
+  (try db.scales.row(member_id)).read(private_rows.read_as(member_id))
 }
 
 // ## Fits

@@ -6,7 +6,7 @@
 import server/scenarios { TestClient }
 import ../share/sizes { ShoeSize }
 import ./account { joined, signed_in }
-import ./fits
+import ./fits { in_uk }
 import ./models { list_model }
 
 const titles: [Str] = [
@@ -26,9 +26,9 @@ pub fn small_club() -> TestClient {
   runner("ann", [("Ghost", 18)])
 }
 
-// Has someone join and report these fits, each by its model's name and in half sizes.
+// Has someone join, choose UK and report these fits, each by its model's name and in half sizes.
 pub fn runner(name: Str, worn: [(Str, ShoeSize)]) -> TestClient {
-  member = joined(name)
+  member = in_uk(joined(name))
   for (model, size) in worn {
     member.send(Server.fits.report(model_id(member, model), size))
   }

@@ -2,7 +2,7 @@
 import calls { Edit, Seen }
 import server/backend { Tx, User }
 import server/private_rows { Private }
-import ../share/sizes { ShoeSize }
+import ../share/sizes { Scale, ShoeSize }
 import ./access { saved_size }
 import ./models { ListedModel }
 import ./state { State, max_fits_per_member }
@@ -23,15 +23,27 @@ export query mine(user: User, db: State) -> List<Fit> {
   access.own_sizes(db, user).map((model_id, size) => shown(db, model_id, size))
 }
 
+export query my_scale(user: User, db: State) -> Scale? { access.own_scale(db, user) }
+
+export mutation choose_scale(_: User, edit db: State, edit tx: Tx, scale: Scale) {
+  claim if succeeds { access.saved_scale(db, tx.user_id) == scale }
+
+  db.scales.put(tx.user_id, Private(tx.user_id, scale))
+}
+
+const choose_first = "Choose your scale on My shoes first."
+
 // This never replaces a fit, which may have been reported from another device a moment ago.
 export mutation report(user: User, edit db: State, edit tx: Tx, model_id: Text, size: ShoeSize) {
   claim succeeds
     == ((old db).models.row(model_id) is not none
+      and (old db).scales.row(tx.user_id) is not none
       and saved_size(old db, user.id, model_id) is none
       and (old db).fits.count_under(tx.user_id) < 300)
   claim if succeeds { sets_one_fit(old db, db, tx.user_id, model_id, size) }
 
   _ = access.model(db, model_id)
+  if not db.scales.has(tx.user_id) { fail calls.invalid(choose_first) }
   if access.own_sizes(db, user).get(model_id) is some(reported) {
     fail calls.invalid("You've already reported size {sizes.text(reported)} in this model.")
   }
@@ -58,6 +70,7 @@ export mutation change(
   }
 
   _ = access.model(db, model_id)
+  if not db.scales.has(tx.user_id) { fail calls.invalid(choose_first) }
   new_size = size.over(access.own_size(db, user, model_id))
   db.fits.put((tx.user_id, model_id), Private(tx.user_id, new_size))
   new_size

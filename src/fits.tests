@@ -11,9 +11,15 @@ pub fn fits_of(member: TestClient) -> List<Text> {
   member.send(Server.fits.mine()).map(fit => "{fit.model.details.name} {sizes.text(fit.size)}")
 }
 
+// Has a member choose UK as their scale.
+pub fn in_uk(take member: TestClient) -> TestClient {
+  member.send(Server.fits.choose_scale(:uk))
+  member
+}
+
 test "a member reports a fit once, and can then change or remove it" with scenarios {
   play(() => {
-    (ann, ghost) = (joined("ann"), list_model(signed_in("admin"), "Brooks Ghost"))
+    (ann, ghost) = (in_uk(joined("ann")), list_model(signed_in("admin"), "Brooks Ghost"))
     ann.send(Server.fits.report(ghost, 19))
     expect ann.send(Server.fits.report(ghost, 20)) fails e
       and e.message == "You've already reported size 9½ in this model."
@@ -27,11 +33,11 @@ test "a member reports a fit once, and can then change or remove it" with scenar
 
 test "nobody else sees or changes a member's fit, not even an admin" with scenarios {
   play(() => {
-    (ann, admin) = (joined("ann"), signed_in("admin"))
+    (ann, admin) = (in_uk(joined("ann")), signed_in("admin"))
     ghost = list_model(admin, "Brooks Ghost")
     ann.send(Server.fits.report(ghost, 19))
     anns_fit = Seen.of(ann.send(Server.fits.mine())[0])
-    for other in [joined("bo"), admin] {
+    for other in [in_uk(joined("bo")), in_uk(admin)] {
       expect fits_of(other).is_empty()
       expect other.send(Server.fits.change(ghost, Edit.of(19, 24))) fails e and e.kind is :not_found
       expect other.send(Server.fits.remove(anns_fit)) fails e and e.kind is :not_found
@@ -44,7 +50,7 @@ test "nobody else sees or changes a member's fit, not even an admin" with scenar
 
 test "a fit isn't changed or removed from a screen that's out of date" with scenarios {
   play(() => {
-    (ann, ghost) = (joined("ann"), list_model(signed_in("admin"), "Brooks Ghost"))
+    (ann, ghost) = (in_uk(joined("ann")), list_model(signed_in("admin"), "Brooks Ghost"))
     ann.send(Server.fits.report(ghost, 19))
     as_it_was = Seen.of(ann.send(Server.fits.mine())[0])
     _ = ann.send(Server.fits.change(ghost, Edit.of(19, 20)))
@@ -57,7 +63,7 @@ test "a fit isn't changed or removed from a screen that's out of date" with scen
 
 test "a fit needs a listed model and a real size" with scenarios {
   play(() => {
-    (ann, ghost) = (joined("ann"), list_model(signed_in("admin"), "Brooks Ghost"))
+    (ann, ghost) = (in_uk(joined("ann")), list_model(signed_in("admin"), "Brooks Ghost"))
     expect ann.send(Server.fits.report("unlisted", 19)) fails e
       and e.message == "That model is no longer listed."
     for (size, status) in [("1", 400), ("37", 400), ("18.5", 400), ("36", 200)] {
@@ -71,7 +77,7 @@ const has_fits_refusal = "Someone has reported their size in this model, so it c
 
 test "a model can't be removed while anyone has a fit in it" with scenarios {
   play(() => {
-    (ann, admin) = (joined("ann"), signed_in("admin"))
+    (ann, admin) = (in_uk(joined("ann")), signed_in("admin"))
     ann.send(Server.fits.report(list_model(admin, "Brooks Ghost"), 19))
     fit = copy ann.send(Server.fits.mine())[0]
     expect admin.send(Server.models.remove(Seen.of(fit.model))) fails e
@@ -87,7 +93,7 @@ test "a member adds two pairs, changes one and removes the other" with scenarios
   play(() => {
     admin = signed_in("admin")
     for title in ["Nike Pegasus", "Brooks Ghost"] { _ = list_model(admin, title) }
-    tab = joined("ann").open_tab("/my-shoes")
+    tab = in_uk(joined("ann")).open_tab("/my-shoes")
     expect tab.is_visible("Add a pair that fits you, and your suggestions will start from it.")
     for (search, size) in [("peg nike", "9½"), ("GHO", "9")] {
       tab.type("Add a pair", search)
@@ -114,7 +120,7 @@ test "a member adds two pairs, changes one and removes the other" with scenarios
 
 test "a pair isn't added until a size is chosen" with scenarios, test_tabs {
   play(() => {
-    (ann, _) = (joined("ann"), list_model(signed_in("admin"), "Brooks Ghost"))
+    (ann, _) = (in_uk(joined("ann")), list_model(signed_in("admin"), "Brooks Ghost"))
     tab = ann.open_tab("/my-shoes")
     tab.type("Add a pair", "ghost")
     tab.press("enter")
@@ -126,7 +132,7 @@ test "a disabled account's fit keeps a model listed, in the same words as anyone
     with scenarios, test_tabs {
   play(() => {
     (admin, (lee, lee_id)) = (signed_in("admin"), invited("lee"))
-    lee.send(Server.fits.report(list_model(admin, "Hoka Mach"), 18))
+    in_uk(lee).send(Server.fits.report(list_model(admin, "Hoka Mach"), 18))
     admin.send(Server.people.set_disabled(lee_id, true))
     expect admin.send(Server.network.overview()).shoes.map(it => it.runners) == [0]
 

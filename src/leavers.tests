@@ -2,7 +2,7 @@
 import calls { Edit, Seen }
 import server/scenarios { TestClient, anonymous, checkpoint, kill, start, wait }
 import ./account { mailed_code, signed_in }
-import ./fits { Fit }
+import ./fits { Fit, in_uk }
 import ./main { play }
 import ./models { ListedModel, list_model, road_shoe }
 import ./people { id_of, invited }
@@ -19,7 +19,7 @@ test "none of a leaver's ids works until they're enabled and sign in again" with
       (signed_in("admin"), invited("lee", :admin), invited("bo"))
     (ghost, mach, cloud) =
       (listed(leaver, "Brooks Ghost"), listed(leaver, "Hoka Mach"), listed(leaver, "On Cloud"))
-    leaver.send(Server.fits.report(ghost.id, 18))
+    in_uk(leaver).send(Server.fits.report(ghost.id, 18))
     admin.send(Server.people.invite("Cy", "cy@example.com", :member))
     (own_request, cy_id) = (ask_for(leaver, "Puma Velocity"), id_of(leaver, "cy"))
     (wanted, unwanted) = (ask_for(bo, "Nike Vomero"), ask_for(bo, "Nike Slipper"))

@@ -21,8 +21,8 @@ import ./privacy
 import ./routes
 import ./state { database }
 
-// No other code can look inside a saved fit.
-claim never uses private_rows.read_as except [access.own_sizes, access.club_fits]
+// No other code can look inside a saved fit or scale.
+claim never uses private_rows.read_as except [access.own_scale, access.own_sizes, access.club_fits]
 claim never uses private_rows.Private.read_for_index
 
 // Only an invitation or the server's settings can add an account. `join` has a claim of its own.

@@ -5,7 +5,7 @@ import test_tabs { css, wait }
 import server/scenarios { kill, start }
 import ./account { joined, signed_in }
 import ./club { small_club }
-import ./fits { fits_of }
+import ./fits { fits_of, in_uk }
 import ./main { play }
 import ./models { list_model, road_shoe }
 import ./network { advice_for }
@@ -15,7 +15,7 @@ test "members who each report twice at the same moment count once" with scenario
   play(() => {
     admin = signed_in("admin")
     (ghost, pegasus) = (list_model(admin, "Brooks Ghost"), list_model(admin, "Nike Pegasus"))
-    members = ["ann", "bo", "cy"].map(name => joined(name))
+    members = ["ann", "bo", "cy"].map(name => in_uk(joined(name)))
     for member in members { member.send(Server.fits.report(ghost, 18)) }
     replies = simulate(only: [], () => {
       tasks.map_index(6, i => members[i / 2].post_call(Server.fits.report(pegasus, 19 + i % 2)))
@@ -28,7 +28,7 @@ test "members who each report twice at the same moment count once" with scenario
 
 test "if a model is removed just as a fit is reported, exactly one of them happens" with scenarios {
   play(() => {
-    (ann, admin) = (joined("ann"), signed_in("admin"))
+    (ann, admin) = (in_uk(joined("ann")), signed_in("admin"))
     ghost = list_model(admin, "Brooks Ghost")
     removal = Server.models.remove(Seen.of(admin.send(Server.models.list())[0]))
     replies = simulate(only: [], () => {
@@ -55,7 +55,7 @@ test "two moderators who list the same model at once list it once" with scenario
 
 test "a fit is saved once, even if the server crashes or its disk fails" with scenarios {
   play(() => {
-    (ann, ghost) = (joined("ann"), list_model(signed_in("admin"), "Brooks Ghost"))
+    (ann, ghost) = (in_uk(joined("ann")), list_model(signed_in("admin"), "Brooks Ghost"))
     same_call = ann.with_header("idempotency-key", "first-fit")
     _ = simulate(() => same_call.post_call(Server.fits.report(ghost, 18)))
     same_call.send(Server.fits.report(ghost, 18))
@@ -76,7 +76,7 @@ test "the network and its suggestions are the same after a restart" with scenari
 
 test "a pair is added with no complaint, whatever the network does" with scenarios, test_tabs {
   play(() => {
-    (ann, _) = (joined("ann"), list_model(signed_in("admin"), "Brooks Ghost"))
+    (ann, _) = (in_uk(joined("ann")), list_model(signed_in("admin"), "Brooks Ghost"))
     tab = ann.open_tab("/my-shoes")
     tab.type("Add a pair", "ghost")
     tab.press("enter")
@@ -91,7 +91,7 @@ test "a pair is added with no complaint, whatever the network does" with scenari
 test "a size from another device isn't overwritten until the member says so"
     with scenarios, test_tabs {
   play(() => {
-    ann = joined("ann")
+    ann = in_uk(joined("ann"))
     ann.send(Server.fits.report(list_model(signed_in("admin"), "Brooks Ghost"), 18))
     (laptop, phone) = (ann.open_tab("/my-shoes"), ann.open_tab("/my-shoes", browser: "phone"))
     phone.click("Change Brooks Ghost")

@@ -1,6 +1,6 @@
 // All that the club has learned about its models, and what that means for one member.
 import server/backend { User }
-import ../share/sizes { ShoeSize }
+import ../share/sizes { Scale, ShoeSize }
 import ./access
 import ./chains { Chain }
 import ./fits { Fit }
@@ -10,7 +10,8 @@ import ./models { ListedModel }
 import ./state { Model, State }
 import ./suggestions { is_best, is_size_for, is_unconnected, Suggestion }
 
-pub data Network { shoes: List<Shoe>, comparisons: List<Comparison> }
+// `scale` is the member's own, if they've chosen one.
+pub data Network { scale: Scale?, shoes: List<Shoe>, comparisons: List<Comparison> }
 
 // `standing` is none for a model that has no link.
 pub data Shoe { model: ListedModel, runners: Int, standing: Standing?, advice: Advice }
@@ -50,6 +51,7 @@ export query overview(user: User, db: State) -> Network {
 
   // Each link is sent, in one direction, and nothing else is.
   claim succeeds and are_comparisons_of(result.comparisons, counted.links)
+  claim succeeds and result.scale == access.saved_scale(db, user.id)
 
   (listed, club, own) = (access.models(db), access.club_fits(db), access.own_sizes(db, user))
   (groups, suggested) = (leans.groups(club.links), suggestions.for_shelf(own, club.links))
@@ -60,7 +62,7 @@ export query overview(user: User, db: State) -> Network {
     advice: advice_on(listed, id, own, suggested),
   })
 
-  Network { shoes, comparisons: comparisons_for(club.links) }
+  Network { scale: access.own_scale(db, user), shoes, comparisons: comparisons_for(club.links) }
 }
 
 fn standing_of(id: Str, groups: [leans.Group]) -> Standing? {

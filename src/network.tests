@@ -3,6 +3,7 @@ import test_tabs { BrowserTab, css }
 import server/scenarios { TestClient, anonymous, becomes_true, wait }
 import ./account { signed_in }
 import ./club { model_id, runner, small_club }
+import ./fits { in_uk }
 import ./main { play }
 import ./models { list_model }
 import ./people { invited }
@@ -143,7 +144,7 @@ test "a disabled member's fits stop counting until they're enabled" with scenari
   play(() => {
     (tab, admin, (mal, mal_id)) = (small_club().open_tab("/"), signed_in("admin"), invited("mal"))
     find(tab, "clifton")
-    mal.send(Server.fits.report(model_id(mal, "Ghost"), 10))
+    in_uk(mal).send(Server.fits.report(model_id(mal, "Ghost"), 10))
     mal.send(Server.fits.report(model_id(mal, "Clifton"), 20))
     for (is_disabled, size) in [(true, "8½"), (false, "14"), (true, "8½")] {
       admin.send(Server.people.set_disabled(mal_id, is_disabled))

@@ -51,6 +51,7 @@ test "the server agrees with a plain list of fits" (actions: Actions) with scena
     admin = signed_in("admin")
     ids = Shoe.all.map(shoe => list_model(admin, "Brand {shoe.name}"))
     var members = Member.all.map(member => invited(member.name)), plain = PlainClub {}
+    for (client, _) in members { client.send(Server.fits.choose_scale(:uk)) }
     for action in opening + actions {
       match action {
         :wear(member, shoe, size) => {

@@ -16,6 +16,7 @@ pub fn overview_tells_only_totals(user: User, one: State, other: State) -> Proof
   (one_shelf, other_shelf) = (access.own_sizes(one, user), access.own_sizes(other, user))
   spec are_alike = identical(one.models, other.models)
     and identical(one_shelf, other_shelf)
+    and access.saved_scale(one, user.id) == access.saved_scale(other, user.id)
     and have_same_totals(one_club.shelves.values(), other_club.shelves.values())
   prove if are_alike { identical(one_club.links, other_club.links) } by {
     links.follow_from_reports(

@@ -5,7 +5,7 @@ import server/members
 import server/private_rows { Private }
 import server/saved_state
 import server/store
-import ../share/sizes { Label, ShoeSize }
+import ../share/sizes { Label, Scale, ShoeSize }
 import ./roles { Role }
 
 // A form shows the message that follows each `where`.
@@ -70,6 +70,7 @@ pub type State {
   pub names: store.Table<Text, UserName> = store.Table(),
   pub models: store.Table<Text, Model, store.InMemory, ModelIndexes> = store.Table(),  // by id
   pub fits: store.Table<FitKey, Private<ShoeSize>, store.InMemory, FitIndexes> = store.Table(),
+  pub scales: store.Table<Text, Private<Scale>> = store.Table(),  // by user id
   pub requests: store.Table<Text, Request, store.InMemory, RequestIndexes> = store.Table(),
 
   // By user id. The accounts know who is disabled too, but a query of these tables can't ask them.
@@ -103,7 +104,7 @@ pub State is saved_state.Stored {
   // This runs after every change, whichever mutation, job or sign-up made it. If a rule is broken,
   // nothing is saved.
   fn rules(before: State, after: State, edit tx: saved_state.Tx) {
-    State { names, models, fits, requests, disabled_since, invited_by } = after
+    State { names, models, fits, scales, requests, disabled_since, invited_by } = after
     is_moderator = tx.role >= Role.moderator.rank()
 
     only_own_name = names.all_changes(before.names, (member_id, _, _) => member_id == tx.user_id)
@@ -122,6 +123,18 @@ pub State is saved_state.Stored {
 
     kept_fits = tx.keeps_rule("members can change only their own fits", only_own_fits)
     proved require kept_fits
+
+    only_own_scale = scales.all_changes(before.scales, (member_id, _, new_scale) => {
+      member_id == tx.user_id and new_scale?.owner == tx.user_id
+    })
+
+    kept_scales = tx.keeps_rule("members can choose only their own scale", only_own_scale)
+    proved require kept_scales
+
+    have_chosen =
+      fits.all_changes(before.fits, (key, _, new_fit) => new_fit is none or scales.has(key.0))
+    kept_chosen = tx.keeps_rule("nobody adds or changes a fit until they have a scale", have_chosen)
+    proved require kept_chosen
 
     // Someone who already has more can still change or remove them.
     adds_no_fit = fits.all_changes(before.fits, (_, old_fit, _) => old_fit is not none)

@@ -4,11 +4,12 @@
 fn road_shoe(name: ModelName) -> Model { Model { brand: "Brooks", name, category: :road } }
 
 // Returns whether the rules let `user_id` make this edit, in a club that lists two models. Ann has
-// a fit in the Glycerin, and has asked for the Launch.
+// a scale and a fit in the Glycerin, and has asked for the Launch.
 fn is_allowed(user_id: Str, role: Int = 0, make_edit: fn(edit State)) -> Bool {
   var before = State {}
   before.models.insert("ghost", road_shoe("Ghost"))
   before.models.insert("glycerin", road_shoe("Glycerin"))
+  before.scales.insert("ann", Private("ann", Scale.uk))
   before.fits.insert(("ann", "glycerin"), Private("ann", 18))
   before.requests.insert("launch", Request { asker_id: "ann", model: road_shoe("Launch") })
   var after = copy before, tx = saved_state.fake_tx(user_id, Moment.epoch(), role)
@@ -37,6 +38,24 @@ test "members can change only their own fits, whatever their role" {
   expect is_allowed(user, rank, current => current.fits.put(key, Private("ann", 20))) == is_ann
   expect is_allowed(user, rank, current => current.fits.remove(("ann", "glycerin"))) == is_ann
   expect not is_allowed(user, rank, current => current.fits.put(key, Private("bo", 20)))
+}
+
+test "members can choose only their own scale, and can't go back to none" {
+  (user, rank) = (each("ann", "bo"), each(Role.member, Role.admin).rank())
+  may = is_allowed(user, rank, current => current.scales.put("ann", Private(user, Scale.us_men)))
+  expect may == (user == "ann")
+  expect not is_allowed(user, rank, current => current.scales.put(user, Private("cy", Scale.uk)))
+  expect not is_allowed(user, rank, current => current.scales.remove("ann"))
+}
+
+test "nobody adds a fit until they have a scale" {
+  has_chosen = each(false, true)
+  may = is_allowed("bo", current => {
+    if has_chosen { current.scales.put("bo", Private("bo", Scale.uk)) }
+    current.fits.put(("bo", "ghost"), Private("bo", 18))
+  })
+
+  expect may == has_chosen
 }
 
 test "a new fit never takes its member over 300" {

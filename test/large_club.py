@@ -63,6 +63,7 @@ def invited(admin, name):
     code = wait_for_log(rf'(?s)to "{email}".*?/reset#(\w+)"')[1]
     member.call("reset/set_password", code=code, password=PASSWORD)
     member.call("account/sign_in", email=email, password=PASSWORD)
+    member.call("fits/choose_scale", scale="uk")
     return member
 
 

@@ -9,7 +9,7 @@ import ./link_list { LinkList }
 import ./wording
 
 pub view AdvicePanel(shoe: Shoe, network: Network) {
-  live has_pairs = network.shoes.any(it => it.advice is :owned(_))
+  live pairs = network.shoes.count(it => it.advice is :owned(_))
   var is_reporting = false
   var is_changing = false
 
@@ -31,7 +31,9 @@ pub view AdvicePanel(shoe: Shoe, network: Network) {
       }
       :unconnected => {
         <Answer size="?" caption="No suggestion yet"/>
-        <p class="excuse">{why_unconnected(@has_pairs, is_linked: shoe.standing is not none)}</p>
+        <p class="excuse">
+          {why_unconnected(has_pairs: @pairs > 0, is_linked: shoe.standing is not none)}
+        </p>
       }
     }
     if shoe.advice is :owned(_) {
@@ -42,10 +44,20 @@ pub view AdvicePanel(shoe: Shoe, network: Network) {
     <LinkList model_id={shoe.model.id} network={network}/>
   </div>
   if @is_reporting {
-    <NewFitDialog model={shoe.model} on.close={@is_reporting = false}/>
+    <NewFitDialog
+      model={shoe.model}
+      scale={network.scale}
+      pairs={@pairs}
+      on.close={@is_reporting = false}
+    />
   }
   if @is_changing and shoe.advice is :owned(size) {
-    <ChangeFitDialog fit={Fit { model: shoe.model, size }} on.close={@is_changing = false}/>
+    <ChangeFitDialog
+      fit={Fit { model: shoe.model, size }}
+      scale={network.scale}
+      pairs={@pairs}
+      on.close={@is_changing = false}
+    />
   }
 }
 

@@ -1,53 +1,79 @@
 // The dialogs in which a member says which size fits them.
 import editing { Draft }
 import widgets/dialog
-import ../../share/sizes { ShoeSize }
+import ../../share/sizes { Scale, ShoeSize }
 import ../../src/fits { Fit }
 import ../../src/models { ListedModel }
+import ./scale_choice { FirstScaleForm }
 import ./size_picker { SizePicker }
 import ./wording
 
-pub view NewFitDialog(model: ListedModel, on.close) {
-  var draft = Draft<ShoeSize>.blank()
-
+// `scale` is the member's, and `pairs` is how many they have. If they have no scale yet, each
+// dialog asks for that first.
+pub view NewFitDialog(model: ListedModel, scale: Scale?, pairs: Int, on.close) {
   <dialog.Dialog aria-label="Report your size" on.close={on.close()}>
     <h2>{wording.title(model.details)}</h2>
-    <form
-      edits={edit @draft}
-      key={model.id}
-      on.submit={
-        await Server.fits.report(model.id, form)
-        on.close()
-      }
-    >
-      <SizePicker size={edit @draft}/>
-      <footer>
-        <button type="button" on.click={on.close()}>"Cancel"</button>
-        <button class="primary" disabled={@draft.value() is none}>"Add to my shoes"</button>
-      </footer>
-    </form>
+    if scale is not none {
+      <NewFitForm model_id={model.id} on.close={on.close()}/>
+    } else {
+      <AskForScale pairs={pairs} on.close={on.close()}/>
+    }
   </dialog.Dialog>
 }
 
-pub view ChangeFitDialog(fit: Fit, on.close) {
-  var draft = Draft.of(fit.size)
+view NewFitForm(model_id: Text, on.close) {
+  var draft = Draft<ShoeSize>.blank()
 
+  <form
+    edits={edit @draft}
+    key={model_id}
+    on.submit={
+      await Server.fits.report(model_id, form)
+      await on.close()
+    }
+  >
+    <SizePicker size={edit @draft}/>
+    <footer>
+      <button type="button" on.click={on.close()}>"Cancel"</button>
+      <button class="primary" disabled={@draft.value() is none}>"Add to my shoes"</button>
+    </footer>
+  </form>
+}
+
+pub view ChangeFitDialog(fit: Fit, scale: Scale?, pairs: Int, on.close) {
   <dialog.Dialog aria-label="Change your size" on.close={on.close()}>
     <h2>{wording.title(fit.model.details)}</h2>
     <p class="muted">"You've reported size {wording.size(fit.size)}."</p>
-    <form
-      edits={edit @draft}
-      key={fit.model.id}
-      on.submit={
-        await Server.fits.change(fit.model.id, form)
-        on.close()
-      }
-    >
-      <SizePicker size={edit @draft}/>
-      <footer>
-        <button type="button" on.click={on.close()}>"Cancel"</button>
-        <button class="primary">"Save"</button>
-      </footer>
-    </form>
+    if scale is not none {
+      <ChangeFitForm model_id={fit.model.id} size={fit.size} on.close={on.close()}/>
+    } else {
+      <AskForScale pairs={pairs} on.close={on.close()}/>
+    }
   </dialog.Dialog>
+}
+
+view ChangeFitForm(model_id: Text, size: ShoeSize, on.close) {
+  var draft = Draft.of(size)
+
+  <form
+    edits={edit @draft}
+    key={model_id}
+    on.submit={
+      await Server.fits.change(model_id, form)
+      await on.close()
+    }
+  >
+    <SizePicker size={edit @draft}/>
+    <footer>
+      <button type="button" on.click={on.close()}>"Cancel"</button>
+      <button class="primary">"Save"</button>
+    </footer>
+  </form>
+}
+
+view AskForScale(pairs: Int, on.close) {
+  <div class="stack">
+    <FirstScaleForm pairs={pairs}/>
+    <button type="button" on.click={on.close()}>"Cancel"</button>
+  </div>
 }

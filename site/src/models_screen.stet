@@ -12,7 +12,15 @@ import ./request_lists { OwnRequests, WaitingRequests }
 import ./wording
 
 // What the table sorts and searches by.
-data ModelRow { id: Text, title: Text, category: Text, label: Text, lean: Int?, runners: Int, size: ShoeSize? }
+data ModelRow {
+  id: Text,
+  title: Text,
+  category: Text,
+  label: Text,
+  lean: Int?,
+  runners: Int,
+  size: ShoeSize?,
+}
 
 ModelRow is fields.Fields
 

@@ -1,4 +1,5 @@
-.adding { display: grid; gap: 0.5rem }
+.adding, .own-scale { display: grid; gap: 0.5rem }
+.own-scale { justify-items: start }
 
 .shelf {
   display: grid;

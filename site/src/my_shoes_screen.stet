@@ -3,16 +3,18 @@ import calls
 import icons { Icon }
 import locale
 import widgets/dialog
-import ../../share/sizes
+import ../../share/sizes { Scale }
 import ../../src/fits { Fit }
 import ../../src/models { ListedModel }
 import ./fit_forms { ChangeFitDialog, NewFitDialog }
 import ./layout { Shell }
 import ./model_search { ModelSearch }
+import ./scale_choice { FirstScaleForm, ScaleSwitch }
 import ./wording
 
 view MyShoesScreen() at "/my-shoes" in Shell {
   live my_fits = await Server.fits.mine()
+  live scale = await Server.fits.my_scale()
   live listed = await Server.models.list()
   live unreported = @listed.filter(model => @my_fits.all(fit => fit.model.id != model.id))
   var adding: ListedModel? = none
@@ -29,6 +31,11 @@ view MyShoesScreen() at "/my-shoes" in Shell {
       </p>
     </hgroup>
   </header>
+  if @scale is some(scale) {
+    <div class="short-form own-scale"><h2>"Your scale"</h2><ScaleSwitch current={scale}/></div>
+  } else {
+    <div class="short-form card"><FirstScaleForm pairs={@my_fits.size}/></div>
+  }
   <div class="short-form adding">
     <h2>"Add a pair"</h2>
     <ModelSearch label="Add a pair" models={@unreported} on.pick={@adding = value}/>
@@ -40,12 +47,16 @@ view MyShoesScreen() at "/my-shoes" in Shell {
     <p class="empty">"Add a pair that fits you, and your suggestions will start from it."</p>
   }
   <ul class="shelf" tabindex="-1">
-    for fit in by_title(@my_fits) key fit.model.id { <ShoeBox fit={fit}/> }
+    for fit in by_title(@my_fits) key fit.model.id {
+      <ShoeBox fit={fit} scale={@scale} pairs={@my_fits.size}/>
+    }
   </ul>
   if @my_fits.size == 1 {
     <p class="muted">"Add a second pair, and the club will learn how the two compare."</p>
   }
-  if @adding is some(model) { <NewFitDialog model={model} on.close={@adding = none}/> }
+  if @adding is some(model) {
+    <NewFitDialog model={model} scale={@scale} pairs={@my_fits.size} on.close={@adding = none}/>
+  }
 }
 
 fn by_title(take list: List<Fit>) -> List<Fit> {
@@ -53,7 +64,7 @@ fn by_title(take list: List<Fit>) -> List<Fit> {
   list
 }
 
-view ShoeBox(fit: Fit) {
+view ShoeBox(fit: Fit, scale: Scale?, pairs: Int) {
   live title = wording.title(fit.model.details)
   live decision = calls.deciding_on(fit)
   var is_changing = false
@@ -83,7 +94,7 @@ view ShoeBox(fit: Fit) {
       <Icon name={icons.trash_2}/>
     </button>
     if @is_changing {
-      <ChangeFitDialog fit={fit} on.close={@is_changing = false}/>
+      <ChangeFitDialog fit={fit} scale={scale} pairs={pairs} on.close={@is_changing = false}/>
     }
   </li>
 }
