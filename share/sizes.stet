@@ -23,6 +23,20 @@ pub table Scale.title(self) -> Str {
   :us_women => "US women's"
 }
 
+// A size as it's printed on a shoe.
+pub data PrintedSize { number: ShoeSize, scale: Scale }
+
+// The size that a member gave for a pair. One from before there were scales has none, until its
+// member first chooses theirs.
+pub data FitSize { number: ShoeSize, scale: Scale? }
+
+pub fn FitSize.printed(self) -> PrintedSize? { PrintedSize { number: @number, scale: try @scale } }
+
+// As in "US men's 8½".
+pub fn FitSize.in_words(self) -> Text {
+  if @scale is some(scale) { "{scale.title()} {text(@number)}" } else { text(@number) }
+}
+
 // ## Labels
 
 pub const largest_offset = 6
@@ -34,3 +48,25 @@ pub data Label { men: Offset = 2, women: Offset = 4 }
 
 // A model's label is none until a moderator sets it.
 pub fn or_assumed(label: Label?) -> Label { label else Label {} }
+
+pub fn Label.above_uk(self, scale: Scale) -> Offset {
+  match scale {
+    :uk => 0
+    :us_men => @men
+    :us_women => @women
+  }
+}
+
+// A small US size comes to less than UK 1, and still counts.
+pub type UkSize = Int where smallest - largest_offset <= it <= largest
+
+pub fn FitSize.in_uk(self, label: Label?) -> UkSize {
+  claim result
+    == @number - match @scale {
+      some(:uk) | none => 0
+      some(:us_men) => label?.men else (2 * 1)
+      some(:us_women) => label?.women else (2 * 2)
+    }
+
+  Int(@number) - Int(or_assumed(label).above_uk(@scale else :uk))
+}

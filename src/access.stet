@@ -3,10 +3,10 @@
 import calls
 import server/backend { Staff, User }
 import server/private_rows
-import ../share/sizes { Scale, ShoeSize }
+import ../share/sizes { FitSize, Scale, UkSize }
 import ./links { Link, Shelf }
 import ./roles { Role }
-import ./state { Model, Request, State }
+import ./state { Model, Request, SavedSize, State }
 
 pub fn is_moderator(user: User) -> Bool { user.role >= Role.moderator.rank() }
 
@@ -41,11 +41,13 @@ pub spec fn saved_scale(db: State, member_id: Text) -> Scale? {
 
 pub fn has_fits(db: State, model_id: Str) -> Bool { db.fits.count_by(it => it.model, model_id) > 0 }
 
-// The size that fits this user in each model that they've reported on, by the model's id.
-pub fn own_sizes(db: State, user: User) -> Shelf {
+// The size that fits one member in each model that they've reported on, by the model's id.
+pub type OwnSizes = Map<Text, FitSize>
+
+pub fn own_sizes(db: State, user: User) -> OwnSizes {
   claim every model_id: Text { result.get(model_id) == saved_size(db, user.id, model_id) }
 
-  var own = Shelf()
+  var own = OwnSizes()
   for row in db.fits.all().under(user.id) {
     invariant every model_id: Text {
       own.get(model_id)
@@ -56,18 +58,22 @@ pub fn own_sizes(db: State, user: User) -> Shelf {
         }
     }
 
-    if row.value().read(private_rows.read_as(user.id)) is some(size) { own[row.key().1] = size }
+    if row.value().read(private_rows.read_as(user.id)) is some(saved) {
+      own[row.key().1] = size_of(saved)
+    }
   }
 
   own
 }
 
-pub fn own_size(db: State, user: User, model_id: Str) -> ShoeSize {
+pub fn own_size(db: State, user: User, model_id: Str) -> FitSize {
   own_sizes(db, user).get(model_id) else fail calls.not_found("That pair isn't among your shoes.")
 }
 
-// What any member may know of everyone's fits. It has no sizes, and doesn't say who has worn what.
-// Only a proof can read `shelves`, which are the fits that it came from, by member.
+fn size_of(saved: SavedSize) -> FitSize { FitSize { number: saved.number, scale: saved.scale } }
+
+// What any member may know of everyone's fits. It has no sizes or scales, and doesn't say who has
+// worn what. Only a proof can read `shelves`, which are the fits that it came from, by member.
 pub data ClubFits {
   links: List<Link>,
   wearer_counts: Map<Text, Int>,
@@ -101,8 +107,9 @@ pub fn club_fits(db: State) -> ClubFits {
 
     (member_id, model_id) = row.key()
     if db.disabled_since.has(member_id) { continue }
-    if row.value().read(private_rows.read_as(member_id)) is some(size) {
-      shelves.get_or_insert(member_id, Shelf())[model_id] = size
+    if row.value().read(private_rows.read_as(member_id)) is some(saved) {
+      worn = db.models.get(model_id) else panic("every fit is in a listed model")
+      shelves.get_or_insert(member_id, Shelf())[model_id] = size_of(saved).in_uk(worn.label)
       wearer_counts.get_or_insert(model_id, 0) += 1
     }
   }
@@ -114,14 +121,20 @@ pub fn club_fits(db: State) -> ClubFits {
   }
 }
 
-pub spec fn saved_size(db: State, member_id: Text, model_id: Text) -> ShoeSize? {
-  (try db.fits.row((member_id, model_id))).read(private_rows.read_as(member_id))
+pub spec fn saved_size(db: State, member_id: Text, model_id: Text) -> FitSize? {
+  saved = try (try db.fits.row((member_id, model_id))).read(private_rows.read_as(member_id))
+  FitSize { number: saved.number, scale: saved.scale }
+}
+
+// Each fit is converted by its own model's label.
+pub spec fn uk_size(db: State, member_id: Text, model_id: Text) -> UkSize? {
+  (try saved_size(db, member_id, model_id)).in_uk((try db.models.row(model_id)).label)
 }
 
 // A disabled account's fits are left out. Nobody else may touch them, so that's how a moderator
 // deals with made-up reports.
-spec fn counted_size(db: State, member_id: Text, model_id: Text) -> ShoeSize? {
-  if db.disabled_since.row(member_id) is none { saved_size(db, member_id, model_id) } else { none }
+spec fn counted_size(db: State, member_id: Text, model_id: Text) -> UkSize? {
+  if db.disabled_since.row(member_id) is none { uk_size(db, member_id, model_id) } else { none }
 }
 
 // A member has just one shelf, with all of their fits that count and nothing else.

@@ -2,9 +2,10 @@ import calls { Edit, Seen }
 import server/access_test { Customer }
 import server/scenarios { Reply, TestClient, anonymous, checkpoint }
 import server/two_worlds
+import ../share/sizes { ShoeSize }
 import ./account { joined, mailed_code, signed_in }
 import ./club { runner }
-import ./fits { in_uk }
+import ./fits { in_uk, uk }
 import ./main { play }
 import ./models { list_model, road_shoe }
 import ./people { invited }
@@ -117,11 +118,11 @@ fn set_up_users(name: Str) -> Customer {
   version = admin.send(Server.models.list()).size
   ghost = list_model(admin, "Brooks Ghost {version}")
   (gone, gone_id) = invited("gone-{name}", :admin)
-  in_uk(gone).send(Server.fits.report(ghost, 19))
+  in_uk(gone).send(Server.fits.report(ghost, uk(19)))
   _ = ask_for(gone, "Puma {name}")
   admin.send(Server.people.set_disabled(gone_id, true))
 
-  in_uk(user).send(Server.fits.report(ghost, 19))
+  in_uk(user).send(Server.fits.report(ghost, uk(19)))
   try_a_pair(user, list_model(admin, "Hoka Clifton {version}"))
   _ = ask_for(user, "Nike {name}")
   Customer {
@@ -146,8 +147,8 @@ fn set_up_users(name: Str) -> Customer {
 
 // Sends the writes whose arguments the tests above can't make up.
 fn try_a_pair(member: TestClient, model_id: Str) {
-  in_uk(member).send(Server.fits.report(model_id, 18))
-  _ = member.send(Server.fits.change(model_id, Edit.of(18, 20)))
+  in_uk(member).send(Server.fits.report(model_id, uk(18)))
+  _ = member.send(Server.fits.change(model_id, Edit.of(uk(18), uk(20))))
   for fit in member.send(Server.fits.mine()) {
     if fit.model.id == model_id { member.send(Server.fits.remove(Seen.of(fit))) }
   }
@@ -167,6 +168,6 @@ fn try_removing_each_model(admin: TestClient) {
 }
 
 fn go_up_a_size(member: TestClient, from: Str, to: Str, size: ShoeSize) -> Reply {
-  in_uk(member).send(Server.fits.report(from, size))
-  member.post_call(Server.fits.report(to, size + 2))
+  in_uk(member).send(Server.fits.report(from, uk(size)))
+  member.post_call(Server.fits.report(to, uk(size + 2)))
 }

@@ -4,7 +4,7 @@ import server/scenarios {
   Checkpoint, Reply, TestClient, anonymous, as_user, becomes_true, checkpoint, last_as_reply,
 }
 import ./club { runner }
-import ./fits { in_uk }
+import ./fits { in_uk, uk }
 import ./main { play }
 import ./models { list_model }
 import ./network { advice_for }
@@ -96,8 +96,8 @@ test "a stranger with three addresses can't outvote two members" with scenarios 
       since = checkpoint()
       if post_join(name, none).status() == 403 { continue }
       mal = as_user(name).with_login(post_join(name, mailed_code(name, since)))
-      in_uk(mal).send(Server.fits.report(ghost, 18))
-      mal.send(Server.fits.report(pegasus, 24))
+      in_uk(mal).send(Server.fits.report(ghost, uk(18)))
+      mal.send(Server.fits.report(pegasus, uk(24)))
     }
 
     expect advice_for(ann, "Pegasus") == "Ghost 10 > Pegasus 10½"

@@ -6,7 +6,7 @@
 import server/scenarios { TestClient }
 import ../share/sizes { ShoeSize }
 import ./account { joined, signed_in }
-import ./fits { in_uk }
+import ./fits { in_uk, uk }
 import ./models { list_model }
 
 const titles: [Str] = [
@@ -30,7 +30,7 @@ pub fn small_club() -> TestClient {
 pub fn runner(name: Str, worn: [(Str, ShoeSize)]) -> TestClient {
   member = in_uk(joined(name))
   for (model, size) in worn {
-    member.send(Server.fits.report(model_id(member, model), size))
+    member.send(Server.fits.report(model_id(member, model), uk(size)))
   }
 
   member

@@ -2,14 +2,16 @@
 import calls { Edit, Seen }
 import server/backend { Tx, User }
 import server/private_rows { Private }
-import ../share/sizes { Scale, ShoeSize }
+import ../share/sizes { FitSize, PrintedSize, Scale, UkSize }
 import ./access { saved_size }
 import ./models { ListedModel }
-import ./state { State, max_fits_per_member }
+import ./state { SavedSize, State, max_fits_per_member }
 
-pub data Fit { model: ListedModel, size: ShoeSize }
+pub data Fit { model: ListedModel, size: FitSize }
 
-pub fn shown(db: State, model_id: Str, size: ShoeSize) -> Fit {
+pub fn Fit.in_uk(self) -> UkSize { @size.in_uk(@model.details.label) }
+
+pub fn shown(db: State, model_id: Str, size: FitSize) -> Fit {
   Fit { model: models.listed(model_id, access.model(db, model_id)), size }
 }
 
@@ -25,16 +27,25 @@ export query mine(user: User, db: State) -> List<Fit> {
 
 export query my_scale(user: User, db: State) -> Scale? { access.own_scale(db, user) }
 
-export mutation choose_scale(_: User, edit db: State, edit tx: Tx, scale: Scale) {
+// Only a first choice finds fits that have no scale, so later ones change none.
+export mutation choose_scale(user: User, edit db: State, edit tx: Tx, scale: Scale) {
   claim if succeeds { access.saved_scale(db, tx.user_id) == scale }
 
   db.scales.put(tx.user_id, Private(tx.user_id, scale))
+  for model_id, size in access.own_sizes(db, user) {
+    if size.scale is none {
+      db.fits.put((tx.user_id, model_id), Private(tx.user_id, SavedSize {
+        number: size.number,
+        scale,
+      }))
+    }
+  }
 }
 
 const choose_first = "Choose your scale on My shoes first."
 
 // This never replaces a fit, which may have been reported from another device a moment ago.
-export mutation report(user: User, edit db: State, edit tx: Tx, model_id: Text, size: ShoeSize) {
+export mutation report(user: User, edit db: State, edit tx: Tx, model_id: Text, size: PrintedSize) {
   claim succeeds
     == ((old db).models.row(model_id) is not none
       and (old db).scales.row(tx.user_id) is not none
@@ -45,14 +56,14 @@ export mutation report(user: User, edit db: State, edit tx: Tx, model_id: Text, 
   _ = access.model(db, model_id)
   if not db.scales.has(tx.user_id) { fail calls.invalid(choose_first) }
   if access.own_sizes(db, user).get(model_id) is some(reported) {
-    fail calls.invalid("You've already reported size {sizes.text(reported)} in this model.")
+    fail calls.invalid("You've already reported size {reported.in_words()} in this model.")
   }
 
   if db.fits.count_under(tx.user_id) >= max_fits_per_member {
     fail calls.invalid("You can have {max_fits_per_member} pairs, so remove one first.")
   }
 
-  db.fits.put((tx.user_id, model_id), Private(tx.user_id, size))
+  db.fits.put((tx.user_id, model_id), Private(tx.user_id, to_save(size)))
 }
 
 export mutation change(
@@ -60,19 +71,20 @@ export mutation change(
   edit db: State,
   edit tx: Tx,
   model_id: Text,
-  size: Edit<ShoeSize>,
-) -> ShoeSize {
+  size: Edit<PrintedSize>,
+) -> PrintedSize {
   claim if succeeds { sets_one_fit(old db, db, tx.user_id, model_id, result) }
   claim if succeeds {
-    saved_size(old db, user.id, model_id) is some(was)
+    saved_size(old db, user.id, model_id)?.printed() is some(was)
       and size.over(was) returns chosen
       and chosen == result
   }
 
   _ = access.model(db, model_id)
   if not db.scales.has(tx.user_id) { fail calls.invalid(choose_first) }
-  new_size = size.over(access.own_size(db, user, model_id))
-  db.fits.put((tx.user_id, model_id), Private(tx.user_id, new_size))
+  printed = access.own_size(db, user, model_id).printed() else fail calls.invalid(choose_first)
+  new_size = size.over(printed)
+  db.fits.put((tx.user_id, model_id), Private(tx.user_id, to_save(new_size)))
   new_size
 }
 
@@ -86,13 +98,16 @@ export mutation remove(user: User, edit db: State, edit tx: Tx, seen: Seen<Fit>)
   db.fits.remove((tx.user_id, model_id))
 }
 
+fn to_save(size: PrintedSize) -> SavedSize { SavedSize { number: size.number, scale: size.scale } }
+
 spec fn sets_one_fit(
   before: State,
   after: State,
   member_id: Text,
   model_id: Text,
-  size: ShoeSize?,
+  size: PrintedSize?,
 ) -> Bool {
-  saved_size(after, member_id, model_id) == size
+  saved_size(after, member_id, model_id)
+      == size.map(it => FitSize { number: it.number, scale: it.scale })
     and after.fits.differs_only_at(before.fits, (member_id, model_id))
 }

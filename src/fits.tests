@@ -1,15 +1,18 @@
 import test_tabs { css }
 import server/scenarios { TestClient }
+import ../share/sizes { ShoeSize }
 import ./account { joined, signed_in }
 import ./main { play }
 import ./models { list_model }
 import ./network
 import ./people { invited }
 
-// A member's fits, each as "Ghost 9½".
+// A member's fits, each as "Ghost UK 9½".
 pub fn fits_of(member: TestClient) -> List<Text> {
-  member.send(Server.fits.mine()).map(fit => "{fit.model.details.name} {sizes.text(fit.size)}")
+  member.send(Server.fits.mine()).map(fit => "{fit.model.details.name} {fit.size.in_words()}")
 }
+
+pub fn uk(number: ShoeSize) -> PrintedSize { PrintedSize { number, scale: :uk } }
 
 // Has a member choose UK as their scale.
 pub fn in_uk(take member: TestClient) -> TestClient {
@@ -20,12 +23,12 @@ pub fn in_uk(take member: TestClient) -> TestClient {
 test "a member reports a fit once, and can then change or remove it" with scenarios {
   play(() => {
     (ann, ghost) = (in_uk(joined("ann")), list_model(signed_in("admin"), "Brooks Ghost"))
-    ann.send(Server.fits.report(ghost, 19))
-    expect ann.send(Server.fits.report(ghost, 20)) fails e
-      and e.message == "You've already reported size 9½ in this model."
-    expect fits_of(ann) == ["Ghost 9½"]
-    expect ann.send(Server.fits.change(ghost, Edit.of(19, 20))) == 20
-    expect fits_of(ann) == ["Ghost 10"]
+    ann.send(Server.fits.report(ghost, uk(19)))
+    expect ann.send(Server.fits.report(ghost, uk(20))) fails e
+      and e.message == "You've already reported size UK 9½ in this model."
+    expect fits_of(ann) == ["Ghost UK 9½"]
+    expect ann.send(Server.fits.change(ghost, Edit.of(uk(19), uk(20)))) == uk(20)
+    expect fits_of(ann) == ["Ghost UK 10"]
     ann.send(Server.fits.remove(Seen.of(ann.send(Server.fits.mine())[0])))
     expect fits_of(ann).is_empty()
   })
@@ -35,39 +38,42 @@ test "nobody else sees or changes a member's fit, not even an admin" with scenar
   play(() => {
     (ann, admin) = (in_uk(joined("ann")), signed_in("admin"))
     ghost = list_model(admin, "Brooks Ghost")
-    ann.send(Server.fits.report(ghost, 19))
+    ann.send(Server.fits.report(ghost, uk(19)))
     anns_fit = Seen.of(ann.send(Server.fits.mine())[0])
     for other in [in_uk(joined("bo")), in_uk(admin)] {
       expect fits_of(other).is_empty()
-      expect other.send(Server.fits.change(ghost, Edit.of(19, 24))) fails e and e.kind is :not_found
+      expect other.send(Server.fits.change(ghost, Edit.of(uk(19), uk(24)))) fails e
+        and e.kind is :not_found
       expect other.send(Server.fits.remove(anns_fit)) fails e and e.kind is :not_found
-      other.send(Server.fits.report(ghost, 24))
+      other.send(Server.fits.report(ghost, uk(24)))
     }
 
-    expect fits_of(ann) == ["Ghost 9½"]
+    expect fits_of(ann) == ["Ghost UK 9½"]
   })
 }
 
 test "a fit isn't changed or removed from a screen that's out of date" with scenarios {
   play(() => {
     (ann, ghost) = (in_uk(joined("ann")), list_model(signed_in("admin"), "Brooks Ghost"))
-    ann.send(Server.fits.report(ghost, 19))
+    ann.send(Server.fits.report(ghost, uk(19)))
     as_it_was = Seen.of(ann.send(Server.fits.mine())[0])
-    _ = ann.send(Server.fits.change(ghost, Edit.of(19, 20)))
-    expect ann.send(Server.fits.change(ghost, Edit.of(19, 18))) fails e
+    _ = ann.send(Server.fits.change(ghost, Edit.of(uk(19), uk(20))))
+    expect ann.send(Server.fits.change(ghost, Edit.of(uk(19), uk(18)))) fails e
       and e.code == "changed_elsewhere"
     expect ann.send(Server.fits.remove(as_it_was)) fails e and e.code == "changed_elsewhere"
-    expect fits_of(ann) == ["Ghost 10"]
+    expect fits_of(ann) == ["Ghost UK 10"]
   })
 }
 
 test "a fit needs a listed model and a real size" with scenarios {
   play(() => {
     (ann, ghost) = (in_uk(joined("ann")), list_model(signed_in("admin"), "Brooks Ghost"))
-    expect ann.send(Server.fits.report("unlisted", 19)) fails e
+    expect ann.send(Server.fits.report("unlisted", uk(19))) fails e
       and e.message == "That model is no longer listed."
+    no_scale = "\{\"model_id\":\"{ghost}\",\"size\":\{\"number\":18}}"
+    expect ann.post("/_calls/fits/report", no_scale).status() == 400
     for (size, status) in [("1", 400), ("37", 400), ("18.5", 400), ("36", 200)] {
-      body = "\{\"model_id\":\"{ghost}\",\"size\":{size}}"
+      body = "\{\"model_id\":\"{ghost}\",\"size\":\{\"number\":{size},\"scale\":\"uk\"}}"
       expect ann.post("/_calls/fits/report", body).status() == status
     }
   })
@@ -78,7 +84,7 @@ const has_fits_refusal = "Someone has reported their size in this model, so it c
 test "a model can't be removed while anyone has a fit in it" with scenarios {
   play(() => {
     (ann, admin) = (in_uk(joined("ann")), signed_in("admin"))
-    ann.send(Server.fits.report(list_model(admin, "Brooks Ghost"), 19))
+    ann.send(Server.fits.report(list_model(admin, "Brooks Ghost"), uk(19)))
     fit = copy ann.send(Server.fits.mine())[0]
     expect admin.send(Server.models.remove(Seen.of(fit.model))) fails e
       and e.message == has_fits_refusal
@@ -103,7 +109,7 @@ test "a member adds two pairs, changes one and removes the other" with scenarios
     }
 
     expect tab.texts(css(".box h2")) == ["Brooks Ghost", "Nike Pegasus"]
-    expect tab.texts(css(".box .size")) == ["9", "9½"]
+    expect tab.texts(css(".box .size")) == ["UK 9", "UK 9½"]
 
     tab.click("Change Nike Pegasus")
     expect tab.is_checked("9½")
@@ -111,7 +117,7 @@ test "a member adds two pairs, changes one and removes the other" with scenarios
     tab.click("Save")
     tab.click("Remove Brooks Ghost")
     tab.click("Remove")
-    expect tab.texts(css(".box .size")) == ["10"]
+    expect tab.texts(css(".box .size")) == ["UK 10"]
 
     tab.type("Add a pair", "s")
     expect tab.texts(css("[role=option]")) == ["Brooks Ghost"]
@@ -132,7 +138,7 @@ test "a disabled account's fit keeps a model listed, in the same words as anyone
     with scenarios, test_tabs {
   play(() => {
     (admin, (lee, lee_id)) = (signed_in("admin"), invited("lee"))
-    in_uk(lee).send(Server.fits.report(list_model(admin, "Hoka Mach"), 18))
+    in_uk(lee).send(Server.fits.report(list_model(admin, "Hoka Mach"), uk(18)))
     admin.send(Server.people.set_disabled(lee_id, true))
     expect admin.send(Server.network.overview()).shoes.map(it => it.runners) == [0]
 

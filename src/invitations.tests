@@ -3,7 +3,7 @@ import tasks
 import test_tabs { css }
 import server/scenarios { TestClient, anonymous, checkpoint, kill, start, wait }
 import ./account { mailed_code, signed_in }
-import ./fits { fits_of, in_uk }
+import ./fits { fits_of, in_uk, uk }
 import ./main { play }
 import ./models { list_model }
 import ./people { id_of, invited }
@@ -62,11 +62,11 @@ test "disabling someone ends their invitations for good, but not those that were
       == ["admin", "admin", "admin, invited by lee", "member, invited by lee"]
 
     expect accepts(cy_link)
-    in_uk(signed_in("cy")).send(Server.fits.report(list_model(admin, "Brooks Ghost"), 18))
+    in_uk(signed_in("cy")).send(Server.fits.report(list_model(admin, "Brooks Ghost"), uk(18)))
     office.click("Disable lee@example.com")
     expect office.texts(css("li small")) == ["admin", "admin, disabled", "member"]
     expect not accepts(second_link)
-    expect fits_of(signed_in("cy")) == ["Ghost 9"]
+    expect fits_of(signed_in("cy")) == ["Ghost UK 9"]
     expect admin.send(Server.network.overview()).shoes.map(it => it.runners) == [1]
 
     office.click("Enable lee@example.com")

@@ -1,5 +1,5 @@
 import ./links { Shoe, Worn, links_of }
-import ../share/sizes { ShoeSize }
+import ../share/sizes { UkSize }
 
 fn leans_in(club: [Worn]) -> List<Text> {
   groups(links_of(club)).map(group => group.map((id, lean) => "{id} {lean}").sorted().join(", "))
@@ -27,7 +27,7 @@ test "one runner's odd report doesn't skew the models beyond it" {
 }
 
 test "when everyone agrees, leans differ by just what the links say" (owned: List<List<Shoe>>) {
-  links = links_of(owned.map(shoes => shoes.map(shoe => (shoe, ShoeSize(16 + Int(shoe))))))
+  links = links_of(owned.map(shoes => shoes.map(shoe => (shoe, UkSize(16 + Int(shoe))))))
   found = groups(links)
   for link in links {
     homes = found.filter(group => group.has(link.from))
@@ -70,7 +70,7 @@ fn beyond(joint: Shoe, club: [Worn], second: [Worn]) -> (List<Int>, List<Int>) {
 test "the only link between two parts of the map is drawn as it reads" (
   joint: Shoe,
   club: List<Worn>,
-  across: List<(ShoeSize, ShoeSize)>,
+  across: List<(UkSize, UkSize)>,
   far_side: List<Worn>,
 ) {
   only_link: List<Worn> = across.map(((near, far)) => [(Shoe.a, near), (Shoe.b, far)])
@@ -86,7 +86,7 @@ test "runners who agree are drawn as they reported, whoever disagrees elsewhere"
   club: List<Worn>,
   owned: List<List<Shoe>>,
 ) {
-  agreeing = owned.map(shoes => shoes.map(shoe => (shoe, ShoeSize(16 + Int(shoe)))))
+  agreeing = owned.map(shoes => shoes.map(shoe => (shoe, UkSize(16 + Int(shoe)))))
   (said, drawn) = beyond(joint, club, agreeing)
   expect drawn == said
 }

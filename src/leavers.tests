@@ -1,8 +1,9 @@
 // What someone can still do once their account has been disabled.
 import calls { Edit, Seen }
 import server/scenarios { TestClient, anonymous, checkpoint, kill, start, wait }
+import ../share/sizes { FitSize }
 import ./account { mailed_code, signed_in }
-import ./fits { Fit, in_uk }
+import ./fits { Fit, in_uk, uk }
 import ./main { play }
 import ./models { ListedModel, list_model, road_shoe }
 import ./people { id_of, invited }
@@ -19,7 +20,7 @@ test "none of a leaver's ids works until they're enabled and sign in again" with
       (signed_in("admin"), invited("lee", :admin), invited("bo"))
     (ghost, mach, cloud) =
       (listed(leaver, "Brooks Ghost"), listed(leaver, "Hoka Mach"), listed(leaver, "On Cloud"))
-    in_uk(leaver).send(Server.fits.report(ghost.id, 18))
+    in_uk(leaver).send(Server.fits.report(ghost.id, uk(18)))
     admin.send(Server.people.invite("Cy", "cy@example.com", :member))
     (own_request, cy_id) = (ask_for(leaver, "Puma Velocity"), id_of(leaver, "cy"))
     (wanted, unwanted) = (ask_for(bo, "Nike Vomero"), ask_for(bo, "Nike Slipper"))
@@ -29,9 +30,12 @@ test "none of a leaver's ids works until they're enabled and sign in again" with
     if is_enabled { admin.send(Server.people.set_disabled(leaver_id, false)) }
     lee = if signs_in_again { signed_in("lee") } else { leaver }
     replies = [
-      lee.post_call(Server.fits.report(mach.id, 18)),
-      lee.post_call(Server.fits.change(ghost.id, Edit.of(18, 19))),
-      lee.post_call(Server.fits.remove(Seen.of(Fit { model: ghost, size: 19 }))),
+      lee.post_call(Server.fits.report(mach.id, uk(18))),
+      lee.post_call(Server.fits.change(ghost.id, Edit.of(uk(18), uk(19)))),
+      lee.post_call(Server.fits.remove(Seen.of(Fit {
+        model: ghost,
+        size: FitSize { number: 19, scale: :uk },
+      }))),
       lee.post_call(
         Server.models.correct(mach.id, Edit.of(mach.details, road_shoe("Hoka Mach 6")))
       ),

@@ -1,11 +1,11 @@
 // Turns members' fits into links between models. A link has differences, and nobody's size or name.
 part proofs/links
 
-import ../share/sizes { ShoeSize }
+import ../share/sizes { UkSize }
 import ./median { is_mirrored, median }
 
-// One member's fits: their size in each model, by the model's id.
-pub type Shelf = Map<Text, ShoeSize>
+// One member's fits: their UK size in each model, by the model's id.
+pub type Shelf = Map<Text, UkSize>
 
 // Each member who has worn both models reports how many half sizes more they take in `to` than in
 // `from`. `difference` is the median of those reports. They're sorted, since the members' order

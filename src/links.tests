@@ -1,6 +1,6 @@
 // Generated clubs have few models, so that members' shelves often overlap.
 pub type Shoe = a | b | c | d | e | f
-pub type Worn = List<(Shoe, ShoeSize)>
+pub type Worn = List<(Shoe, UkSize)>
 
 pub fn shelf_of(worn: Worn) -> Shelf { Map.of(worn, ((shoe, size)) => (Text(shoe.name), size)) }
 

@@ -5,7 +5,7 @@ import test_tabs { css, wait }
 import server/scenarios { kill, start }
 import ./account { joined, signed_in }
 import ./club { small_club }
-import ./fits { fits_of, in_uk }
+import ./fits { fits_of, in_uk, uk }
 import ./main { play }
 import ./models { list_model, road_shoe }
 import ./network { advice_for }
@@ -16,9 +16,9 @@ test "members who each report twice at the same moment count once" with scenario
     admin = signed_in("admin")
     (ghost, pegasus) = (list_model(admin, "Brooks Ghost"), list_model(admin, "Nike Pegasus"))
     members = ["ann", "bo", "cy"].map(name => in_uk(joined(name)))
-    for member in members { member.send(Server.fits.report(ghost, 18)) }
+    for member in members { member.send(Server.fits.report(ghost, uk(18))) }
     replies = simulate(only: [], () => {
-      tasks.map_index(6, i => members[i / 2].post_call(Server.fits.report(pegasus, 19 + i % 2)))
+      tasks.map_index(6, i => members[i / 2].post_call(Server.fits.report(pegasus, uk(19 + i % 2))))
     })
 
     expect replies.map(reply => reply.status()).sorted() == [200, 200, 200, 400, 400, 400]
@@ -33,7 +33,11 @@ test "if a model is removed just as a fit is reported, exactly one of them happe
     removal = Server.models.remove(Seen.of(admin.send(Server.models.list())[0]))
     replies = simulate(only: [], () => {
       tasks.map_index(2, i => {
-        if i == 0 { ann.post_call(Server.fits.report(ghost, 18)) } else { admin.post_call(removal) }
+        if i == 0 {
+          ann.post_call(Server.fits.report(ghost, uk(18)))
+        } else {
+          admin.post_call(removal)
+        }
       })
     })
 
@@ -57,9 +61,9 @@ test "a fit is saved once, even if the server crashes or its disk fails" with sc
   play(() => {
     (ann, ghost) = (in_uk(joined("ann")), list_model(signed_in("admin"), "Brooks Ghost"))
     same_call = ann.with_header("idempotency-key", "first-fit")
-    _ = simulate(() => same_call.post_call(Server.fits.report(ghost, 18)))
-    same_call.send(Server.fits.report(ghost, 18))
-    expect fits_of(ann) == ["Ghost 9"]
+    _ = simulate(() => same_call.post_call(Server.fits.report(ghost, uk(18))))
+    same_call.send(Server.fits.report(ghost, uk(18)))
+    expect fits_of(ann) == ["Ghost UK 9"]
   })
 }
 
@@ -84,7 +88,7 @@ test "a pair is added with no complaint, whatever the network does" with scenari
     tab.set_network(each(:lost_request(1), :lost_reply(1), :repeat(5s)))
     tab.click("Add to my shoes")
     wait(45s)
-    expect fits_of(ann) == ["Ghost 9"] and tab.count(css("dialog")) == 0
+    expect fits_of(ann) == ["Ghost UK 9"] and tab.count(css("dialog")) == 0
   })
 }
 
@@ -92,7 +96,7 @@ test "a size from another device isn't overwritten until the member says so"
     with scenarios, test_tabs {
   play(() => {
     ann = in_uk(joined("ann"))
-    ann.send(Server.fits.report(list_model(signed_in("admin"), "Brooks Ghost"), 18))
+    ann.send(Server.fits.report(list_model(signed_in("admin"), "Brooks Ghost"), uk(18)))
     (laptop, phone) = (ann.open_tab("/my-shoes"), ann.open_tab("/my-shoes", browser: "phone"))
     phone.click("Change Brooks Ghost")
     phone.click("11")
@@ -100,9 +104,9 @@ test "a size from another device isn't overwritten until the member says so"
     laptop.click("10")
     laptop.click("Save")
     phone.click("Save")
-    expect phone.is_visible("You've reported size 10.") and fits_of(ann) == ["Ghost 10"]
+    expect phone.is_visible("You've reported size UK 10.") and fits_of(ann) == ["Ghost UK 10"]
     phone.click("Keep mine")
     phone.click("Save")
-    expect fits_of(ann) == ["Ghost 11"]
+    expect fits_of(ann) == ["Ghost UK 11"]
   })
 }

@@ -1,7 +1,7 @@
 // All that the club has learned about its models, and what that means for one member.
 import server/backend { User }
-import ../share/sizes { Scale, ShoeSize }
-import ./access
+import ../share/sizes { FitSize, Scale, ShoeSize }
+import ./access { OwnSizes }
 import ./chains { Chain }
 import ./fits { Fit }
 import ./leans
@@ -19,7 +19,7 @@ pub data Shoe { model: ListedModel, runners: Int, standing: Standing?, advice: A
 // Leans can only be compared within a group. Group 0 is the largest.
 pub data Standing { group: Int, lean: Int }
 
-pub type Advice = owned(ShoeSize) | suggested(Reasoning) | unconnected
+pub type Advice = owned(FitSize) | suggested(Reasoning) | unconnected
 
 // The way from a pair that the member owns to a suggested size. Here and in a Step, a size is none
 // if it would be off the scale.
@@ -35,7 +35,7 @@ pub data Comparison { from: Text, to: Text, difference: Int, runners: Int }
 
 export query overview(user: User, db: State) -> Network {
   spec counted = access.club_fits(db)
-  spec shelf = access.own_sizes(db, user)
+  spec own_fits = access.own_sizes(db, user)
 
   // Each listed model is sent once, with its number of runners and the right advice.
   claim succeeds
@@ -46,7 +46,7 @@ export query overview(user: User, db: State) -> Network {
   }
 
   claim succeeds and every shoe in result.shoes {
-    is_right(shoe.advice, shoe.model.id, shelf, counted.links, access.models(db))
+    is_right(shoe.advice, shoe.model.id, own_fits, counted.links, access.models(db))
   }
 
   // Each link is sent, in one direction, and nothing else is.
@@ -54,7 +54,8 @@ export query overview(user: User, db: State) -> Network {
   claim succeeds and result.scale == access.saved_scale(db, user.id)
 
   (listed, club, own) = (access.models(db), access.club_fits(db), access.own_sizes(db, user))
-  (groups, suggested) = (leans.groups(club.links), suggestions.for_shelf(own, club.links))
+  (groups, suggested) =
+    (leans.groups(club.links), suggestions.for_shelf(shelf_of(own, listed), club.links))
   shoes = listed.map((id, model) => Shoe {
     model: models.listed(id, model),
     runners: club.wearer_counts.get(id) else 0,
@@ -63,6 +64,16 @@ export query overview(user: User, db: State) -> Network {
   })
 
   Network { scale: access.own_scale(db, user), shoes, comparisons: comparisons_for(club.links) }
+}
+
+fn shelf_of(own: OwnSizes, listed: Map<Text, Model>) -> Shelf {
+  claim every id: Text {
+    result.get(id) == own.get(id).map(size => size.in_uk(listed[id].label))
+  }
+
+  var shelf = Shelf()
+  for id, size in own { shelf[id] = size.in_uk(listed[id].label) }
+  shelf
 }
 
 fn standing_of(id: Str, groups: [leans.Group]) -> Standing? {
@@ -89,11 +100,13 @@ fn comparison_for(link: Link) -> Comparison? {
 fn advice_on(
   listed: Map<Text, Model>,
   id: Str,
-  own: Shelf,
+  own: OwnSizes,
   suggested: Map<Text, Suggestion>,
 ) -> Advice {
   claim every links: List<Link> {
-    if suggestions.are_right(suggested, own, links) { is_right(result, id, own, links, listed) }
+    if suggestions.are_right(suggested, shelf_of(own, listed), links) {
+      is_right(result, id, own, links, listed)
+    }
   }
 
   if own.get(id) is some(size) { return :owned(size) }
@@ -101,7 +114,7 @@ fn advice_on(
   :suggested(explain(listed, suggestion, own))
 }
 
-fn explain(listed: Map<Text, Model>, suggestion: Suggestion, own: Shelf) -> Reasoning {
+fn explain(listed: Map<Text, Model>, suggestion: Suggestion, own: OwnSizes) -> Reasoning {
   claim shows(result, suggestion.chain, own, listed) and result.size == suggestion.size
 
   chain = suggestion.chain
@@ -112,7 +125,7 @@ fn explain(listed: Map<Text, Model>, suggestion: Suggestion, own: Shelf) -> Reas
       model: models.listed(link.to, listed[link.to]),
       difference: link.difference,
       votes: tally(link.reports),
-      size: suggestions.size_along(start.size, chain.links[..done + 1]),
+      size: suggestions.size_along(start.in_uk(), chain.links[..done + 1]),
     })
   }
 
@@ -130,23 +143,23 @@ fn tally(reports: [Int]) -> List<Vote> {
 spec fn is_right(
   advice: Advice,
   id: Str,
-  own: Shelf,
+  own: OwnSizes,
   links: [Link],
   listed: Map<Text, Model>,
 ) -> Bool {
   match advice {
     :owned(size) => own.get(id) == size
     :suggested(why) => not own.has(id) and any chain: Chain {
-      is_best(chain, id, own, links)
+      is_best(chain, id, shelf_of(own, listed), links)
         and shows(why, chain, own, listed)
-        and is_size_for(why.size, why.start.size + chain.links.sum(link => link.difference))
+        and is_size_for(why.size, why.start.in_uk() + chain.links.sum(link => link.difference))
     }
-    :unconnected => not own.has(id) and is_unconnected(id, own, links)
+    :unconnected => not own.has(id) and is_unconnected(id, shelf_of(own, listed), links)
   }
 }
 
 // It starts from the member's own size, and has a step for each link, with the size so far.
-spec fn shows(why: Reasoning, chain: Chain, own: Shelf, listed: Map<Text, Model>) -> Bool {
+spec fn shows(why: Reasoning, chain: Chain, own: OwnSizes, listed: Map<Text, Model>) -> Bool {
   names(why.start.model, chain.start, listed)
     and own.get(chain.start) == why.start.size
     and why.steps.size == chain.links.size
@@ -156,14 +169,17 @@ spec fn shows(why: Reasoning, chain: Chain, own: Shelf, listed: Map<Text, Model>
         and are_votes_of(step.votes, chain.links[i].reports)
         and is_size_for(
           step.size,
-          why.start.size + chain.links[..i + 1].sum(link => link.difference),
+          why.start.in_uk() + chain.links[..i + 1].sum(link => link.difference),
         )
     }
 }
 
 spec fn names(shown: ListedModel, id: Str, listed: Map<Text, Model>) -> Bool {
   model = listed.get(id) else return false
-  shown.id == id and shown.details.brand == model.brand and shown.details.name == model.name
+  shown.id == id
+    and shown.details.brand == model.brand
+    and shown.details.name == model.name
+    and shown.details.label == model.label
 }
 
 spec fn are_votes_of(votes: [Vote], reports: [Int]) -> Bool {

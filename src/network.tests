@@ -3,7 +3,7 @@ import test_tabs { BrowserTab, css }
 import server/scenarios { TestClient, anonymous, becomes_true, wait }
 import ./account { signed_in }
 import ./club { model_id, runner, small_club }
-import ./fits { in_uk }
+import ./fits { in_uk, uk }
 import ./main { play }
 import ./models { list_model }
 import ./people { invited }
@@ -12,12 +12,12 @@ import ./people { invited }
 pub fn advice_for(member: TestClient, name: Str) -> Text {
   shoes = member.send(Server.network.overview()).shoes
   match (shoes.first_where(it => it.model.details.name == name) else panic("not listed")).advice {
-    :owned(size) => "owned in {sizes.text(size)}"
+    :owned(size) => "owned in {size.in_words()}"
     :unconnected => "unconnected"
     :suggested(why) => {
       expect why.size == why.steps.last()?.size
       later = why.steps.map(step => stop(step.model, step.size))
-      "{stop(why.start.model, why.start.size)} > {later.join(" > ")}"
+      "{stop(why.start.model, ShoeSize.of(why.start.in_uk()))} > {later.join(" > ")}"
     }
   }
 }
@@ -29,7 +29,7 @@ fn stop(model: ListedModel, size: ShoeSize?) -> Text {
 test "a member gets a size and a chain for every connected model, and for no other" with scenarios {
   play(() => {
     ann = small_club()
-    expect advice_for(ann, "Ghost") == "owned in 9"
+    expect advice_for(ann, "Ghost") == "owned in UK 9"
     expect advice_for(ann, "Pegasus") == "Ghost 9 > Pegasus 9½"
     expect advice_for(ann, "Clifton") == "Ghost 9 > Pegasus 9½ > Clifton 8½"
     expect advice_for(signed_in("ed"), "Ghost") == "Pegasus 11 > Ghost 10½"
@@ -42,9 +42,9 @@ test "a member gets a size and a chain for every connected model, and for no oth
 test "a new fit can shorten a chain, and removing it takes that link away" with scenarios {
   play(() => {
     (ann, flo) = (small_club(), signed_in("flo"))
-    flo.send(Server.fits.report(model_id(flo, "Clifton"), 12))
+    flo.send(Server.fits.report(model_id(flo, "Clifton"), uk(12)))
     expect advice_for(ann, "Phantom") == "Ghost 9 > Pegasus 9½ > Clifton 8½ > Phantom 9½"
-    flo.send(Server.fits.report(model_id(flo, "Ghost"), 11))
+    flo.send(Server.fits.report(model_id(flo, "Ghost"), uk(11)))
     expect advice_for(ann, "Phantom") == "Ghost 9 > Phantom 10½"
     for fit in flo.send(Server.fits.mine()) { flo.send(Server.fits.remove(Seen.of(fit))) }
     expect advice_for(ann, "Phantom") == "unconnected"
@@ -55,9 +55,9 @@ test "a member counts once, however often they change or report a fit" with scen
   play(() => {
     (ann, bo) = (small_club(), signed_in("bo"))
     (ghost, pegasus) = (model_id(bo, "Ghost"), model_id(bo, "Pegasus"))
-    _ = bo.send(Server.fits.change(pegasus, Edit.of(21, 28)))
-    _ = bo.send(Server.fits.change(pegasus, Edit.of(28, 22)))
-    expect bo.send(Server.fits.report(pegasus, 30)) fails _
+    _ = bo.send(Server.fits.change(pegasus, Edit.of(uk(21), uk(28))))
+    _ = bo.send(Server.fits.change(pegasus, Edit.of(uk(28), uk(22))))
+    expect bo.send(Server.fits.report(pegasus, uk(30))) fails _
     expect ann.send(Server.network.overview()).comparisons.filter(it => it.from == ghost)
       == [Comparison { from: ghost, to: pegasus, difference: 2, runners: 3 }]
   })
@@ -123,11 +123,11 @@ test "a member's own report replaces the suggestion" with scenarios, test_tabs {
     tab.click("I've worn this one")
     tab.click("11")
     tab.click("Add to my shoes")
-    expect answer(tab) == ["11", "The size that you reported"]
+    expect answer(tab) == ["UK 11", "The size that you reported"]
     tab.click("Change my size")
     tab.click("7½")
     tab.click("Save")
-    expect answer(tab)[0] == "7½"
+    expect answer(tab)[0] == "UK 7½"
   })
 }
 
@@ -144,8 +144,8 @@ test "a disabled member's fits stop counting until they're enabled" with scenari
   play(() => {
     (tab, admin, (mal, mal_id)) = (small_club().open_tab("/"), signed_in("admin"), invited("mal"))
     find(tab, "clifton")
-    in_uk(mal).send(Server.fits.report(model_id(mal, "Ghost"), 10))
-    mal.send(Server.fits.report(model_id(mal, "Clifton"), 20))
+    in_uk(mal).send(Server.fits.report(model_id(mal, "Ghost"), uk(10)))
+    mal.send(Server.fits.report(model_id(mal, "Clifton"), uk(20)))
     for (is_disabled, size) in [(true, "8½"), (false, "14"), (true, "8½")] {
       admin.send(Server.people.set_disabled(mal_id, is_disabled))
       wait(3s)

@@ -4,7 +4,7 @@ import calls { Edit, Seen }
 import server/scenarios { kill, start }
 import ../share/sizes { ShoeSize }
 import ./account { signed_in }
-import ./fits
+import ./fits { uk }
 import ./main { play }
 import ./models { list_model }
 import ./network { Comparison }
@@ -57,8 +57,8 @@ test "the server agrees with a plain list of fits" (actions: Actions) with scena
         :wear(member, shoe, size) => {
           (client, id) = (members[Int(member)].0, ids[Int(shoe)])
           reply = match plain.sizes.get((member, shoe)) {
-            some(was) => client.post_call(Server.fits.change(id, Edit.of(was, size)))
-            none => client.post_call(Server.fits.report(id, size))
+            some(was) => client.post_call(Server.fits.change(id, Edit.of(uk(was), uk(size))))
+            none => client.post_call(Server.fits.report(id, uk(size)))
           }
 
           expect reply.status() == if plain.disabled.has(member) { 401 } else { 200 }
@@ -94,7 +94,7 @@ test "the server agrees with a plain list of fits" (actions: Actions) with scena
 
     for member in Member.all.filter(it => not plain.disabled.has(it)) {
       shoes = members[Int(member)].0.send(Server.network.overview()).shoes
-      expect shoes.map(it => if it.advice is :owned(size) { some(size) } else { none })
+      expect shoes.map(it => if it.advice is :owned(size) { some(size.number) } else { none })
         == Shoe.all.map(shoe => plain.sizes.get((member, shoe)))
     }
   })

@@ -3,14 +3,14 @@ import test_tabs { css }
 import server/scenarios
 import ../share/sizes { Scale }
 import ./account { joined, signed_in }
-import ./fits { fits_of }
+import ./fits { fits_of, uk }
 import ./main { play }
 import ./models { list_model }
 
 test "a member can't add a fit until they've chosen a scale on My shoes" with scenarios, test_tabs {
   play(() => {
     (ann, ghost) = (joined("ann"), list_model(signed_in("admin"), "Brooks Ghost"))
-    expect ann.send(Server.fits.report(ghost, 19)) fails e
+    expect ann.send(Server.fits.report(ghost, uk(19))) fails e
       and e.message == "Choose your scale on My shoes first."
 
     tab = ann.open_tab("/my-shoes")
@@ -22,7 +22,7 @@ test "a member can't add a fit until they've chosen a scale on My shoes" with sc
     tab.click("US men's")
     expect ann.send(Server.fits.my_scale()) == Scale.us_men
     expect signed_in("admin").send(Server.fits.my_scale()) is none
-    ann.send(Server.fits.report(ghost, 19))
+    ann.send(Server.fits.report(ghost, uk(19)))
   })
 }
 
@@ -43,6 +43,30 @@ test "a new fit's dialog asks for the scale first, on either screen" with scenar
     tab.click(css("dialog button", text: "Use this scale"))
     tab.click("9")
     tab.click("Add to my shoes")
-    expect fits_of(ann) == ["Ghost 9"] and tab.count(css("dialog")) == 0
+    expect fits_of(ann) == ["Ghost US men's 9"] and tab.count(css("dialog")) == 0
+  })
+}
+
+test "a fit keeps the number and the scale that were entered" with scenarios, test_tabs {
+  play(() => {
+    (bo, _) = (joined("bo"), list_model(signed_in("admin"), "Nike Pegasus"))
+    bo.send(Server.fits.choose_scale(:us_women))
+    tab = bo.open_tab("/my-shoes")
+    tab.type("Add a pair", "pegasus")
+    tab.press("enter")
+    expect tab.texts(css(".scales label")) == ["UK", "US men's", "US women's"]
+    expect tab.is_checked(css("input[value=us_women]"))
+    tab.click(css("input[value=us_men]"))
+    tab.click("8½")
+    tab.click("Add to my shoes")
+    tab.click("UK")
+    expect tab.texts(css(".box .size")) == ["US men's 8½"]
+
+    tab.click("Change Nike Pegasus")
+    expect tab.is_checked(css("input[value=us_men]")) and tab.is_checked("8½")
+    tab.click(css("input[value=us_women]"))
+    tab.click("10")
+    tab.click("Save")
+    expect tab.texts(css(".box .size")) == ["US women's 10"]
   })
 }

@@ -36,14 +36,22 @@ pub ModelIndexes is store.Indexes<Text, Model> {
 // A fit's key is its member's id and its model's, so nobody can have two fits in one model.
 pub type FitKey = (Text, Text)
 
+// The size as its member entered it. Version 1 was just the number.
+pub data SavedSize { number: ShoeSize, scale: Scale? }
+
+pub SavedSize is store.Row {
+  version = 2
+  fn upgrade(take old: ShoeSize) -> SavedSize { SavedSize { number: old, scale: none } }
+}
+
 // Every two of a member's fits make a link, so without a limit one account could make the network
 // too large to work out. This is six new models a year for fifty years.
 pub const max_fits_per_member = 300
 
 pub data FitIndexes { model: store.Index<Text> }
 
-pub FitIndexes is store.Indexes<FitKey, Private<ShoeSize>> {
-  fn add_keys(edit self, key: FitKey, _fit: Private<ShoeSize>) { @model.add(key.1) }
+pub FitIndexes is store.Indexes<FitKey, Private<SavedSize>> {
+  fn add_keys(edit self, key: FitKey, _fit: Private<SavedSize>) { @model.add(key.1) }
 }
 
 // A member's request for a model to be listed.
@@ -69,7 +77,7 @@ pub type State {
   // By user id. Show these to others, and not email addresses.
   pub names: store.Table<Text, UserName> = store.Table(),
   pub models: store.Table<Text, Model, store.InMemory, ModelIndexes> = store.Table(),  // by id
-  pub fits: store.Table<FitKey, Private<ShoeSize>, store.InMemory, FitIndexes> = store.Table(),
+  pub fits: store.Table<FitKey, Private<SavedSize>, store.InMemory, FitIndexes> = store.Table(),
   pub scales: store.Table<Text, Private<Scale>> = store.Table(),  // by user id
   pub requests: store.Table<Text, Request, store.InMemory, RequestIndexes> = store.Table(),
 

@@ -3,6 +3,10 @@
 
 fn road_shoe(name: ModelName) -> Model { Model { brand: "Brooks", name, category: :road } }
 
+fn uk_fit(owner: Str, number: ShoeSize) -> Private<SavedSize> {
+  Private(owner, SavedSize { number, scale: :uk })
+}
+
 // Returns whether the rules let `user_id` make this edit, in a club that lists two models. Ann has
 // a scale and a fit in the Glycerin, and has asked for the Launch.
 fn is_allowed(user_id: Str, role: Int = 0, make_edit: fn(edit State)) -> Bool {
@@ -10,7 +14,7 @@ fn is_allowed(user_id: Str, role: Int = 0, make_edit: fn(edit State)) -> Bool {
   before.models.insert("ghost", road_shoe("Ghost"))
   before.models.insert("glycerin", road_shoe("Glycerin"))
   before.scales.insert("ann", Private("ann", Scale.uk))
-  before.fits.insert(("ann", "glycerin"), Private("ann", 18))
+  before.fits.insert(("ann", "glycerin"), uk_fit("ann", 18))
   before.requests.insert("launch", Request { asker_id: "ann", model: road_shoe("Launch") })
   var after = copy before, tx = saved_state.fake_tx(user_id, Moment.epoch(), role)
   make_edit(edit after)
@@ -35,9 +39,9 @@ test "members can change only their own fits, whatever their role" {
   (user, rank) = (each("ann", "bo"), each(Role.member, Role.admin).rank())
   key: FitKey = ("ann", each("ghost", "glycerin"))
   is_ann = user == "ann"
-  expect is_allowed(user, rank, current => current.fits.put(key, Private("ann", 20))) == is_ann
+  expect is_allowed(user, rank, current => current.fits.put(key, uk_fit("ann", 20))) == is_ann
   expect is_allowed(user, rank, current => current.fits.remove(("ann", "glycerin"))) == is_ann
-  expect not is_allowed(user, rank, current => current.fits.put(key, Private("bo", 20)))
+  expect not is_allowed(user, rank, current => current.fits.put(key, uk_fit("bo", 20)))
 }
 
 test "members can choose only their own scale, and can't go back to none" {
@@ -52,7 +56,7 @@ test "nobody adds a fit until they have a scale" {
   has_chosen = each(false, true)
   may = is_allowed("bo", current => {
     if has_chosen { current.scales.put("bo", Private("bo", Scale.uk)) }
-    current.fits.put(("bo", "ghost"), Private("bo", 18))
+    current.fits.put(("bo", "ghost"), uk_fit("bo", 18))
   })
 
   expect may == has_chosen
@@ -63,7 +67,7 @@ test "a new fit never takes its member over 300" {
   may = is_allowed("ann", Role.admin.rank(), current => {
     for version in 1..total {
       current.models.put("spare {version}", road_shoe("Spare {version}"))
-      current.fits.put(("ann", "spare {version}"), Private("ann", 18))
+      current.fits.put(("ann", "spare {version}"), uk_fit("ann", 18))
     }
   })
 
@@ -71,7 +75,7 @@ test "a new fit never takes its member over 300" {
 }
 
 test "a fit is always in a model that's listed" {
-  expect not is_allowed("ann", current => current.fits.put(("ann", "unlisted"), Private("ann", 18)))
+  expect not is_allowed("ann", current => current.fits.put(("ann", "unlisted"), uk_fit("ann", 18)))
   expect not is_allowed("mo", Role.admin.rank(), current => current.models.remove("glycerin"))
 }
 

@@ -1,5 +1,5 @@
 // Works out a member's size in the models that they haven't worn.
-import ../share/sizes { ShoeSize }
+import ../share/sizes { ShoeSize, UkSize }
 import ./chains { Chain }
 import ./links { are_those_of, Link, reports_on, Shelf }
 
@@ -28,7 +28,7 @@ pub fn for_shelf(shelf: Shelf, links: [Link]) -> Map<Text, Suggestion> {
 }
 
 // The size that these links lead to, for someone who takes `start` where they begin.
-pub fn size_along(start: ShoeSize, links: [Link]) -> ShoeSize? {
+pub fn size_along(start: UkSize, links: [Link]) -> ShoeSize? {
   claim is_size_for(result, start + links.sum(link => link.difference))
 
   ShoeSize.of(start + links.sum(link => link.difference))

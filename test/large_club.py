@@ -67,12 +67,16 @@ def invited(admin, name):
     return member
 
 
+def in_uk(size):
+    return {"number": size, "scale": "uk"}
+
+
 def runner(admin, name, foot, model_ids, offsets):
     """Invites someone, who reports sizes that are up to a size and a half from the usual."""
     member = invited(admin, name)
     for model_id in model_ids:
         member.shelf[model_id] = foot + offsets[model_id] + random.randint(-3, 3)
-        member.call("fits/report", model_id=model_id, size=member.shelf[model_id])
+        member.call("fits/report", model_id=model_id, size=in_uk(member.shelf[model_id]))
     return member
 
 
@@ -110,7 +114,7 @@ def follow(why, shelf, reports):
     """Checks each step of a suggestion, and returns its last model, length and weakest link."""
     here = why["start"]["model"]["id"]
     size, support = shelf[here], math.inf
-    assert why["start"]["size"] == size, why
+    assert why["start"]["size"] == in_uk(size), why
     for step in why["steps"]:
         differences = reports[here, step["model"]["id"]]
         here, size = step["model"]["id"], size + median(differences)
@@ -142,7 +146,7 @@ def check_overview(member, club, model_count=MODELS):
         model_id, advice = shoe["model"]["id"], shoe["advice"]
         assert shoe["runners"] == sum(model_id in other.shelf for other in club), shoe
         if model_id in member.shelf:
-            assert advice == {"owned": member.shelf[model_id]}, shoe
+            assert advice == {"owned": in_uk(member.shelf[model_id])}, shoe
         elif model_id in best:
             why = advice["suggested"]
             assert follow(why, member.shelf, reports) == (model_id, *best[model_id]), shoe
@@ -188,7 +192,7 @@ def try_club():
     with suppress(Refused):
         for model_id in reversed(ids):
             size = random.randint(2, 36)
-            hoarder.call("fits/report", model_id=model_id, size=size)
+            hoarder.call("fits/report", model_id=model_id, size=in_uk(size))
             hoarder.shelf[model_id] = size
     assert len(hoarder.shelf) == 300
     check_overview(newcomer, club + [hoarder], MODELS_YEARS_LATER)

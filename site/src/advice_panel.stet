@@ -22,7 +22,7 @@ pub view AdvicePanel(shoe: Shoe, network: Network) {
       <a class="button ghost icon small" href="/" aria-label="Close"><Icon name={icons.x}/></a>
     </header>
     match shoe.advice {
-      :owned(size) => <Answer size={wording.size(size)} caption="The size that you reported"/>
+      :owned(size) => <Answer size={size.in_words()} caption="The size that you reported"/>
       :suggested(why) => {
         <Suggestion why={why}/>
         if doubt(shoe, why, network) is some(reason) {
@@ -54,7 +54,6 @@ pub view AdvicePanel(shoe: Shoe, network: Network) {
   if @is_changing and shoe.advice is :owned(size) {
     <ChangeFitDialog
       fit={Fit { model: shoe.model, size }}
-      scale={network.scale}
       pairs={@pairs}
       on.close={@is_changing = false}
     />
@@ -84,7 +83,7 @@ view Suggestion(why: Reasoning) {
     }
   />
   <ol class="chain" aria-label="Chain of comparisons">
-    <li><Stop model={why.start.model} size={why.start.size} is_owned={true}/></li>
+    <li><Stop model={why.start.model} size={why.start.size.number} is_owned={true}/></li>
     for step in why.steps key step.model.id {
       <li><Comparison step={step}/><Stop model={step.model} size={step.size} is_owned={false}/></li>
     }

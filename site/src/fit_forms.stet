@@ -1,7 +1,7 @@
 // The dialogs in which a member says which size fits them.
 import editing { Draft }
 import widgets/dialog
-import ../../share/sizes { Scale, ShoeSize }
+import ../../share/sizes { PrintedSize, Scale }
 import ../../src/fits { Fit }
 import ../../src/models { ListedModel }
 import ./scale_choice { FirstScaleForm }
@@ -13,16 +13,16 @@ import ./wording
 pub view NewFitDialog(model: ListedModel, scale: Scale?, pairs: Int, on.close) {
   <dialog.Dialog aria-label="Report your size" on.close={on.close()}>
     <h2>{wording.title(model.details)}</h2>
-    if scale is not none {
-      <NewFitForm model_id={model.id} on.close={on.close()}/>
+    if scale is some(chosen) {
+      <NewFitForm model_id={model.id} scale={chosen} on.close={on.close()}/>
     } else {
       <AskForScale pairs={pairs} on.close={on.close()}/>
     }
   </dialog.Dialog>
 }
 
-view NewFitForm(model_id: Text, on.close) {
-  var draft = Draft<ShoeSize>.blank()
+view NewFitForm(model_id: Text, scale: Scale, on.close) {
+  var draft = Draft<PrintedSize>.blank().preset((edit new) => new.scale.set(scale))
 
   <form
     edits={edit @draft}
@@ -40,19 +40,19 @@ view NewFitForm(model_id: Text, on.close) {
   </form>
 }
 
-pub view ChangeFitDialog(fit: Fit, scale: Scale?, pairs: Int, on.close) {
+pub view ChangeFitDialog(fit: Fit, pairs: Int, on.close) {
   <dialog.Dialog aria-label="Change your size" on.close={on.close()}>
     <h2>{wording.title(fit.model.details)}</h2>
-    <p class="muted">"You've reported size {wording.size(fit.size)}."</p>
-    if scale is not none {
-      <ChangeFitForm model_id={fit.model.id} size={fit.size} on.close={on.close()}/>
+    <p class="muted">"You've reported size {fit.size.in_words()}."</p>
+    if fit.size.printed() is some(size) {
+      <ChangeFitForm model_id={fit.model.id} size={size} on.close={on.close()}/>
     } else {
       <AskForScale pairs={pairs} on.close={on.close()}/>
     }
   </dialog.Dialog>
 }
 
-view ChangeFitForm(model_id: Text, size: ShoeSize, on.close) {
+view ChangeFitForm(model_id: Text, size: PrintedSize, on.close) {
   var draft = Draft.of(size)
 
   <form

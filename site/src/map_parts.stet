@@ -77,7 +77,7 @@ pub view Bib(shoe: Shoe, place: Point, is_picked: Bool, is_faded: Bool, ...a) {
 
 fn spoken(advice: Advice) -> Text {
   match advice {
-    :owned(size) => "you wear {wording.size(size)}"
+    :owned(size) => "you wear {wording.size(size.number)}"
     :suggested(why) if why.size is not none => "try {wording.size(why.size)}"
     else => "no suggestion"
   }

@@ -33,7 +33,7 @@ fn row_for(shoe: Shoe) -> ModelRow {
     lean: shoe.standing?.lean,
     runners: shoe.runners,
     size: match shoe.advice {
-      :owned(size) => some(size)
+      :owned(size) => some(size.number)
       :suggested(why) => why.size
       :unconnected => none
     },

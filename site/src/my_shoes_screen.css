@@ -21,6 +21,7 @@
   background: var(--card);
 }
 
-.size { min-width: 3.75rem; font-size: 1.875rem; font-weight: 800; letter-spacing: -0.03em }
+.size { display: grid; min-width: 5.5rem }
+.size strong { line-height: 1.1; font-size: 1.875rem; font-weight: 800; letter-spacing: -0.03em }
 .title { flex: 1; min-width: 0; overflow-wrap: anywhere }
 h2 { margin: 0; font-size: 1rem }

@@ -3,7 +3,7 @@ import calls
 import icons { Icon }
 import locale
 import widgets/dialog
-import ../../share/sizes { Scale }
+import ../../share/sizes
 import ../../src/fits { Fit }
 import ../../src/models { ListedModel }
 import ./fit_forms { ChangeFitDialog, NewFitDialog }
@@ -48,7 +48,7 @@ view MyShoesScreen() at "/my-shoes" in Shell {
   }
   <ul class="shelf" tabindex="-1">
     for fit in by_title(@my_fits) key fit.model.id {
-      <ShoeBox fit={fit} scale={@scale} pairs={@my_fits.size}/>
+      <ShoeBox fit={fit} pairs={@my_fits.size}/>
     }
   </ul>
   if @my_fits.size == 1 {
@@ -64,13 +64,16 @@ fn by_title(take list: List<Fit>) -> List<Fit> {
   list
 }
 
-view ShoeBox(fit: Fit, scale: Scale?, pairs: Int) {
+view ShoeBox(fit: Fit, pairs: Int) {
   live title = wording.title(fit.model.details)
   live decision = calls.deciding_on(fit)
   var is_changing = false
 
   <li class="box">
-    <strong class="size">{sizes.text(fit.size)}</strong>
+    <div class="size">
+      if fit.size.scale is some(scale) { <small>"{scale.title()} "</small> }
+      <strong>{sizes.text(fit.size.number)}</strong>
+    </div>
     <div class="title">
       <h2>{@title}</h2>
       <small class="muted">{wording.category_label(fit.model.details.category)}</small>
@@ -94,7 +97,7 @@ view ShoeBox(fit: Fit, scale: Scale?, pairs: Int) {
       <Icon name={icons.trash_2}/>
     </button>
     if @is_changing {
-      <ChangeFitDialog fit={fit} scale={scale} pairs={pairs} on.close={@is_changing = false}/>
+      <ChangeFitDialog fit={fit} pairs={pairs} on.close={@is_changing = false}/>
     }
   </li>
 }

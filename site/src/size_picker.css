@@ -1,5 +1,6 @@
 fieldset { display: grid; gap: 0.5rem; border: 0; padding: 0 }
 .sizes { display: grid; grid-template-columns: repeat(6, 1fr); gap: 0.375rem }
+.scales { grid-template-columns: repeat(3, 1fr) }
 
 /* Stet puts a message about the choice after the last size. */
 .sizes > :global(:not(label)) { grid-column: 1 / -1 }

@@ -26,7 +26,7 @@ pub fn size(halves: ShoeSize?) -> Text { halves.map(it => sizes.text(it)) else "
 
 pub fn your_size(advice: Advice) -> Text {
   match advice {
-    :owned(reported) => size(reported)
+    :owned(reported) => size(reported.number)
     :suggested(why) => size(why.size)
     :unconnected => "?"
   }

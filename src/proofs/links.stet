@@ -9,8 +9,8 @@ proof fn reads_the_same_backward(there: Link, back: Link, shelves: [Shelf]) {
   reports_are_opposite(shelves, there.from, there.to)
 
   // No two sizes are further apart than this, so neither median overflows.
-  prove every change in there.reports { -34 <= change <= 34 }
-  prove every change in back.reports { -34 <= change <= 34 }
+  prove every change in there.reports { -40 <= change <= 40 }
+  prove every change in back.reports { -40 <= change <= 40 }
   is_mirrored(there.reports, back.reports)
 }
 
