@@ -70,3 +70,44 @@ pub fn FitSize.in_uk(self, label: Label?) -> UkSize {
 
   Int(@number) - Int(or_assumed(label).above_uk(@scale else :uk))
 }
+
+// One size of one model. It's none in a scale where it would be outside 1 to 18.
+pub data InEachScale { uk: ShoeSize?, us_men: ShoeSize?, us_women: ShoeSize? }
+
+pub fn in_each_scale(uk: Int, label: Label?) -> InEachScale {
+  claim converts(result, uk, label)
+
+  offsets = or_assumed(label)
+  InEachScale {
+    uk: ShoeSize.of(uk),
+    us_men: ShoeSize.of(uk + offsets.men),
+    us_women: ShoeSize.of(uk + offsets.women),
+  }
+}
+
+// Someone who has no scale is given the UK number.
+pub fn InEachScale.get(self, scale: Scale?) -> ShoeSize? {
+  match scale else :uk {
+    :uk => @uk
+    :us_men => @us_men
+    :us_women => @us_women
+  }
+}
+
+// Whatever a moderator does to the label, a pair reads as it was entered in its own scale.
+pub proof fn reads_back(size: FitSize, label: Label?) {
+  claim in_each_scale(size.in_uk(label), label).get(size.scale) == size.number
+}
+
+// ## What the claims mean
+
+pub spec fn converts(size: InEachScale, uk: Int, label: Label?) -> Bool {
+  is_size_for(size.uk, uk)
+    and is_size_for(size.us_men, uk + (label?.men else (2 * 1)))
+    and is_size_for(size.us_women, uk + (label?.women else (2 * 2)))
+}
+
+// A size is withheld when, and only when, it's outside 1 to 18.
+pub spec fn is_size_for(size: ShoeSize?, halves: Int) -> Bool {
+  if 2 * 1 <= halves <= 2 * 18 { size is some(given) and given == halves } else { size is none }
+}

@@ -1,6 +1,6 @@
 // All that the club has learned about its models, and what that means for one member.
 import server/backend { User }
-import ../share/sizes { FitSize, Scale, ShoeSize }
+import ../share/sizes { FitSize, InEachScale, Scale, ShoeSize, converts, is_size_for }
 import ./access { OwnSizes }
 import ./chains { Chain }
 import ./fits { Fit }
@@ -8,7 +8,7 @@ import ./leans
 import ./links { Link, Shelf }
 import ./models { ListedModel }
 import ./state { Model, State }
-import ./suggestions { is_best, is_size_for, is_unconnected, Suggestion }
+import ./suggestions { is_best, is_unconnected, Suggestion }
 
 // `scale` is the member's own, if they've chosen one.
 pub data Network { scale: Scale?, shoes: List<Shoe>, comparisons: List<Comparison> }
@@ -21,11 +21,11 @@ pub data Standing { group: Int, lean: Int }
 
 pub type Advice = owned(FitSize) | suggested(Reasoning) | unconnected
 
-// The way from a pair that the member owns to a suggested size. Here and in a Step, a size is none
-// if it would be off the scale.
-pub data Reasoning { start: Fit, steps: List<Step>, size: ShoeSize? }
+// The way from a pair that the member owns to a suggested size.
+pub data Reasoning { start: Fit, steps: List<Step>, size: InEachScale }
 
-pub data Step { model: ListedModel, difference: Int, votes: List<Vote>, size: ShoeSize? }
+// `uk_size` is none if it would be outside 1 to 18.
+pub data Step { model: ListedModel, difference: Int, votes: List<Vote>, uk_size: ShoeSize? }
 
 // How many runners reported one difference.
 pub data Vote { key difference: Int, runners: Int }
@@ -111,11 +111,12 @@ fn advice_on(
 
   if own.get(id) is some(size) { return :owned(size) }
   suggestion = suggested.get(id) else return :unconnected
-  :suggested(explain(listed, suggestion, own))
+  :suggested(explain(listed, id, suggestion, own))
 }
 
-fn explain(listed: Map<Text, Model>, suggestion: Suggestion, own: OwnSizes) -> Reasoning {
-  claim shows(result, suggestion.chain, own, listed) and result.size == suggestion.size
+fn explain(listed: Map<Text, Model>, id: Str, suggestion: Suggestion, own: OwnSizes) -> Reasoning {
+  claim shows(result, suggestion.chain, own, listed)
+  claim listed.has(id) and converts(result.size, suggestion.uk_size, listed[id].label)
 
   chain = suggestion.chain
   start = Fit { model: models.listed(chain.start, listed[chain.start]), size: own[chain.start] }
@@ -125,11 +126,11 @@ fn explain(listed: Map<Text, Model>, suggestion: Suggestion, own: OwnSizes) -> R
       model: models.listed(link.to, listed[link.to]),
       difference: link.difference,
       votes: tally(link.reports),
-      size: suggestions.size_along(start.in_uk(), chain.links[..done + 1]),
+      uk_size: ShoeSize.of(suggestions.size_along(start.in_uk(), chain.links[..done + 1])),
     })
   }
 
-  Reasoning { start, steps, size: suggestion.size }
+  Reasoning { start, steps, size: sizes.in_each_scale(suggestion.uk_size, listed[id].label) }
 }
 
 fn tally(reports: [Int]) -> List<Vote> {
@@ -152,7 +153,11 @@ spec fn is_right(
     :suggested(why) => not own.has(id) and any chain: Chain {
       is_best(chain, id, shelf_of(own, listed), links)
         and shows(why, chain, own, listed)
-        and is_size_for(why.size, why.start.in_uk() + chain.links.sum(link => link.difference))
+        and converts(
+          why.size,
+          why.start.in_uk() + chain.links.sum(link => link.difference),
+          listed[id].label,
+        )
     }
     :unconnected => not own.has(id) and is_unconnected(id, shelf_of(own, listed), links)
   }
@@ -168,7 +173,7 @@ spec fn shows(why: Reasoning, chain: Chain, own: OwnSizes, listed: Map<Text, Mod
         and step.difference == chain.links[i].difference
         and are_votes_of(step.votes, chain.links[i].reports)
         and is_size_for(
-          step.size,
+          step.uk_size,
           why.start.in_uk() + chain.links[..i + 1].sum(link => link.difference),
         )
     }

@@ -8,15 +8,15 @@ import ./main { play }
 import ./models { list_model }
 import ./people { invited }
 
-// What a member is told about a model, as in "Ghost 9 > Pegasus 9½".
+// What a member is told about a model, in UK, as in "Ghost 9 > Pegasus 9½".
 pub fn advice_for(member: TestClient, name: Str) -> Text {
   shoes = member.send(Server.network.overview()).shoes
   match (shoes.first_where(it => it.model.details.name == name) else panic("not listed")).advice {
     :owned(size) => "owned in {size.in_words()}"
     :unconnected => "unconnected"
     :suggested(why) => {
-      expect why.size == why.steps.last()?.size
-      later = why.steps.map(step => stop(step.model, step.size))
+      expect why.size.uk == why.steps.last()?.uk_size
+      later = why.steps.map(step => stop(step.model, step.uk_size))
       "{stop(why.start.model, ShoeSize.of(why.start.in_uk()))} > {later.join(" > ")}"
     }
   }
@@ -65,12 +65,12 @@ test "a member counts once, however often they change or report a fit" with scen
 
 // ## Through the page
 
-fn find(tab: BrowserTab, words: Str) {
+pub fn find(tab: BrowserTab, words: Str) {
   tab.type("Find a shoe", words)
   tab.press("enter")
 }
 
-fn answer(tab: BrowserTab) -> List<Text> { tab.texts(css(".answer > *")) }
+fn answer(tab: BrowserTab) -> List<Text> { tab.texts(css(".answer strong, .answer .caption")) }
 
 test "a member picks a shoe, and reads their size and each step to it" with scenarios, test_tabs {
   play(() => {
@@ -80,7 +80,7 @@ test "a member picks a shoe, and reads their size and each step to it" with scen
     expect answer(tab) == ["8½", "Your suggested size"]
     expect tab.texts(css(".facts")) == ["Road · 1 runner · Runs 1 large"]
     expect tab.texts(css(".stop span")) == ["Brooks Ghost", "Nike Pegasus", "Hoka Clifton"]
-    expect tab.texts(css(".stop b")) == ["9", "9½", "8½"]
+    expect tab.texts(css(".stop b")) == ["UK 9", "UK 9½", "UK 8½"]
     expect tab.texts(css(".comparison > *")) == [
       "Go up ½, from 3 runners",
       "The median of +½ (2 runners), +2 (1 runner)",
@@ -123,11 +123,11 @@ test "a member's own report replaces the suggestion" with scenarios, test_tabs {
     tab.click("I've worn this one")
     tab.click("11")
     tab.click("Add to my shoes")
-    expect answer(tab) == ["UK 11", "The size that you reported"]
+    expect answer(tab) == ["11", "The size that you reported"]
     tab.click("Change my size")
     tab.click("7½")
     tab.click("Save")
-    expect answer(tab)[0] == "UK 7½"
+    expect answer(tab)[0] == "7½"
   })
 }
 

@@ -2,10 +2,12 @@
 // invitations had no sender. Ann, Cy and Di joined by themselves. Ann has 10 in the Ghost, and the
 // other two have 9 in the Ghost and 9½ in the Pegasus. Lee, an admin, has invited Bo as a member.
 import calls { Edit, Seen }
-import server/scenarios { day, kill, start, wait }
+import test_tabs { css }
+import server/scenarios { becomes_true, day, kill, start, wait }
 import ../share/sizes { Label, Scale }
 import ./account { signed_in }
 import ./club { model_id }
+import ./conversions { chain, told }
 import ./fits { fits_of, uk }
 import ./invitations { accepts, invite, waiting }
 import ./labels { set_label }
@@ -63,6 +65,32 @@ test "old fits count as UK, until their member's first choice gives them its sca
       kill()
       start([])
     }
+  })
+}
+
+test "a member with old fits sees bare numbers, and is asked to choose" with scenarios, test_tabs {
+  play_a_day_later(() => {
+    (admin, ann) = (signed_in("admin"), signed_in("ann"))
+    set_label(admin, "Pegasus", Label { men: 2, women: 5 })
+    address = "/?shoe={model_id(ann, "Pegasus")}"
+    tab = ann.open_tab(address)
+    expect told(tab) == "10½" and chain(tab) == ["10", "Go up ½, from 2 runners", "10½"]
+    for name in ["cy", "di"] { signed_in(name).send(Server.fits.choose_scale(:us_women)) }
+    expect becomes_true(3s, () => told(tab) == "10")
+
+    tab.click("Choose yours on My shoes")
+    warning = "gives its scale to all of your pairs at once, keeping their numbers"
+    expect tab.texts(css(".box .size")) == ["10"] and tab.has_text(css(".first-scale"), warning)
+    tab.click("Change Brooks Ghost")
+    expect tab.has_text(css("dialog"), warning) and not tab.is_visible("Save")
+    tab.type(css("dialog select"), "US women's")
+    tab.click(css("dialog button", text: "Use this scale"))
+    expect tab.is_checked("10") and tab.is_checked(css("input[value=us_women]"))
+    tab.click("Cancel")
+    expect tab.texts(css(".box .size")) == ["US women's 10"]
+
+    tab.visit(address)
+    expect told(tab) == "US women's | 10½ | UK 8 · US men's 9" and tab.count(css(".reminder")) == 0
   })
 }
 

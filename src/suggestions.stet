@@ -1,10 +1,10 @@
-// Works out a member's size in the models that they haven't worn.
-import ../share/sizes { ShoeSize, UkSize }
+// Works out a member's UK size in the models that they haven't worn.
+import ../share/sizes { UkSize }
 import ./chains { Chain }
 import ./links { are_those_of, Link, reports_on, Shelf }
 
-// `size` is none if the chain leads to a size that isn't made.
-pub data Suggestion { chain: Chain, size: ShoeSize? }
+// `uk_size` may be outside 1 to 18, and still be made in another scale.
+pub data Suggestion { chain: Chain, uk_size: Int }
 
 // Returns a suggestion for each model that's linked to this shelf and isn't on it, by its id.
 pub fn for_shelf(shelf: Shelf, links: [Link]) -> Map<Text, Suggestion> {
@@ -21,17 +21,17 @@ pub fn for_shelf(shelf: Shelf, links: [Link]) -> Map<Text, Suggestion> {
     }
 
     if shelf.has(id) { continue }
-    suggestions[id] = Suggestion { chain, size: size_along(shelf[chain.start], chain.links) }
+    suggestions[id] = Suggestion { chain, uk_size: size_along(shelf[chain.start], chain.links) }
   }
 
   suggestions
 }
 
 // The size that these links lead to, for someone who takes `start` where they begin.
-pub fn size_along(start: UkSize, links: [Link]) -> ShoeSize? {
-  claim is_size_for(result, start + links.sum(link => link.difference))
+pub fn size_along(start: UkSize, links: [Link]) -> Int {
+  claim result == start + links.sum(link => link.difference)
 
-  ShoeSize.of(start + links.sum(link => link.difference))
+  start + links.sum(link => link.difference)
 }
 
 // If each model really runs large or small by a fixed amount, and every report bears that out, then
@@ -94,10 +94,5 @@ spec fn leads_to(chain: Chain, id: Str, shelf: Shelf, links: [Link]) -> Bool {
 
 spec fn adds_up(suggestion: Suggestion, shelf: Shelf) -> Bool {
   own_size = shelf.get(suggestion.chain.start) else return false
-  is_size_for(suggestion.size, own_size + suggestion.chain.links.sum(link => link.difference))
-}
-
-// A size is withheld when, and only when, it's outside 1 to 18.
-pub spec fn is_size_for(size: ShoeSize?, halves: Int) -> Bool {
-  if 2 * 1 <= halves <= 2 * 18 { size is some(given) and given == halves } else { size is none }
+  suggestion.uk_size == own_size + suggestion.chain.links.sum(link => link.difference)
 }

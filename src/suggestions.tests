@@ -1,10 +1,12 @@
+import ../share/sizes { ShoeSize }
 import ./links { Worn, links_of, shelf_of }
 
 // B takes a half size more than A, and C a size more than B. D and E are only linked to each other.
 const club: List<Worn> = [[(:a, 16), (:b, 17)], [(:b, 22), (:c, 24)], [(:d, 20), (:e, 20)]]
 
 fn sizes_for(worn: Worn) -> List<(Text, ShoeSize?)> {
-  for_shelf(shelf_of(worn), links_of(club)).map((id, suggestion) => (id, suggestion.size))
+  for_shelf(shelf_of(worn), links_of(club))
+    .map((id, suggestion) => (id, sizes.in_each_scale(suggestion.uk_size, none).uk))
 }
 
 test "differences are added in one direction, and taken away in the other" {
@@ -25,7 +27,7 @@ test "of two pairs that are equally near, the one with more runners behind it de
   (up_from_a, down_from_b): (Worn, Worn) = ([(:a, 16), (:c, 18)], [(:b, 16), (:c, 15)])
   (via_a, via_b, size) = each((2, 1, 22), (1, 2, 19))
   links = links_of(List.filled(via_a, up_from_a) + List.filled(via_b, down_from_b))
-  expect for_shelf(shelf_of([(:a, 20), (:b, 20)]), links)["c"].size == ShoeSize.of(size)
+  expect for_shelf(shelf_of([(:a, 20), (:b, 20)]), links)["c"].uk_size == size
 }
 
 fn routes(own: Worn, members: [Worn]) -> List<Text> {

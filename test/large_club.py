@@ -122,8 +122,8 @@ def follow(why, shelf, reports):
         votes = [(vote["difference"], vote["runners"]) for vote in step["votes"]]
         assert votes == sorted(Counter(differences).items()), step
         assert step["difference"] == median(differences), step
-        assert step.get("size") == on_scale(size), step
-    assert why.get("size") == on_scale(size), why
+        assert step.get("uk_size") == on_scale(size), step
+    assert why["size"].get("uk") == on_scale(size), why
     return here, len(why["steps"]), support
 
 
@@ -150,7 +150,7 @@ def check_overview(member, club, model_count=MODELS):
         elif model_id in best:
             why = advice["suggested"]
             assert follow(why, member.shelf, reports) == (model_id, *best[model_id]), shoe
-            kinds.add(f"{len(why['steps'])} links" if "size" in why else "off the scale")
+            kinds.add(f"{len(why['steps'])} links" if "uk" in why["size"] else "off the scale")
         else:
             assert advice == "unconnected", shoe
             kinds.add("worn but unconnected" if shoe["runners"] else "unworn")

@@ -1,12 +1,14 @@
 // A member's size in the shoe that they've picked, and the chain of comparisons that leads to it.
 import icons { Icon }
-import ../../share/sizes { ShoeSize }
+import ../../share/sizes { InEachScale, Label, Scale, ShoeSize }
 import ../../src/fits { Fit }
 import ../../src/models { ListedModel }
 import ../../src/network { Network, Reasoning, Shoe, Step }
 import ./fit_forms { ChangeFitDialog, NewFitDialog }
+import ./label_text { LabelText }
 import ./link_list { LinkList }
 import ./wording
+import ./your_size
 
 pub view AdvicePanel(shoe: Shoe, network: Network) {
   live pairs = network.shoes.count(it => it.advice is :owned(_))
@@ -22,15 +24,17 @@ pub view AdvicePanel(shoe: Shoe, network: Network) {
       <a class="button ghost icon small" href="/" aria-label="Close"><Icon name={icons.x}/></a>
     </header>
     match shoe.advice {
-      :owned(size) => <Answer size={size.in_words()} caption="The size that you reported"/>
+      :owned(reported) => if your_size.of(shoe) is some(size) {
+        <Answer size={size} scale={reported.scale} caption="The size that you reported"/>
+      }
       :suggested(why) => {
-        <Suggestion why={why}/>
+        <Suggestion why={why} label={shoe.model.details.label} scale={network.scale}/>
         if doubt(shoe, why, network) is some(reason) {
           <p class="alert warning">"{reason}, so try the shoe on if you can."</p>
         }
       }
       :unconnected => {
-        <Answer size="?" caption="No suggestion yet"/>
+        <p class="answer"><strong>"?"</strong><span class="caption">"No suggestion yet"</span></p>
         <p class="excuse">
           {why_unconnected(has_pairs: @pairs > 0, is_linked: shoe.standing is not none)}
         </p>
@@ -71,23 +75,64 @@ table why_unconnected(has_pairs: Bool, is_linked: Bool) -> Str {
   true  | true  => "No chain of comparisons leads here from your pairs. Adding an old pair may make one."
 }
 
-view Answer(size: Str, caption: Str) {
-  <p class="answer"><strong>{size}</strong><span>{caption}</span></p>
+view Answer(size: InEachScale, scale: Scale?, caption: Str) {
+  <p class="answer">
+    if scale is some(known) { <span class="scale">{known.title()}</span> }
+    <strong>{wording.size(size.get(scale))}</strong>
+    <span class="caption">{caption}</span>
+    if scale is not none {
+      <span class="beside">{your_size.in_other_scales(size, scale)}</span>
+    }
+  </p>
 }
 
-view Suggestion(why: Reasoning) {
-  <Answer
-    size={wording.size(why.size)}
-    caption={
-      if why.size is none { "This would be outside sizes 1 to 18" } else { "Your suggested size" }
-    }
-  />
+fn caption_for(size: InEachScale, scale: Scale?) -> Text {
+  if size.get(scale) is not none { return "Your suggested size" }
+  if your_size.is_given(size, scale) { return "Outside sizes 1 to 18 in your scale" }
+  "This would be outside sizes 1 to 18"
+}
+
+view Suggestion(why: Reasoning, label: Label?, scale: Scale?) {
+  live start_label = why.start.model.details.label
+  live start = ShoeSize.of(why.start.size.in_uk(@start_label))
+
+  <Answer size={why.size} scale={scale} caption={caption_for(why.size, scale)}/>
+  <small class="label muted">"Label: "<LabelText label={label}/></small>
   <ol class="chain" aria-label="Chain of comparisons">
-    <li><Stop model={why.start.model} size={why.start.size.number} is_owned={true}/></li>
+    if why.start.size.scale is some(entered) and entered is not :uk {
+      <Conversion
+        from="Your {why.start.size.in_words()}"
+        to={on_chain(@start, scale)}
+        label={@start_label}
+      />
+    }
+    <li><Stop model={why.start.model} size={on_chain(@start, scale)} is_owned={true}/></li>
     for step in why.steps key step.model.id {
-      <li><Comparison step={step}/><Stop model={step.model} size={step.size} is_owned={false}/></li>
+      <li>
+        <Comparison step={step}/>
+        <Stop model={step.model} size={on_chain(step.uk_size, scale)} is_owned={false}/>
+      </li>
+    }
+    if scale is some(own) and own is not :uk {
+      <Conversion
+        from={on_chain(why.size.uk, scale)}
+        to={wording.named_size(why.size.get(own), own)}
+        label={label}
+      />
     }
   </ol>
+}
+
+// A chain is in UK, so that it adds up. Someone who has no scale sees bare numbers there too.
+fn on_chain(uk_size: ShoeSize?, own_scale: Scale?) -> Text {
+  wording.named_size(uk_size, own_scale.map(_ => Scale.uk))
+}
+
+view Conversion(from: Str, to: Str, label: Label?) {
+  <li class="conversion muted">
+    "{from} is {to}"
+    if label is none { ", by an assumed label" }
+  </li>
 }
 
 // The shortest chain can be thin, or at odds with where the map puts the shoe.
@@ -107,9 +152,9 @@ fn doubt(shoe: Shoe, why: Reasoning, network: Network) -> Text? {
   none
 }
 
-view Stop(model: ListedModel, size: ShoeSize?, is_owned: Bool) {
+view Stop(model: ListedModel, size: Str, is_owned: Bool) {
   <div class="stop" class.owned={is_owned}>
-    <b>{wording.size(size)}</b>
+    <b>{size}</b>
     <span>{wording.title(model.details)}</span>
     if is_owned { <small class="badge">"Yours"</small> }
   </div>

@@ -1,11 +1,14 @@
 // The first screen, where a member picks a shoe and gets their size in it.
 import icons { Icon }
 import router
+import ../../share/sizes { Scale }
 import ../../src/network { Shoe }
 import ./advice_panel { AdvicePanel }
 import ./layout { Shell }
 import ./model_search { ModelSearch }
+import ./scale_choice { ScaleReminder }
 import ./shoe_map { ShoeMap }
+import ./your_size
 
 // `shoe` is the id of the model that's picked, so a link to it can be passed around the club.
 view FinderScreen(shoe: Text = "") at "/" in Shell {
@@ -21,13 +24,14 @@ view FinderScreen(shoe: Text = "") at "/" in Shell {
         models={@overview.shoes.map(it => it.model)}
         on.pick={pick(value.id)}
       />
+      <ScaleReminder network={@overview}/>
       if @picked is some(picked) {
         <AdvicePanel key={picked.model.id} shoe={picked} network={@overview}/>
       } else {
         if not shoe.is_empty() {
           <p class="alert warning">"That model is no longer listed."</p>
         }
-        <Introduction shoes={@overview.shoes}/>
+        <Introduction shoes={@overview.shoes} scale={@overview.scale}/>
       }
     </div>
     if @overview.shoes.is_empty() {
@@ -48,9 +52,10 @@ fn pick(id: Str) {
   Window.scroll_into_view("finder-panel")
 }
 
-view Introduction(shoes: List<Shoe>) {
+view Introduction(shoes: List<Shoe>, scale: Scale?) {
   live pairs = shoes.count(shoe => shoe.advice is :owned(_))
-  live sized = shoes.count(shoe => shoe.advice is :suggested(why) and why.size is not none)
+  live sized =
+    shoes.count(shoe => shoe.advice is :suggested(why) and your_size.is_given(why.size, scale))
 
   <div class="card stack">
     if shoes.is_empty() {

@@ -27,6 +27,7 @@
 
 .legend { display: flex; flex-wrap: wrap; gap: 0.25rem 1.25rem; margin: 0; padding: 0; color: var(--muted-foreground) }
 .legend li { display: flex; align-items: center; gap: 0.375rem; margin: 0 }
+.legend .units { display: block; flex-basis: 100%; color: var(--foreground) }
 .swatch { width: 1.25rem; height: 0.8rem; border: 1px solid var(--input); border-radius: 3px; background: var(--card) }
 .swatch.owned { background: var(--foreground) }
 .swatch.stroke { height: 3px; background: var(--input) }

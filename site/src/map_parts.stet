@@ -1,8 +1,10 @@
 // The pieces that the map is drawn from.
-import ../../src/network { Advice, Shoe }
+import ../../share/sizes { Scale }
+import ../../src/network { Shoe }
 import ./map_arcs { Arc }
 import ./map_layout { Lane, Point, bib_height, bib_width }
 import ./wording
+import ./your_size
 
 pub view LaneBand(lane: Lane, width: F64) {
   live lean = lane.standing?.lean else 0
@@ -37,7 +39,7 @@ pub view LaneLabel(lane: Lane) {
   }
 }
 
-pub view Bib(shoe: Shoe, place: Point, is_picked: Bool, is_faded: Bool, ...a) {
+pub view Bib(shoe: Shoe, scale: Scale?, place: Point, is_picked: Bool, is_faded: Bool, ...a) {
   live details = shoe.model.details
   live name = in_two_lines(@details.name)
 
@@ -48,7 +50,7 @@ pub view Bib(shoe: Shoe, place: Point, is_picked: Bool, is_faded: Bool, ...a) {
       class.unconnected={shoe.advice is :unconnected}
       class.faded={is_faded}
       href="/?shoe={shoe.model.id}"
-      aria-label="{wording.title(@details)}: {spoken(shoe.advice)}"
+      aria-label="{wording.title(@details)}: {spoken(shoe, scale)}"
       aria-current={if is_picked { "true" }}
       ...
     >
@@ -63,7 +65,7 @@ pub view Bib(shoe: Shoe, place: Point, is_picked: Bool, is_faded: Bool, ...a) {
       <circle cx="46" cy="-28" r="2"/>
       <text class="maker" y="-22">{shortened(@details.brand, 12)}</text>
       <text class="size" y={if @name.1 is none { 6 } else { 2 }}>
-        {wording.your_size(shoe.advice)}
+        {your_size.of(shoe).map(size => wording.size(size.get(scale))) else "?"}
       </text>
       if @name.1 is some(second_line) {
         <text class="name" y="17">{@name.0}</text>
@@ -75,12 +77,11 @@ pub view Bib(shoe: Shoe, place: Point, is_picked: Bool, is_faded: Bool, ...a) {
   </g>
 }
 
-fn spoken(advice: Advice) -> Text {
-  match advice {
-    :owned(size) => "you wear {wording.size(size.number)}"
-    :suggested(why) if why.size is not none => "try {wording.size(why.size)}"
-    else => "no suggestion"
-  }
+fn spoken(shoe: Shoe, scale: Scale?) -> Text {
+  size = your_size.of(shoe) else return "no suggestion"
+  if not your_size.is_given(size, scale) { return "no suggestion" }
+  number = size.get(scale).map(it => sizes.text(it)) else your_size.in_other_scales(size, scale)
+  if shoe.advice is :owned(_) { "you wear {number}" } else { "try {number}" }
 }
 
 const line_length = 15
@@ -136,8 +137,12 @@ pub view LinkLabel(arc: Arc) {
   </g>
 }
 
-pub view Legend(is_thinned: Bool) {
+pub view Legend(scale: Scale?, is_thinned: Bool) {
   <ul class="legend">
+    <li class="units">
+      if scale is some(chosen) { "Cards are in "<strong>{chosen.title()}</strong>" sizes. " }
+      "Differences, and how models run, are in UK sizes."
+    </li>
     <li><span class="swatch owned"></span>"Your pairs"</li>
     <li><span class="swatch"></span>"Suggested for you"</li>
     <li><span class="swatch stroke"></span>"A size difference, thicker with more runners"</li>

@@ -2,14 +2,16 @@
 import fields
 import icons { Icon }
 import extra/data_table { DataTable }
-import ../../share/sizes { ShoeSize }
+import ../../share/sizes { Scale, ShoeSize }
 import ../../src/account
 import ../../src/network { Shoe }
 import ./label_text { LabelText }
 import ./layout { Shell }
 import ./model_forms { CorrectionDialog, ModelMenu, NewModelDialog }
 import ./request_lists { OwnRequests, WaitingRequests }
+import ./scale_choice { ScaleReminder }
 import ./wording
+import ./your_size
 
 // What the table sorts and searches by.
 data ModelRow {
@@ -24,7 +26,7 @@ data ModelRow {
 
 ModelRow is fields.Fields
 
-fn row_for(shoe: Shoe) -> ModelRow {
+fn row_for(shoe: Shoe, scale: Scale?) -> ModelRow {
   ModelRow {
     id: shoe.model.id,
     title: wording.title(shoe.model.details),
@@ -32,21 +34,18 @@ fn row_for(shoe: Shoe) -> ModelRow {
     label: wording.label(shoe.model.details.label),
     lean: shoe.standing?.lean,
     runners: shoe.runners,
-    size: match shoe.advice {
-      :owned(size) => some(size.number)
-      :suggested(why) => why.size
-      :unconnected => none
-    },
+    size: your_size.of(shoe)?.get(scale),
   }
 }
 
-fn columns_for(is_moderator: Bool) -> List<data_table.Column> {
+fn columns_for(is_moderator: Bool, scale: Scale?) -> List<data_table.Column> {
+  size_heading = scale.map(it => "Your {it.title()} size") else "Your size"
   var columns: List<data_table.Column> = [
     data_table.column("title", "Model"),
     data_table.column("category", "Type", filter: true),
     data_table.column("runners", "Runners", searchable: false),
     data_table.column("lean", "How it runs", searchable: false),
-    data_table.column("size", "Your size", searchable: false),
+    data_table.column("size", size_heading, searchable: false),
     data_table.column("label", "Label, above UK", searchable: false),
   ]
 
@@ -61,8 +60,9 @@ view ModelsScreen() at "/models" in Shell {
   live overview = await Server.network.overview()
   live is_moderator = await Server.account.is_moderator()
   live shoes = @overview.shoes
-  live columns = columns_for(@is_moderator)
-  live table = data_table.table(@shoes.map(row_for), row => row.id, @columns, default_sort: "title")
+  live rows = @shoes.map(shoe => row_for(shoe, @overview.scale))
+  live columns = columns_for(@is_moderator, @overview.scale)
+  live table = data_table.table(@rows, row => row.id, @columns, default_sort: "title")
   var is_adding = false
   var correcting_id: Text? = none
 
@@ -77,6 +77,7 @@ view ModelsScreen() at "/models" in Shell {
       if @is_moderator { "List a model" } else { "Ask for a model" }
     </button>
   </header>
+  <ScaleReminder network={@overview}/>
   if @is_moderator { <WaitingRequests/> }
   <OwnRequests/>
   <DataTable table={@table} label="Models" empty="No models have been listed yet.">
@@ -85,7 +86,7 @@ view ModelsScreen() at "/models" in Shell {
       match field {
         "title" => <a href="/?shoe={row.id}">{row.title}</a>
         "lean" => <LeanCell shoe={shoe}/>
-        "size" => <SizeCell size={row.size} is_owned={shoe.advice is :owned(_)}/>
+        "size" => <SizeCell shoe={shoe} scale={@overview.scale}/>
         "label" => <LabelText label={shoe.model.details.label}/>
         "actions" => <ModelMenu
           model={shoe.model}
@@ -116,12 +117,14 @@ view LeanCell(shoe: Shoe) {
   }
 }
 
-view SizeCell(size: ShoeSize?, is_owned: Bool) {
-  if size is none {
-    <span class="muted">"No suggestion"</span>
-  } else {
+view SizeCell(shoe: Shoe, scale: Scale?) {
+  if your_size.of(shoe) is some(size) and your_size.is_given(size, scale) {
     <span>
-      if is_owned { "You wear " } else { "Try " }<strong>{wording.size(size)}</strong>
+      if shoe.advice is :owned(_) { "You wear " } else { "Try " }
+      <strong>{wording.size(size.get(scale))}</strong>
+      if size.get(scale) is none { " ({your_size.in_other_scales(size, scale)})" }
     </span>
+  } else {
+    <span class="muted">"No suggestion"</span>
   }
 }

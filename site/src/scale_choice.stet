@@ -1,6 +1,7 @@
 // Where a member chooses the scale in which they see their sizes.
 import ../../share/sizes { Scale }
 import ../../src/fits
+import ../../src/network { Network }
 
 // The first choice can't be taken back from their old fits, so nothing is chosen for them.
 pub view FirstScaleForm(pairs: Int) {
@@ -38,4 +39,15 @@ pub view ScaleSwitch(current: Scale) {
     }
   </div>
   <small class="muted">"This changes only what you see. Each pair stays as you entered it."</small>
+}
+
+// Goes wherever a member may be shown bare numbers.
+pub view ScaleReminder(network: Network) {
+  if network.scale is none and network.shoes.any(it => it.advice is :owned(_)) {
+    <p class="alert reminder">
+      <span>
+        "Your sizes have no scale yet. "<a href="/my-shoes">"Choose yours on My shoes"</a>"."
+      </span>
+    </p>
+  }
 }

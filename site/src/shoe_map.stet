@@ -34,7 +34,9 @@ pub view ShoeMap(network: Network, picked_id: Str, on.pick: Text) {
   live labeled_arcs = if @lit_arcs.is_empty() { worth_labeling(@arcs) } else { @lit_arcs }
 
   <figure class="stack">
-    <figcaption><Legend is_thinned={@drawn_links.size < network.comparisons.size}/></figcaption>
+    <figcaption>
+      <Legend scale={network.scale} is_thinned={@drawn_links.size < network.comparisons.size}/>
+    </figcaption>
     <svg viewBox="0 0 {@layout.width} {@layout.height}" role="group" aria-label="Map of the models">
       for i, lane in @layout.lanes key i { <LaneBand lane={lane} width={@layout.width}/> }
       <g class="resting" class.faded={not @lit_arcs.is_empty()}>
@@ -48,6 +50,7 @@ pub view ShoeMap(network: Network, picked_id: Str, on.pick: Text) {
         id = shoe.model.id
         <Bib
           shoe={shoe}
+          scale={network.scale}
           place={@layout.places[id]}
           is_picked={id == picked_id}
           is_faded={is_left_out(id, @lit_links)}

@@ -1,7 +1,7 @@
 // How the page words what the server sends.
-import ../../share/sizes { Label, Offset, ShoeSize }
+import ../../share/sizes { Label, Offset, Scale, ShoeSize }
 import ../../src/models { Category, Details }
-import ../../src/network { Advice, Standing }
+import ../../src/network { Standing }
 
 pub fn title(model: Details) -> Text { "{model.brand} {model.name}" }
 
@@ -24,12 +24,8 @@ pub fn runners(count: Int) -> Text { count.with_noun("runner", "runners") }
 // A size that's off the scale is none.
 pub fn size(halves: ShoeSize?) -> Text { halves.map(it => sizes.text(it)) else "–" }
 
-pub fn your_size(advice: Advice) -> Text {
-  match advice {
-    :owned(reported) => size(reported.number)
-    :suggested(why) => size(why.size)
-    :unconnected => "?"
-  }
+pub fn named_size(halves: ShoeSize?, scale: Scale?) -> Text {
+  if scale is some(known) { "{known.title()} {size(halves)}" } else { size(halves) }
 }
 
 pub fn signed(difference: Int) -> Text {

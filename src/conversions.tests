@@ -1,0 +1,164 @@
+// What members are told when their fits are in different scales. The numbers are in half sizes.
+import calls { Edit }
+import test_tabs { BrowserTab, css }
+import server/scenarios { TestClient, becomes_true, kill, start }
+import ../share/sizes { Label, PrintedSize, Scale, ShoeSize }
+import ./account { joined, signed_in }
+import ./club { model_id }
+import ./fits { fits_of, uk }
+import ./labels { set_label }
+import ./main { play }
+import ./models { Details, assumed, road_shoe }
+import ./network { find }
+
+pub fn mens(number: ShoeSize) -> PrintedSize { PrintedSize { number, scale: :us_men } }
+pub fn womens(number: ShoeSize) -> PrintedSize { PrintedSize { number, scale: :us_women } }
+
+fn list_three_models() {
+  admin = signed_in("admin")
+  for (title, label) in [
+    ("Brooks Ghost", Label { men: 2, women: 4 }),
+    ("Nike Pegasus", Label { men: 2, women: 5 }),
+    ("Adidas Boston", Label { men: 1, women: 3 }),
+  ] {
+    _ = admin.send(Server.models.add(Details { ..road_shoe(title), label }))
+  }
+}
+
+fn member(name: Str, scale: Scale, worn: [(Str, PrintedSize)]) -> TestClient {
+  client = joined(name)
+  client.send(Server.fits.choose_scale(scale))
+  for (model, size) in worn {
+    client.send(Server.fits.report(model_id(client, model), size))
+  }
+
+  client
+}
+
+fn ann_and_bo() -> (TestClient, TestClient) {
+  list_three_models()
+  bo = member("bo", :uk, [("Ghost", womens(18)), ("Pegasus", mens(17))])
+  (member("ann", :us_women, [("Ghost", womens(20))]), bo)
+}
+
+// The large size, and those beside it.
+pub fn told(tab: BrowserTab) -> Text { tab.texts(css(".answer > :not(.caption)")).join(" | ") }
+
+fn cards(tab: BrowserTab) -> List<Text> { tab.texts(css(".bib .size")) }
+
+pub fn chain(tab: BrowserTab) -> List<Text> {
+  tab.texts(css(".conversion, .stop b, .comparison > *"))
+}
+
+test "a suggestion is in the member's scale, and its chain is in UK" with scenarios, test_tabs {
+  play(() => {
+    tab = ann_and_bo().0.open_tab("/")
+    expect cards(tab) == ["10", "11", "?"] and tab.texts(css(".difference text")) == ["+½"]
+    expect tab.texts(css(".units"))
+      == ["Cards are in US women's sizes. Differences, and how models run, are in UK sizes."]
+    find(tab, "pegasus")
+    expect told(tab) == "US women's | 11 | UK 8½ · US men's 9½"
+    expect tab.texts(css(".advice .label")) == ["Label: US men's +1, women's +2½"]
+    expect chain(tab) == [
+      "Your US women's 10 is UK 8",
+      "UK 8",
+      "Go up ½, from 1 runner",
+      "UK 8½",
+      "UK 8½ is US women's 11",
+    ]
+
+    tab.click("Models")
+    expect tab.is_visible("Your US women's size")
+    expect tab.texts(css("tbody td:nth-child(5)")) == ["No suggestion", "You wear 10", "Try 11"]
+  })
+}
+
+test "the same size in another scale changes nothing that others are sent" with scenarios {
+  play(() => {
+    (ann, bo) = ann_and_bo()
+    (pegasus, before) = (model_id(bo, "Pegasus"), ann.post_call(Server.network.overview()))
+    for (was, now) in [(mens(17), uk(15)), (uk(15), womens(20))] {
+      _ = bo.send(Server.fits.change(pegasus, Edit.of(was, now)))
+      expect ann.post_call(Server.network.overview()).body == before.body
+    }
+
+    expect bo.send(Server.fits.report(pegasus, mens(17))) fails e
+      and e.message == "You've already reported size US women's 10 in this model."
+  })
+}
+
+test "a later choice of scale changes the cards, and not the fits" with scenarios, test_tabs {
+  play(() => {
+    tab = ann_and_bo().0.open_tab("/my-shoes")
+    tab.click("UK")
+    expect tab.texts(css(".box .size")) == ["US women's 10"]
+    tab.click("Find my size")
+    expect cards(tab) == ["8", "8½", "?"] and tab.has_text(css(".units"), "Cards are in UK sizes.")
+    find(tab, "ghost")
+    expect told(tab) == "US women's | 10 | UK 8 · US men's 9"
+  })
+}
+
+test "runners in three scales can all agree on a link" with scenarios, test_tabs {
+  play(() => {
+    (ann, bo) = ann_and_bo()
+    _ = member("cy", :uk, [("Pegasus", uk(18)), ("Boston", uk(19))])
+    _ = member("di", :us_women, [("Pegasus", womens(17)), ("Boston", womens(16))])
+    _ = member("ed", :us_men, [("Pegasus", mens(22)), ("Boston", mens(22))])
+    (hers, his) = (ann.open_tab("/"), bo.open_tab("/"))
+    find(hers, "boston")
+    expect told(hers) == "US women's | 10½ | UK 9 · US men's 9½"
+    find(his, "boston")
+    expect told(his) == "UK | 8 | US men's 8½ · US women's 9½"
+    expect chain(his) == ["Your US men's 8½ is UK 7½", "UK 7½", "Go up ½, from 3 runners", "UK 8"]
+  })
+}
+
+test "correcting a label changes links and suggestions at once, and no fit"
+    with scenarios, test_tabs {
+  play(() => {
+    ((ann, bo), admin) = (ann_and_bo(), signed_in("admin"))
+    tab = ann.open_tab("/")
+    find(tab, "pegasus")
+    set_label(admin, "Pegasus", Label { men: 1, women: 5 })
+    corrected = "US women's | 11½ | UK 9 · US men's 9½"
+    expect becomes_true(3s, () => told(tab) == corrected)
+    kill()
+    start([])
+    tab.reload()
+    expect told(tab) == corrected and tab.texts(css(".difference text")) == ["+1"]
+    expect fits_of(bo) == ["Ghost US women's 9", "Pegasus US men's 8½"]
+  })
+}
+
+test "an assumed label is marked beside the suggestion" with scenarios, test_tabs {
+  play(() => {
+    ann = ann_and_bo().0
+    set_label(signed_in("admin"), "Pegasus", none)
+    tab = ann.open_tab("/?shoe={model_id(ann, "Pegasus")}")
+    expect tab.texts(css(".advice .label")) == ["Label: {assumed}"]
+    expect tab.texts(css(".conversion"))
+      == ["Your US women's 10 is UK 8", "UK 8½ is US women's 10½, by an assumed label"]
+  })
+}
+
+test "a size outside 1 to 18 counts, and is a dash in just that scale" with scenarios, test_tabs {
+  play(() => {
+    list_three_models()
+    flo = member("flo", :uk, [("Ghost", womens(2)), ("Pegasus", womens(4))]).open_tab("/")
+    expect cards(flo) == ["–", "–", "?"] and flo.texts(css(".difference text")) == ["+½"]
+
+    hal = member("hal", :us_women, [("Ghost", womens(4))]).open_tab("/")
+    find(hal, "pegasus")
+    expect told(hal) == "US women's | 3 | UK – · US men's 1½"
+
+    gus = member("gus", :us_women, [("Ghost", uk(32))]).open_tab("/")
+    expect cards(gus) == ["18", "–", "?"]
+    expect gus.is_visible("From your 1 pair, the club can size you in 1 more model.")
+    find(gus, "pegasus")
+    expect told(gus) == "US women's | – | UK 16½ · US men's 17½"
+    expect gus.is_visible("Outside sizes 1 to 18 in your scale")
+    gus.click("Models")
+    expect gus.is_visible("Try – (UK 16½ · US men's 17½)")
+  })
+}
