@@ -265,3 +265,20 @@ test "a new club's map is empty until a model is listed" with scenarios, test_ta
     expect becomes_true(3s, () => tab.texts(css(".bib .size")) == ["?"])
   })
 }
+
+test "past 20 links, the map draws each model's best two, and labels no lone runner's"
+    with scenarios, test_tabs {
+  play(() => {
+    admin = signed_in("admin")
+    for version in 0..9 { _ = list_model(admin, "Brand {version}") }
+    for (name, versions) in [("bo", "0 1 2 3 4 5"), ("cy", "5 6 7"), ("di", "7 8"), ("ed", "6 8")] {
+      _ = runner(name, versions.words().list().map(version => (version, ShoeSize(18))))
+    }
+
+    tab = runner("ann", [("0", 18), ("1", 18)]).open_tab("/")
+    expect tab.count(css(".resting .line")) == 20 and tab.count(css(".difference")) > 1
+    _ = runner("flo", [("5", 18), ("8", 18)])
+    expect becomes_true(3s, () => tab.count(css(".resting .line")) == 14)
+    expect tab.count(css(".difference")) == 1 and tab.has_text(css(".legend"), "strongest links")
+  })
+}

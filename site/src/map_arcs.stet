@@ -84,7 +84,7 @@ fn is_outside(point: Point, layout: MapLayout) -> Bool {
     and label_radius <= point.y <= layout.height - label_radius)
 }
 
-const readable_link_count = 60
+pub const readable_link_count = 20
 const links_per_model = 2
 
 // Returns the best supported links first. If there are too many to read, it keeps each model's best

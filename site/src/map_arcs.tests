@@ -22,7 +22,8 @@ test "a crowded map keeps each model's best links, and a small one keeps all" {
   }
 
   kept = worth_drawing(links)
-  expect kept.size <= 40 and worth_drawing(links[..60]).size == 60
+  expect kept.size <= 40 and worth_drawing(links[..20]).size == 20
+  expect worth_drawing(links[..21]).size == 11
   for id in 0..20 {
     expect leading_from("{id}", kept)[..2] == leading_from("{id}", links)[..2]
   }

@@ -31,7 +31,8 @@ pub view ShoeMap(network: Network, picked_id: Str, on.pick: Text) {
   live arcs = map_arcs.trace_links(@drawn_links, @layout)
   live lit_links = links_to_light(network, picked_id, @pointed_id)
   live lit_arcs = map_arcs.trace_links(@lit_links, @layout)
-  live labeled_arcs = if @lit_arcs.is_empty() { worth_labeling(@arcs) } else { @lit_arcs }
+  live is_busy = network.comparisons.size > map_arcs.readable_link_count
+  live labeled_arcs = if @lit_arcs.is_empty() { worth_labeling(@arcs, @is_busy) } else { @lit_arcs }
 
   <figure class="stack">
     <figcaption>
@@ -73,8 +74,7 @@ fn going_up(link: Comparison) -> Comparison {
 }
 
 // On a busy map, a lone runner's link only gets its label while it's lit.
-fn worth_labeling(arcs: [Arc]) -> List<Arc> {
-  is_busy = arcs.size > 20
+fn worth_labeling(arcs: [Arc], is_busy: Bool) -> List<Arc> {
   arcs.filter(arc => arc.label_at is not none and (arc.link.runners > 1 or not is_busy))
 }
 
