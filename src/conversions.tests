@@ -9,7 +9,7 @@ import ./fits { fits_of, uk }
 import ./labels { set_label }
 import ./main { play }
 import ./models { Details, assumed, road_shoe }
-import ./network { find }
+import ./network { find, marked }
 
 pub fn mens(number: ShoeSize) -> PrintedSize { PrintedSize { number, scale: :us_men } }
 pub fn womens(number: ShoeSize) -> PrintedSize { PrintedSize { number, scale: :us_women } }
@@ -106,6 +106,7 @@ test "runners in three scales can all agree on a link" with scenarios, test_tabs
     _ = member("di", :us_women, [("Pegasus", womens(17)), ("Boston", womens(16))])
     _ = member("ed", :us_men, [("Pegasus", mens(22)), ("Boston", mens(22))])
     (hers, his) = (ann.open_tab("/"), bo.open_tab("/"))
+    expect marked(hers) == ["Pegasus", "Boston"] and marked(his).is_empty()
     find(hers, "boston")
     expect told(hers) == "US women's | 10½ | UK 9 · US men's 9½"
     find(his, "boston")

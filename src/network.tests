@@ -72,6 +72,9 @@ pub fn find(tab: BrowserTab, words: Str) {
 
 fn answer(tab: BrowserTab) -> List<Text> { tab.texts(css(".answer strong, .answer .caption")) }
 
+// The models whose cards are marked as doubtful.
+pub fn marked(tab: BrowserTab) -> List<Text> { tab.texts(css(".bib:has(.doubt) .name")) }
+
 test "a member picks a shoe, and reads their size and each step to it" with scenarios, test_tabs {
   play(() => {
     tab = small_club().open_tab("/")
@@ -176,6 +179,13 @@ test "the shortest chain is followed, with a warning, though the rest disagree"
     tab = ann.open_tab("/")
     find(tab, "clifton")
     expect answer(tab)[0] == suggested and tab.has_text(css(".advice"), hint)
+
+    // Hal's bigger size also moves the Ghost, so the Pegasus is in doubt despite its three runners.
+    is_moved = odd_size == 22
+    expect marked(tab).join(" ")
+      == if is_moved { "Pegasus Clifton Boston" } else { "Clifton Boston" }
+    find(tab, "pegasus")
+    expect tab.has_text(css(".advice"), "a bigger size") == is_moved
   })
 }
 
@@ -188,6 +198,8 @@ test "the map shows each model with the member's size, and each link with its di
     tab = small_club().open_tab("/")
     expect tab.texts(css(".bib .size")) == ["9", "9½", "8½", "10", "?", "?", "?"]
     expect tab.texts(css(".bib.owned .name")) == ["Ghost"]
+    expect marked(tab) == ["Clifton", "Boston"]
+    expect tab.texts(css(".legend li:has(.doubt)")) == ["A doubtful size: pick it to see why"]
     expect tab.count(css(".resting .line")) == 5
     expect tab.texts(css(".difference text")) == ["+½", "+1", "+½", "+1½", "+1"]
   })
@@ -242,12 +254,12 @@ test "picking a model on the map lights its chain, and pointing at one lights it
     with scenarios, test_tabs {
   play(() => {
     tab = small_club().open_tab("/")
-    tab.click("Hoka Clifton: try 8½")
+    tab.click("Hoka Clifton: try 8½, doubtful")
     expect answer(tab)[0] == "8½"
     expect tab.texts(css(".bib:not(.faded) .name")) == ["Ghost", "Pegasus", "Clifton"]
     expect tab.texts(css(".difference text")) == ["+½", "−1"] and tab.count(css(".lit .line")) == 2
 
-    tab.hover("Adidas Boston: try 10")
+    tab.hover("Adidas Boston: try 10, doubtful")
     expect tab.texts(css(".bib:not(.faded) .name")) == ["Pegasus", "Clifton", "Boston"]
     expect tab.texts(css(".difference text")) == ["−½", "−1½"]
 

@@ -4,6 +4,7 @@ import ../../share/sizes { InEachScale, Label, Scale, ShoeSize }
 import ../../src/fits { Fit }
 import ../../src/models { ListedModel }
 import ../../src/network { Network, Reasoning, Shoe, Step }
+import ./doubts { runners_behind }
 import ./fit_forms { ChangeFitDialog, NewFitDialog }
 import ./label_text { LabelText }
 import ./link_list { LinkList }
@@ -29,7 +30,7 @@ pub view AdvicePanel(shoe: Shoe, network: Network) {
       }
       :suggested(why) => {
         <Suggestion why={why} label={shoe.model.details.label} scale={network.scale}/>
-        if doubt(shoe, why, network) is some(reason) {
+        if doubts.by_model(network.shoes).get(shoe.model.id) is some(reason) {
           <p class="alert warning">"{reason}, so try the shoe on if you can."</p>
         }
       }
@@ -135,23 +136,6 @@ view Conversion(from: Str, to: Str, label: Label?) {
   </li>
 }
 
-// The shortest chain can be thin, or at odds with where the map puts the shoe.
-fn doubt(shoe: Shoe, why: Reasoning, network: Network) -> Text? {
-  start = try network.shoes.first_where(it => it.model.id == why.start.model.id)
-  by_map = (try shoe.standing).lean - (try start.standing).lean
-  by_chain = why.steps.sum(step => step.difference)
-  if by_map < by_chain {
-    return "The club's other comparisons point to a smaller size"
-  }
-
-  if by_map > by_chain { return "The club's other comparisons point to a bigger size" }
-  if why.steps.any(step => runners_behind(step) == 1) {
-    return "A link here rests on just one runner"
-  }
-
-  none
-}
-
 view Stop(model: ListedModel, size: Str, is_owned: Bool) {
   <div class="stop" class.owned={is_owned}>
     <b>{size}</b>
@@ -174,5 +158,3 @@ view Comparison(step: Step) {
     }
   </div>
 }
-
-fn runners_behind(step: Step) -> Int { step.votes.sum(vote => vote.runners) }

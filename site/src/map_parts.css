@@ -20,6 +20,10 @@
 .bib .size { fill: var(--number); font-size: 24px; font-weight: 800 }
 .name { font-size: 11.5px; font-weight: 600 }
 
+.doubt { stroke: #2b2100; stroke-linecap: round; stroke-linejoin: round }
+.doubt .triangle { fill: #ffc933 }
+.bib.faded .doubt { opacity: 0.45 }
+
 .line { fill: none; stroke: currentColor }
 .difference { pointer-events: none }
 .difference :is(circle, path) { fill: var(--label-fill, var(--card)); stroke: var(--label-edge, var(--input)) }

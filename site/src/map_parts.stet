@@ -39,7 +39,7 @@ pub view LaneLabel(lane: Lane) {
   }
 }
 
-pub view Bib(shoe: Shoe, scale: Scale?, place: Point, is_picked: Bool, is_faded: Bool, ...a) {
+pub view Bib(shoe: Shoe, scale: Scale?, place: Point, is_doubtful: Bool, is_picked: Bool, is_faded: Bool, ...a) {
   live details = shoe.model.details
   live name = in_two_lines(@details.name)
 
@@ -50,7 +50,7 @@ pub view Bib(shoe: Shoe, scale: Scale?, place: Point, is_picked: Bool, is_faded:
       class.unconnected={shoe.advice is :unconnected}
       class.faded={is_faded}
       href="/?shoe={shoe.model.id}"
-      aria-label="{wording.title(@details)}: {spoken(shoe, scale)}"
+      aria-label="{wording.title(@details)}: {spoken(shoe, scale)}{if is_doubtful { ", doubtful" } else { "" }}"
       aria-current={if is_picked { "true" }}
       ...
     >
@@ -67,6 +67,7 @@ pub view Bib(shoe: Shoe, scale: Scale?, place: Point, is_picked: Bool, is_faded:
       <text class="size" y={if @name.1 is none { 6 } else { 2 }}>
         {your_size.of(shoe).map(size => wording.size(size.get(scale))) else "?"}
       </text>
+      if is_doubtful { <g transform="translate(50 -33)"><DoubtMark/></g> }
       if @name.1 is some(second_line) {
         <text class="name" y="17">{@name.0}</text>
         <text class="name" y="29">{second_line}</text>
@@ -74,6 +75,14 @@ pub view Bib(shoe: Shoe, scale: Scale?, place: Point, is_picked: Bool, is_faded:
         <text class="name" y="25">{@name.0}</text>
       }
     </a>
+  </g>
+}
+
+// A warning triangle, around the origin.
+view DoubtMark() {
+  <g class="doubt">
+    <path class="triangle" d="M 0 -9 L 10 8 H -10 Z"/>
+    <path d="M 0 -3 V 1.5 M 0 5 V 5.1" stroke-width="2"/>
   </g>
 }
 
@@ -145,6 +154,10 @@ pub view Legend(scale: Scale?, is_thinned: Bool) {
     </li>
     <li><span class="swatch owned"></span>"Your pairs"</li>
     <li><span class="swatch"></span>"Suggested for you"</li>
+    <li>
+      <svg viewBox="-11 -10 22 20" width="20" aria-hidden="true"><DoubtMark/></svg>
+      "A doubtful size: pick it to see why"
+    </li>
     <li><span class="swatch stroke"></span>"A size difference, thicker with more runners"</li>
     if is_thinned {
       <li>"Only each model's strongest links are drawn. Point at one to see the rest."</li>

@@ -1,5 +1,6 @@
 // The models, drawn as a network that's joined by their size differences.
 import ../../src/network { Comparison, Network, Reasoning, Shoe }
+import ./doubts
 import ./map_arcs { Arc }
 import ./map_layout { ColumnCount, Node }
 import ./map_parts { Bib, LaneBand, LaneLabel, Legend, LinkLabel, LinkLine }
@@ -25,6 +26,7 @@ table columns_for(width: Int) -> ColumnCount {
 pub view ShoeMap(network: Network, picked_id: Str, on.pick: Text) {
   var pointed_id: Text? = none
   live nodes = network.shoes.map(shoe => Node { id: shoe.model.id, standing: shoe.standing })
+  live doubtful = doubts.by_model(network.shoes)
   live drawn_links = map_arcs.worth_drawing(network.comparisons).map(going_up)
   live columns = columns_for(@window_width)
   live layout = map_layout.arrange(@nodes, @drawn_links, @columns)
@@ -53,6 +55,7 @@ pub view ShoeMap(network: Network, picked_id: Str, on.pick: Text) {
           shoe={shoe}
           scale={network.scale}
           place={@layout.places[id]}
+          is_doubtful={@doubtful.has(id)}
           is_picked={id == picked_id}
           is_faded={is_left_out(id, @lit_links)}
           on.click.prevent={on.pick(id)}
