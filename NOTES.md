@@ -55,6 +55,7 @@ Suggestions:
 - A suggestion is shown large in the member's scale, with the other two beside it. The map's cards and the sizes on Models are in the member's scale, and links and chains are in UK. A pair of their own that they pick is shown large as it was entered.
 - A size that's outside 1 to 18 in one scale is a dash there, and is still given in the others. That goes for a member's own pairs and a chain's UK sizes too. The club "can size you" in a model if any scale has a size.
 - With over 20 links, the map draws only each model's best two, and labels only those that several runners share. Pointing at a model shows all of its links, and picking one lists them.
+- A lit chain is drawn over any card that's in its way. The cards that it joins are outlined, with a dot where each link ends.
 
 The owner has decided these, and the limit of 300 fits:
 

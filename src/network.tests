@@ -258,10 +258,15 @@ test "picking a model on the map lights its chain, and pointing at one lights it
     expect answer(tab)[0] == "8½"
     expect tab.texts(css(".bib:not(.faded) .name")) == ["Ghost", "Pegasus", "Clifton"]
     expect tab.texts(css(".difference text")) == ["+½", "−1"] and tab.count(css(".lit .line")) == 2
+    expect tab.texts(css(".bib.on-chain .name")) == ["Ghost", "Pegasus", "Clifton"]
+
+    // Each link has a dot at each end, and no bib is drawn over it.
+    expect tab.count(css(".chain-link circle")) == 4 and tab.count(css(".lit ~ g .bib")) == 0
 
     tab.hover("Adidas Boston: try 10, doubtful")
     expect tab.texts(css(".bib:not(.faded) .name")) == ["Pegasus", "Clifton", "Boston"]
     expect tab.texts(css(".difference text")) == ["−½", "−1½"]
+    expect tab.count(css(".on-chain, .chain-link")) == 0 and tab.count(css(".lit .line")) == 2
 
     tab.click("Close")
     expect tab.count(css(".faded")) == 0 and answer(tab).is_empty()

@@ -15,6 +15,24 @@ pub fn Curve.degrees_at(self, along: F64) -> F64 {
   (ahead.y - behind.y).atan2(ahead.x - behind.x).to_degrees()
 }
 
+// The part of a link's curve that runs from the edge of one of its bibs to the edge of the other.
+pub fn Curve.edge_to_edge(self) -> Curve {
+  (first, last) = (@edge_of_bib(0.0), @edge_of_bib(1.0))
+  control = between(between(@start, @control, first), between(@control, @end, first), last)
+  Curve { start: @at(first), control, end: @at(last) }
+}
+
+// How far along the curve it crosses the edge of the bib at one end. Its middle is clear of both.
+fn Curve.edge_of_bib(self, end: F64) -> F64 {
+  var inside = end, outside = 0.5
+  for _ in 0..16 {
+    along = (inside + outside) / 2.0
+    if is_near(@at(along), @at(end), margin: 0.0) { inside = along } else { outside = along }
+  }
+
+  outside
+}
+
 fn between(a: Point, b: Point, share: F64) -> Point {
   Point { x: a.x + (b.x - a.x) * share, y: a.y + (b.y - a.y) * share }
 }

@@ -15,6 +15,26 @@ test "there's room for a label between neighbors in a full row" {
   expect trace_links([link("a", "b")], layout)[0].label_at == 0.5
 }
 
+test "a chain's line follows its link from the edge of one bib to the edge of the other" {
+  layout = map_layout.arrange(List.filled_by(17, i => node("{i}", i % 3)), [], each(3, 6))
+  for from in layout.places.keys() {
+    links = layout.places.keys().filter(to => to != from).map(to => link(from, to))
+    for arc in trace_links(links, layout) {
+      line = arc.curve.edge_to_edge()
+      for (dot, bib) in [
+        (line.start, layout.places[from]),
+        (line.end, layout.places[arc.link.to]),
+      ] {
+        gap = max((dot.x - bib.x).abs() - bib_width / 2.0, (dot.y - bib.y).abs() - bib_height / 2.0)
+        expect gap.abs() < 0.1
+      }
+
+      whole = List.filled_by(500, step => arc.curve.at(F64(step) / 500.0))
+      expect whole.any(point => point.distance_to(line.at(0.5)) < 1.5)
+    }
+  }
+}
+
 test "a crowded map keeps each model's best links, and a small one keeps all" {
   var links = List<Comparison>()
   for a in 0..20 {

@@ -11,7 +11,7 @@
 .bib rect { fill: var(--paper); stroke: var(--input) }
 .bib.unconnected rect { stroke-dasharray: 4 3 }
 .bib.faded rect { stroke: var(--border) }
-.bib:is(:hover, [aria-current]) rect { stroke: var(--primary); stroke-width: 3 }
+.bib:is(:hover, .on-chain, [aria-current]) rect { stroke: var(--primary); stroke-width: 3 }
 .bib:focus-visible rect { stroke: var(--ring); stroke-width: 5 }
 .bib circle { fill: var(--ink); opacity: 0.25 }
 .bib text { fill: var(--ink); text-anchor: middle }
@@ -25,7 +25,9 @@
 .bib.faded .doubt { opacity: 0.45 }
 
 .line { fill: none; stroke: currentColor }
-.difference { pointer-events: none }
+.casing { fill: none; stroke: var(--card) }
+.chain-link circle { fill: currentColor; stroke: var(--card) }
+.chain-link, .difference { pointer-events: none }
 .difference :is(circle, path) { fill: var(--label-fill, var(--card)); stroke: var(--label-edge, var(--input)) }
 .difference text { fill: var(--label-text, var(--foreground)); font-size: 11px; font-weight: 700; text-anchor: middle }
 

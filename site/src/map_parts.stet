@@ -1,7 +1,7 @@
 // The pieces that the map is drawn from.
 import ../../share/sizes { Scale }
 import ../../src/network { Shoe }
-import ./map_arcs { Arc }
+import ./map_arcs { Arc, Curve }
 import ./map_layout { Lane, Point, bib_height, bib_width }
 import ./wording
 import ./your_size
@@ -39,7 +39,7 @@ pub view LaneLabel(lane: Lane) {
   }
 }
 
-pub view Bib(shoe: Shoe, scale: Scale?, place: Point, is_doubtful: Bool, is_picked: Bool, is_faded: Bool, ...a) {
+pub view Bib(shoe: Shoe, scale: Scale?, place: Point, is_doubtful: Bool, is_picked: Bool, is_on_chain: Bool, is_faded: Bool, ...a) {
   live details = shoe.model.details
   live name = in_two_lines(@details.name)
 
@@ -48,6 +48,7 @@ pub view Bib(shoe: Shoe, scale: Scale?, place: Point, is_doubtful: Bool, is_pick
       class="bib"
       class.owned={shoe.advice is :owned(_)}
       class.unconnected={shoe.advice is :unconnected}
+      class.on-chain={is_on_chain}
       class.faded={is_faded}
       href="/?shoe={shoe.model.id}"
       aria-label="{wording.title(@details)}: {spoken(shoe, scale)}{if is_doubtful { ", doubtful" } else { "" }}"
@@ -118,13 +119,30 @@ expect in_two_lines("Supercompetition Trainer Gore-Tex v12")
   == ("Supercompet…ion", "Trainer Gor…v12")
 
 pub view LinkLine(arc: Arc, is_lit: Bool = false) {
-  live curve = arc.curve
+  <path class="line" d={path_of(arc.curve)} stroke-width={thickness(arc, is_lit)}/>
+}
 
-  <path
-    class="line"
-    d="M {@curve.start.x} {@curve.start.y} Q {@curve.control.x} {@curve.control.y} {@curve.end.x} {@curve.end.y}"
-    stroke-width={F64(min(arc.link.runners, 6)) + if is_lit { 2.0 } else { 0.5 }}
-  />
+// This is drawn over the bibs, so it's seen to cross any that are in its way. It has a dot on the
+// edge of each of the two that it joins.
+pub view ChainLine(arc: Arc) {
+  live curve = arc.curve.edge_to_edge()
+  live width = thickness(arc, is_lit: true)
+
+  <g class="chain-link">
+    <path class="casing" d={path_of(@curve)} stroke-width={@width + 4.0}/>
+    <path class="line" d={path_of(@curve)} stroke-width={@width}/>
+    <circle cx={@curve.start.x} cy={@curve.start.y} r="5.5"/>
+    <circle cx={@curve.end.x} cy={@curve.end.y} r="5.5"/>
+  </g>
+}
+
+fn path_of(curve: Curve) -> Text {
+  Curve { start, control, end } = curve
+  "M {start.x} {start.y} Q {control.x} {control.y} {end.x} {end.y}"
+}
+
+fn thickness(arc: Arc, is_lit: Bool) -> F64 {
+  F64(min(arc.link.runners, 6)) + if is_lit { 2.0 } else { 0.5 }
 }
 
 // The label points the way in which its difference is to be read.

@@ -3,7 +3,7 @@ import ../../src/network { Comparison, Network, Reasoning, Shoe }
 import ./doubts
 import ./map_arcs { Arc }
 import ./map_layout { ColumnCount, Node }
-import ./map_parts { Bib, LaneBand, LaneLabel, Legend, LinkLabel, LinkLine }
+import ./map_parts { Bib, ChainLine, LaneBand, LaneLabel, Legend, LinkLabel, LinkLine }
 
 var window_width = Window.size().0
 
@@ -31,7 +31,8 @@ pub view ShoeMap(network: Network, picked_id: Str, on.pick: Text) {
   live columns = columns_for(@window_width)
   live layout = map_layout.arrange(@nodes, @drawn_links, @columns)
   live arcs = map_arcs.trace_links(@drawn_links, @layout)
-  live lit_links = links_to_light(network, picked_id, @pointed_id)
+  live chain = chain_to_light(network, picked_id, @pointed_id)
+  live lit_links = @chain else map_arcs.leading_from(@pointed_id else picked_id, network.comparisons)
   live lit_arcs = map_arcs.trace_links(@lit_links, @layout)
   live is_busy = network.comparisons.size > map_arcs.readable_link_count
   live labeled_arcs = if @lit_arcs.is_empty() { worth_labeling(@arcs, @is_busy) } else { @lit_arcs }
@@ -45,9 +46,11 @@ pub view ShoeMap(network: Network, picked_id: Str, on.pick: Text) {
       <g class="resting" class.faded={not @lit_arcs.is_empty()}>
         for arc in @arcs key ends(arc.link) { <LinkLine arc={arc}/> }
       </g>
-      <g class="lit">
-        for arc in @lit_arcs key ends(arc.link) { <LinkLine arc={arc} is_lit={true}/> }
-      </g>
+      if @chain is none {
+        <g class="lit">
+          for arc in @lit_arcs key ends(arc.link) { <LinkLine arc={arc} is_lit={true}/> }
+        </g>
+      }
       for i, lane in @layout.lanes key i { <LaneLabel lane={lane}/> }
       for shoe in network.shoes key shoe.model.id {
         id = shoe.model.id
@@ -57,11 +60,17 @@ pub view ShoeMap(network: Network, picked_id: Str, on.pick: Text) {
           place={@layout.places[id]}
           is_doubtful={@doubtful.has(id)}
           is_picked={id == picked_id}
+          is_on_chain={@chain is some(chain) and not is_left_out(id, chain)}
           is_faded={is_left_out(id, @lit_links)}
           on.click.prevent={on.pick(id)}
           on.pointerenter={@pointed_id = id}
           on.pointerleave={@pointed_id = none}
         />
+      }
+      if @chain is not none {
+        <g class="lit">
+          for arc in @lit_arcs key ends(arc.link) { <ChainLine arc={arc}/> }
+        </g>
       }
       <g class.lit={not @lit_arcs.is_empty()}>
         for arc in @labeled_arcs key ends(arc.link) { <LinkLabel arc={arc}/> }
@@ -85,12 +94,11 @@ fn is_left_out(id: Str, lit: [Comparison]) -> Bool {
   not lit.is_empty() and lit.all(link => link.from != id and link.to != id)
 }
 
-// The links of the model that's pointed at, or else the picked one's chain, or else its links.
-fn links_to_light(network: Network, picked_id: Str, pointed_id: Text?) -> List<Comparison> {
-  id = pointed_id else picked_id
-  shoe = network.shoes.first_where(it => it.model.id == id) else return []
-  if id == picked_id and shoe.advice is :suggested(why) { return links_along(why) }
-  map_arcs.leading_from(id, network.comparisons)
+// The picked model's chain is lit, unless another model is pointed at.
+fn chain_to_light(network: Network, picked_id: Str, pointed_id: Text?) -> List<Comparison>? {
+  if (pointed_id else picked_id) != picked_id { return none }
+  shoe = try network.shoes.first_where(it => it.model.id == picked_id)
+  if shoe.advice is :suggested(why) { links_along(why) } else { none }
 }
 
 fn links_along(why: Reasoning) -> List<Comparison> {
