@@ -72,8 +72,7 @@ view ChangeFitForm(model_id: Text, size: PrintedSize, on.close) {
 }
 
 view AskForScale(pairs: Int, on.close) {
-  <div class="stack">
-    <FirstScaleForm pairs={pairs}/>
+  <FirstScaleForm pairs={pairs}>
     <button type="button" on.click={on.close()}>"Cancel"</button>
-  </div>
+  </FirstScaleForm>
 }

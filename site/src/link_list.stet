@@ -9,6 +9,7 @@ pub view LinkList(model_id: Str, network: Network) {
   if not @own_links.is_empty() {
     <details>
       <summary>"Compared with {@own_links.size.with_noun("model", "models")}"</summary>
+      <small class="muted">"These differences are in UK sizes."</small>
       <ul class="list link-list">
         for link in @own_links key link.to {
           other = network.shoes.first_where(it => it.model.id == link.to) else continue

@@ -39,7 +39,16 @@ pub view LaneLabel(lane: Lane) {
   }
 }
 
-pub view Bib(shoe: Shoe, scale: Scale?, place: Point, is_doubtful: Bool, is_picked: Bool, is_on_chain: Bool, is_faded: Bool, ...a) {
+pub view Bib(
+  shoe: Shoe,
+  scale: Scale?,
+  place: Point,
+  is_doubtful: Bool,
+  is_picked: Bool,
+  is_on_chain: Bool,
+  is_faded: Bool,
+  ...a,
+) {
   live details = shoe.model.details
   live name = in_two_lines(@details.name)
 

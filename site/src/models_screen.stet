@@ -45,8 +45,8 @@ fn columns_for(is_moderator: Bool, scale: Scale?) -> List<data_table.Column> {
     data_table.column("category", "Type", filter: true),
     data_table.column("runners", "Runners", searchable: false),
     data_table.column("lean", "How it runs", searchable: false),
-    data_table.column("size", size_heading, searchable: false),
-    data_table.column("label", "Label, above UK", searchable: false),
+    data_table.column("size", size_heading, cell_class: "wrap", searchable: false),
+    data_table.column("label", "Label, above UK", cell_class: "wrap", searchable: false),
   ]
 
   if is_moderator {

@@ -4,7 +4,8 @@ import ../../src/fits
 import ../../src/network { Network }
 
 // The first choice can't be taken back from their old fits, so nothing is chosen for them.
-pub view FirstScaleForm(pairs: Int) {
+// `children` are any other buttons.
+pub view FirstScaleForm(pairs: Int, children: view() = view() {}) {
   var chosen: Scale? = none
 
   <form
@@ -26,7 +27,10 @@ pub view FirstScaleForm(pairs: Int) {
         "You have {pairs.with_noun("pair", "pairs")} with no scale. This first choice gives its scale to all of your pairs at once, keeping their numbers. Later choices change only what you see."
       </p>
     }
-    <button class="primary" disabled={@chosen is none}>"Use this scale"</button>
+    <footer>
+      children()
+      <button class="primary" disabled={@chosen is none}>"Use this scale"</button>
+    </footer>
   </form>
 }
 

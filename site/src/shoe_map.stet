@@ -32,7 +32,8 @@ pub view ShoeMap(network: Network, picked_id: Str, on.pick: Text) {
   live layout = map_layout.arrange(@nodes, @drawn_links, @columns)
   live arcs = map_arcs.trace_links(@drawn_links, @layout)
   live chain = chain_to_light(network, picked_id, @pointed_id)
-  live lit_links = @chain else map_arcs.leading_from(@pointed_id else picked_id, network.comparisons)
+  live lit_links =
+    @chain else map_arcs.leading_from(@pointed_id else picked_id, network.comparisons)
   live lit_arcs = map_arcs.trace_links(@lit_links, @layout)
   live is_busy = network.comparisons.size > map_arcs.readable_link_count
   live labeled_arcs = if @lit_arcs.is_empty() { worth_labeling(@arcs, @is_busy) } else { @lit_arcs }
