@@ -1,4 +1,5 @@
 // Sizes and the differences between them are counted in half sizes, so 19 is a size 9½.
+import json { Json }
 
 pub const smallest = 2
 pub const largest = 36
@@ -23,8 +24,15 @@ pub table Scale.title(self) -> Str {
   :us_women => "US women's"
 }
 
-// A size as it's printed on a shoe.
-pub data PrintedSize { number: ShoeSize, scale: Scale }
+// A size as it's printed on a shoe. Its fields are read-only so that a form holds it whole, and
+// never merges a number from one device with a scale from another.
+pub type PrintedSize { pub readonly number: ShoeSize, pub readonly scale: Scale }
+
+pub PrintedSize is Json
+
+pub fn PrintedSize.new(number: ShoeSize, scale: Scale) -> PrintedSize {
+  PrintedSize { number, scale }
+}
 
 // The size that a member gave for a pair. One from before there were scales has none, until its
 // member first chooses theirs.

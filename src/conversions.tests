@@ -11,8 +11,8 @@ import ./main { play }
 import ./models { Details, assumed, road_shoe }
 import ./network { find, marked }
 
-pub fn mens(number: ShoeSize) -> PrintedSize { PrintedSize { number, scale: :us_men } }
-pub fn womens(number: ShoeSize) -> PrintedSize { PrintedSize { number, scale: :us_women } }
+pub fn mens(number: ShoeSize) -> PrintedSize { PrintedSize(number, :us_men) }
+pub fn womens(number: ShoeSize) -> PrintedSize { PrintedSize(number, :us_women) }
 
 fn list_three_models() {
   admin = signed_in("admin")

@@ -12,7 +12,7 @@ pub fn fits_of(member: TestClient) -> List<Text> {
   member.send(Server.fits.mine()).map(fit => "{fit.model.details.name} {fit.size.in_words()}")
 }
 
-pub fn uk(number: ShoeSize) -> PrintedSize { PrintedSize { number, scale: :uk } }
+pub fn uk(number: ShoeSize) -> PrintedSize { PrintedSize(number, :uk) }
 
 // Has a member choose UK as their scale.
 pub fn in_uk(take member: TestClient) -> TestClient {

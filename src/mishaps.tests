@@ -1,10 +1,11 @@
 // What happens when people act at once, the network misbehaves or the server stops.
-import calls { Seen }
+import calls { Edit, Seen }
 import tasks
 import test_tabs { css, wait }
 import server/scenarios { kill, start }
 import ./account { joined, signed_in }
 import ./club { small_club }
+import ./conversions { womens }
 import ./fits { fits_of, in_uk, uk }
 import ./main { play }
 import ./models { list_model, road_shoe }
@@ -108,5 +109,22 @@ test "a size from another device isn't overwritten until the member says so"
     phone.click("Keep mine")
     phone.click("Save")
     expect fits_of(ann) == ["Ghost UK 11"]
+  })
+}
+
+test "a number from one device is never paired with a scale from another"
+    with scenarios, test_tabs {
+  play(() => {
+    (ann, ghost) = (in_uk(joined("ann")), list_model(signed_in("admin"), "Brooks Ghost"))
+    ann.send(Server.fits.report(ghost, uk(18)))
+    phone = ann.open_tab("/my-shoes")
+    phone.click("Change Brooks Ghost")
+    phone.click("9½")
+    _ = ann.send(Server.fits.change(ghost, Edit.of(uk(18), womens(22))))
+    phone.click("Save")
+    expect phone.is_visible("You've reported size US women's 11.")
+    phone.click("Keep mine")
+    phone.click("Save")
+    expect fits_of(ann) == ["Ghost UK 9½"]
   })
 }

@@ -1,7 +1,7 @@
 // The dialogs in which a member says which size fits them.
 import editing { Draft }
 import widgets/dialog
-import ../../share/sizes { PrintedSize, Scale }
+import ../../share/sizes { PrintedSize, Scale, ShoeSize }
 import ../../src/fits { Fit }
 import ../../src/models { ListedModel }
 import ./scale_choice { FirstScaleForm }
@@ -14,7 +14,7 @@ pub view NewFitDialog(model: ListedModel, scale: Scale?, pairs: Int, on.close) {
   <dialog.Dialog aria-label="Report your size" on.close={on.close()}>
     <h2>{wording.title(model.details)}</h2>
     if scale is some(chosen) {
-      <NewFitForm model_id={model.id} scale={chosen} on.close={on.close()}/>
+      <NewFitForm key={model.id} model_id={model.id} scale={chosen} on.close={on.close()}/>
     } else {
       <AskForScale pairs={pairs} on.close={on.close()}/>
     }
@@ -22,20 +22,25 @@ pub view NewFitDialog(model: ListedModel, scale: Scale?, pairs: Int, on.close) {
 }
 
 view NewFitForm(model_id: Text, scale: Scale, on.close) {
-  var draft = Draft<PrintedSize>.blank().preset((edit new) => new.scale.set(scale))
+  var number: ShoeSize? = none
+  var entered_in = scale
 
   <form
-    edits={edit @draft}
-    key={model_id}
     on.submit={
-      await Server.fits.report(model_id, form)
+      chosen = @number else return
+      await Server.fits.report(model_id, PrintedSize(chosen, @entered_in))
       await on.close()
     }
   >
-    <SizePicker size={edit @draft}/>
+    <SizePicker
+      number={@number}
+      scale={@entered_in}
+      on.number={@number = value}
+      on.scale={@entered_in = value}
+    />
     <footer>
       <button type="button" on.click={on.close()}>"Cancel"</button>
-      <button class="primary" disabled={@draft.value() is none}>"Add to my shoes"</button>
+      <button class="primary" disabled={@number is none}>"Add to my shoes"</button>
     </footer>
   </form>
 }
@@ -63,7 +68,16 @@ view ChangeFitForm(model_id: Text, size: PrintedSize, on.close) {
       await on.close()
     }
   >
-    <SizePicker size={edit @draft}/>
+    if @draft.value() is some(chosen) {
+      <div class="stack" form-part={edit @draft}>
+        <SizePicker
+          number={chosen.number}
+          scale={chosen.scale}
+          on.number={@draft.set(PrintedSize(value, chosen.scale))}
+          on.scale={@draft.set(PrintedSize(chosen.number, value))}
+        />
+      </div>
+    }
     <footer>
       <button type="button" on.click={on.close()}>"Cancel"</button>
       <button class="primary">"Save"</button>

@@ -1,15 +1,20 @@
 // A grid of sizes to choose from, as a shoe shop has.
-import editing { Draft }
-import ../../share/sizes { PrintedSize, Scale }
+import ../../share/sizes { Scale, ShoeSize }
 
-pub view SizePicker(edit size: Draft<PrintedSize>) {
+pub view SizePicker(number: ShoeSize?, scale: Scale, on.number: ShoeSize, on.scale: Scale) {
   <fieldset>
     <legend>"Which scale is on the shoe?"</legend>
     <div class="sizes scales">
-      for scale in Scale.all {
+      for choice in Scale.all {
         <label>
-          <input type="radio" value={scale.name} checked={edit @size.scale}/>
-          {scale.title()}
+          <input
+            type="radio"
+            name="scale"
+            value={choice.name}
+            checked={choice == scale}
+            on.change={on.scale(choice)}
+          />
+          {choice.title()}
         </label>
       }
     </div>
@@ -19,7 +24,13 @@ pub view SizePicker(edit size: Draft<PrintedSize>) {
     <div class="sizes">
       for choice in sizes.smallest..=sizes.largest {
         <label>
-          <input type="radio" value={choice} checked={edit @size.number}/>
+          <input
+            type="radio"
+            name="number"
+            value={choice}
+            checked={number == ShoeSize(choice)}
+            on.change={on.number(ShoeSize(choice))}
+          />
           {sizes.text(choice)}
         </label>
       }
