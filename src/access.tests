@@ -2,12 +2,12 @@ import calls { Edit, Seen }
 import server/access_test { Customer }
 import server/scenarios { Reply, TestClient, anonymous, checkpoint }
 import server/two_worlds
-import ../share/sizes { ShoeSize }
+import ../share/sizes { Label, PrintedSize, Scale, ShoeSize }
 import ./account { joined, mailed_code, signed_in }
 import ./club { runner }
 import ./fits { in_uk, uk }
 import ./main { play }
-import ./models { list_model, road_shoe }
+import ./models { Details, list_model, road_shoe }
 import ./people { invited }
 import ./requests { ask_for }
 import ./reset
@@ -41,7 +41,7 @@ test "only moderators can tell what a member's email address is" with scenarios 
   })
 }
 
-test "nobody can tell a member's sizes, or whose a difference is" with scenarios {
+test "nobody can tell a member's sizes or scales, or whose a difference is" with scenarios {
   set_time_limit(5m)
   two_worlds.run(play, worlds => {
     admin = signed_in("admin")
@@ -49,12 +49,12 @@ test "nobody can tell a member's sizes, or whose a difference is" with scenarios
     (ann, _) = (joined("ann"), runner("di", [("Ghost", 20), ("Pegasus", 20)]))
     (bo, cy) = (runner("bo", [("Ghost", 18)]), joined("cy"))
 
-    // Either Ann or Cy goes up a size in the Pegasus, and their feet are far apart.
+    // Either Ann or Cy goes up a size in the Pegasus, and their feet and scales differ.
     _ = worlds.secretly_either(
       owner: ann,
       outsiders: [bo, admin, anonymous()],
-      () => go_up_a_size(ann, ghost, pegasus, 10),
-      () => go_up_a_size(cy, ghost, pegasus, 25),
+      () => go_up_a_size(ann, ghost, pegasus, 10, :uk),
+      () => go_up_a_size(cy, ghost, pegasus, 25, :us_women),
     )
     for outsider in [bo, admin] { try_a_pair(outsider, pegasus) }
     for i, outsider in [bo, admin, anonymous()] { use_a_mailed_link(outsider, admin, "new{i}") }
@@ -63,7 +63,7 @@ test "nobody can tell a member's sizes, or whose a difference is" with scenarios
 }
 
 // They do learn which models and differences went with that account, as NOTES.md allows.
-test "a moderator can't learn a member's sizes by disabling them" with scenarios {
+test "a moderator can't learn a member's sizes or scales by disabling them" with scenarios {
   set_time_limit(5m)
   two_worlds.run(play, worlds => {
     (admin, (ann, ann_id)) = (signed_in("admin"), invited("ann"))
@@ -71,8 +71,8 @@ test "a moderator can't learn a member's sizes by disabling them" with scenarios
     _ = worlds.secretly_either(
       owner: ann,
       outsiders: [admin],
-      () => go_up_a_size(ann, ghost, pegasus, 10),
-      () => go_up_a_size(ann, ghost, pegasus, 25),
+      () => go_up_a_size(ann, ghost, pegasus, 10, :uk),
+      () => go_up_a_size(ann, ghost, pegasus, 25, :us_women),
     )
     _ = ann.send(Server.fits.mine())  // This is her last chance to see that the worlds differ.
     admin.send(Server.people.set_disabled(ann_id, true))
@@ -125,6 +125,11 @@ fn set_up_users(name: Str) -> Customer {
   in_uk(user).send(Server.fits.report(ghost, uk(19)))
   try_a_pair(user, list_model(admin, "Hoka Clifton {version}"))
   _ = ask_for(user, "Nike {name}")
+  user.send(Server.requests.ask(Details {
+    ..road_shoe("Altra {name}"),
+    label: Label { men: 1, women: 3 },
+  }))
+
   Customer {
     people: [user],
     staff: [copy admin, copy clerk],  // That they can't see fits is tested above.
@@ -167,7 +172,8 @@ fn try_removing_each_model(admin: TestClient) {
   }
 }
 
-fn go_up_a_size(member: TestClient, from: Str, to: Str, size: ShoeSize) -> Reply {
-  in_uk(member).send(Server.fits.report(from, uk(size)))
-  member.post_call(Server.fits.report(to, uk(size + 2)))
+fn go_up_a_size(member: TestClient, from: Str, to: Str, size: ShoeSize, scale: Scale) -> Reply {
+  member.send(Server.fits.choose_scale(scale))
+  member.send(Server.fits.report(from, PrintedSize(size, scale)))
+  member.post_call(Server.fits.report(to, PrintedSize(size + 2, scale)))
 }

@@ -2,6 +2,7 @@
 // invitations had no sender. Ann, Cy and Di joined by themselves. Ann has 10 in the Ghost, and the
 // other two have 9 in the Ghost and 9½ in the Pegasus. Lee, an admin, has invited Bo as a member.
 import calls { Edit, Seen }
+import tasks
 import test_tabs { css }
 import server/scenarios { becomes_true, day, kill, start, wait }
 import ../share/sizes { Label, Scale }
@@ -91,6 +92,18 @@ test "a member with old fits sees bare numbers, and is asked to choose" with sce
 
     tab.visit(address)
     expect told(tab) == "US women's | 10½ | UK 8 · US men's 9" and tab.count(css(".reminder")) == 0
+  })
+}
+
+test "two first choices at once give all of a member's fits the same scale" with scenarios {
+  play_a_day_later(() => {
+    cy = signed_in("cy")
+    _ = simulate(only: [], () => {
+      tasks.map_index(2, i => cy.post_call(Server.fits.choose_scale(Scale.all[i])))
+    })
+
+    expect fits_of(cy).join(", ") is "Ghost UK 9, Pegasus UK 9½"
+      | "Ghost US men's 9, Pegasus US men's 9½"
   })
 }
 

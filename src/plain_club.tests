@@ -2,9 +2,10 @@
 // disabled and what a restart reads back, and they don't show that a reply comes at all.
 import calls { Edit, Seen }
 import server/scenarios { kill, start }
-import ../share/sizes { ShoeSize }
+import ../share/sizes { Label, PrintedSize, Scale, ShoeSize }
 import ./account { signed_in }
-import ./fits { uk }
+import ./fits
+import ./labels { set_label }
 import ./main { play }
 import ./models { list_model }
 import ./network { Comparison }
@@ -14,7 +15,9 @@ type Member = ann | bo | cy
 type Shoe = ghost | pegasus | clifton
 
 type Action =
-  | wear(Member, Shoe, ShoeSize)
+  | wear(Member, Shoe, ShoeSize, Scale)
+  | choose(Member, Scale)
+  | relabel(Shoe, Label?)
   | remove(Member, Shoe)
   | disable(Member)
   | enable(Member)
@@ -22,7 +25,21 @@ type Action =
 
 type Actions = List<Action> where it.size <= 12
 
-data PlainClub { sizes: Map<(Member, Shoe), ShoeSize> = Map(), disabled: Set<Member> = Set() }
+data PlainClub {
+  sizes: Map<(Member, Shoe), PrintedSize> = Map(),
+  labels: Map<Shoe, Label> = Map(),
+  disabled: Set<Member> = Set(),
+}
+
+fn PlainClub.uk_size(self, member: Member, shoe: Shoe) -> Int {
+  size = @sizes[(member, shoe)]
+  label = @labels.get(shoe) else Label { men: 2, women: 4 }
+  match size.scale {
+    :uk => Int(size.number)
+    :us_men => Int(size.number) - label.men
+    :us_women => Int(size.number) - label.women
+  }
+}
 
 fn PlainClub.wearers(self, shoe: Shoe) -> List<Member> {
   Member.all.filter(member => @sizes.has((member, shoe)) and not @disabled.has(member))
@@ -33,7 +50,7 @@ fn PlainClub.comparisons(self, ids: [Text]) -> List<Comparison> {
   pairs.filter_map(((from, to)) => {
     both = @wearers(from).filter(member => @wearers(to).has(member))
     if both.is_empty() { return none }
-    changes = both.map(member => Int(@sizes[(member, to)]) - Int(@sizes[(member, from)])).sorted()
+    changes = both.map(member => @uk_size(member, to) - @uk_size(member, from)).sorted()
     difference = (changes[(both.size - 1) / 2] + changes[both.size / 2]) / 2
     some(Comparison { from: ids[Int(from)], to: ids[Int(to)], difference, runners: both.size })
   })
@@ -41,8 +58,8 @@ fn PlainClub.comparisons(self, ids: [Text]) -> List<Comparison> {
 
 // So that most actions change a link.
 const opening: List<Action> = [
-  :wear(:ann, :ghost, 18), :wear(:ann, :pegasus, 19), :wear(:bo, :pegasus, 24),
-  :wear(:bo, :clifton, 22), :wear(:cy, :ghost, 12),
+  :wear(:ann, :ghost, 18, :us_women), :wear(:ann, :pegasus, 19, :us_men),
+  :wear(:bo, :pegasus, 24, :uk), :wear(:bo, :clifton, 22, :us_women), :wear(:cy, :ghost, 12, :uk),
 ]
 
 test "the server agrees with a plain list of fits" (actions: Actions) with scenarios {
@@ -54,11 +71,12 @@ test "the server agrees with a plain list of fits" (actions: Actions) with scena
     for (client, _) in members { client.send(Server.fits.choose_scale(:uk)) }
     for action in opening + actions {
       match action {
-        :wear(member, shoe, size) => {
+        :wear(member, shoe, number, scale) => {
+          size = PrintedSize(number, scale)
           (client, id) = (members[Int(member)].0, ids[Int(shoe)])
           reply = match plain.sizes.get((member, shoe)) {
-            some(was) => client.post_call(Server.fits.change(id, Edit.of(uk(was), uk(size))))
-            none => client.post_call(Server.fits.report(id, uk(size)))
+            some(was) => client.post_call(Server.fits.change(id, Edit.of(was, size)))
+            none => client.post_call(Server.fits.report(id, size))
           }
 
           expect reply.status() == if plain.disabled.has(member) { 401 } else { 200 }
@@ -71,6 +89,17 @@ test "the server agrees with a plain list of fits" (actions: Actions) with scena
           }
 
           _ = plain.sizes.swap_remove((member, shoe))
+        }
+        :choose(member, scale) => if not plain.disabled.has(member) {
+          members[Int(member)].0.send(Server.fits.choose_scale(scale))
+        }
+        :relabel(shoe, label) => {
+          set_label(admin, shoe.name, label)
+          if label is some(known) {
+            plain.labels[shoe] = known
+          } else {
+            _ = plain.labels.swap_remove(shoe)
+          }
         }
         :disable(member) => {
           admin.send(Server.people.set_disabled(members[Int(member)].1, true))
@@ -94,7 +123,7 @@ test "the server agrees with a plain list of fits" (actions: Actions) with scena
 
     for member in Member.all.filter(it => not plain.disabled.has(it)) {
       shoes = members[Int(member)].0.send(Server.network.overview()).shoes
-      expect shoes.map(it => if it.advice is :owned(size) { some(size.number) } else { none })
+      expect shoes.map(it => if it.advice is :owned(size) { size.printed() } else { none })
         == Shoe.all.map(shoe => plain.sizes.get((member, shoe)))
     }
   })

@@ -21,6 +21,8 @@ MODELS, MEMBERS, PAIRS_EACH = 300, 150, 12
 FAVORITES, FAVORITES_EACH = 20, 4  # So that many links have several runners.
 MODELS_YEARS_LATER = 1000
 PASSWORD = "a-password"
+SCALES = ["uk", "us_men", "us_women"]
+above_uk = {}  # How far each of those is above UK, by the model's id.
 
 
 class Refused(Exception):
@@ -30,7 +32,8 @@ class Refused(Exception):
 class Client:
     def __init__(self):
         self.cookie = ""
-        self.shelf = {}  # The sizes that they've reported, by the model's id.
+        self.shelf = {}  # Their UK sizes, by the model's id.
+        self.entered = {}  # The same fits, as they reported them.
 
     def call(self, route, **arguments):
         connection = http.client.HTTPConnection("127.0.0.1", int(os.environ["PORT"]), timeout=60)
@@ -63,20 +66,23 @@ def invited(admin, name):
     code = wait_for_log(rf'(?s)to "{email}".*?/reset#(\w+)"')[1]
     member.call("reset/set_password", code=code, password=PASSWORD)
     member.call("account/sign_in", email=email, password=PASSWORD)
-    member.call("fits/choose_scale", scale="uk")
+    member.call("fits/choose_scale", scale=random.choice(SCALES))
     return member
 
 
-def in_uk(size):
-    return {"number": size, "scale": "uk"}
+def report(member, model_id, uk_size):
+    """Enters a fit in any one of the scales that have its size."""
+    scale, number = random.choice(list(in_each_scale(uk_size, model_id).items()))
+    printed = {"number": number, "scale": scale}
+    member.call("fits/report", model_id=model_id, size=printed)
+    member.shelf[model_id], member.entered[model_id] = uk_size, printed
 
 
 def runner(admin, name, foot, model_ids, offsets):
     """Invites someone, who reports sizes that are up to a size and a half from the usual."""
     member = invited(admin, name)
     for model_id in model_ids:
-        member.shelf[model_id] = foot + offsets[model_id] + random.randint(-3, 3)
-        member.call("fits/report", model_id=model_id, size=in_uk(member.shelf[model_id]))
+        report(member, model_id, foot + offsets[model_id] + random.randint(-3, 3))
     return member
 
 
@@ -96,6 +102,11 @@ def on_scale(size):
     return size if 2 <= size <= 36 else None
 
 
+def in_each_scale(uk_size, model_id):
+    sizes = zip(SCALES, (uk_size + offset for offset in above_uk[model_id]))
+    return {scale: size for scale, size in sizes if on_scale(size)}
+
+
 def best_chains(shelf, reports):
     """Gives each connected model the fewest links to it, and the best weakest link of so few."""
     best = {model_id: (0, math.inf) for model_id in shelf}
@@ -110,11 +121,11 @@ def best_chains(shelf, reports):
         best |= next_ring
 
 
-def follow(why, shelf, reports):
+def follow(why, member, reports):
     """Checks each step of a suggestion, and returns its last model, length and weakest link."""
     here = why["start"]["model"]["id"]
-    size, support = shelf[here], math.inf
-    assert why["start"]["size"] == in_uk(size), why
+    size, support = member.shelf[here], math.inf
+    assert why["start"]["size"] == member.entered[here], why
     for step in why["steps"]:
         differences = reports[here, step["model"]["id"]]
         here, size = step["model"]["id"], size + median(differences)
@@ -123,7 +134,7 @@ def follow(why, shelf, reports):
         assert votes == sorted(Counter(differences).items()), step
         assert step["difference"] == median(differences), step
         assert step.get("uk_size") == on_scale(size), step
-    assert why["size"].get("uk") == on_scale(size), why
+    assert why["size"] == in_each_scale(size, here), why
     return here, len(why["steps"]), support
 
 
@@ -146,10 +157,10 @@ def check_overview(member, club, model_count=MODELS):
         model_id, advice = shoe["model"]["id"], shoe["advice"]
         assert shoe["runners"] == sum(model_id in other.shelf for other in club), shoe
         if model_id in member.shelf:
-            assert advice == {"owned": in_uk(member.shelf[model_id])}, shoe
+            assert advice == {"owned": member.entered[model_id]}, shoe
         elif model_id in best:
             why = advice["suggested"]
-            assert follow(why, member.shelf, reports) == (model_id, *best[model_id]), shoe
+            assert follow(why, member, reports) == (model_id, *best[model_id]), shoe
             kinds.add(f"{len(why['steps'])} links" if "uk" in why["size"] else "off the scale")
         else:
             assert advice == "unconnected", shoe
@@ -159,7 +170,13 @@ def check_overview(member, club, model_count=MODELS):
 
 def list_model(admin, number):
     details = {"brand": "Brand", "name": f"Model {number}", "category": "road"}
-    return admin.call("models/add", details=details)
+    men, women = 2, 4
+    if number % 3:
+        men, women = random.randint(0, 6), random.randint(0, 6)
+        details["label"] = {"men": men, "women": women}
+    model_id = admin.call("models/add", details=details)
+    above_uk[model_id] = [0, men, women]
+    return model_id
 
 
 def try_club():
@@ -191,9 +208,7 @@ def try_club():
     hoarder = invited(admin, "hoarder")
     with suppress(Refused):
         for model_id in reversed(ids):
-            size = random.randint(2, 36)
-            hoarder.call("fits/report", model_id=model_id, size=in_uk(size))
-            hoarder.shelf[model_id] = size
+            report(hoarder, model_id, random.randint(2, 36))
     assert len(hoarder.shelf) == 300
     check_overview(newcomer, club + [hoarder], MODELS_YEARS_LATER)
 
