@@ -31,8 +31,25 @@ export query my_scale(user: User, db: State) -> Scale? { access.own_scale(db, us
 export mutation choose_scale(user: User, edit db: State, edit tx: Tx, scale: Scale) {
   claim if succeeds { access.saved_scale(db, tx.user_id) == scale }
 
+  // Each of their fits keeps its number, and any scale that it had. The two ids are always the
+  // same, though the prover isn't told so.
+  claim if succeeds and user.id == tx.user_id {
+    every id: Text {
+      saved_size(db, user.id, id) == saved_size(old db, user.id, id).map(it => or_in(it, scale))
+    }
+  }
+
   db.scales.put(tx.user_id, Private(tx.user_id, scale))
-  for model_id, size in access.own_sizes(db, user) {
+  own = access.own_sizes(db, user)
+  for model_id, size in own {
+    invariant if user.id == tx.user_id {
+      every id: Text {
+        spec was = saved_size(old db, user.id, id)
+        saved_size(db, user.id, id)
+          == if _rest.has(id) { was } else { was.map(it => or_in(it, scale)) }
+      }
+    }
+
     if size.scale is none {
       db.fits.put((tx.user_id, model_id), Private(tx.user_id, SavedSize {
         number: size.number,
@@ -99,6 +116,10 @@ export mutation remove(user: User, edit db: State, edit tx: Tx, seen: Seen<Fit>)
 }
 
 fn to_save(size: PrintedSize) -> SavedSize { SavedSize { number: size.number, scale: size.scale } }
+
+spec fn or_in(size: FitSize, scale: Scale) -> FitSize {
+  FitSize { number: size.number, scale: size.scale else scale }
+}
 
 spec fn sets_one_fit(
   before: State,

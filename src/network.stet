@@ -36,6 +36,7 @@ pub data Comparison { from: Text, to: Text, difference: Int, runners: Int }
 export query overview(user: User, db: State) -> Network {
   spec counted = access.club_fits(db)
   spec own_fits = access.own_sizes(db, user)
+  spec shelf = shelf_of(own_fits, access.models(db))
 
   // Each listed model is sent once, with its number of runners and the right advice.
   claim succeeds
@@ -46,7 +47,7 @@ export query overview(user: User, db: State) -> Network {
   }
 
   claim succeeds and every shoe in result.shoes {
-    is_right(shoe.advice, shoe.model.id, own_fits, counted.links, access.models(db))
+    is_right(shoe.advice, shoe.model.id, own_fits, shelf, counted.links, access.models(db))
   }
 
   // Each link is sent, in one direction, and nothing else is.
@@ -67,9 +68,7 @@ export query overview(user: User, db: State) -> Network {
 }
 
 fn shelf_of(own: OwnSizes, listed: Map<Text, Model>) -> Shelf {
-  claim every id: Text {
-    result.get(id) == own.get(id).map(size => size.in_uk(listed[id].label))
-  }
+  claim is_in_uk(result, own, listed)
 
   var shelf = Shelf()
   for id, size in own { shelf[id] = size.in_uk(listed[id].label) }
@@ -104,8 +103,10 @@ fn advice_on(
   suggested: Map<Text, Suggestion>,
 ) -> Advice {
   claim every links: List<Link> {
-    if suggestions.are_right(suggested, shelf_of(own, listed), links) {
-      is_right(result, id, own, links, listed)
+    every shelf: Shelf {
+      if is_in_uk(shelf, own, listed) and suggestions.are_right(suggested, shelf, links) {
+        is_right(result, id, own, shelf, links, listed)
+      }
     }
   }
 
@@ -141,17 +142,25 @@ fn tally(reports: [Int]) -> List<Vote> {
 
 // ## What the claims mean
 
+// The shelf has each of these fits, converted by its own model's label, and nothing else.
+spec fn is_in_uk(shelf: Shelf, own: OwnSizes, listed: Map<Text, Model>) -> Bool {
+  every id: Text {
+    shelf.get(id) == own.get(id).map(size => size.in_uk(listed.get(id)?.label))
+  }
+}
+
 spec fn is_right(
   advice: Advice,
   id: Str,
   own: OwnSizes,
+  shelf: Shelf,
   links: [Link],
   listed: Map<Text, Model>,
 ) -> Bool {
   match advice {
     :owned(size) => own.get(id) == size
     :suggested(why) => not own.has(id) and any chain: Chain {
-      is_best(chain, id, shelf_of(own, listed), links)
+      is_best(chain, id, shelf, links)
         and shows(why, chain, own, listed)
         and converts(
           why.size,
@@ -159,7 +168,7 @@ spec fn is_right(
           listed[id].label,
         )
     }
-    :unconnected => not own.has(id) and is_unconnected(id, shelf_of(own, listed), links)
+    :unconnected => not own.has(id) and is_unconnected(id, shelf, links)
   }
 }
 

@@ -29,8 +29,6 @@ pub fn for_shelf(shelf: Shelf, links: [Link]) -> Map<Text, Suggestion> {
 
 // The size that these links lead to, for someone who takes `start` where they begin.
 pub fn size_along(start: UkSize, links: [Link]) -> Int {
-  claim result == start + links.sum(link => link.difference)
-
   start + links.sum(link => link.difference)
 }
 
