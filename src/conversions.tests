@@ -87,6 +87,17 @@ test "the same size in another scale changes nothing that others are sent" with 
   })
 }
 
+test "the same size in another scale leaves the member's own suggestion alone" with scenarios {
+  play(() => {
+    ann = ann_and_bo().0
+    for (was, now) in [(womens(20), uk(16)), (uk(16), mens(18))] {
+      _ = ann.send(Server.fits.change(model_id(ann, "Ghost"), Edit.of(was, now)))
+      expect ann.send(Server.network.overview()).shoes[1].advice is :suggested(why)
+        and why.size == sizes.InEachScale { uk: 17, us_men: 19, us_women: 22 }
+    }
+  })
+}
+
 test "a later choice of scale changes the cards, and not the fits" with scenarios, test_tabs {
   play(() => {
     tab = ann_and_bo().0.open_tab("/my-shoes")

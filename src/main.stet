@@ -18,6 +18,7 @@ import ./access
 import ./account
 import ./people
 import ./privacy
+import ./proofs/scales
 import ./routes
 import ./state { database }
 

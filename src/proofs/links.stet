@@ -72,3 +72,60 @@ proof fn has_twin(link: Link, shelves: [Shelf], other_links: [Link], other_shelv
     permutation_sorted(link.reports, twin.reports, (a, b) => a < b)
   }
 }
+
+// If each member has the same sizes in two clubs, so do the reports, in whatever order.
+pub proof fn follow_from_sizes(one: Map<Text, Shelf>, other: Map<Text, Shelf>) {
+  require every member: Text {
+    every model: Text { one.get(member)?.get(model) == other.get(member)?.get(model) }
+  }
+
+  claim have_same_reports(one.values(), other.values())
+
+  prove every from: Text {
+    every to: Text {
+      every change: Int {
+        reports_on(one.values(), from, to).count_of(change)
+          == reports_on(other.values(), from, to).count_of(change)
+      }
+    }
+  } by {
+    prove every member: Text {
+      (one.get(member) is some(a) and report(a, from, to) == change)
+        == (other.get(member) is some(b) and report(b, from, to) == change)
+    } by {
+      prove one.get(member)?.get(from) == other.get(member)?.get(from)
+      prove one.get(member)?.get(to) == other.get(member)?.get(to)
+    }
+
+    count_alike(SpecMap.of(one), SpecMap.of(other), shelf => report(shelf, from, to) == change)
+    counts_reporters(one, from, to, change, one.size)
+    counts_reporters(other, from, to, change, other.size)
+  }
+}
+
+proof fn counts_reporters(shelves: Map<Text, Shelf>, from: Str, to: Str, change: Int, count: Int) {
+  require 0 <= count <= shelves.size
+  claim reports_on(shelves.values()[..count], from, to).count_of(change)
+    == shelves.entry_list()[..count].count(it => report(it.value, from, to) == change)
+
+  if count > 0 { counts_reporters(shelves, from, to, change, count - 1) }
+}
+
+proof fn count_alike(
+  one: SpecMap<Text, Shelf>,
+  other: SpecMap<Text, Shelf>,
+  counts: fn(Shelf) -> Bool,
+) {
+  require every member: Text {
+    (one.get(member) is some(a) and counts(a)) == (other.get(member) is some(b) and counts(b))
+  }
+
+  claim one.entry_list().count(it => counts(it.value))
+    == other.entry_list().count(it => counts(it.value))
+  decreases one.size()
+
+  if one.size() > 0 {
+    spec member = one.entry_list()[0].key
+    count_alike(one.without(member), other.without(member), counts)
+  }
+}
