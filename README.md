@@ -2,12 +2,18 @@
 
 A web app for one running club, written in Stet. Members report the size that fits them in each shoe that they've owned. Anyone who has worn two models links them by a size difference, and the app draws those links as a map of what runs large or small. Pick a shoe that you haven't worn, and it suggests your size, with the chain of comparisons that leads there from a pair of yours.
 
+Sizes are entered as they're printed on the shoe, in UK, US men's or US women's, and each member chooses the scale that they see. Each model's label, which moderators set, says how it converts. Links are worked out in UK.
+
     ADMIN_EMAIL=you@example.com ADMIN_PASSWORD=… stet run --watch    # then open http://127.0.0.1:8081
     stet prove --thorough && stet test --thorough --scripts         # needs Node 22.15, Chromium and Python 3.9, or later
 
 Sign in as that admin and list some models. Joining is by invitation only. Moderators invite people on the People screen, and `stet run` prints the mail. Admins appoint moderators there, and can demote or disable each other.
 
 ## Limits
+- There are no EU sizes.
+- A model has one label for all of its sizes, even if its brand converts small and large ones differently.
+- A moderator may work out a runner's scale by changing a label, and seeing which links move.
+- Fits from before there were scales count as UK until their member chooses a scale. If they weren't UK, they skew the links between models whose labels differ.
 - It's each account that counts once, so moderators are trusted to invite each person once.
 - Disabling someone ends their waiting invitations. A second account of theirs that was already accepted has to be disabled separately.
 - An invitation from before senders were recorded shows no "invited by", and outlasts its sender. Delete it on People if it shouldn't.
@@ -15,11 +21,12 @@ Sign in as that admin and list some models. Joining is by invitation only. Moder
 
 ## What's proved
 Of every mutation (src/state.stet). These are checked at each change too:
-- Nobody adds, changes or removes another person's fit.
-- Only a moderator or an admin changes the list of models, or whose fits count.
+- Nobody adds, changes or removes another person's fit, or chooses their scale.
+- Nobody adds or changes a fit until they've chosen a scale.
+- Only a moderator or an admin changes the list of models, their labels, or whose fits count.
 - Every fit is in a listed model, so a model that has fits isn't removed.
 - A new fit never takes its member over 300.
-- A request for a model is in its asker's name, and only they, a moderator or an admin can change it. What it asks for never changes.
+- A request for a model is in its asker's name, and only they, a moderator or an admin can change it. What it asks for never changes, and has no label.
 - An invitation is only ever put in the name of the moderator or admin who is making the change.
 
 Of accounts (src/account.stet and src/invitations.stet):
@@ -27,22 +34,26 @@ Of accounts (src/account.stet and src/invitations.stet):
 - Ending someone's invitations changes nobody's fits.
 
 Of a member's own fits (src/fits.stet):
-- A report is accepted exactly when its model is listed, they have no fit in it yet, and they have fewer than 300. It's saved in the size that they gave.
-- A change that's accepted saves the size that they chose.
+- A report is accepted exactly when its model is listed, they've chosen a scale, they have no fit in it yet, and they have fewer than 300. It's saved with the number and the scale that they gave.
+- A change that's accepted saves the number and the scale that they chose.
+- Choosing a scale gives it to each of their fits that has none. It changes no number, and no scale that a fit already has.
+- Correcting a model or its label changes no fit (src/models.stet).
 - Reporting, changing or removing a fit leaves every other fit alone.
 - My shoes is sent all of their fits, and no others.
 
 Of the overview that a member is sent, for any saved fits (src/network.stet, and what it calls):
 - It has every listed model, with its number of runners. Every saved fit counts, apart from those of accounts that are recorded as disabled.
 - Two models have one link if somebody has worn both, and otherwise none. Each such member counts once.
-- A link's difference is the median of theirs, with a quarter size rounded toward zero, and reads the same from either end.
+- Each fit counts at its UK size, by its own model's label, even below 1. A label that isn't set is +1 and +2, and a fit with no scale counts as UK.
+- Entering the same size in another scale changes no link (src/proofs/scales.stet).
+- A link's difference is the median of its members', with a quarter size rounded toward zero, and reads the same from either end.
 - A suggestion follows real links from a pair that the member owns. No chain from any of their pairs is shorter, and none that's as short has more runners behind its weakest link. The search for it always ends.
-- Each step has that link's model, difference and votes. Its size, like the suggested one, is the member's own plus the differences so far, and is withheld only if it's outside 1 to 18.
+- Each step has that link's model, difference and votes. Its UK size is the member's own plus the differences so far. The suggestion is the last of those, converted to each scale by the suggested model's label. A size is withheld just where it's outside 1 to 18.
 - Every connected model that they haven't reported on gets a chain, and no other model does.
 - If all the runners agree on how each model runs, every chain adds up to the true difference.
-- All that it tells of other people's fits is how many have worn each model, and which differences were reported for each pair. Their sizes, and who has worn what, make no other difference to it (src/privacy.stet).
+- All that it tells of other people's fits is how many have worn each model, and which differences were reported for each pair. Their sizes and scales, and who has worn what, make no other difference to it (src/privacy.stet).
 
-The compiler also checks that only two functions can look inside a saved fit, and that no change skips a rule's proof. It checks that the calls that add an account, which src/main.stet lists, are only made to invite someone or to add the admin in the settings. And an account is only removed by the call that Stet refuses once an invitation has been accepted.
+The compiler also checks that only three functions can look inside a saved fit or scale, and that no change skips a rule's proof. It checks that the calls that add an account, which src/main.stet lists, are only made to invite someone or to add the admin in the settings. And an account is only removed by the call that Stet refuses once an invitation has been accepted.
 
 ### Where the proofs stop
 - They take Stet's store on trust, and its sign-in to say who is calling. They end at the value that a query returns, before it's encoded and drawn.
@@ -57,16 +68,16 @@ The compiler also checks that only two functions can look inside a saved fit, an
 
 ## What's only tested
 - That sending an invitation or changing its role makes it yours, that no invitation ends needlessly, and that an ended one's link is refused.
-- That accounts, fits and invitations from when anyone could join still work (src/old_club.tests).
+- That accounts, fits and invitations from when anyone could join still work, and that those fits open with their numbers and no scale (src/old_club.tests).
 - That disabling an account records it as disabled, and that neither a leaver nor a visitor can use the club's routes.
 - That a member can list, change and remove their fits.
-- That the same reports give the same chain, when two are equally short and equally strong.
+- That the same reports give the same chain, when two are equally short and equally strong. So it's also only tested that entering the same size in another scale changes nobody's suggested size.
 - How large or small each model is said to run.
-- That no other route tells anyone a member's sizes or whose a difference is, or tells another member their requests or their email address.
+- That no other route tells anyone a member's sizes or scales or whose a difference is, or tells another member their requests or their email address.
 - What happens in races, crashes, lost replies and screens that are out of date.
-- All of the page, including the map and the warnings.
+- All of the page, including the map, the warnings and which scale each size is shown in.
 
-src/plain_club.tests compares the server with a plain list of fits, and src/plain_people.tests with a plain list of people and invitations. test/large_club.py fills the built server with runners who disagree, and works out every link and several members' suggestions for itself.
+src/plain_club.tests compares the server with a plain list of fits, and src/plain_people.tests with a plain list of people and invitations. test/large_club.py fills the built server with runners who disagree and mix their scales, and works out every link and several members' suggestions for itself.
 
 The network is worked out afresh for each read. With the 300 models and 150 members of test/large_club.py, that took about a tenth of a second. The work grows as the square of each member's fits.
 
@@ -87,4 +98,4 @@ For a hosting service, run `stet release --verify --target x86_64-linux-gnu` and
 - ADMIN_EMAIL and ADMIN_PASSWORD add an admin. Use an address that's yours, since its mail can reset the password. If no admin can sign in, a new address adds another.
 - SMTP is the mail relay's HOST:PORT, and SMTP_LOGIN is user:password@HOST if it needs a login. MAIL_FROM is the sender's address, and SITE_URL is where a mail's links lead. Without mail, nobody can be invited.
 
-A release from before invitations had senders won't start on data that has one, so take a backup before you upgrade from it.
+A release from before there were scales won't start on this one's data, so take a backup before you upgrade from it.
