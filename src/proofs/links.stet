@@ -89,14 +89,6 @@ pub proof fn follow_from_sizes(one: Map<Text, Shelf>, other: Map<Text, Shelf>) {
       }
     }
   } by {
-    prove every member: Text {
-      (one.get(member) is some(a) and report(a, from, to) == change)
-        == (other.get(member) is some(b) and report(b, from, to) == change)
-    } by {
-      prove one.get(member)?.get(from) == other.get(member)?.get(from)
-      prove one.get(member)?.get(to) == other.get(member)?.get(to)
-    }
-
     count_alike(SpecMap.of(one), SpecMap.of(other), shelf => report(shelf, from, to) == change)
     counts_reporters(one, from, to, change, one.size)
     counts_reporters(other, from, to, change, other.size)
