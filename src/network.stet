@@ -55,14 +55,19 @@ export query overview(user: User, db: State) -> Network {
   claim succeeds and result.scale == access.saved_scale(db, user.id)
 
   (listed, club, own) = (access.models(db), access.club_fits(db), access.own_sizes(db, user))
-  (groups, suggested) =
-    (leans.groups(club.links), suggestions.for_shelf(shelf_of(own, listed), club.links))
+  in_uk = shelf_of(own, listed)
+  (groups, suggested) = (leans.groups(club.links), suggestions.for_shelf(in_uk, club.links))
   shoes = listed.map((id, model) => Shoe {
     model: models.listed(id, model),
     runners: club.wearer_counts.get(id) else 0,
     standing: standing_of(id, groups),
     advice: advice_on(listed, id, own, suggested),
   })
+
+  // This saves the prover a long search.
+  prove every shoe in shoes {
+    is_right(shoe.advice, shoe.model.id, own, in_uk, club.links, listed)
+  }
 
   Network { scale: access.own_scale(db, user), shoes, comparisons: comparisons_for(club.links) }
 }
