@@ -1,7 +1,7 @@
 # Notes
 
 ## Open questions
-There are none.
+- **Should a best fit win even when another pair has a shorter chain?** The ticket for best fits says that suggestions start from that pair, even if more runners are behind a chain from another. It doesn't mention a shorter chain, and none of its cases has one. SPEC.md and the rules below say that the chain with the fewest links is followed, so that stands. Say that Ann has marked her Ghost, and the Boston is one link from her Clifton and two from her Ghost. She's sized from the Clifton, as she is in any model that only the Clifton leads to.
 
 ## Rules that always hold
 Who may see and do what:
@@ -13,6 +13,7 @@ Who may see and do what:
 - An admin is a moderator who also gives out roles.
 - Nobody adds, changes or removes another person's fit, not even a moderator or an admin. Correcting a label changes no fit's number or scale.
 - Nobody chooses another person's scale.
+- Only its own member sets, clears or is shown the mark on a best fit.
 - Nobody is shown another person's sizes or scales, or who is behind a difference. That promises only what's shown. A moderator who compares the map before and after disabling someone, or a clubmate who knows their shoes, may work out which models and differences are theirs. One known size then gives the rest. A moderator may also work out a runner's scale by changing a label.
 
 Invitations:
@@ -32,10 +33,17 @@ Fits and links:
 - A link's difference is the median of those members' differences, in UK half sizes. Each fit is converted by its own model's label as that is now, and counts even if it comes to less than UK 1.
 - Entering the same size in another scale, by its model's label, changes no link and nobody's suggested size.
 
+Best fits:
+
+- A member has at most one best fit, and it's always a pair that they have.
+- A mark changes no fit, no link, and nothing that anyone else is sent.
+- For a member with no mark, no pair is preferred to another.
+
 Suggestions:
 
 - A suggestion starts from a pair that the member owns, and shows each comparison on the way.
 - No chain from any of their pairs has fewer links than the one that's followed.
+- If one of those shortest chains starts from their best fit, so does the suggestion, even if more runners are behind a chain from another pair.
 - The suggested size is their UK size in that pair, plus the differences along the chain, converted by the suggested model's label.
 - A model that no chain reaches gets no suggestion.
 - Nobody is suggested a size that doesn't exist, or a size for a model that they've reported on.
@@ -52,8 +60,13 @@ Suggestions:
 - A model's label says how far its US men's and US women's sizes are above its UK size, each from 0 to 3 in halves. Until a moderator sets it, it's +1 and +2, marked "assumed". A moderator can also take it back to assumed.
 - A request for a model has no label. One that's sent with it is dropped.
 - A member who hasn't chosen a scale sees bare numbers, with no conversions, and can still remove a fit.
+- A member marks their best fit on My shoes, and needs no scale to. Nobody has one at first. Marking a model that isn't among their shoes is refused, and leaves any mark where it was.
+- Changing a pair's number or scale keeps its mark. Removing the pair clears it, and reporting that model again doesn't bring it back.
+- Clearing a mark clears just that pair's, so a screen that's out of date doesn't clear one that has since moved.
+- The pair says "Best fit" on My shoes, and at the head of a chain that starts from it.
 - A suggestion is shown large in the member's scale, with the other two beside it. The map's cards and the sizes on Models are in the member's scale, and links and chains are in UK. A pair of their own that they pick is shown large as it was entered.
 - A size that's outside 1 to 18 in one scale is a dash there, and is still given in the others. That goes for a member's own pairs and a chain's UK sizes too. The club "can size you" in a model if any scale has a size.
+- For a member whose scale is UK, the line above the map reads "All sizes and differences are in UK."
 - With over 20 links, the map draws only each model's best two, and labels only those that several runners share. Pointing at a model shows all of its links, and picking one lists them.
 - A lit chain is drawn over any card that's in its way. The cards that it joins are outlined, with a dot where each link ends.
 
@@ -65,4 +78,4 @@ The owner has decided these, and the limit of 300 fits:
 - A moderator can correct a worn model's name, even to another shoe's, and the fits go with it.
 - Sizes run from 1 to 18 in halves, in each scale. EU sizes have a different step, and aren't offered.
 - The median of an even number of differences is halfway between the middle two. If that's a quarter size, it's rounded toward no difference, so a link reads the same from either end.
-- Of several equally short chains, the one that's followed has the most runners behind its weakest link. If that's a tie too, the same reports always give the same chain.
+- Of several equally short chains, those from the member's best fit come first, and then the one with the most runners behind its weakest link. If that's a tie too, the same reports always give the same chain.
