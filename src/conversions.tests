@@ -104,7 +104,8 @@ test "a later choice of scale changes the cards, and not the fits" with scenario
     tab.click("UK")
     expect tab.texts(css(".box .size")) == ["US women's 10"]
     tab.click("Find my size")
-    expect cards(tab) == ["8", "8½", "?"] and tab.has_text(css(".units"), "Cards are in UK sizes.")
+    expect cards(tab) == ["8", "8½", "?"]
+    expect tab.texts(css(".units")) == ["All sizes and differences are in UK."]
     find(tab, "ghost")
     expect told(tab) == "US women's | 10 | UK 8 · US men's 9"
   })

@@ -76,6 +76,7 @@ test "a member with old fits sees bare numbers, and is asked to choose" with sce
     address = "/?shoe={model_id(ann, "Pegasus")}"
     tab = ann.open_tab(address)
     expect told(tab) == "10½" and chain(tab) == ["10", "Go up ½, from 2 runners", "10½"]
+    expect tab.texts(css(".units")) == ["Differences, and how models run, are in UK sizes."]
     for name in ["cy", "di"] { signed_in(name).send(Server.fits.choose_scale(:us_women)) }
     expect becomes_true(3s, () => told(tab) == "10")
 

@@ -176,8 +176,12 @@ pub view LinkLabel(arc: Arc) {
 pub view Legend(scale: Scale?, is_thinned: Bool) {
   <ul class="legend">
     <li class="units">
-      if scale is some(chosen) { "Cards are in "<strong>{chosen.title()}</strong>" sizes. " }
-      "Differences, and how models run, are in UK sizes."
+      if scale is some(:uk) {
+        "All sizes and differences are in "<strong>"UK"</strong>"."
+      } else {
+        if scale is some(chosen) { "Cards are in "<strong>{chosen.title()}</strong>" sizes. " }
+        "Differences, and how models run, are in UK sizes."
+      }
     </li>
     <li><span class="swatch owned"></span>"Your pairs"</li>
     <li><span class="swatch"></span>"Suggested for you"</li>
