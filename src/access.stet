@@ -66,8 +66,10 @@ pub fn own_sizes(db: State, user: User) -> OwnSizes {
   own
 }
 
+pub const not_their_pair = "That pair isn't among your shoes."
+
 pub fn own_size(db: State, user: User, model_id: Str) -> FitSize {
-  own_sizes(db, user).get(model_id) else fail calls.not_found("That pair isn't among your shoes.")
+  own_sizes(db, user).get(model_id) else fail calls.not_found(not_their_pair)
 }
 
 fn size_of(saved: SavedSize) -> FitSize { FitSize { number: saved.number, scale: saved.scale } }
@@ -144,6 +146,20 @@ spec fn are_counted(shelves: Map<Text, Shelf>, db: State) -> Bool {
       shelves.get(member_id)?.get(model_id) == counted_size(db, member_id, model_id)
     }
   }
+}
+
+// ## Best fits
+
+// The id of the model that they've marked, if there is one.
+pub fn own_best_fit(db: State, user: User) -> Text? {
+  claim result == saved_best_fit(db, user.id)
+
+  saved = try db.best_fits.get(user.id)
+  saved.read(private_rows.read_as(user.id))
+}
+
+pub spec fn saved_best_fit(db: State, member_id: Text) -> Text? {
+  (try db.best_fits.row(member_id)).read(private_rows.read_as(member_id))
 }
 
 // ## Requests

@@ -22,6 +22,8 @@ test "each route keeps users apart" with scenarios {
     :shared("/_calls/models/list"),
     :shared("/_calls/network/overview"),
     :shared_input("POST /_calls/fits/report", "model_id"),
+    :shared_input("POST /_calls/fits/mark_best_fit", "model_id"),
+    :shared_input("POST /_calls/fits/clear_best_fit", "model_id"),
   ])
 }
 
@@ -83,6 +85,23 @@ test "a moderator can't learn a member's sizes or scales by disabling them" with
   })
 }
 
+test "nobody can tell that a member has marked a best fit" with scenarios {
+  set_time_limit(5m)
+  two_worlds.run(play, worlds => {
+    admin = signed_in("admin")
+    (ghost, pegasus) = (list_model(admin, "Brooks Ghost"), list_model(admin, "Nike Pegasus"))
+    (ann, bo) = (runner("ann", [("Ghost", 16), ("Pegasus", 17)]), runner("bo", [("Ghost", 18)]))
+    marking = Server.fits.mark_best_fit(ghost)
+    _ = worlds.secretly(owner: ann, outsiders: [bo, admin], () => ann.post_call(marking))
+    for i, outsider in [bo, admin] {
+      try_a_pair(outsider, pegasus)
+      use_a_mailed_link(outsider, admin, "new{i}")
+    }
+
+    try_removing_each_model(admin)
+  })
+}
+
 test "only moderators can tell what a member has asked for" with scenarios {
   set_time_limit(5m)
   two_worlds.run(play, worlds => {
@@ -124,6 +143,7 @@ fn set_up_users(name: Str) -> Customer {
 
   in_uk(user).send(Server.fits.report(ghost, uk(19)))
   try_a_pair(user, list_model(admin, "Hoka Clifton {version}"))
+  user.send(Server.fits.mark_best_fit(ghost))
   _ = ask_for(user, "Nike {name}")
   user.send(Server.requests.ask(Details {
     ..road_shoe("Altra {name}"),
@@ -154,6 +174,8 @@ fn set_up_users(name: Str) -> Customer {
 fn try_a_pair(member: TestClient, model_id: Str) {
   in_uk(member).send(Server.fits.report(model_id, uk(18)))
   _ = member.send(Server.fits.change(model_id, Edit.of(uk(18), uk(20))))
+  member.send(Server.fits.mark_best_fit(model_id))
+  member.send(Server.fits.clear_best_fit(model_id))
   for fit in member.send(Server.fits.mine()) {
     if fit.model.id == model_id { member.send(Server.fits.remove(Seen.of(fit))) }
   }

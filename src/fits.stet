@@ -3,7 +3,7 @@ import calls { Edit, Seen }
 import server/backend { Tx, User }
 import server/private_rows { Private }
 import ../share/sizes { FitSize, PrintedSize, Scale, UkSize }
-import ./access { saved_size }
+import ./access { saved_best_fit, saved_size }
 import ./models { ListedModel }
 import ./state { SavedSize, State, max_fits_per_member }
 
@@ -30,6 +30,7 @@ export query my_scale(user: User, db: State) -> Scale? { access.own_scale(db, us
 // Only a first choice finds fits that have no scale, so later ones change none.
 export mutation choose_scale(user: User, edit db: State, edit tx: Tx, scale: Scale) {
   claim if succeeds { access.saved_scale(db, tx.user_id) == scale }
+  claim identical(db.best_fits, old db.best_fits)
 
   // Each of their fits keeps its number, and any scale that it had. The two ids are always the
   // same, though the prover isn't told so.
@@ -69,6 +70,7 @@ export mutation report(user: User, edit db: State, edit tx: Tx, model_id: Text, 
       and saved_size(old db, user.id, model_id) is none
       and (old db).fits.count_under(tx.user_id) < 300)
   claim if succeeds { sets_one_fit(old db, db, tx.user_id, model_id, size) }
+  claim identical(db.best_fits, old db.best_fits)
 
   _ = access.model(db, model_id)
   if not db.scales.has(tx.user_id) { fail calls.invalid(choose_first) }
@@ -91,6 +93,7 @@ export mutation change(
   size: Edit<PrintedSize>,
 ) -> PrintedSize {
   claim if succeeds { sets_one_fit(old db, db, tx.user_id, model_id, result) }
+  claim identical(db.best_fits, old db.best_fits)
   claim if succeeds {
     saved_size(old db, user.id, model_id)?.printed() is some(was)
       and size.over(was) returns chosen
@@ -110,9 +113,40 @@ export mutation remove(user: User, edit db: State, edit tx: Tx, seen: Seen<Fit>)
     sets_one_fit(old db, db, tx.user_id, seen.value.model.id, none)
   }
 
+  claim if succeeds { clears_mark(old db, db, tx.user_id, seen.value.model.id) }
+
   model_id = seen.value.model.id
   seen.check_unchanged(shown(db, model_id, access.own_size(db, user, model_id)))
   db.fits.remove((tx.user_id, model_id))
+  unmark(edit db, tx.user_id, model_id)
+}
+
+// The id of the model that they've marked as their best fit.
+export query my_best_fit(user: User, db: State) -> Text? {
+  claim succeeds and result == saved_best_fit(db, user.id)
+
+  access.own_best_fit(db, user)
+}
+
+export mutation mark_best_fit(_: User, edit db: State, edit tx: Tx, model_id: Text) {
+  claim succeeds == ((old db).fits.row((tx.user_id, model_id)) is not none)
+  claim if fails { identical(db, old db) } else { saved_best_fit(db, tx.user_id) == model_id }
+  claim changes_only_a_mark(old db, db, tx.user_id)
+
+  if not db.fits.has((tx.user_id, model_id)) { fail calls.not_found(access.not_their_pair) }
+  db.best_fits.put(tx.user_id, Private(tx.user_id, model_id))
+}
+
+// This names the pair, since another device may have moved the mark a moment ago.
+export mutation clear_best_fit(_: User, edit db: State, edit tx: Tx, model_id: Text) {
+  claim succeeds and clears_mark(old db, db, tx.user_id, model_id)
+  claim changes_only_a_mark(old db, db, tx.user_id)
+
+  unmark(edit db, tx.user_id, model_id)
+}
+
+fn unmark(edit db: State, member_id: Str, model_id: Text) {
+  if db.best_fits.get(member_id) == Private(member_id, model_id) { db.best_fits.remove(member_id) }
 }
 
 fn to_save(size: PrintedSize) -> SavedSize { SavedSize { number: size.number, scale: size.scale } }
@@ -131,4 +165,15 @@ spec fn sets_one_fit(
   saved_size(after, member_id, model_id)
       == size.map(it => FitSize { number: it.number, scale: it.scale })
     and after.fits.differs_only_at(before.fits, (member_id, model_id))
+}
+
+// A mark on any other pair stays.
+spec fn clears_mark(before: State, after: State, member_id: Text, model_id: Text) -> Bool {
+  was = saved_best_fit(before, member_id)
+  saved_best_fit(after, member_id) == if was == model_id { none } else { was }
+}
+
+spec fn changes_only_a_mark(before: State, after: State, member_id: Text) -> Bool {
+  identical(after, State { ..before, best_fits: after.best_fits })
+    and after.best_fits.differs_only_at(before.best_fits, member_id)
 }

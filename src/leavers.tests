@@ -32,6 +32,8 @@ test "none of a leaver's ids works until they're enabled and sign in again" with
     replies = [
       lee.post_call(Server.fits.report(mach.id, uk(18))),
       lee.post_call(Server.fits.change(ghost.id, Edit.of(uk(18), uk(19)))),
+      lee.post_call(Server.fits.mark_best_fit(ghost.id)),
+      lee.post_call(Server.fits.clear_best_fit(ghost.id)),
       lee.post_call(Server.fits.remove(Seen.of(Fit {
         model: ghost,
         size: FitSize { number: 19, scale: :uk },

@@ -22,8 +22,15 @@ import ./proofs/scales
 import ./routes
 import ./state { database }
 
-// No other code can look inside a saved fit or scale.
-claim never uses private_rows.read_as except [access.own_scale, access.own_sizes, access.club_fits]
+// No other code can look inside a saved fit, scale or mark.
+claim never uses private_rows.read_as except [
+  access.own_scale,
+  access.own_sizes,
+  access.own_best_fit,
+  access.club_fits,
+  state.State.invariants,
+]
+
 claim never uses private_rows.Private.read_for_index
 
 // Only an invitation or the server's settings can add an account. `join` has a claim of its own.

@@ -4,6 +4,7 @@ import tasks
 import test_tabs { css, wait }
 import server/scenarios { kill, start }
 import ./account { joined, signed_in }
+import ./best_fit { best_fit_of }
 import ./club { small_club }
 import ./conversions { womens }
 import ./fits { fits_of, in_uk, uk }
@@ -45,6 +46,25 @@ test "if a model is removed just as a fit is reported, exactly one of them happe
     counts = (fits_of(ann).size, ann.send(Server.models.list()).size)
     expect (replies[0].status(), replies[1].status(), counts) is (200, 400, (1, 1))
       | (404, 200, (0, 0))
+  })
+}
+
+test "a pair that's removed just as it's marked leaves no mark" with scenarios {
+  play(() => {
+    ann = small_club()
+    ghost = copy ann.send(Server.fits.mine())[0]
+    replies = simulate(only: [], () => {
+      tasks.map_index(2, i => {
+        if i == 0 {
+          ann.post_call(Server.fits.mark_best_fit(ghost.model.id))
+        } else {
+          ann.post_call(Server.fits.remove(Seen.of(ghost)))
+        }
+      })
+    })
+
+    expect (replies[0].status(), replies[1].status()) is (200, 200) | (404, 200)
+    expect fits_of(ann).is_empty() and best_fit_of(ann) is none
   })
 }
 

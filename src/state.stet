@@ -81,6 +81,9 @@ pub type State {
   pub scales: store.Table<Text, Private<Scale>> = store.Table(),  // by user id
   pub requests: store.Table<Text, Request, store.InMemory, RequestIndexes> = store.Table(),
 
+  // The id of the model that each member has marked as their best fit, by user id.
+  pub best_fits: store.Table<Text, Private<Text>> = store.Table(),
+
   // By user id. The accounts know who is disabled too, but a query of these tables can't ask them.
   pub disabled_since: store.Table<Text, Moment> = store.Table(),
 
@@ -112,7 +115,7 @@ pub State is saved_state.Stored {
   // This runs after every change, whichever mutation, job or sign-up made it. If a rule is broken,
   // nothing is saved.
   fn rules(before: State, after: State, edit tx: saved_state.Tx) {
-    State { names, models, fits, scales, requests, disabled_since, invited_by } = after
+    State { names, models, fits, scales, requests, best_fits, disabled_since, invited_by } = after
     is_moderator = tx.role >= Role.moderator.rank()
 
     only_own_name = names.all_changes(before.names, (member_id, _, _) => member_id == tx.user_id)
@@ -138,6 +141,13 @@ pub State is saved_state.Stored {
 
     kept_scales = tx.keeps_rule("members can choose only their own scale", only_own_scale)
     proved require kept_scales
+
+    only_own_mark = best_fits.all_changes(before.best_fits, (member_id, _, new_mark) => {
+      member_id == tx.user_id and (new_mark is none or new_mark?.owner == tx.user_id)
+    })
+
+    kept_marks = tx.keeps_rule("members can mark or clear only their own best fit", only_own_mark)
+    proved require kept_marks
 
     have_chosen =
       fits.all_changes(before.fits, (key, _, new_fit) => new_fit is none or scales.has(key.0))
@@ -195,7 +205,7 @@ pub State is saved_state.Stored {
   }
 
   fn invariants(before: State, after: State, edit checks: saved_state.Checks) {
-    State { models, fits, .. } = after
+    State { models, fits, best_fits, .. } = after
 
     are_listed = fits.all_changes(before.fits, (key, old_fit, new_fit) => {
       old_fit is not none or new_fit is none or models.has(key.1)
@@ -211,7 +221,25 @@ pub State is saved_state.Stored {
     kept_worn = checks.keeps_rule("a model that has fits isn't removed", none_are_stranded)
     proved require kept_worn
 
+    are_owned = best_fits.all_changes(before.best_fits, (member_id, _, new_mark) => {
+      mark = new_mark else return true
+      mark.read(private_rows.read_as(member_id)) is some(id) and fits.has((member_id, id))
+    })
+
+    kept_owned = checks.keeps_rule("a new mark is on a pair that its member has", are_owned)
+    proved require kept_owned
+
+    leave_no_mark = fits.all_changes(before.fits, (key, _, new_fit) => {
+      new_fit is not none or best_fits.get(key.0) != Private(key.0, key.1)
+    })
+
+    kept_cleared = checks.keeps_rule("a pair that's removed leaves no mark", leave_no_mark)
+    proved require kept_cleared
+
     proved require if before.lists_every_fit() and checks.have_passed() { after.lists_every_fit() }
+    proved require if before.has_every_best_fit() and checks.have_passed() {
+      after.has_every_best_fit()
+    }
   }
 }
 
@@ -241,3 +269,11 @@ spec fn State.lists_every_fit(self) -> Bool {
 }
 
 pub proof fn a_new_club_lists_every_fit() { claim State {}.lists_every_fit() }
+
+spec fn State.has_every_best_fit(self) -> Bool {
+  every key: FitKey {
+    @best_fits.row(key.0) != Private(key.0, key.1) or @fits.row(key) is not none
+  }
+}
+
+pub proof fn a_new_club_has_every_best_fit() { claim State {}.has_every_best_fit() }

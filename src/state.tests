@@ -7,14 +7,22 @@ fn uk_fit(owner: Str, number: ShoeSize) -> Private<SavedSize> {
   Private(owner, SavedSize { number, scale: :uk })
 }
 
+fn mark(owner: Str, model_id: Text) -> Private<Text> { Private(owner, model_id) }
+
 // Returns whether the rules let `user_id` make this edit, in a club that lists two models. Ann has
-// a scale and a fit in the Glycerin, and has asked for the Launch.
-fn is_allowed(user_id: Str, role: Int = 0, make_edit: fn(edit State)) -> Bool {
+// a scale and a fit in the Glycerin, which may be marked, and has asked for the Launch.
+fn is_allowed(
+  user_id: Str,
+  role: Int = 0,
+  is_marked: Bool = false,
+  make_edit: fn(edit State),
+) -> Bool {
   var before = State {}
   before.models.insert("ghost", road_shoe("Ghost"))
   before.models.insert("glycerin", road_shoe("Glycerin"))
   before.scales.insert("ann", Private("ann", Scale.uk))
   before.fits.insert(("ann", "glycerin"), uk_fit("ann", 18))
+  if is_marked { before.best_fits.insert("ann", mark("ann", "glycerin")) }
   before.requests.insert("launch", Request { asker_id: "ann", model: road_shoe("Launch") })
   var after = copy before, tx = saved_state.fake_tx(user_id, Moment.epoch(), role)
   make_edit(edit after)
@@ -50,6 +58,28 @@ test "members can choose only their own scale, and can't go back to none" {
   expect may == (user == "ann")
   expect not is_allowed(user, rank, current => current.scales.put(user, Private("cy", Scale.uk)))
   expect not is_allowed(user, rank, current => current.scales.remove("ann"))
+}
+
+test "members can mark or clear only their own best fit, whatever their role" {
+  (user, rank) = (each("ann", "bo"), each(Role.member, Role.admin).rank())
+  owner = each("ann", "bo")
+  may_mark =
+    is_allowed(user, rank, current => current.best_fits.put("ann", mark(owner, "glycerin")))
+  may_clear = is_allowed(user, rank, is_marked: true, current => current.best_fits.remove("ann"))
+  expect may_mark == (user == "ann" and owner == "ann") and may_clear == (user == "ann")
+}
+
+test "a mark is always on a pair that its member has" {
+  expect not is_allowed("ann", current => current.best_fits.put("ann", mark("ann", "ghost")))
+  expect not is_allowed("bo", current => current.best_fits.put("bo", mark("bo", "glycerin")))
+
+  is_cleared = each(false, true)
+  may_remove = is_allowed("ann", is_marked: true, current => {
+    current.fits.remove(("ann", "glycerin"))
+    if is_cleared { current.best_fits.remove("ann") }
+  })
+
+  expect may_remove == is_cleared
 }
 
 test "nobody adds a fit until they have a scale" {
