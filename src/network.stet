@@ -10,8 +10,13 @@ import ./models { ListedModel }
 import ./state { Model, State }
 import ./suggestions { is_best, is_unconnected, Suggestion }
 
-// `scale` is the member's own, if they've chosen one.
-pub data Network { scale: Scale?, shoes: List<Shoe>, comparisons: List<Comparison> }
+// `scale` and `best_fit`, which is a model's id, are the member's own, if they've chosen them.
+pub data Network {
+  scale: Scale?,
+  best_fit: Text?,
+  shoes: List<Shoe>,
+  comparisons: List<Comparison>,
+}
 
 // `standing` is none for a model that has no link.
 pub data Shoe { model: ListedModel, runners: Int, standing: Standing?, advice: Advice }
@@ -37,6 +42,7 @@ export query overview(user: User, db: State) -> Network {
   spec counted = access.club_fits(db)
   spec own_fits = access.own_sizes(db, user)
   spec shelf = shelf_of(own_fits, access.models(db))
+  spec marked = access.saved_best_fit(db, user.id)
 
   // Each listed model is sent once, with its number of runners and the right advice.
   claim succeeds
@@ -47,16 +53,17 @@ export query overview(user: User, db: State) -> Network {
   }
 
   claim succeeds and every shoe in result.shoes {
-    is_right(shoe.advice, shoe.model.id, own_fits, shelf, counted.links, access.models(db))
+    is_right(shoe.advice, shoe.model.id, own_fits, shelf, marked, counted.links, access.models(db))
   }
 
   // Each link is sent, in one direction, and nothing else is.
   claim succeeds and are_comparisons_of(result.comparisons, counted.links)
-  claim succeeds and result.scale == access.saved_scale(db, user.id)
+  claim succeeds and result.scale == access.saved_scale(db, user.id) and result.best_fit == marked
 
   (listed, club, own) = (access.models(db), access.club_fits(db), access.own_sizes(db, user))
-  in_uk = shelf_of(own, listed)
-  (groups, suggested) = (leans.groups(club.links), suggestions.for_shelf(in_uk, club.links))
+  (in_uk, best_fit) = (shelf_of(own, listed), access.own_best_fit(db, user))
+  (groups, suggested) =
+    (leans.groups(club.links), suggestions.for_shelf(in_uk, best_fit, club.links))
   shoes = listed.map((id, model) => Shoe {
     model: models.listed(id, model),
     runners: club.wearer_counts.get(id) else 0,
@@ -66,10 +73,15 @@ export query overview(user: User, db: State) -> Network {
 
   // This saves the prover a long search.
   prove every shoe in shoes {
-    is_right(shoe.advice, shoe.model.id, own, in_uk, club.links, listed)
+    is_right(shoe.advice, shoe.model.id, own, in_uk, best_fit, club.links, listed)
   }
 
-  Network { scale: access.own_scale(db, user), shoes, comparisons: comparisons_for(club.links) }
+  Network {
+    scale: access.own_scale(db, user),
+    best_fit,
+    shoes,
+    comparisons: comparisons_for(club.links),
+  }
 }
 
 fn shelf_of(own: OwnSizes, listed: Map<Text, Model>) -> Shelf {
@@ -109,8 +121,11 @@ fn advice_on(
 ) -> Advice {
   claim every links: List<Link> {
     every shelf: Shelf {
-      if is_in_uk(shelf, own, listed) and suggestions.are_right(suggested, shelf, links) {
-        is_right(result, id, own, shelf, links, listed)
+      every best_fit: Text? {
+        if is_in_uk(shelf, own, listed)
+            and suggestions.are_right(suggested, shelf, best_fit, links) {
+          is_right(result, id, own, shelf, best_fit, links, listed)
+        }
       }
     }
   }
@@ -159,13 +174,14 @@ spec fn is_right(
   id: Str,
   own: OwnSizes,
   shelf: Shelf,
+  best_fit: Text?,
   links: [Link],
   listed: Map<Text, Model>,
 ) -> Bool {
   match advice {
     :owned(size) => own.get(id) == size
     :suggested(why) => not own.has(id) and any chain: Chain {
-      is_best(chain, id, shelf, links)
+      is_best(chain, id, shelf, best_fit, links)
         and shows(why, chain, own, listed)
         and converts(
           why.size,

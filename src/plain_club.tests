@@ -19,6 +19,8 @@ type Action =
   | choose(Member, Scale)
   | relabel(Shoe, Label?)
   | remove(Member, Shoe)
+  | mark(Member, Shoe)
+  | unmark(Member, Shoe)
   | disable(Member)
   | enable(Member)
   | restart
@@ -28,6 +30,7 @@ type Actions = List<Action> where it.size <= 12
 data PlainClub {
   sizes: Map<(Member, Shoe), PrintedSize> = Map(),
   labels: Map<Shoe, Label> = Map(),
+  best_fits: Map<Member, Shoe> = Map(),
   disabled: Set<Member> = Set(),
 }
 
@@ -45,21 +48,47 @@ fn PlainClub.wearers(self, shoe: Shoe) -> List<Member> {
   Member.all.filter(member => @sizes.has((member, shoe)) and not @disabled.has(member))
 }
 
+// The difference between two models and its number of runners, if anyone has worn both.
+fn PlainClub.link(self, from: Shoe, to: Shoe) -> (Int, Int)? {
+  both = @wearers(from).filter(member => @wearers(to).has(member))
+  if both.is_empty() { return none }
+  changes = both.map(member => @uk_size(member, to) - @uk_size(member, from)).sorted()
+  ((changes[(both.size - 1) / 2] + changes[both.size / 2]) / 2, both.size)
+}
+
 fn PlainClub.comparisons(self, ids: [Text]) -> List<Comparison> {
   pairs: List<(Shoe, Shoe)> = [(:ghost, :pegasus), (:ghost, :clifton), (:pegasus, :clifton)]
   pairs.filter_map(((from, to)) => {
-    both = @wearers(from).filter(member => @wearers(to).has(member))
-    if both.is_empty() { return none }
-    changes = both.map(member => @uk_size(member, to) - @uk_size(member, from)).sorted()
-    difference = (changes[(both.size - 1) / 2] + changes[both.size / 2]) / 2
-    some(Comparison { from: ids[Int(from)], to: ids[Int(to)], difference, runners: both.size })
+    (difference, runners) = try @link(from, to)
+    some(Comparison { from: ids[Int(from)], to: ids[Int(to)], difference, runners })
   })
 }
 
-// So that most actions change a link.
+// The pairs from which a suggestion may start. With three models, a member who has a choice of
+// pairs is one link from the goal.
+fn PlainClub.starts(self, member: Member, goal: Shoe) -> List<Shoe> {
+  own = Shoe.all.filter(shoe => @sizes.has((member, shoe)))
+  nearest = own.filter(shoe => @link(shoe, goal) is not none)
+  if nearest.is_empty() {
+    return own.filter(shoe => {
+      Shoe.all.any(via => @link(shoe, via) is not none and @link(via, goal) is not none)
+    })
+  }
+
+  if @best_fits.get(member) is some(marked) and nearest.has(marked) { return [marked] }
+  most = nearest.filter_map(shoe => @link(shoe, goal)?.1).max()
+  nearest.filter(shoe => @link(shoe, goal)?.1 == most)
+}
+
+fn PlainClub.unmark(edit self, member: Member, shoe: Shoe) {
+  if @best_fits.get(member) == shoe { _ = @best_fits.swap_remove(member) }
+}
+
+// So that most actions change a link, and there's a mark to move or lose.
 const opening: List<Action> = [
   :wear(:ann, :ghost, 18, :us_women), :wear(:ann, :pegasus, 19, :us_men),
   :wear(:bo, :pegasus, 24, :uk), :wear(:bo, :clifton, 22, :us_women), :wear(:cy, :ghost, 12, :uk),
+  :mark(:bo, :clifton),
 ]
 
 test "the server agrees with a plain list of fits" (actions: Actions) with scenarios {
@@ -89,6 +118,16 @@ test "the server agrees with a plain list of fits" (actions: Actions) with scena
           }
 
           _ = plain.sizes.swap_remove((member, shoe))
+          plain.unmark(member, shoe)
+        }
+        :mark(member, shoe) => if not plain.disabled.has(member) {
+          reply = members[Int(member)].0.post_call(Server.fits.mark_best_fit(ids[Int(shoe)]))
+          expect reply.status() == if plain.sizes.has((member, shoe)) { 200 } else { 404 }
+          if plain.sizes.has((member, shoe)) { plain.best_fits[member] = shoe }
+        }
+        :unmark(member, shoe) => if not plain.disabled.has(member) {
+          members[Int(member)].0.send(Server.fits.clear_best_fit(ids[Int(shoe)]))
+          plain.unmark(member, shoe)
         }
         :choose(member, scale) => if not plain.disabled.has(member) {
           members[Int(member)].0.send(Server.fits.choose_scale(scale))
@@ -122,9 +161,19 @@ test "the server agrees with a plain list of fits" (actions: Actions) with scena
     }
 
     for member in Member.all.filter(it => not plain.disabled.has(it)) {
-      shoes = members[Int(member)].0.send(Server.network.overview()).shoes
+      overview = members[Int(member)].0.send(Server.network.overview())
+      shoes = overview.shoes
       expect shoes.map(it => if it.advice is :owned(size) { size.printed() } else { none })
         == Shoe.all.map(shoe => plain.sizes.get((member, shoe)))
+      expect overview.best_fit == plain.best_fits.get(member).map(shoe => ids[Int(shoe)])
+      for goal in Shoe.all.filter(shoe => not plain.sizes.has((member, shoe))) {
+        starts = plain.starts(member, goal).map(shoe => ids[Int(shoe)])
+        if shoes[Int(goal)].advice is :suggested(why) {
+          expect starts.has(why.start.model.id)
+        } else {
+          expect starts.is_empty()
+        }
+      }
     }
   })
 }

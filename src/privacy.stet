@@ -1,13 +1,14 @@
-// Proves that the overview gives away nobody else's sizes, or whose a difference is. Nothing calls
-// this code.
+// Proves that the overview gives away nobody else's sizes or mark, or whose a difference is.
+// Nothing calls this code.
 import server/backend { User }
 import ./access
 import ./links { Shelf, reports_on }
 import ./network
 import ./state { State }
 
-// A member is sent the same overview of two clubs, however the others' sizes differ and whoever has
-// worn what, as long as the models, their own fits and the anonymous totals are the same.
+// A member is sent the same overview of two clubs, however the others' sizes and marks differ and
+// whoever has worn what, as long as the models, all that's their own and the anonymous totals are
+// the same.
 pub fn overview_tells_only_totals(user: User, one: State, other: State) -> ProofOnly<Bool>
     fails nothing {
   claim result
@@ -17,6 +18,7 @@ pub fn overview_tells_only_totals(user: User, one: State, other: State) -> Proof
   spec are_alike = identical(one.models, other.models)
     and identical(one_shelf, other_shelf)
     and access.saved_scale(one, user.id) == access.saved_scale(other, user.id)
+    and access.saved_best_fit(one, user.id) == access.saved_best_fit(other, user.id)
     and have_same_totals(one_club.shelves.values(), other_club.shelves.values())
   prove if are_alike { identical(one_club.links, other_club.links) } by {
     links.follow_from_reports(

@@ -7,13 +7,14 @@ import ./links { are_those_of, Link, reports_on, Shelf }
 pub data Suggestion { chain: Chain, uk_size: Int }
 
 // Returns a suggestion for each model that's linked to this shelf and isn't on it, by its id.
-pub fn for_shelf(shelf: Shelf, links: [Link]) -> Map<Text, Suggestion> {
-  claim are_right(result, shelf, links)
+// It starts from `best_fit`, unless another pair has a chain with fewer links.
+pub fn for_shelf(shelf: Shelf, best_fit: Text?, links: [Link]) -> Map<Text, Suggestion> {
+  claim are_right(result, shelf, best_fit, links)
 
   // The club never overrules a member's own fit, or guesses at a model that has no link.
   claim every id, _ in result { not shelf.has(id) and links.any(link => link.to == id) }
 
-  reached = chains.shortest(shelf.keys(), links)
+  reached = best_chains(shelf, best_fit, links)
   var suggestions = Map<Text, Suggestion>()
   for id, chain in reached {
     invariant every done, its_chain in reached {
@@ -25,6 +26,21 @@ pub fn for_shelf(shelf: Shelf, links: [Link]) -> Map<Text, Suggestion> {
   }
 
   suggestions
+}
+
+fn best_chains(shelf: Shelf, best_fit: Text?, links: [Link]) -> Map<Text, Chain> {
+  claim every id, chain in result { is_best(chain, id, shelf, best_fit, links) }
+  claim every id: Text { result.has(id) or is_unconnected(id, shelf, links) }
+  claim if best_fit is none { identical(result, chains.shortest(shelf.keys(), links)) }
+
+  var best = chains.shortest(shelf.keys(), links)
+  if best_fit is some(start) and shelf.has(start) {
+    for id, chain in chains.shortest([start], links) {
+      if chain.links.size == best[id].links.size { best[id] = chain }
+    }
+  }
+
+  best
 }
 
 // The size that these links lead to, for someone who takes `start` where they begin.
@@ -67,19 +83,31 @@ pub proof fn is_true_if_all_agree(
 
 // Each suggestion follows a best chain, whose differences add up to its size. Any unfamiliar model
 // that some chain reaches has one.
-pub spec fn are_right(suggested: Map<Text, Suggestion>, shelf: Shelf, links: [Link]) -> Bool {
+pub spec fn are_right(
+  suggested: Map<Text, Suggestion>,
+  shelf: Shelf,
+  best_fit: Text?,
+  links: [Link],
+) -> Bool {
   (every id, suggestion in suggested {
-    is_best(suggestion.chain, id, shelf, links) and adds_up(suggestion, shelf)
+    is_best(suggestion.chain, id, shelf, best_fit, links) and adds_up(suggestion, shelf)
   })
     and every id: Text {
       shelf.has(id) or suggested.has(id) or is_unconnected(id, shelf, links)
     }
 }
 
-pub spec fn is_best(chain: Chain, id: Str, shelf: Shelf, links: [Link]) -> Bool {
+pub spec fn is_best(chain: Chain, id: Str, shelf: Shelf, best_fit: Text?, links: [Link]) -> Bool {
   leads_to(chain, id, shelf, links) and every other: Chain {
-    if leads_to(other, id, shelf, links) { chain.is_as_good_as(other.links) }
+    if leads_to(other, id, shelf, links) { is_no_worse(chain, other, best_fit) }
   }
+}
+
+// The fewest links come first, then starting from the best fit, and then the most runners.
+spec fn is_no_worse(chain: Chain, other: Chain, best_fit: Text?) -> Bool {
+  if chain.links.size != other.links.size { return chain.links.size < other.links.size }
+  if (best_fit == chain.start) != (best_fit == other.start) { return best_fit == chain.start }
+  chain.is_as_good_as(other.links)
 }
 
 pub spec fn is_unconnected(id: Str, shelf: Shelf, links: [Link]) -> Bool {

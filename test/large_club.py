@@ -34,6 +34,7 @@ class Client:
         self.cookie = ""
         self.shelf = {}  # Their UK sizes, by the model's id.
         self.entered = {}  # The same fits, as they reported them.
+        self.best_fit = None
 
     def call(self, route, **arguments):
         connection = http.client.HTTPConnection("127.0.0.1", int(os.environ["PORT"]), timeout=60)
@@ -76,6 +77,11 @@ def report(member, model_id, uk_size):
     printed = {"number": number, "scale": scale}
     member.call("fits/report", model_id=model_id, size=printed)
     member.shelf[model_id], member.entered[model_id] = uk_size, printed
+
+
+def mark(member, model_id):
+    member.call("fits/mark_best_fit", model_id=model_id)
+    member.best_fit = model_id
 
 
 def runner(admin, name, foot, model_ids, offsets):
@@ -152,6 +158,8 @@ def check_overview(member, club, model_count=MODELS):
     )
 
     best, kinds = best_chains(member.shelf, reports), set()
+    from_best_fit = best_chains([member.best_fit], reports) if member.best_fit else {}
+    assert network.get("best_fit") == member.best_fit
     assert len(network["shoes"]) == model_count
     for shoe in network["shoes"]:
         model_id, advice = shoe["model"]["id"], shoe["advice"]
@@ -159,8 +167,14 @@ def check_overview(member, club, model_count=MODELS):
         if model_id in member.shelf:
             assert advice == {"owned": member.entered[model_id]}, shoe
         elif model_id in best:
-            why = advice["suggested"]
-            assert follow(why, member, reports) == (model_id, *best[model_id]), shoe
+            why, chain = advice["suggested"], best[model_id]
+            if model_id in from_best_fit and from_best_fit[model_id][0] == chain[0]:
+                assert why["start"]["model"]["id"] == member.best_fit, shoe
+                kinds.add("best fit" if from_best_fit[model_id] == chain else "weaker best fit")
+                chain = from_best_fit[model_id]
+            elif member.best_fit:
+                kinds.add("nearer than the best fit")
+            assert follow(why, member, reports) == (model_id, *chain), shoe
             kinds.add(f"{len(why['steps'])} links" if "uk" in why["size"] else "off the scale")
         else:
             assert advice == "unconnected", shoe
@@ -198,6 +212,11 @@ def try_club():
     kinds = set().union(*(check_overview(member, club) for member in club[:3] + [newcomer, child]))
     assert kinds >= {"1 links", "2 links", "off the scale", "worn but unconnected"}, kinds
 
+    for member in club[1:4] + [child]:
+        mark(member, random.choice(list(member.shelf)))
+    kinds = set().union(*(check_overview(member, club) for member in club[1:5] + [child]))
+    assert kinds >= {"best fit", "weaker best fit", "nearer than the best fit"}, kinds
+
     # One member who reports on every model makes as many links as there can be.
     club.append(runner(admin, "collector", 20, ids, offsets))
     for member in [newcomer, child]:
@@ -210,7 +229,9 @@ def try_club():
         for model_id in reversed(ids):
             report(hoarder, model_id, random.randint(2, 36))
     assert len(hoarder.shelf) == 300
-    check_overview(newcomer, club + [hoarder], MODELS_YEARS_LATER)
+    mark(hoarder, min(hoarder.shelf))
+    for member in [newcomer, child, hoarder]:
+        check_overview(member, club + [hoarder], MODELS_YEARS_LATER)
 
 
 random.seed(1)
