@@ -63,7 +63,7 @@ Suggestions:
 - A member marks their best fit on My shoes, and needs no scale to. Nobody has one at first. Marking a model that isn't among their shoes is refused, and leaves any mark where it was.
 - Changing a pair's number or scale keeps its mark. Removing the pair clears it, and reporting that model again doesn't bring it back.
 - Clearing a mark clears just that pair's, so a screen that's out of date doesn't clear one that has since moved.
-- The pair says "Best fit" on My shoes, and at the head of a chain that starts from it.
+- The pair says "Best fit" on My shoes, and at the head of a chain that starts from it. A chain that starts from another pair says that none as short leads from their best fit.
 - A suggestion is shown large in the member's scale, with the other two beside it. The map's cards and the sizes on Models are in the member's scale, and links and chains are in UK. A pair of their own that they pick is shown large as it was entered.
 - A size that's outside 1 to 18 in one scale is a dash there, and is still given in the others. That goes for a member's own pairs and a chain's UK sizes too. The club "can size you" in a model if any scale has a size.
 - For a member whose scale is UK, the line above the map reads "All sizes and differences are in UK."

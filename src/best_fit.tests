@@ -1,14 +1,15 @@
 // Marking a pair as the one that fits best.
 import calls { Edit, Seen }
-import server/scenarios { TestClient, kill, start }
+import test_tabs { BrowserTab, css }
+import server/scenarios { TestClient, becomes_true, kill, start }
 import ../share/sizes { InEachScale }
 import ./account { signed_in }
 import ./club { model_id, runner }
-import ./conversions { womens }
+import ./conversions { told, womens }
 import ./fits { fits_of, uk }
 import ./main { play }
 import ./models { list_model }
-import ./network { advice_for }
+import ./network { advice_for, find, marked }
 
 // The name of the model that a member has marked.
 pub fn best_fit_of(member: TestClient) -> Text? {
@@ -163,5 +164,88 @@ test "a model that isn't among their shoes can't be marked, and the mark stays" 
     mark(bo, "Pegasus")
     expect best_fit_of(ann) == "Ghost" and best_fit_of(bo) == "Pegasus"
     expect advice_for(ann, "Pegasus") == from_ghost
+  })
+}
+
+// ## Through the page
+
+// The pairs that say "Best fit" on My shoes.
+pub fn best_boxes(tab: BrowserTab) -> List<Text> {
+  expect tab.texts(css(".box .badge")).all(words => words == "Best fit")
+  tab.texts(css(".box:has(.badge) h2"))
+}
+
+fn head_of_chain(tab: BrowserTab) -> List<Text> { tab.texts(css(".stop.owned > *")) }
+
+test "marking a pair changes the size on every screen, and its warning" with scenarios, test_tabs {
+  play(() => {
+    tab = ann_with_two_pairs().open_tab("/")
+    find(tab, "pegasus")
+    expect told(tab) == "UK | 9 | US men's 10 · US women's 11" and marked(tab).is_empty()
+    expect head_of_chain(tab) == ["UK 8½", "Hoka Clifton", "Yours"]
+    expect tab.count(css(".advice .warning, .other-start")) == 0
+    tab.click("My shoes")
+    expect best_boxes(tab).is_empty()
+    tab.click("Mark as best fit: Brooks Ghost")
+    if each(false, true) {
+      kill()
+      start([])
+      tab.reload()
+    }
+
+    expect best_boxes(tab) == ["Brooks Ghost"]
+    tab.click("Find my size")
+    expect tab.texts(css(".bib:has(.doubt) .size")) == ["8½"] and marked(tab) == ["Pegasus"]
+    find(tab, "pegasus")
+    expect told(tab) == "UK | 8½ | US men's 9½ · US women's 10½"
+    expect head_of_chain(tab) == ["UK 8", "Brooks Ghost", "Best fit"]
+    expect tab.texts(css(".advice .warning, .other-start"))
+      == ["A link here rests on just one runner, so try the shoe on if you can."]
+    tab.click("Models")
+    expect tab.texts(css("tbody td:nth-child(5)"))
+      == ["No suggestion", "You wear 8", "You wear 8½", "Try 8½", "No suggestion"]
+  })
+}
+
+test "a mark is moved and cleared on My shoes, and other devices follow" with scenarios, test_tabs {
+  play(() => {
+    ann = ann_with_best_ghost()
+    tab = ann.open_tab("/my-shoes")
+    phone = ann.open_tab("/?shoe={model_id(ann, "Pegasus")}", browser: "phone")
+    tab.click("Mark as best fit: Hoka Clifton")
+    expect best_boxes(tab) == ["Hoka Clifton"] and tab.is_focused("Clear: Hoka Clifton")
+    expect becomes_true(3s, () => head_of_chain(phone) == ["UK 8½", "Hoka Clifton", "Best fit"])
+    tab.click("Clear: Hoka Clifton")
+    expect best_boxes(tab).is_empty()
+    expect becomes_true(3s, () => head_of_chain(phone) == ["UK 8½", "Hoka Clifton", "Yours"])
+    expect told(phone) == "UK | 9 | US men's 10 · US women's 11"
+  })
+}
+
+test "a pair that has just been marked can be removed, and comes back unmarked"
+    with scenarios, test_tabs {
+  play(() => {
+    tab = ann_with_two_pairs().open_tab("/my-shoes")
+    tab.click("Mark as best fit: Brooks Ghost")
+    tab.click("Remove Brooks Ghost")
+    tab.click("Remove")
+    tab.type("Add a pair", "ghost")
+    tab.press("enter")
+    tab.click("8")
+    tab.click("Add to my shoes")
+    expect tab.texts(css(".box h2")) == ["Brooks Ghost", "Hoka Clifton"]
+    expect best_boxes(tab).is_empty()
+  })
+}
+
+test "a model that only another pair leads to keeps its size, and says why"
+    with scenarios, test_tabs {
+  play(() => {
+    ann = ann_with_best_ghost()
+    remove(signed_in("bo"), "Ghost")
+    tab = ann.open_tab("/?shoe={model_id(ann, "Pegasus")}")
+    expect told(tab) == "UK | 9 | US men's 10 · US women's 11"
+    expect head_of_chain(tab) == ["UK 8½", "Hoka Clifton", "Yours"]
+    expect tab.is_visible("No chain this short leads here from your best fit.")
   })
 }

@@ -7,6 +7,7 @@ import test_tabs { css }
 import server/scenarios { becomes_true, day, kill, start, wait }
 import ../share/sizes { Label, Scale }
 import ./account { signed_in }
+import ./best_fit { best_boxes, best_fit_of }
 import ./club { model_id }
 import ./conversions { chain, told }
 import ./fits { fits_of, uk }
@@ -93,6 +94,22 @@ test "a member with old fits sees bare numbers, and is asked to choose" with sce
 
     tab.visit(address)
     expect told(tab) == "US women's | 10½ | UK 8 · US men's 9" and tab.count(css(".reminder")) == 0
+  })
+}
+
+test "an old pair is marked without a scale, and keeps the mark once it has one"
+    with scenarios, test_tabs {
+  play_a_day_later(() => {
+    for name in ["ann", "cy", "di"] { expect best_fit_of(signed_in(name)) is none }
+    cy = signed_in("cy")
+    tab = cy.open_tab("/my-shoes")
+    tab.click("Mark as best fit: Nike Pegasus")
+    expect best_boxes(tab) == ["Nike Pegasus"] and fits_of(cy) == ["Ghost 9", "Pegasus 9½"]
+    expect advice_for(signed_in("ann"), "Pegasus") == "Ghost 10 > Pegasus 10½"
+    tab.type("Choose your scale", "US men's")
+    tab.click("Use this scale")
+    expect tab.texts(css(".box .size")) == ["US men's 9", "US men's 9½"]
+    expect best_boxes(tab) == ["Nike Pegasus"]
   })
 }
 

@@ -29,7 +29,12 @@ pub view AdvicePanel(shoe: Shoe, network: Network) {
         <Answer size={size} scale={reported.scale} caption="The size that you reported"/>
       }
       :suggested(why) => {
-        <Suggestion why={why} label={shoe.model.details.label} scale={network.scale}/>
+        <Suggestion
+          why={why}
+          label={shoe.model.details.label}
+          scale={network.scale}
+          best_fit={network.best_fit}
+        />
         if doubts.by_model(network.shoes).get(shoe.model.id) is some(reason) {
           <p class="alert warning">"{reason}, so try the shoe on if you can."</p>
         }
@@ -93,7 +98,8 @@ fn caption_for(size: InEachScale, scale: Scale?) -> Text {
   "This would be outside sizes 1 to 18"
 }
 
-view Suggestion(why: Reasoning, label: Label?, scale: Scale?) {
+view Suggestion(why: Reasoning, label: Label?, scale: Scale?, best_fit: Text?) {
+  live is_from_best = best_fit == why.start.model.id
   live start_label = why.start.model.details.label
   live start = ShoeSize.of(why.start.size.in_uk(@start_label))
 
@@ -107,7 +113,14 @@ view Suggestion(why: Reasoning, label: Label?, scale: Scale?) {
         label={@start_label}
       />
     }
-    <li><Stop model={why.start.model} size={on_chain(@start, scale)} is_owned={true}/></li>
+    <li>
+      <Stop
+        model={why.start.model}
+        size={on_chain(@start, scale)}
+        is_owned={true}
+        is_best={@is_from_best}
+      />
+    </li>
     for step in why.steps key step.model.id {
       <li>
         <Comparison step={step}/>
@@ -122,6 +135,9 @@ view Suggestion(why: Reasoning, label: Label?, scale: Scale?) {
       />
     }
   </ol>
+  if best_fit is not none and not @is_from_best {
+    <small class="other-start muted">"No chain this short leads here from your best fit."</small>
+  }
 }
 
 // A chain is in UK, so that it adds up. Someone who has no scale sees bare numbers there too.
@@ -136,11 +152,15 @@ view Conversion(from: Str, to: Str, label: Label?) {
   </li>
 }
 
-view Stop(model: ListedModel, size: Str, is_owned: Bool) {
+view Stop(model: ListedModel, size: Str, is_owned: Bool, is_best: Bool = false) {
   <div class="stop" class.owned={is_owned}>
     <b>{size}</b>
     <span>{wording.title(model.details)}</span>
-    if is_owned { <small class="badge">"Yours"</small> }
+    if is_best {
+      <small class="badge primary">"Best fit"</small>
+    } else if is_owned {
+      <small class="badge">"Yours"</small>
+    }
   </div>
 }
 

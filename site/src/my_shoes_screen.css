@@ -24,4 +24,5 @@
 .size { display: grid; min-width: 5.5rem }
 .size strong { line-height: 1.1; font-size: 1.875rem; font-weight: 800; letter-spacing: -0.03em }
 .title { flex: 1; min-width: 0; overflow-wrap: anywhere }
+.marking { display: flex; flex-wrap: wrap; align-items: center; column-gap: 0.5rem; min-height: 1.75rem }
 h2 { margin: 0; font-size: 1rem }

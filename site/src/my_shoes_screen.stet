@@ -15,6 +15,7 @@ import ./wording
 view MyShoesScreen() at "/my-shoes" in Shell {
   live my_fits = await Server.fits.mine()
   live scale = await Server.fits.my_scale()
+  live best_fit = await Server.fits.my_best_fit()
   live listed = await Server.models.list()
   live unreported = @listed.filter(model => @my_fits.all(fit => fit.model.id != model.id))
   var adding: ListedModel? = none
@@ -48,9 +49,14 @@ view MyShoesScreen() at "/my-shoes" in Shell {
   }
   <ul class="shelf" tabindex="-1">
     for fit in by_title(@my_fits) key fit.model.id {
-      <ShoeBox fit={fit} pairs={@my_fits.size}/>
+      <ShoeBox fit={fit} is_best={@best_fit == fit.model.id} pairs={@my_fits.size}/>
     }
   </ul>
+  if @best_fit is not none {
+    <p class="muted">
+      "Your suggestions start from your best fit, unless another pair is fewer comparisons away."
+    </p>
+  }
   if @my_fits.size == 1 {
     <p class="muted">"Add a second pair, and the club will learn how the two compare."</p>
   }
@@ -64,7 +70,7 @@ fn by_title(take list: List<Fit>) -> List<Fit> {
   list
 }
 
-view ShoeBox(fit: Fit, pairs: Int) {
+view ShoeBox(fit: Fit, is_best: Bool, pairs: Int) {
   live title = wording.title(fit.model.details)
   live decision = calls.deciding_on(fit)
   var is_changing = false
@@ -77,6 +83,7 @@ view ShoeBox(fit: Fit, pairs: Int) {
     <div class="title">
       <h2>{@title}</h2>
       <small class="muted">{wording.category_label(fit.model.details.category)}</small>
+      <BestFitSwitch model={fit.model} is_best={is_best}/>
     </div>
     <button class="ghost icon small" aria-label="Change {@title}" on.click={@is_changing = true}>
       <Icon name={icons.pencil}/>
@@ -100,4 +107,26 @@ view ShoeBox(fit: Fit, pairs: Int) {
       <ChangeFitDialog fit={fit} pairs={pairs} on.close={@is_changing = false}/>
     }
   </li>
+}
+
+// It's the same button either way, so that it keeps the focus.
+view BestFitSwitch(model: ListedModel, is_best: Bool) {
+  live words = if is_best { "Clear" } else { "Mark as best fit" }
+
+  <div class="marking">
+    if is_best { <small class="badge primary">"Best fit"</small> }
+    <button
+      class="link small"
+      aria-label="{@words}: {wording.title(model.details)}"
+      on.click={
+        if is_best {
+          await Server.fits.clear_best_fit(model.id)
+        } else {
+          await Server.fits.mark_best_fit(model.id)
+        }
+      }
+    >
+      {@words}
+    </button>
+  </div>
 }
