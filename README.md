@@ -1,6 +1,6 @@
 # My Size in That
 
-A web app for one running club, written in Stet. Members report the size that fits them in each shoe that they've owned. Anyone who has worn two models links them by a size difference, and the app draws those links as a map of what runs large or small. Pick a shoe that you haven't worn, and it suggests your size, with the chain of comparisons that leads there from a pair of yours.
+A web app for one running club, written in Stet. Members report the size that fits them in each shoe that they've owned. Anyone who has worn two models links them by a size difference, and the app draws those links as a map of what runs large or small. Pick a shoe that you haven't worn, and it suggests your size, with the chain of comparisons that leads there from a pair of yours. Mark one pair as your best fit, and the chain starts there whenever no other pair has a shorter one.
 
 Sizes are entered as they're printed on the shoe, in UK, US men's or US women's, and each member chooses the scale that they see. Each model's label, which moderators set, says how it converts. Links are worked out in UK.
 
@@ -11,6 +11,7 @@ Sign in as that admin and list some models. Joining is by invitation only. Moder
 
 ## Limits
 - There are no EU sizes.
+- A best fit doesn't outrank a chain with fewer links from another pair. NOTES.md asks whether it should.
 - A model has one label for all of its sizes, even if its brand converts small and large ones differently.
 - A moderator may work out a runner's scale by changing a label, and seeing which links move.
 - Fits from before there were scales count as UK until their member chooses a scale. If they weren't UK, they skew the links between models whose labels differ.
@@ -22,6 +23,7 @@ Sign in as that admin and list some models. Joining is by invitation only. Moder
 ## What's proved
 Of every mutation (src/state.stet). These are checked at each change too:
 - Nobody adds, changes or removes another person's fit, or chooses their scale.
+- Nobody sets or clears another person's best fit. A member has at most one, and it's always a pair that they have.
 - Nobody adds or changes a fit until they've chosen a scale.
 - Only a moderator or an admin changes the list of models, their labels, or whose fits count.
 - Every fit is in a listed model, so a model that has fits isn't removed.
@@ -39,7 +41,9 @@ Of a member's own fits (src/fits.stet):
 - Choosing a scale gives it to each of their fits that has none. It changes no number, and no scale that a fit already has.
 - Correcting a model or its label changes no fit (src/models.stet).
 - Reporting, changing or removing a fit leaves every other fit alone.
-- My shoes is sent all of their fits, and no others.
+- Marking a best fit is accepted exactly when they have that pair, and otherwise changes nothing. Marking or clearing one changes nothing in the club's tables but their own mark.
+- Clearing a pair's mark, or removing the pair, leaves it unmarked, and leaves a mark on any other pair. Reporting or changing a fit, or choosing a scale, changes no mark.
+- My shoes is sent all of their fits and their own mark, and no others.
 
 Of the overview that a member is sent, for any saved fits (src/network.stet, and what it calls):
 - It has every listed model, with its number of runners. Every saved fit counts, apart from those of accounts that are recorded as disabled.
@@ -47,13 +51,14 @@ Of the overview that a member is sent, for any saved fits (src/network.stet, and
 - Each fit counts at its UK size, by its own model's label, even below 1. A label that isn't set is +1 and +2, and a fit with no scale counts as UK.
 - Entering the same size in another scale changes no link (src/proofs/scales.stet).
 - A link's difference is the median of its members', with a quarter size rounded toward zero, and reads the same from either end.
-- A suggestion follows real links from a pair that the member owns. No chain from any of their pairs is shorter, and none that's as short has more runners behind its weakest link. The search for it always ends.
+- A suggestion follows real links from a pair that the member owns. No chain from any of their pairs is shorter. The search for it always ends.
+- If a chain that short starts from their best fit, so does the suggestion, and no such chain has more runners behind its weakest link. Otherwise, or with no mark, no chain that short from any of their pairs has more.
 - Each step has that link's model, difference and votes. Its UK size is the member's own plus the differences so far. The suggestion is the last of those, converted to each scale by the suggested model's label. A size is withheld just where it's outside 1 to 18.
 - Every connected model that they haven't reported on gets a chain, and no other model does.
 - If all the runners agree on how each model runs, every chain adds up to the true difference.
-- All that it tells of other people's fits is how many have worn each model, and which differences were reported for each pair. Their sizes and scales, and who has worn what, make no other difference to it (src/privacy.stet).
+- All that it tells of other people's fits is how many have worn each model, and which differences were reported for each pair. Their sizes, scales and marks, and who has worn what, make no other difference to it (src/privacy.stet).
 
-The compiler also checks that only three functions can look inside a saved fit or scale, and that no change skips a rule's proof. It checks that the calls that add an account, which src/main.stet lists, are only made to invite someone or to add the admin in the settings. And an account is only removed by the call that Stet refuses once an invitation has been accepted.
+The compiler also checks that only five functions, which src/main.stet lists, can look inside a saved fit, scale or mark, and that no change skips a rule's proof. It checks that the calls that add an account, which src/main.stet lists, are only made to invite someone or to add the admin in the settings. And an account is only removed by the call that Stet refuses once an invitation has been accepted.
 
 ### Where the proofs stop
 - They take Stet's store on trust, and its sign-in to say who is calling. They end at the value that a query returns, before it's encoded and drawn.
@@ -68,16 +73,16 @@ The compiler also checks that only three functions can look inside a saved fit o
 
 ## What's only tested
 - That sending an invitation or changing its role makes it yours, that no invitation ends needlessly, and that an ended one's link is refused.
-- That accounts, fits and invitations from when anyone could join still work, and that those fits open with their numbers and no scale (src/old_club.tests).
+- That accounts, fits and invitations from when anyone could join still work, and that those fits open with their numbers, and no scale or mark (src/old_club.tests).
 - That disabling an account records it as disabled, and that neither a leaver nor a visitor can use the club's routes.
 - That a member can list, change and remove their fits.
 - That the same reports give the same chain, when two are equally short and equally strong. So it's also only tested that entering the same size in another scale changes nobody's suggested size.
 - How large or small each model is said to run.
-- That no other route tells anyone a member's sizes or scales or whose a difference is, or tells another member their requests or their email address.
+- That no other route tells anyone a member's sizes, scales or mark, or whose a difference is, or tells another member their requests or their email address.
 - What happens in races, crashes, lost replies and screens that are out of date.
-- All of the page, including the map, the warnings and which scale each size is shown in.
+- All of the page, including the map, the warnings, which scale each size is shown in and which pair says "Best fit".
 
-src/plain_club.tests compares the server with a plain list of fits, and src/plain_people.tests with a plain list of people and invitations. test/large_club.py fills the built server with runners who disagree and mix their scales, and works out every link and several members' suggestions for itself.
+src/plain_club.tests compares the server with a plain list of fits, and src/plain_people.tests with a plain list of people and invitations. test/large_club.py fills the built server with runners who disagree and mix their scales, and works out every link and several members' suggestions for itself, with and without a best fit.
 
 The network is worked out afresh for each read. With the 300 models and 150 members of test/large_club.py, that took about a tenth of a second. The work grows as the square of each member's fits.
 
@@ -98,4 +103,4 @@ For a hosting service, run `stet release --verify --target x86_64-linux-gnu` and
 - ADMIN_EMAIL and ADMIN_PASSWORD add an admin. Use an address that's yours, since its mail can reset the password. If no admin can sign in, a new address adds another.
 - SMTP is the mail relay's HOST:PORT, and SMTP_LOGIN is user:password@HOST if it needs a login. MAIL_FROM is the sender's address, and SITE_URL is where a mail's links lead. Without mail, nobody can be invited.
 
-A release from before there were scales won't start on this one's data, so take a backup before you upgrade from it.
+A release from before there were best fits won't start on this one's data, so take a backup before you upgrade from it.

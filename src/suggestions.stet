@@ -35,7 +35,15 @@ fn best_chains(shelf: Shelf, best_fit: Text?, links: [Link]) -> Map<Text, Chain>
 
   var best = chains.shortest(shelf.keys(), links)
   if best_fit is some(start) and shelf.has(start) {
-    for id, chain in chains.shortest([start], links) {
+    spec nearest = best
+    marked = chains.shortest([start], links)
+    for id, chain in marked {
+      invariant every model: Text {
+        spec is_as_short = marked.get(model)?.links.size == nearest.get(model)?.links.size
+        spec is_replaced = is_as_short and not _rest.has(model)
+        identical(best.get(model), if is_replaced { marked.get(model) } else { nearest.get(model) })
+      }
+
       if chain.links.size == best[id].links.size { best[id] = chain }
     }
   }
