@@ -21,7 +21,7 @@ Sign in as that admin and list some models. Joining is by invitation only. Moder
 - Enough very full accounts still overload the map, for everyone. One account with all 300 fits was no trouble, but a request ran out of memory with 12 or 13 such accounts among 1,000 models, and with 200 among 300 models.
 
 ## What's proved
-Of every mutation (src/state.stet). These are checked at each change too:
+Of every change to the club's data (src/state.stet). These are also checked as each change is made:
 - Nobody adds, changes or removes another person's fit, or chooses their scale.
 - Nobody sets or clears another person's best fit. A member has at most one, and it's always a pair that they have.
 - Nobody adds or changes a fit until they've chosen a scale.
@@ -29,40 +29,46 @@ Of every mutation (src/state.stet). These are checked at each change too:
 - Every fit is in a listed model, so a model that has fits isn't removed.
 - A new fit never takes its member over 300.
 - A request for a model is in its asker's name, and only they, a moderator or an admin can change it. What it asks for never changes, and has no label.
-- An invitation is only ever put in the name of the moderator or admin who is making the change.
+- Nobody puts an invitation in someone else's name, and only a moderator or an admin puts one in their own.
 
 Of accounts (src/account.stet and src/invitations.stet):
-- A request to join never reaches the code that signs someone up or mails them a code.
+- Asking to join never signs anyone up, or mails them a code.
 - Ending someone's invitations changes nobody's fits.
 
 Of a member's own fits (src/fits.stet):
 - A report is accepted exactly when its model is listed, they've chosen a scale, they have no fit in it yet, and they have fewer than 300. It's saved with the number and the scale that they gave.
 - A change that's accepted saves the number and the scale that they chose.
 - Choosing a scale gives it to each of their fits that has none. It changes no number, and no scale that a fit already has.
-- Correcting a model or its label changes no fit (src/models.stet).
+- Correcting a model or its label changes no fit's number or scale (src/models.stet). A new label can still change the UK size that a fit counts at.
 - Reporting, changing or removing a fit leaves every other fit alone.
-- Marking a best fit is accepted exactly when they have that pair, and otherwise changes nothing. Marking or clearing one changes nothing in the club's tables but their own mark.
+- Marking a best fit is accepted exactly when they have that pair, and otherwise changes nothing. Marking or clearing one changes none of the club's data but their own mark.
 - Clearing a pair's mark, or removing the pair, leaves it unmarked, and leaves a mark on any other pair. Reporting or changing a fit, or choosing a scale, changes no mark.
 - My shoes is sent all of their fits and their own mark, and no others.
 
-Of the overview that a member is sent, for any saved fits (src/network.stet, and what it calls):
+Of the overview, which is what the server sends a member for Find my size and Models (src/network.stet, and what it calls):
 - It has every listed model, with its number of runners. Every saved fit counts, apart from those of accounts that are recorded as disabled.
 - Two models have one link if somebody has worn both, and otherwise none. Each such member counts once.
-- Each fit counts at its UK size, by its own model's label, even below 1. A label that isn't set is +1 and +2, and a fit with no scale counts as UK.
+- Each fit counts at its UK size, by its own model's label, even below 1. If that isn't set, US men's is taken as 1 above UK, and US women's as 2. A fit with no scale counts as UK.
 - Entering the same size in another scale changes no link (src/proofs/scales.stet).
 - A link's difference is the median of its members', with a quarter size rounded toward zero, and reads the same from either end.
 - A suggestion follows real links from a pair that the member owns. No chain from any of their pairs is shorter. The search for it always ends.
-- If a chain that short starts from their best fit, so does the suggestion, and no such chain has more runners behind its weakest link. Otherwise, or with no mark, no chain that short from any of their pairs has more.
-- Each step has that link's model, difference and votes. Its UK size is the member's own plus the differences so far. The suggestion is the last of those, converted to each scale by the suggested model's label. A size is withheld just where it's outside 1 to 18.
-- Every connected model that they haven't reported on gets a chain, and no other model does.
+- Among the shortest chains, those from their best fit come first. Then the one with the most runners behind its weakest link wins. So a shorter chain from another pair beats their best fit.
+- Each step of a chain gives its model, its difference, and how many runners reported each difference. Its UK size is the member's own plus the differences so far.
+- The suggested size is the last step's, converted to each scale by that model's label. A size is left out only where it's outside 1 to 18.
+- A model gets a chain exactly when links lead to it from one of their pairs, and they haven't reported on it.
 - If all the runners agree on how each model runs, every chain adds up to the true difference.
 - All that it tells of other people's fits is how many have worn each model, and which differences were reported for each pair. Their sizes, scales and marks, and who has worn what, make no other difference to it (src/privacy.stet).
 
-The compiler also checks that only five functions, which src/main.stet lists, can look inside a saved fit, scale or mark, and that no change skips a rule's proof. It checks that the calls that add an account, which src/main.stet lists, are only made to invite someone or to add the admin in the settings. And an account is only removed by the call that Stet refuses once an invitation has been accepted.
+The compiler also checks these, mostly from lists in src/main.stet:
+- Only five functions can read a saved size, scale or mark. But any of the server's code can test a guess at one, or see who has worn which model. So this alone doesn't keep them secret.
+- The listed ways of adding an account are only used to invite someone, or to add the admin in the settings.
+- An account is only removed by withdrawing its invitation, which Stet refuses once it's been accepted.
+- No change skips a rule's proof.
 
 ### Where the proofs stop
-- They take Stet's store on trust, and its sign-in to say who is calling. They end at the value that a query returns, before it's encoded and drawn.
+- They take Stet's store on trust, and its sign-in to say who is calling, and with what role. They end at the value that a query returns, before it's encoded and drawn.
 - They count accounts, and one person can have several.
+- They cover the suggested size and its chain, but not its warning, or how large or small a model is said to run.
 - They're about calls that return. That the overview doesn't panic or run out of memory is only tested.
 - The proof of secrecy is about one overview, and not about timing or what can be worked out from several. A clubmate who knows your shoes may guess that a link is yours. A moderator can find out, by seeing what changes when they disable you. Neither is sent your sizes, but if they know one, your differences give them the rest.
 
@@ -75,9 +81,11 @@ The compiler also checks that only five functions, which src/main.stet lists, ca
 - That sending an invitation or changing its role makes it yours, that no invitation ends needlessly, and that an ended one's link is refused.
 - That accounts, fits and invitations from when anyone could join still work, and that those fits open with their numbers, and no scale or mark (src/old_club.tests).
 - That disabling an account records it as disabled, and that neither a leaver nor a visitor can use the club's routes.
+- That only an admin gives out roles, and who may disable whom.
+- That a model is saved with the name and the label that its moderator entered.
 - That a member can list, change and remove their fits.
 - That the same reports give the same chain, when two are equally short and equally strong. So it's also only tested that entering the same size in another scale changes nobody's suggested size.
-- How large or small each model is said to run.
+- How large or small each model is said to run. REVIEWS.md has a club in which that's wrong.
 - That no other route tells anyone a member's sizes, scales or mark, or whose a difference is, or tells another member their requests or their email address.
 - What happens in races, crashes, lost replies and screens that are out of date.
 - All of the page, including the map, the warnings, which scale each size is shown in and which pair says "Best fit".
