@@ -43,3 +43,60 @@ All on the built server, by HTTP and in Chromium.
 - **Limits and storage:** a repeated call, races at the tenth request and the 300th fit, a kill during reports, and a data file cut short, which it refuses to open.
 - **Text and screens:** capitals, spacing, accents, HTML and right-to-left text in titles, a size below UK 1, a model removed under an open dialog, and a phone's width. "Gel-Kayano 30" can be listed again with a space or a non-breaking hyphen, which NOTES.md allows.
 - **Size:** with 1,000 models and 500 members of 20 pairs, an overview took 0.3 s and was 8 MB before compression. The map appeared in 2.5 s.
+
+## 2027-01-08, a second review, at commit bf233c9
+Two more bugs in how a model is said to run. Each also gives a correct suggestion a false warning. The bug above is still open, and a fix should be tried on all three clubs. I found no wrong suggested size by NOTES.md's rules, no lost data, and no way into another member's fits.
+
+Sizes here are UK, and labels are assumed, unless it says otherwise.
+
+### Bug 1: one fit from a runner with ten pairs outweighs eight runners
+**Input.** List the Ghost, the Pegasus and nine other models. Members report:
+
+| Runners | Their fits |
+|-|-|
+| 8 | Ghost 9, Pegasus 9½ |
+| 3, of whom Zed is one | 9 in the Ghost, and in each of the nine others |
+| Ann | Ghost 9 |
+
+The Pegasus reads "Runs ½ small". Zed then reports Pegasus 8.
+
+**Right answer.** It still reads "Runs ½ small", and Ann's 9½ has no warning. Eight of the nine people who have worn it went up ½ from the Ghost, and everyone agrees that the Ghost is like the other nine. SPEC.md uses medians, and counts each member once for a pair, so that one odd fit doesn't decide.
+
+**What it did.** The Pegasus reads "Runs 1 large" on the map, in the panel and on Models. That's Zed's answer alone. The same panel says "Go up ½, from 9 runners" and "The median of −1 (1 runner), +½ (8 runners)". Ann is still told 9½, but her card is marked as doubtful, with "The club's other comparisons point to a smaller size". Every one of those other comparisons comes from Zed's one fit.
+
+Unlike the first review's club, it takes just one odd fit, and the eight compared the very same two models.
+
+### Bug 2: a report in one part of the map bends another part by two sizes
+**Input.** List the Ghost, Clifton, Pegasus, Vomero and Torin, in that order. Members report:
+
+| Runners | Their fits |
+|-|-|
+| 3 | Ghost 9, Clifton 9½ |
+| 3 | Clifton 9½, Pegasus 9½, Vomero 9½ |
+| Zed | Ghost 10, Pegasus 8½ |
+| 4 | Ghost 9, Torin 9 |
+| Ann | Ghost 9 |
+
+The Ghost and the Torin read "Runs ½ large", and the rest "Typical fit". Ann is told 9½ in the Clifton and the Vomero, with no warning. One more runner then reports Ghost 9 and Torin 9½.
+
+**Right answer.** Nothing changes between the Ghost, Clifton, Pegasus and Vomero. The Torin meets them only at the Ghost, and NOTES.md says "Where two parts of the map meet at just one model, a disagreement in one doesn't bend the other."
+
+**What it did.** The Ghost and the Torin both read "Runs 1½ small". So the map has people going down 1½ from the Ghost to the Clifton, though all three who wore both went up ½. Ann's Clifton and Vomero cards are now marked as doubtful, and the Clifton's panel says "The club's other comparisons point to a smaller size".
+
+It also happens if the last runner agrees with the other four, and reports Torin 9.
+
+### For the owner to decide
+I saw each of these happen, but an owner could have wanted them. The four questions above still stand.
+
+1. **Should Models mark a doubtful size, as the map does?** In bug 2's club, before the last runner, Models tells Ann "Try 7½" in the Pegasus, beside "4" runners and "Typical fit". That size is from Zed alone, and six runners' fits point to 9½. The map and the panel warn her, but Models has no sign of it.
+2. **Should the map mark fewer cards in a small club?** With 32 models and 30 members of two to four pairs each, all 28 of one member's suggestions were marked as doubtful. The mark then doesn't tell a lone runner's link from one that the club contradicts.
+3. **Should a suggestion say when it rests on fits that have no scale?** README.md names this gap. On the old data, Cy and Di have Ghost 9 and Pegasus 9½, and Ann has Ghost 10. Say that all three meant US women's, and that the Pegasus's women's label is +2½. Once Ann has chosen her scale she's told US women's 11, with no warning. It becomes 10½ only when the other two choose theirs.
+
+### What else I tried
+On the built server, by HTTP and in Chromium, apart from the expired invitations, which were in scenes.
+- **Two people on one thing:** two moderators setting, clearing and renaming over one label, with "Keep mine" and "Use theirs". Also a pair that was replaced while its Remove dialog was open, and double clicks on People, requests and best fits.
+- **Sessions:** being demoted or disabled with a tab open, two members in one browser, and other sessions and reset links after a password change.
+- **Mail:** a relay that was down across a kill, and refused, deferred and slow addresses among good ones. Also invitations that were withdrawn or sent again while queued, and links just before and after their week. Anyone can end a waiting invitation's link by "Forgot your password?", which replaces its code.
+- **Screens:** searching and sorting real model names, Back, odd addresses, and tapping a card on a phone.
+- **Size:** with 300 models, 150 members asking at once all had their overview within 0.4 s. Pointing at a much-worn model took 0.1 s, and an overview with a chain of 400 links took 0.2 s.
+- **Not tried:** the Dockerfile and out/backup, since `stet deploy docker` needs a tool that wasn't installed.
