@@ -1,7 +1,7 @@
 # Notes
 
 ## Open questions
-- **Should a best fit win even when another pair has a shorter chain?** The ticket for best fits says that suggestions start from that pair, even if more runners are behind a chain from another. It doesn't mention a shorter chain, and none of its cases has one. SPEC.md and the rules below say that the chain with the fewest links is followed, so that stands. Say that Ann has marked her Ghost, and the Boston is one link from her Clifton and two from her Ghost. She's sized from the Clifton, as she is in any model that only the Clifton leads to.
+None.
 
 ## Rules that always hold
 Who may see and do what:
@@ -78,4 +78,6 @@ The owner has decided these, and the limit of 300 fits:
 - A moderator can correct a worn model's name, even to another shoe's, and the fits go with it.
 - Sizes run from 1 to 18 in halves, in each scale. EU sizes have a different step, and aren't offered.
 - The median of an even number of differences is halfway between the middle two. If that's a quarter size, it's rounded toward no difference, so a link reads the same from either end.
+- The fewest links win, as SPEC.md says. A best fit only decides among the shortest chains.
 - Of several equally short chains, those from the member's best fit come first, and then the one with the most runners behind its weakest link. If that's a tie too, the same reports always give the same chain.
+- Very full accounts, working out a runner's scale, old invitations and fits with no scale stay as the limits that README.md gives.

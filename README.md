@@ -11,10 +11,10 @@ Sign in as that admin and list some models. Joining is by invitation only. Moder
 
 ## Limits
 - There are no EU sizes.
-- A best fit doesn't outrank a chain with fewer links from another pair. NOTES.md asks whether it should.
+- A best fit doesn't outrank a chain with fewer links from another pair.
 - A model has one label for all of its sizes, even if its brand converts small and large ones differently.
 - A moderator may work out a runner's scale by changing a label, and seeing which links move.
-- Fits from before there were scales count as UK until their member chooses a scale. If they weren't UK, they skew the links between models whose labels differ.
+- Fits from before there were scales count as UK until their member chooses a scale. If they weren't UK, they skew the links between models whose labels differ. A suggestion doesn't say when it rests on them.
 - It's each account that counts once, so moderators are trusted to invite each person once.
 - Disabling someone ends their waiting invitations. A second account of theirs that was already accepted has to be disabled separately.
 - An invitation from before senders were recorded shows no "invited by", and outlasts its sender. Delete it on People if it shouldn't.
