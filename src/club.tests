@@ -40,3 +40,14 @@ pub fn model_id(member: TestClient, name: Str) -> Text {
   listed = member.send(Server.models.list())
   copy (listed.first_where(model => model.details.name == name) else panic("not listed")).id
 }
+
+// Has several people join, who each report these same fits.
+pub fn runners(name: Str, count: Int, worn: [(Str, ShoeSize)]) {
+  for number in 0..count { _ = runner("{name}{number}", worn) }
+}
+
+// Lists these models, in this order, all under the brand "Acme".
+pub fn list_models(names: [Str]) {
+  admin = signed_in("admin")
+  for name in names { _ = list_model(admin, "Acme {name}") }
+}

@@ -1,0 +1,67 @@
+// What a member reads about how models run, in clubs where one runner is at odds with the rest.
+import test_tabs { BrowserTab, css }
+import server/scenarios { TestClient }
+import ../share/sizes { ShoeSize }
+import ./club { list_models, model_id, runner, runners }
+import ./fits { uk }
+import ./main { play }
+import ./network { find }
+
+// Each model on Models that isn't a typical fit, as in "Pegasus: Runs ½ small".
+fn atypical(tab: BrowserTab) -> List<Text> {
+  tab.click("Models")
+  rows = tab.texts(css("tbody td")).chunks(6).filter(cells => cells[3] != "Typical fit")
+  tab.click("Find my size")
+  rows.map(cells => "{cells[0].replace("Acme ", "")}: {cells[3]}")
+}
+
+fn lanes(tab: BrowserTab) -> List<Text> { tab.texts(css(".lane-label")) }
+
+// How the panel says that a model runs, the size that it suggests, and any warning.
+fn panel(tab: BrowserTab, name: Str) -> List<Text> {
+  find(tab, name)
+  lean = tab.texts(css(".facts"))[0].split_text(" · ").list()[2]
+  [Text(lean)] + tab.texts(css(".answer strong, .advice .warning"))
+}
+
+fn report(member: TestClient, name: Str, size: ShoeSize) {
+  member.send(Server.fits.report(model_id(member, name), uk(size)))
+}
+
+test "one fit from a runner with ten pairs doesn't outweigh eight runners"
+    with scenarios, test_tabs {
+  set_time_limit(120s)
+  play(() => {
+    ten_pairs: List<Str> = ["Ghost", "1", "2", "3", "4", "5", "6", "7", "8", "9"]
+    list_models(ten_pairs + ["Pegasus"])
+    runners("up", 8, [("Ghost", 18), ("Pegasus", 19)])
+    all_in_nine = ten_pairs.map(name => (name, ShoeSize(18)))
+    runners("same", 2, all_in_nine)
+    (zed, tab) = (runner("zed", all_in_nine), runner("ann", [("Ghost", 18)]).open_tab("/"))
+    for has_reported in [false, true] {
+      if has_reported { report(zed, "Pegasus", 16) }
+      expect atypical(tab) == ["Pegasus: Runs ½ small"]
+      expect lanes(tab) == ["Runs ½ small", "Typical fit"]
+      expect panel(tab, "pegasus") == ["Runs ½ small", "9½"]
+    }
+  })
+}
+
+test "one runner's third pair doesn't flip two models" with scenarios, test_tabs {
+  set_time_limit(120s)
+  play(() => {
+    list_models(["Ghost", "Clifton", "Pegasus", "Vomero", "Boston"])
+    runners("clifton", 10, [("Ghost", 18), ("Clifton", 18)])
+    runners("boston", 10, [("Ghost", 18), ("Boston", 18)])
+    runners("pegasus", 8, [("Clifton", 18), ("Pegasus", 19)])
+    runners("vomero", 8, [("Pegasus", 19), ("Vomero", 19)])
+    (zed, tab) = (runner("zed", []), runner("ann", [("Clifton", 18)]).open_tab("/"))
+    for (name, size) in [("Ghost", 20), ("Pegasus", 17), ("Vomero", 17)] {
+      report(zed, name, ShoeSize(size))
+      expect atypical(tab) == ["Pegasus: Runs ½ small", "Vomero: Runs ½ small"]
+      expect lanes(tab) == ["Runs ½ small", "Typical fit"]
+      expect panel(tab, "pegasus") == ["Runs ½ small", "9½"]
+      expect panel(tab, "vomero") == ["Runs ½ small", "9½"]
+    }
+  })
+}
