@@ -1,4 +1,5 @@
-import ./links { Shoe, Worn, links_of }
+import random { Rng }
+import ./links { Shelf, Shoe, Worn, links_of }
 import ../share/sizes { UkSize }
 
 fn leans_in(club: [Worn]) -> List<Text> {
@@ -89,4 +90,62 @@ test "runners who agree are drawn as they reported, whoever disagrees elsewhere"
   agreeing = owned.map(shoes => shoes.map(shoe => (shoe, UkSize(16 + Int(shoe)))))
   (said, drawn) = beyond(joint, club, agreeing)
   expect drawn == said
+}
+
+// ## Drawn clubs
+
+// How far the map puts `to` above `from`, if they're in one group.
+fn drawn_gap(found: [Group], from: Str, to: Str) -> Int? {
+  group = try found.first_where(it => it.has(from))
+  (try group.get(to)) - group[from]
+}
+
+// Gives each model a true lean. Their ids are in no order, since ids break ties.
+fn draw_models(edit rng: Rng, count: Int) -> Map<Text, Int> {
+  var ids = List.filled_by(count, number => "model {number}")
+  rng.shuffle(edit ids)
+  Map.of(ids, id => (id, rng.between(-2, 2)))
+}
+
+// Someone's fits in these models, each of which is up to `error` from its true size.
+fn draw_shelf(edit rng: Rng, ids: [Text], truth: Map<Text, Int>, error: Int) -> Shelf {
+  foot = rng.between(14, 22)
+  Map.of(ids, id => (id, UkSize(foot + truth[id] + rng.between(-error, error))))
+}
+
+// Up to four runners have each set of models, so that links have anything from one to many.
+fn draw_club(edit rng: Rng, truth: Map<Text, Int>, error: Int) -> List<Shelf> {
+  var club = List<Shelf>()
+  for _ in 0..rng.between(1, truth.size) {
+    ids = rng.sample(truth.keys(), if rng.chance(0.8) { 2 } else { rng.between(2, truth.size) })
+    for _ in 0..rng.between(1, 4) { club.push(draw_shelf(edit rng, ids, truth, error)) }
+  }
+
+  club
+}
+
+test "whatever one odd runner reports, models that three others have worn are drawn as they say" (
+  seed: u32,
+) {
+  var rng = random.new(seed)
+  for _ in 0..10 {
+    truth = draw_models(edit rng, rng.between(2, 12))
+    agreeing = draw_club(edit rng, truth, error: 0)
+
+    // Fits that are off by the same amount back each other up, so that's tried as well as any
+    // sizes.
+    ids = rng.sample(truth.keys(), rng.between(2, truth.size))
+    var odd = draw_shelf(edit rng, ids, truth, error: if rng.chance(0.5) { 0 } else { 6 })
+    offset = rng.between(-6, 6)
+    for id in ids[..rng.between(1, ids.size)] { odd[id] = UkSize(odd[id] + offset) }
+
+    found = groups(links.between_models(agreeing + [odd]))
+    for from in truth.keys() {
+      for to in truth.keys() {
+        if from < to and agreeing.count(shelf => shelf.has(from) and shelf.has(to)) >= 3 {
+          expect drawn_gap(found, from, to) == truth[to] - truth[from]
+        }
+      }
+    }
+  }
 }
