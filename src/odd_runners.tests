@@ -65,3 +65,27 @@ test "one runner's third pair doesn't flip two models" with scenarios, test_tabs
     }
   })
 }
+
+// Returns Ann, who has just the Ghost. Only Zed links it straight to the Pegasus, and he's odd.
+pub fn ann_and_zed() -> TestClient {
+  list_models(["Ghost", "Clifton", "Pegasus", "Vomero", "Torin"])
+  runners("clifton", 3, [("Ghost", 18), ("Clifton", 19)])
+  runners("vomero", 3, [("Clifton", 19), ("Pegasus", 19), ("Vomero", 19)])
+  _ = runner("zed", [("Ghost", 20), ("Pegasus", 17)])
+  runners("torin", 4, [("Ghost", 18), ("Torin", 18)])
+  runner("ann", [("Ghost", 18)])
+}
+
+test "a report on the Torin moves nothing on the other side of the Ghost"
+    with scenarios, test_tabs {
+  play(() => {
+    tab = ann_and_zed().open_tab("/")
+    for has_reported in [false, true] {
+      if has_reported { _ = runner("last", [("Ghost", 18), ("Torin", each(19, 18))]) }
+      expect atypical(tab) == ["Ghost: Runs ½ large", "Torin: Runs ½ large"]
+      expect lanes(tab) == ["Typical fit", "Runs ½ large"]
+      expect panel(tab, "clifton") == ["Typical fit", "9½"]
+      expect panel(tab, "vomero") == ["Typical fit", "9½"]
+    }
+  })
+}
