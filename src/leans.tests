@@ -149,3 +149,22 @@ test "whatever one odd runner reports, models that three others have worn are dr
     }
   }
 }
+
+test "where two parts meet at one model, each is drawn just as it would be alone" (seed: u32) {
+  var rng = random.new(seed)
+  for _ in 0..10 {
+    truth = draw_models(edit rng, rng.between(4, 14))
+    (ids, joint) = (truth.keys(), rng.between(1, truth.size - 2))
+    near = Map.of(ids[..joint + 1], id => (id, truth[id]))
+    far = Map.of(ids[joint..], id => (id, truth[id]))
+    parts = [draw_club(edit rng, near, error: 1), draw_club(edit rng, far, error: 4)]
+    together = groups(links.between_models(parts[0] + parts[1]))
+    for part in parts {
+      own_links = links.between_models(part)
+      alone = groups(own_links)
+      for link in own_links {
+        expect drawn_gap(together, link.from, link.to) == drawn_gap(alone, link.from, link.to)
+      }
+    }
+  }
+}
