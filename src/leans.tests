@@ -168,3 +168,38 @@ test "where two parts meet at one model, each is drawn just as it would be alone
     }
   }
 }
+
+// Fifty members have two to six pairs each, and a quarter of their fits are ½ off. The first model
+// is the most worn, and the tenth has about a tenth as many runners.
+fn draw_likely_club(edit rng: Rng, truth: Map<Text, Int>) -> List<Shelf> {
+  (ids, popularity) = (truth.keys(), List.filled_by(truth.size, rank => 1.0 / F64(rank + 1)))
+  var club = List<Shelf>()
+  for _ in 0..50 {
+    pairs = rng.between(2, 6)
+    var shelf = Shelf()
+    while shelf.size < pairs {
+      id = ids[rng.weighted(popularity) else panic("there are no models")]
+      error = if rng.chance(0.75) { 0 } else if rng.chance(0.5) { 1 } else { -1 }
+      shelf[id] = UkSize(18 + truth[id] + error)
+    }
+
+    club.push(shelf)
+  }
+
+  club
+}
+
+test "in likely clubs, two models are drawn their true distance apart two times in three" {
+  set_time_limit(120s)
+  var rng = random.new(1), right = 0, pairs = 0
+  for _ in 0..200 {
+    truth = draw_models(edit rng, 40)
+    for group in groups(links.between_models(draw_likely_club(edit rng, truth))) {
+      errors = group.map((id, lean) => lean - truth[id])
+      right += errors.sum(error => errors.count(it => it == error) - 1)
+      pairs += group.size * (group.size - 1)
+    }
+  }
+
+  expect 3 * right >= 2 * pairs
+}

@@ -89,3 +89,22 @@ test "a report on the Torin moves nothing on the other side of the Ghost"
     }
   })
 }
+
+test "three lone runners' links together outweigh a fourth's" with scenarios, test_tabs {
+  play(() => {
+    list_models(["Ghost", "Pegasus", "Clifton", "Vomero", "Boston"])
+    for name in ["Clifton", "Vomero", "Boston"] {
+      runners(name.lower_ascii(), 3, [("Ghost", 18), (name, 18)])
+      _ = runner("lone{name.lower_ascii()}", [("Pegasus", 19), (name, 18)])
+    }
+
+    _ = runner("zed", [("Ghost", 18), ("Pegasus", 16)])
+    tab = runner("ann", [("Ghost", 18)]).open_tab("/")
+    expect atypical(tab) == ["Pegasus: Runs ½ small"]
+    expect panel(tab, "pegasus") == [
+      "Runs ½ small",
+      "8",
+      "The club's other comparisons point to a bigger size, so try the shoe on if you can.",
+    ]
+  })
+}
