@@ -33,6 +33,10 @@ Fits and links:
 - A link's difference is the median of those members' differences, in UK half sizes. Each fit is converted by its own model's label as that is now, and counts even if it comes to less than UK 1.
 - Entering the same size in another scale, by its model's label, changes no link and nobody's suggested size.
 
+How models run:
+
+- Where two parts of the map meet at just one model, no report within one part changes how far apart the other's models are drawn.
+
 Best fits:
 
 - A member has at most one best fit, and it's always a pair that they have.
@@ -55,7 +59,7 @@ Suggestions:
 - A member can ask for a model that isn't listed, and have up to ten requests at a time. Only they and the moderators see a request.
 - Characters that don't show, such as a zero-width space, are dropped from a brand or a model's name as it's entered.
 - Listing a model clears every request for it. A declined request stays until its asker removes it.
-- "Runs large" and "runs small" are measured from the middle model of those that are linked together, using all of their reports. Where two parts of the map meet at just one model, a disagreement in one doesn't bend the other. Separate groups can't be compared.
+- "Runs large" and "runs small" are measured from the middle model of those that are linked together, using all of their reports. Separate groups can't be compared.
 - A suggestion comes with a warning if that overall picture disagrees with its chain, or if one of its links rests on a single runner. Its card on the map is then marked. An assumed label isn't such a warning.
 - A model's label says how far its US men's and US women's sizes are above its UK size, each from 0 to 3 in halves. Until a moderator sets it, it's +1 and +2, marked "assumed". A moderator can also take it back to assumed.
 - A request for a model has no label. One that's sent with it is dropped.

@@ -1,5 +1,6 @@
 // Works out which models run large or small, for the map. Suggestions don't use any of this.
-import ./chains
+import graph
+import ./branches { Branch }
 import ./links { Link }
 import ./median { median }
 
@@ -7,73 +8,108 @@ import ./median { median }
 // people take in it than in the group's middle model. So a model with a positive lean runs small.
 pub type Group = Map<Text, Int>
 
+// A link in just one of its directions, with numbers for its models.
+data Edge { from: Int, to: Int, reports: [Int], difference: Int }
+
 // Leans seldom move after the second round.
 const settling_rounds = 4
 
 // Returns the largest group first. A model that has no link isn't in any.
 pub fn groups(links: [Link]) -> List<Group> {
-  links_from = links.group_by(link => link.from)
-  most_worn_first = links_from.keys().sorted_by(id => -links_from[id].sum(it => it.reports.size))
-  var found = List<Group>()
-  for id in most_worn_first {
-    if not found.any(group => group.has(id)) { found.push(group_around(id, links, links_from)) }
+  ids = most_worn_first(links)
+  numbers = Map.of(List.filled_by(ids.size, it => it), number => (ids[number], number))
+  var edges = List<Edge>(), joined = graph.UnionFind()
+  for link in links {
+    if link.from > link.to { continue }
+    (from, to) = (numbers[link.from], numbers[link.to])
+    edges.push(Edge { from, to, reports: link.reports, difference: link.difference })
+    _ = joined.union(from, to)
   }
 
-  found.sorted_by(group => -group.size)
+  var found = Map<Size, Group>()
+  for number, lean in settle(ids.size, edges) {
+    edit group = found.get_or_insert(joined.find(number), Group())
+    group[ids[number]] = lean
+  }
+
+  found.values().map(around_middle).sorted_by(group => -group.size)
 }
 
-fn group_around(hub: Text, links: [Link], links_from: Map<Text, List<Link>>) -> Group {
-  branches = branches_from(hub, links)
-  var group = Group()
-  group[hub] = 0
-  for branch in branches {
-    group[branch.stem.to] = group[branch.stem.from] + branch.stem.difference
-  }
+fn most_worn_first(links: [Link]) -> List<Text> {
+  var reports = Map<Text, Int>()
+  for link in links { reports.get_or_insert(link.from, 0) += link.reports.size }
+  reports.keys().sorted_by(id => -reports[id])
+}
 
-  // A stem may rest on one runner, so each branch then moves to where most of its reports put it.
-  // It moves as a whole, since the models further out were measured from its first one.
-  for _ in 0..settling_rounds {
-    for branch in branches {
-      shift = correction(branch, group, links_from)
-      for id in branch.models { group[id] += shift }
-    }
-  }
-
+fn around_middle(take group: Group) -> Group {
   middle = median(group.values())
   for id in group.keys() { group[id] -= middle }
   group
 }
 
-// A link on the way out from the hub, and all the models that are reached through it.
-data Branch { stem: Link, models: Set<Text> = Set() }
+// Returns each model's lean, measured from the lowest model in its group.
+//
+// Models only ever move a whole branch at a time. Every edge that leaves a branch is on a loop with
+// its stem, so where two parts of the map meet at one model, a move is made by just one part's
+// reports, and changes no distance in the other. To keep it so, the order of the edges has to
+// depend on nothing but those edges, and not on the models' numbers or how worn they are.
+fn settle(model_count: Size, edges: [Edge]) -> List<Int> {
+  var leans = List.filled(model_count, 0)
+  most_runners_first = edges.sorted_by(edge => -edge.reports.size)
+  for branch in branches_of(model_count, most_runners_first) {
+    stem = most_runners_first[branch.stem]
+    move(edit leans, branch, shift_for(branch, stem, stem.difference, leans))
+  }
 
-// There's one for each model but the hub, and those nearest to it are first.
-fn branches_from(hub: Text, links: [Link]) -> List<Branch> {
-  var branches = Map<Text, Branch>()
-  for chain in chains.shortest([hub], links).values().sorted_by(it => it.links.size) {
-    stem = chain.links.last() else continue
-    branches[stem.to] = Branch { stem }
-    var on_the_way = copy stem.to
-    while on_the_way != hub {
-      edit branch = branches[on_the_way]
-      _ = branch.models.add(stem.to)
-      on_the_way = branch.stem.from
+  // A stem may rest on one runner, so each branch then moves to where most of its reports put it.
+  // Ties go the other way in each round, so that a model isn't always tied to the same others.
+  edges_at = by_model(model_count, edges)
+  for round in 0..settling_rounds {
+    var best_met_first = if round % 2 == 0 { edges.list() } else { edges.reversed() }
+    best_met_first.sort_by(edge => -edge.reports.count(it => it == gap(edge, leans)))
+    for branch in branches_of(model_count, best_met_first) {
+      move(edit leans, branch, correction(branch, edges_at, leans))
     }
   }
 
-  branches.values()
+  leans
 }
 
-// How far the links that leave a branch say that it should move.
-fn correction(branch: Branch, group: Group, links_from: Map<Text, List<Link>>) -> Int {
+fn branches_of(model_count: Size, edges: [Edge]) -> List<Branch> {
+  branches.grow(model_count, edges.map(edge => (edge.from, edge.to)))
+}
+
+fn by_model(model_count: Size, edges: [Edge]) -> List<List<Edge>> {
+  var edges_at = List.filled(model_count, List<Edge>())
+  for edge in edges {
+    edges_at[edge.from].push(edge)
+    edges_at[edge.to].push(edge)
+  }
+
+  edges_at
+}
+
+// How far the edges that leave a branch say that it should move.
+fn correction(branch: Branch, edges_at: [List<Edge>], leans: [Int]) -> Int {
   var shifts = List<Int>()
-  for id in branch.models {
-    for link in links_from[id] {
-      if branch.models.has(link.to) { continue }
-      gap = group[link.to] - group[link.from]
-      for report in link.reports { shifts.push(gap - report) }
+  for model in branch.models {
+    for edge in edges_at[model] {
+      if branch.models.has(edge.from) and branch.models.has(edge.to) { continue }
+      for report in edge.reports { shifts.push(shift_for(branch, edge, report, leans)) }
     }
   }
 
   median(shifts)
+}
+
+// How far a branch has to move for an edge that leaves it to be drawn with this difference.
+fn shift_for(branch: Branch, edge: Edge, difference: Int, leans: [Int]) -> Int {
+  shortfall = difference - gap(edge, leans)
+  if branch.models.has(edge.to) { shortfall } else { -shortfall }
+}
+
+fn gap(edge: Edge, leans: [Int]) -> Int { leans[edge.to] - leans[edge.from] }
+
+fn move(edit leans: List<Int>, branch: Branch, shift: Int) {
+  for model in branch.models { leans[model] += shift }
 }
