@@ -35,6 +35,7 @@ Fits and links:
 
 How models run:
 
+- If all the runners but one agree on how the models compare, any two models that three or more of those runners have both worn are drawn as far apart as they say. That's so whatever the odd one reports, and however many pairs they have.
 - Where two parts of the map meet at just one model, no report within one part changes how far apart the other's models are drawn.
 
 Best fits:

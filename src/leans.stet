@@ -8,8 +8,12 @@ import ./median { median }
 // people take in it than in the group's middle model. So a model with a positive lean runs small.
 pub type Group = Map<Text, Int>
 
-// A link in just one of its directions, with numbers for its models.
-data Edge { from: Int, to: Int, reports: [Int], difference: Int }
+// A link in just one of its directions, with numbers for its models. One that's held is drawn with
+// its `difference`, whatever the others say.
+data Edge { from: Int, to: Int, reports: [Int], difference: Int, is_held: Bool = false }
+
+// A link is *firm* if this many of its runners report exactly its difference.
+const firm_runners = 3
 
 // Leans seldom move after the second round.
 const settling_rounds = 4
@@ -27,7 +31,7 @@ pub fn groups(links: [Link]) -> List<Group> {
   }
 
   var found = Map<Size, Group>()
-  for number, lean in settle(ids.size, edges) {
+  for number, lean in settle_firm_first(ids.size, edges) {
     edit group = found.get_or_insert(joined.find(number), Group())
     group[ids[number]] = lean
   }
@@ -47,7 +51,28 @@ fn around_middle(take group: Group) -> Group {
   group
 }
 
-// Returns each model's lean, measured from the lowest model in its group.
+// A runner counts once in a link, but one with many pairs is in many links, and could outvote any
+// number of others. They can't make a link firm or outvote one, though. So the firm links are
+// settled among themselves, and then held while all the rest are.
+fn settle_firm_first(model_count: Size, edges: [Edge]) -> List<Int> {
+  by_firm = settle(model_count, edges.filter(is_firm))
+  with_firm_held = edges.map(edge => {
+    if is_firm(edge) {
+      Edge { ..edge, difference: gap(edge, by_firm), is_held: true }
+    } else {
+      edge
+    }
+  })
+
+  settle(model_count, with_firm_held)
+}
+
+fn is_firm(edge: Edge) -> Bool { edge.runners_for(edge.difference) >= firm_runners }
+
+fn Edge.runners_for(self, difference: Int) -> Int { @reports.count(it => it == difference) }
+
+// Returns each model's lean, measured from the lowest model in its group. Held edges have to agree
+// with each other. They go into each tree first, so none leaves a branch whose stem isn't held.
 //
 // Models only ever move a whole branch at a time. Every edge that leaves a branch is on a loop with
 // its stem, so where two parts of the map meet at one model, a move is made by just one part's
@@ -55,7 +80,7 @@ fn around_middle(take group: Group) -> Group {
 // depend on nothing but those edges, and not on the models' numbers or how worn they are.
 fn settle(model_count: Size, edges: [Edge]) -> List<Int> {
   var leans = List.filled(model_count, 0)
-  most_runners_first = edges.sorted_by(edge => -edge.reports.size)
+  most_runners_first = edges.sorted_by(edge => (not edge.is_held, -edge.reports.size))
   for branch in branches_of(model_count, most_runners_first) {
     stem = most_runners_first[branch.stem]
     move(edit leans, branch, shift_for(branch, stem, stem.difference, leans))
@@ -66,8 +91,9 @@ fn settle(model_count: Size, edges: [Edge]) -> List<Int> {
   edges_at = by_model(model_count, edges)
   for round in 0..settling_rounds {
     var best_met_first = if round % 2 == 0 { edges.list() } else { edges.reversed() }
-    best_met_first.sort_by(edge => -edge.reports.count(it => it == gap(edge, leans)))
+    best_met_first.sort_by(edge => (not edge.is_held, -edge.runners_for(gap(edge, leans))))
     for branch in branches_of(model_count, best_met_first) {
+      if best_met_first[branch.stem].is_held { continue }
       move(edit leans, branch, correction(branch, edges_at, leans))
     }
   }
