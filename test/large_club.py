@@ -13,6 +13,7 @@ import re
 import statistics
 import subprocess
 import time
+import timeit
 from collections import Counter, defaultdict
 from contextlib import suppress
 from itertools import permutations
@@ -193,9 +194,14 @@ def list_model(admin, number):
     return model_id
 
 
-def try_club():
+def signed_in_admin():
     admin = Client()
     admin.call("account/sign_in", email="admin@example.com", password=PASSWORD)
+    return admin
+
+
+def try_club():
+    admin = signed_in_admin()
     offsets = {list_model(admin, number): random.randint(-2, 2) for number in range(MODELS)}
 
     ids = random.sample(list(offsets), MODELS)
@@ -234,15 +240,34 @@ def try_club():
         check_overview(member, club + [hoarder], MODELS_YEARS_LATER)
 
 
+def try_busy_club():
+    """Find my size has to be quick with 500 models, and 300 members of 15 pairs each."""
+    admin = signed_in_admin()
+    offsets = {list_model(admin, number): random.randint(-2, 2) for number in range(500)}
+    club = [
+        runner(admin, f"runner{number}", 18, random.sample(list(offsets), 15), offsets)
+        for number in range(300)
+    ]
+    check_overview(club[0], club, len(offsets))
+    seconds = min(timeit.repeat(lambda: club[0].call("network/overview"), number=1, repeat=5))
+    assert seconds < 1, seconds
+
+
+def on_new_server(trial):
+    settings = {"SMTP": "log", "ADMIN_EMAIL": "admin@example.com", "ADMIN_PASSWORD": PASSWORD}
+    settings["DATA"] = trial.__name__
+    with open("server.log", "w") as output:
+        server = subprocess.Popen(
+            [os.environ["PROGRAM"]], env=os.environ | settings, stdout=output, stderr=output
+        )
+    try:
+        wait_for_log(r"ready \d+")
+        trial()
+    finally:
+        server.terminate()
+        server.wait()
+
+
 random.seed(1)
-settings = {"SMTP": "log", "ADMIN_EMAIL": "admin@example.com", "ADMIN_PASSWORD": PASSWORD}
-with open("server.log", "w") as output:
-    server = subprocess.Popen(
-        [os.environ["PROGRAM"]], env=os.environ | settings, stdout=output, stderr=output
-    )
-try:
-    wait_for_log(r"ready \d+")
-    try_club()
-finally:
-    server.terminate()
-    server.wait()
+on_new_server(try_club)
+on_new_server(try_busy_club)
