@@ -199,7 +199,8 @@ test "the map shows each model with the member's size, and each link with its di
     expect tab.texts(css(".bib .size")) == ["9", "9½", "8½", "10", "?", "?", "?"]
     expect tab.texts(css(".bib.owned .name")) == ["Ghost"]
     expect marked(tab) == ["Clifton", "Boston"]
-    expect tab.texts(css(".legend li:has(.doubt)")) == ["A doubtful size: pick it to see why"]
+    expect tab.texts(css(".legend li:has(.doubt)"))
+      == ["The club points to another size", "A size that rests on one runner"]
     expect tab.count(css(".resting .line")) == 5
     expect tab.texts(css(".difference text")) == ["+½", "+1", "+½", "+1½", "+1"]
   })
@@ -254,7 +255,7 @@ test "picking a model on the map lights its chain, and pointing at one lights it
     with scenarios, test_tabs {
   play(() => {
     tab = small_club().open_tab("/")
-    tab.click("Hoka Clifton: try 8½, doubtful")
+    tab.click("Hoka Clifton: try 8½, rests on one runner")
     expect answer(tab)[0] == "8½"
     expect tab.texts(css(".bib:not(.faded) .name")) == ["Ghost", "Pegasus", "Clifton"]
     expect tab.texts(css(".difference text")) == ["+½", "−1"] and tab.count(css(".lit .line")) == 2
@@ -263,7 +264,7 @@ test "picking a model on the map lights its chain, and pointing at one lights it
     // Each link has a dot at each end, and no bib is drawn over it.
     expect tab.count(css(".chain-link circle")) == 4 and tab.count(css(".lit ~ g .bib")) == 0
 
-    tab.hover("Adidas Boston: try 10, doubtful")
+    tab.hover("Adidas Boston: try 10, rests on one runner")
     expect tab.texts(css(".bib:not(.faded) .name")) == ["Pegasus", "Clifton", "Boston"]
     expect tab.texts(css(".difference text")) == ["−½", "−1½"]
     expect tab.count(css(".on-chain, .chain-link")) == 0 and tab.count(css(".lit .line")) == 2

@@ -35,8 +35,8 @@ pub view AdvicePanel(shoe: Shoe, network: Network) {
           scale={network.scale}
           best_fit={network.best_fit}
         />
-        if doubts.by_model(network.shoes).get(shoe.model.id) is some(reason) {
-          <p class="alert warning">"{reason}, so try the shoe on if you can."</p>
+        if doubts.by_model(network.shoes).get(shoe.model.id) is some(doubt) {
+          <p class="alert warning">"{doubt.in_full()}, so try the shoe on if you can."</p>
         }
       }
       :unconnected => {

@@ -13,7 +13,7 @@
 .bib.faded rect { stroke: var(--border) }
 .bib:is(:hover, .on-chain, [aria-current]) rect { stroke: var(--primary); stroke-width: 3 }
 .bib:focus-visible rect { stroke: var(--ring); stroke-width: 5 }
-.bib circle { fill: var(--ink); opacity: 0.25 }
+.bib > circle { fill: var(--ink); opacity: 0.25 }
 .bib text { fill: var(--ink); text-anchor: middle }
 .bib.faded:not(.owned) text { opacity: 0.45 }
 .maker { font-size: 9px; letter-spacing: 0.05em; text-transform: uppercase }
@@ -22,6 +22,9 @@
 
 .doubt { stroke: #2b2100; stroke-linecap: round; stroke-linejoin: round }
 .doubt .triangle { fill: #ffc933 }
+.doubt.quiet { stroke: var(--muted-foreground) }
+.doubt .disc { fill: var(--card) }
+.doubt-icon { flex: none }
 .bib.faded .doubt { opacity: 0.45 }
 
 .line { fill: none; stroke: currentColor }

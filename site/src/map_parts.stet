@@ -1,6 +1,7 @@
 // The pieces that the map is drawn from.
 import ../../share/sizes { Scale }
 import ../../src/network { Shoe }
+import ./doubts { Doubt }
 import ./map_arcs { Arc, Curve }
 import ./map_layout { Lane, Point, bib_height, bib_width }
 import ./wording
@@ -43,7 +44,7 @@ pub view Bib(
   shoe: Shoe,
   scale: Scale?,
   place: Point,
-  is_doubtful: Bool,
+  doubt: Doubt?,
   is_picked: Bool,
   is_on_chain: Bool,
   is_faded: Bool,
@@ -51,6 +52,7 @@ pub view Bib(
 ) {
   live details = shoe.model.details
   live name = in_two_lines(@details.name)
+  live caveat = doubt.map(it => ", {it.in_brief()}") else ""
 
   <g transform="translate({place.x} {place.y})">
     <a
@@ -60,7 +62,7 @@ pub view Bib(
       class.on-chain={is_on_chain}
       class.faded={is_faded}
       href="/?shoe={shoe.model.id}"
-      aria-label="{wording.title(@details)}: {spoken(shoe, scale)}{if is_doubtful { ", doubtful" } else { "" }}"
+      aria-label="{wording.title(@details)}: {spoken(shoe, scale)}{@caveat}"
       aria-current={if is_picked { "true" }}
       ...
     >
@@ -77,7 +79,7 @@ pub view Bib(
       <text class="size" y={if @name.1 is none { 6 } else { 2 }}>
         {your_size.of(shoe).map(size => wording.size(size.get(scale))) else "?"}
       </text>
-      if is_doubtful { <g transform="translate(50 -33)"><DoubtMark/></g> }
+      if doubt is some(kind) { <g transform="translate(50 -33)"><DoubtMark doubt={kind}/></g> }
       if @name.1 is some(second_line) {
         <text class="name" y="17">{@name.0}</text>
         <text class="name" y="29">{second_line}</text>
@@ -88,12 +90,26 @@ pub view Bib(
   </g>
 }
 
-// A warning triangle, around the origin.
-view DoubtMark() {
-  <g class="doubt">
-    <path class="triangle" d="M 0 -9 L 10 8 H -10 Z"/>
-    <path d="M 0 -3 V 1.5 M 0 5 V 5.1" stroke-width="2"/>
-  </g>
+// A warning triangle, or a gray disc with a 1 in it, around the origin.
+view DoubtMark(doubt: Doubt) {
+  if doubt is :one_runner {
+    <g class="doubt quiet">
+      <circle class="disc" r="7"/>
+      <path d="M -2 -2 L 0.5 -3.5 V 3.5" fill="none" stroke-width="1.5"/>
+    </g>
+  } else {
+    <g class="doubt">
+      <path class="triangle" d="M 0 -9 L 10 8 H -10 Z"/>
+      <path d="M 0 -3 V 1.5 M 0 5 V 5.1" stroke-width="2"/>
+    </g>
+  }
+}
+
+// The same mark, to go beside words that explain it.
+view DoubtIcon(doubt: Doubt) {
+  <svg class="doubt-icon" viewBox="-11 -10 22 20" width="20" aria-hidden="true">
+    <DoubtMark doubt={doubt}/>
+  </svg>
 }
 
 fn spoken(shoe: Shoe, scale: Scale?) -> Text {
@@ -185,10 +201,8 @@ pub view Legend(scale: Scale?, is_thinned: Bool) {
     </li>
     <li><span class="swatch owned"></span>"Your pairs"</li>
     <li><span class="swatch"></span>"Suggested for you"</li>
-    <li>
-      <svg viewBox="-11 -10 22 20" width="20" aria-hidden="true"><DoubtMark/></svg>
-      "A doubtful size: pick it to see why"
-    </li>
+    <li><DoubtIcon doubt={:club_says_bigger}/>"The club points to another size"</li>
+    <li><DoubtIcon doubt={:one_runner}/>"A size that rests on one runner"</li>
     <li><span class="swatch stroke"></span>"A size difference, thicker with more runners"</li>
     if is_thinned {
       <li>"Only each model's strongest links are drawn. Point at one to see the rest."</li>

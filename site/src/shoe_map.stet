@@ -26,7 +26,7 @@ table columns_for(width: Int) -> ColumnCount {
 pub view ShoeMap(network: Network, picked_id: Str, on.pick: Text) {
   var pointed_id: Text? = none
   live nodes = network.shoes.map(shoe => Node { id: shoe.model.id, standing: shoe.standing })
-  live doubtful = doubts.by_model(network.shoes)
+  live marks = doubts.to_mark(network)
   live drawn_links = map_arcs.worth_drawing(network.comparisons).map(going_up)
   live columns = columns_for(@window_width)
   live layout = map_layout.arrange(@nodes, @drawn_links, @columns)
@@ -59,7 +59,7 @@ pub view ShoeMap(network: Network, picked_id: Str, on.pick: Text) {
           shoe={shoe}
           scale={network.scale}
           place={@layout.places[id]}
-          is_doubtful={@doubtful.has(id)}
+          doubt={@marks.get(id)}
           is_picked={id == picked_id}
           is_on_chain={@chain is some(chain) and not is_left_out(id, chain)}
           is_faded={is_left_out(id, @lit_links)}
