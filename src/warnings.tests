@@ -1,7 +1,7 @@
 // The marks that say why a suggested size is in doubt.
 import random { Rng }
 import test_tabs { BrowserTab, css }
-import server/scenarios { TestClient }
+import server/scenarios { TestClient, becomes_true }
 import ../share/sizes { ShoeSize }
 import ./club { list_models, model_id, runner }
 import ./conversions { mens }
@@ -31,6 +31,64 @@ test "a size that the club contradicts has the triangle, and a lone runner's has
     expect tab.is_visible("Acme Boston: try 9½, rests on one runner")
     expect tab.texts(css(".legend li:has(.triangle)")) == ["The club points to another size"]
     expect tab.texts(css(".legend li:has(.disc)")) == ["A size that rests on one runner"]
+  })
+}
+
+// On Models, these are the Boston, Clifton, Cloud, Ghost, Pegasus, Torin and Vomero.
+fn size_cells(tab: BrowserTab) -> List<Text> { tab.texts(css("tbody td:nth-child(5)")) }
+
+fn rows_with(tab: BrowserTab, shape: Str) -> List<Text> {
+  tab.texts(css("tbody tr:has(.{shape}) a"))
+}
+
+test "Models marks a size as its card does, and says why, on a phone too"
+    with scenarios, test_tabs {
+  play(() => {
+    tab = ann_with_two_doubts().open_tab("/models")
+    expect size_cells(tab) == [
+      "Try 9½ rests on one runner",
+      "Try 9½",
+      "No suggestion",
+      "You wear 9",
+      "Try 7½ the club points to a bigger size",
+      "Try 9",
+      "Try 9½",
+    ]
+
+    expect rows_with(tab, "triangle") == ["Acme Pegasus"]
+    expect rows_with(tab, "disc") == ["Acme Boston"]
+    expect tab.texts(css("tbody td:nth-child(4)"))[0] == "Typical fit"
+
+    tab.resize(360, 800)
+    notes = tab.bounding_boxes(css("tbody .caveat"))
+    expect notes.size == 2 and notes.all(box => box.width > 0.0 and box.x + box.width <= 360.0)
+    expect not tab.overflows_horizontally(css("main"))
+  })
+}
+
+test "marks follow other members' reports, and stay in another scale" with scenarios, test_tabs {
+  play(() => {
+    ann = ann_with_two_doubts()
+    (map, table) = (ann.open_tab("/"), ann.open_tab("/models"))
+    _ = runner("cy", [("Ghost", 16), ("Boston", 17)])
+    expect becomes_true(3s, () => size_cells(table)[0] == "Try 9½")
+    expect becomes_true(3s, () => map.is_visible("Acme Boston: try 9½"))
+    expect rows_with(table, "disc").is_empty() and cards_with(map, "disc").is_empty()
+
+    ann.send(Server.fits.choose_scale(:us_women))
+    expect becomes_true(3s, () => size_cells(table)[4] == "Try 9½ the club points to a bigger size")
+    expect rows_with(table, "triangle") == ["Acme Pegasus"]
+  })
+}
+
+test "Models is sorted and searched without regard to marks" with scenarios, test_tabs {
+  play(() => {
+    tab = ann_with_two_doubts().open_tab("/models")
+    tab.click(css("th button", text: "Your UK size"))
+    expect tab.texts(css("tbody a")).map(title => title.replace("Acme ", ""))
+      == ["Pegasus", "Ghost", "Torin", "Clifton", "Vomero", "Boston", "Cloud"]
+    tab.type(css("input[type=search]"), "runner")
+    expect becomes_true(3s, () => tab.count(css("tbody a")) == 0)
   })
 }
 
