@@ -125,6 +125,11 @@ fn mark_on_map(tab: BrowserTab, name: Str) -> (Text, Text) {
   (shapes_in(tab, card), Text(tab.name_of(css(card)).cut_text(", ").1 else ""))
 }
 
+fn mark_on_models(tab: BrowserTab, id: Str) -> (Text, Text) {
+  row = "tbody tr:has(a[href$='={id}'])"
+  (shapes_in(tab, row), tab.texts(css("{row} .caveat")).join(""))
+}
+
 test "a size has the same kind of warning wherever it's shown" with scenarios, test_tabs {
   set_time_limit(120s)
   play(() => {
@@ -141,6 +146,9 @@ test "a size has the same kind of warning wherever it's shown" with scenarios, t
       tab.reload()
       due = names.map(name => mark_due(tab, name))
       expect names.map(name => mark_on_map(tab, name)) == due
+      tab.click("Models")
+      expect names.map(name => mark_on_models(tab, model_id(ann, name))) == due
+      tab.click("Find my size")
     }
   })
 }
