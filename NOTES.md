@@ -51,6 +51,7 @@ Suggestions:
 - If one of those shortest chains starts from their best fit, so does the suggestion, even if more runners are behind a chain from another pair.
 - The suggested size is their UK size in that pair, plus the differences along the chain, converted by the suggested model's label.
 - A model that no chain reaches gets no suggestion.
+- A size has the same kind of warning wherever it's shown.
 - Nobody is suggested a size that doesn't exist, or a size for a model that they've reported on.
 
 ## Other rules
@@ -61,7 +62,7 @@ Suggestions:
 - Characters that don't show, such as a zero-width space, are dropped from a brand or a model's name as it's entered.
 - Listing a model clears every request for it. A declined request stays until its asker removes it.
 - "Runs large" and "runs small" are measured from the middle model of those that are linked together, using all of their reports. Separate groups can't be compared.
-- A suggestion comes with a warning if that overall picture disagrees with its chain, or if one of its links rests on a single runner. Its card on the map has a yellow triangle for the first, and a gray disc with a 1 for the second. Where both apply, it has just the triangle. A screen reader is told which it is. An assumed label isn't such a warning.
+- A suggestion comes with a warning if that overall picture disagrees with its chain, or if one of its links rests on a single runner. Its card on the map has a yellow triangle for the first, and a gray disc with a 1 for the second. Where both apply, it has just the triangle. A screen reader is told which it is. Its size on Models has the same mark, with a few words that say why, and which way the club points. An assumed label isn't such a warning.
 - A pair of their own has no mark, and nor has a model in which they're given no size. If that's because it would be outside 1 to 18, the panel still has the warning for its chain.
 - A model's label says how far its US men's and US women's sizes are above its UK size, each from 0 to 3 in halves. Until a moderator sets it, it's +1 and +2, marked "assumed". A moderator can also take it back to assumed.
 - A request for a model has no label. One that's sent with it is dropped.

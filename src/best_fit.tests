@@ -202,8 +202,13 @@ test "marking a pair changes the size on every screen, and its warning" with sce
     expect tab.texts(css(".advice .warning, .other-start"))
       == ["A link here rests on just one runner, so try the shoe on if you can."]
     tab.click("Models")
-    expect tab.texts(css("tbody td:nth-child(5)"))
-      == ["No suggestion", "You wear 8", "You wear 8½", "Try 8½", "No suggestion"]
+    expect tab.texts(css("tbody td:nth-child(5)")) == [
+      "No suggestion",
+      "You wear 8",
+      "You wear 8½",
+      "Try 8½ rests on one runner",
+      "No suggestion",
+    ]
   })
 }
 

@@ -69,7 +69,8 @@ test "a suggestion is in the member's scale, and its chain is in UK" with scenar
 
     tab.click("Models")
     expect tab.is_visible("Your US women's size")
-    expect tab.texts(css("tbody td:nth-child(5)")) == ["No suggestion", "You wear 10", "Try 11"]
+    expect tab.texts(css("tbody td:nth-child(5)"))
+      == ["No suggestion", "You wear 10", "Try 11 rests on one runner"]
   })
 }
 

@@ -202,10 +202,10 @@ test "the table says how each model runs, and the member's size in it" with scen
   play(() => {
     tab = small_club().open_tab("/models")
     expect tab.texts(css("tbody td")).chunks(6).map(cells => cells.join(" | ")) == [
-      "Adidas Boston | Road | 1 | Runs ½ small | Try 10 | {assumed}",
+      "Adidas Boston | Road | 1 | Runs ½ small | Try 10 rests on one runner | {assumed}",
       "Altra Torin | Road | 1 | Runs ½ large for its group | No suggestion | {assumed}",
       "Brooks Ghost | Road | 4 | Runs ½ large | You wear 9 | {assumed}",
-      "Hoka Clifton | Road | 1 | Runs 1 large | Try 8½ | {assumed}",
+      "Hoka Clifton | Road | 1 | Runs 1 large | Try 8½ rests on one runner | {assumed}",
       "Nike Pegasus | Road | 4 | Typical fit | Try 9½ | {assumed}",
       "On Cloud | Road | 0 | Not compared yet | No suggestion | {assumed}",
       "Topo Phantom | Road | 1 | Runs ½ small for its group | No suggestion | {assumed}",

@@ -24,7 +24,7 @@
 .doubt .triangle { fill: #ffc933 }
 .doubt.quiet { stroke: var(--muted-foreground) }
 .doubt .disc { fill: var(--card) }
-.doubt-icon { flex: none }
+.doubt-icon { display: inline-block; flex: none; vertical-align: text-bottom }
 .bib.faded .doubt { opacity: 0.45 }
 
 .line { fill: none; stroke: currentColor }

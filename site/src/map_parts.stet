@@ -106,7 +106,7 @@ view DoubtMark(doubt: Doubt) {
 }
 
 // The same mark, to go beside words that explain it.
-view DoubtIcon(doubt: Doubt) {
+pub view DoubtIcon(doubt: Doubt) {
   <svg class="doubt-icon" viewBox="-11 -10 22 20" width="20" aria-hidden="true">
     <DoubtMark doubt={doubt}/>
   </svg>

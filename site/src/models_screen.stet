@@ -5,8 +5,10 @@ import extra/data_table { DataTable }
 import ../../share/sizes { Scale, ShoeSize }
 import ../../src/account
 import ../../src/network { Shoe }
+import ./doubts { Doubt }
 import ./label_text { LabelText }
 import ./layout { Shell }
+import ./map_parts { DoubtIcon }
 import ./model_forms { CorrectionDialog, ModelMenu, NewModelDialog }
 import ./request_lists { OwnRequests, WaitingRequests }
 import ./scale_choice { ScaleReminder }
@@ -60,6 +62,7 @@ view ModelsScreen() at "/models" in Shell {
   live overview = await Server.network.overview()
   live is_moderator = await Server.account.is_moderator()
   live shoes = @overview.shoes
+  live marks = doubts.to_mark(@overview)
   live rows = @shoes.map(shoe => row_for(shoe, @overview.scale))
   live columns = columns_for(@is_moderator, @overview.scale)
   live table = data_table.table(@rows, row => row.id, @columns, default_sort: "title")
@@ -86,7 +89,7 @@ view ModelsScreen() at "/models" in Shell {
       match field {
         "title" => <a href="/?shoe={row.id}">{row.title}</a>
         "lean" => <LeanCell shoe={shoe}/>
-        "size" => <SizeCell shoe={shoe} scale={@overview.scale}/>
+        "size" => <SizeCell shoe={shoe} scale={@overview.scale} doubt={@marks.get(row.id)}/>
         "label" => <LabelText label={shoe.model.details.label}/>
         "actions" => <ModelMenu
           model={shoe.model}
@@ -117,13 +120,18 @@ view LeanCell(shoe: Shoe) {
   }
 }
 
-view SizeCell(shoe: Shoe, scale: Scale?) {
+view SizeCell(shoe: Shoe, scale: Scale?, doubt: Doubt?) {
   if your_size.of(shoe) is some(size) and your_size.is_given(size, scale) {
-    <span>
-      if shoe.advice is :owned(_) { "You wear " } else { "Try " }
-      <strong>{wording.size(size.get(scale))}</strong>
-      if size.get(scale) is none { " ({your_size.in_other_scales(size, scale)})" }
-    </span>
+    <div>
+      <span>
+        if shoe.advice is :owned(_) { "You wear " } else { "Try " }
+        <strong>{wording.size(size.get(scale))}</strong>
+        if size.get(scale) is none { " ({your_size.in_other_scales(size, scale)})" }
+      </span>
+      if doubt is some(kind) {
+        <small class="caveat"><DoubtIcon doubt={kind}/>" {kind.in_brief()}"</small>
+      }
+    </div>
   } else {
     <span class="muted">"No suggestion"</span>
   }
