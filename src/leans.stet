@@ -15,7 +15,7 @@ data Edge { from: Int, to: Int, reports: [Int], difference: Int, is_held: Bool =
 // A link is *firm* if this many of its runners report exactly its difference.
 const firm_runners = 3
 
-// Leans seldom move after the second round.
+// More rounds than this seldom help.
 const settling_rounds = 4
 
 // Returns the largest group first. A model that has no link isn't in any.
@@ -52,8 +52,8 @@ fn around_middle(take group: Group) -> Group {
 }
 
 // A runner counts once in a link, but one with many pairs is in many links, and could outvote any
-// number of others. They can't make a link firm or outvote one, though. So the firm links are
-// settled among themselves, and then held while all the rest are.
+// number of others. But one runner can't sway a firm link. So the firm links are settled among
+// themselves, and then held while all the rest are.
 fn settle_firm_first(model_count: Size, edges: [Edge]) -> List<Int> {
   by_firm = settle(model_count, edges.filter(is_firm))
   with_firm_held = edges.map(edge => {
@@ -91,7 +91,7 @@ fn settle(model_count: Size, edges: [Edge]) -> List<Int> {
   edges_at = by_model(model_count, edges)
   for round in 0..settling_rounds {
     var best_met_first = if round % 2 == 0 { edges.list() } else { edges.reversed() }
-    best_met_first.sort_by(edge => (not edge.is_held, -edge.runners_for(gap(edge, leans))))
+    best_met_first.sort_by(edge => (not edge.is_held, -backing(edge, leans)))
     for branch in branches_of(model_count, best_met_first) {
       if best_met_first[branch.stem].is_held { continue }
       move(edit leans, branch, correction(branch, edges_at, leans))
@@ -99,6 +99,12 @@ fn settle(model_count: Size, edges: [Edge]) -> List<Int> {
   }
 
   leans
+}
+
+// How many runners report an edge just as it's drawn. Counting stops at enough for a firm link, so
+// that a busy club's edges tie. That keeps its trees shallow, and their branches quick to move.
+fn backing(edge: Edge, leans: [Int]) -> Int {
+  min(edge.runners_for(gap(edge, leans)), firm_runners)
 }
 
 fn branches_of(model_count: Size, edges: [Edge]) -> List<Branch> {

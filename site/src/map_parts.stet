@@ -79,7 +79,9 @@ pub view Bib(
       <text class="size" y={if @name.1 is none { 6 } else { 2 }}>
         {your_size.of(shoe).map(size => wording.size(size.get(scale))) else "?"}
       </text>
-      if doubt is some(kind) { <g transform="translate(50 -33)"><DoubtMark doubt={kind}/></g> }
+      if doubt is some(kind) {
+        <g transform="translate(50 -33)"><DoubtMark doubt={kind}/></g>
+      }
       if @name.1 is some(second_line) {
         <text class="name" y="17">{@name.0}</text>
         <text class="name" y="29">{second_line}</text>
