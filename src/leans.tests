@@ -27,6 +27,14 @@ test "one runner's odd report doesn't skew the models beyond it" {
   expect leans_in(club + [c_and_e, e_and_f, e_and_f]) == ["a 0, b 0, c 0, d 0, e 1, f 1"]
 }
 
+test "a link that three runners agree on holds in a club where several others are off" {
+  (up, level): (Worn, Worn) = ([(:a, 18), (:b, 19)], [(:a, 18), (:b, 18)])
+  usual: Worn = [(:a, 18), (:c, 18), (:d, 18), (:e, 18), (:f, 18)]
+  odd: Worn = usual + [(Shoe.b, UkSize(16))]
+  club = List.filled(6, up) + [level, level, usual, odd, odd]
+  expect leans_in(club) == ["a 0, b 1, c 0, d 0, e 0, f 0"]
+}
+
 test "when everyone agrees, leans differ by just what the links say" (owned: List<List<Shoe>>) {
   links = links_of(owned.map(shoes => shoes.map(shoe => (shoe, UkSize(16 + Int(shoe))))))
   found = groups(links)
