@@ -61,9 +61,9 @@ Suggestions:
 - A member can ask for a model that isn't listed, and have up to ten requests at a time. Only they and the moderators see a request.
 - Characters that don't show, such as a zero-width space, are dropped from a brand or a model's name as it's entered.
 - Listing a model clears every request for it. A declined request stays until its asker removes it.
-- "Runs large" and "runs small" are measured from the middle model of those that are linked together, using all of their reports. Separate groups can't be compared.
-- A suggestion comes with a warning if that overall picture disagrees with its chain, or if one of its links rests on a single runner. Its card on the map has a yellow triangle for the first, and a gray disc with a 1 for the second. Where both apply, it has just the triangle. A screen reader is told which it is. Its size on Models has the same mark, with a few words that say why, and which way the club points. An assumed label isn't such a warning.
-- A pair of their own has no mark, and nor has a model in which they're given no size. If that's because it would be outside 1 to 18, the panel still has the warning for its chain.
+- "Runs large" and "runs small" are measured from the middle model of those that are linked together, using all of their reports. Links on which three or more runners report exactly the median are settled first, among themselves, and no other report moves them. Separate groups can't be compared.
+- A suggestion comes with a warning if that overall picture disagrees with its chain, or if one of its links rests on a single runner. Its card on the map has a yellow triangle for the first, and a gray disc with a 1 for the second. Where both apply, it has just the triangle. A screen reader is told which it is. Its size on Models has the same sign, with a few words that say why, and which way the club points. An assumed label isn't such a warning.
+- A pair of their own has neither sign, and nor has a model in which they're given no size. If that's because it would be outside 1 to 18, the panel still has the warning for its chain.
 - A model's label says how far its US men's and US women's sizes are above its UK size, each from 0 to 3 in halves. Until a moderator sets it, it's +1 and +2, marked "assumed". A moderator can also take it back to assumed.
 - A request for a model has no label. One that's sent with it is dropped.
 - A member who hasn't chosen a scale sees bare numbers, with no conversions, and can still remove a fit.

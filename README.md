@@ -2,6 +2,8 @@
 
 A web app for one running club, written in Stet. Members report the size that fits them in each shoe that they've owned. Anyone who has worn two models links them by a size difference, and the app draws those links as a map of what runs large or small. Pick a shoe that you haven't worn, and it suggests your size, with the chain of comparisons that leads there from a pair of yours. Mark one pair as your best fit, and the chain starts there whenever no other pair has a shorter one.
 
+On the map and on Models, a size that the club's other comparisons contradict has a yellow triangle. One that only rests on a single runner has a quieter mark.
+
 Sizes are entered as they're printed on the shoe, in UK, US men's or US women's, and each member chooses the scale that they see. Each model's label, which moderators set, says how it converts. Links are worked out in UK.
 
     ADMIN_EMAIL=you@example.com ADMIN_PASSWORD=… stet run --watch    # then open http://127.0.0.1:8081
@@ -11,6 +13,7 @@ Sign in as that admin and list some models. Joining is by invitation only. Moder
 
 ## Limits
 - There are no EU sizes.
+- How a model runs is often a guess. If all the runners but one agree, two models that three of them have both worn are drawn as far apart as they say. And a report in one part of the map can't bend a part that meets it at just one model. Where those rules don't settle it, the map draws on all of the reports, starting with the links on which three runners agree. A runner with many pairs can then still outweigh a few others, and the triangle, which goes by the map, can be wrong. In drawn clubs with a quarter of the fits ½ off, two models were their true distance apart about two times in three.
 - A best fit doesn't outrank a chain with fewer links from another pair.
 - A model has one label for all of its sizes, even if its brand converts small and large ones differently.
 - A moderator may work out a runner's scale by changing a label, and seeing which links move.
@@ -18,7 +21,7 @@ Sign in as that admin and list some models. Joining is by invitation only. Moder
 - It's each account that counts once, so moderators are trusted to invite each person once.
 - Disabling someone ends their waiting invitations. A second account of theirs that was already accepted has to be disabled separately.
 - An invitation from before senders were recorded shows no "invited by", and outlasts its sender. Delete it on People if it shouldn't.
-- Enough very full accounts still overload the map, for everyone. One account with all 300 fits was no trouble, but a request ran out of memory with 12 or 13 such accounts among 1,000 models, and with 200 among 300 models.
+- Enough very full accounts still overload the map, for everyone. One account with all 300 fits was no trouble, but a request ran out of memory with about 15 such accounts among 1,000 models, and with about 140 among 300 models.
 
 ## What's proved
 Of every change to the club's data (src/state.stet). These are also checked as each change is made:
@@ -85,14 +88,15 @@ The compiler also checks these, mostly from lists in src/main.stet:
 - That a model is saved with the name and the label that its moderator entered.
 - That a member can list, change and remove their fits.
 - That the same reports give the same chain, when two are equally short and equally strong. So it's also only tested that entering the same size in another scale changes nobody's suggested size.
-- How large or small each model is said to run. REVIEWS.md has a club in which that's wrong.
+- How large or small each model is said to run. src/leans.tests tries both rules for that on drawn clubs, and measures how often the map is right.
+- That a size has the same kind of warning on the map, in the panel and on Models (src/warnings.tests).
 - That no other route tells anyone a member's sizes, scales or mark, or whose a difference is, or tells another member their requests or their email address.
 - What happens in races, crashes, lost replies and screens that are out of date.
 - All of the page, including the map, the warnings, which scale each size is shown in and which pair says "Best fit".
 
 src/plain_club.tests compares the server with a plain list of fits, and src/plain_people.tests with a plain list of people and invitations. test/large_club.py fills the built server with runners who disagree and mix their scales, and works out every link and several members' suggestions for itself, with and without a best fit.
 
-The network is worked out afresh for each read. With the 300 models and 150 members of test/large_club.py, that took about a tenth of a second. The work grows as the square of each member's fits.
+The network is worked out afresh for each read. With 500 models and 300 members of 15 pairs each, in test/large_club.py, that took about 0.15 s. The work grows as the square of each member's fits.
 
 ## Where things are
 - src/ is the server. Start at state.stet, access.stet and network.stet. The longer lemmas are in src/proofs/.

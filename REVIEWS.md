@@ -1,5 +1,7 @@
 # Reviews
 
+The three bugs in these two reviews have since been fixed, and the owner has answered their questions. NOTES.md and README.md say what holds today.
+
 ## 2027-01-08, at commit 4688e1d
 One bug, in how the map says that a model runs. I found no suggested size that breaks the rules in NOTES.md, no lost data, and no way to read or change another member's fits or mark.
 
