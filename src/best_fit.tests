@@ -121,7 +121,7 @@ test "a longer way starts from the best fit too, and an unworn model has none" w
   })
 }
 
-// This is the open question in NOTES.md.
+// SPEC.md says that the fewest links win, so a best fit only decides among the shortest chains.
 test "a chain with fewer links is still followed, from whichever pair" with scenarios {
   play(() => {
     ann = ann_with_best_ghost()
