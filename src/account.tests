@@ -5,10 +5,12 @@ import server/scenarios {
 }
 import ./club { runner }
 import ./fits { in_uk, uk }
-import ./main { play }
+import ./invitations { accepts, invite }
+import ./main { play, play_on }
 import ./models { list_model }
 import ./network { advice_for }
 import ./people { invited }
+import ./reset
 
 // `Server.FILE.NAME(…)` makes the call that the page would. A client's `send` sends it and returns
 // the result, or fails as it would on the page. `post_call` returns the whole reply.
@@ -116,5 +118,39 @@ test "a visitor is told to ask a moderator, and can't join by calling the server
     wait(1m)
     expect since.outgoing_calls("MAIL").is_empty()
     expect admin.send(Server.people.list()) == everyone
+  })
+}
+
+fn is_refused_to_join(name: Str, code: Text?) -> Bool {
+  joining = Server.account.join(name, "{name}@example.com", "another-password", code)
+  reply = anonymous().post_call(joining)
+  reply.status() == 403 and reply.contains("You need an invitation to join.")
+}
+
+test "asking to join changes no account or invitation, whatever the address or the code"
+    with scenarios {
+  play(() => {
+    (_, bo_link) = (invited("ann"), invite(signed_in("admin"), "bo"))
+    since = checkpoint()
+    for name in ["ann", "bo", "cy"] {
+      expect is_refused_to_join(name, none) and is_refused_to_join(name, bo_link)
+    }
+
+    scenarios.wait(1m)
+    expect since.outgoing_calls("MAIL").is_empty()
+    expect signed_in("ann").send(Server.account.my_name()) == "ann" and accepts(bo_link)
+  })
+}
+
+test "with no mail settings, the admin can work, but nobody is invited or sent a link"
+    with scenarios {
+  play_on([], has_mail: false, () => {
+    (admin, no_mail) = (signed_in("admin"), "This site can't send email yet.")
+    _ = list_model(admin, "Brooks Ghost")
+    expect invite(admin, "ann") fails e and e.message == no_mail
+    expect anonymous().send(Server.reset.send_link("admin@example.com")) fails e
+      and e.message == no_mail
+    expect is_refused_to_join("ann", none) and is_refused_to_join("admin", "a-code")
+    expect admin.send(Server.people.list()).map(it => it.email) == ["admin@example.com"]
   })
 }

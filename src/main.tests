@@ -6,14 +6,17 @@ import ./account { joined }  // so that stet eval has it
 pub fn play(scene: fn()) { play_on([], scene) }
 
 // Put any settings that the server needs here, as in "LIMIT=5".
-pub fn play_on(files: [(Str, [u8])], scene: fn()) {
-  settings: [Str] = [
+pub fn play_on(files: [(Str, [u8])], has_mail: Bool = true, scene: fn()) {
+  var settings: List<Text> = [
     "ADMIN_EMAIL=admin@example.com",
     "ADMIN_PASSWORD=a-password",
-    "SMTP={scenarios.mail_relay_address("smtp")}",
-    "MAIL_FROM=app@example.com",
     "SITE_URL=https://app.example",
   ]
+
+  if has_mail {
+    settings.push("SMTP={scenarios.mail_relay_address("smtp")}")
+    settings.push("MAIL_FROM=app@example.com")
+  }
 
   scenarios.run(main, settings: settings, files: files, scene)
 }
