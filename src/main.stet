@@ -33,13 +33,13 @@ claim never uses private_rows.read_as except [
 
 claim never uses private_rows.Private.read_for_index
 
-// Only an invitation or the server's settings can add an account. `join` has a claim of its own.
+// Only an invitation or the server's settings can add an account.
 claim never uses password_reset.invite except [people.Invitation.save]
-claim never uses backend.sign_up_with_code except [account.join]
+claim never uses backend.sign_up_with_code
 claim never uses backend.sign_up
 claim never uses members.add_account except [password_reset.invite]
 claim never uses members.sign_up
-claim never uses members.sign_up_and_log_in except [account.join]
+claim never uses members.sign_up_and_log_in
 claim never uses members.sign_up_with_identity
 claim never uses members.sign_up_as_guest
 claim never uses password_reset.invite_by_hand

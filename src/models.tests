@@ -1,6 +1,6 @@
 import test_tabs { css, open_tab, wait }
 import server/scenarios { TestClient, anonymous, becomes_true }
-import ./account { join_by_form, joined, signed_in }
+import ./account { joined, sign_in_by_form, signed_in }
 import ./club { runner, small_club }
 import ./main { play }
 import ./people { invited }
@@ -129,7 +129,8 @@ pub const assumed = "US men's +1, women's +2 assumed"
 test "a model that a moderator lists appears on a member's screen" with scenarios, test_tabs {
   play(() => {
     (office, ann) = (signed_in("admin").open_tab("/models"), open_tab("/models", browser: "phone"))
-    join_by_form(ann, "ann")
+    _ = joined("ann")
+    sign_in_by_form(ann, "ann", "a-password")
     expect ann.is_visible("No models have been listed yet.") and not ann.is_visible("List a model")
 
     office.click("List a model")
