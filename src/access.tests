@@ -3,14 +3,14 @@ import server/access_test { Customer }
 import server/scenarios { Reply, TestClient, anonymous, checkpoint }
 import server/two_worlds
 import ../share/sizes { Label, PrintedSize, Scale, ShoeSize }
-import ./account { joined, mailed_code, signed_in }
 import ./club { runner }
 import ./fits { in_uk, uk }
+import ./helpers/accounts { id_of, invite, invited, signed_in }
 import ./main { play }
 import ./models { Details, list_model, road_shoe }
-import ./people { invited }
 import ./requests { ask_for }
 import ./reset
+import ./people
 
 // This fails if a user can see or change what's another's, or use what's only for moderators. It
 // finds each export by itself, and the list has what the whole club is meant to share.
@@ -32,7 +32,7 @@ test "each route keeps users apart" with scenarios {
 test "only moderators can tell what a member's email address is" with scenarios {
   set_time_limit(5m)
   two_worlds.run(play, worlds => {
-    (admin, (bo, _)) = (signed_in("admin"), invited("bo"))
+    (admin, bo) = (signed_in("admin"), invited("bo"))
     _ = worlds.secretly_either(
       owner: admin,
       outsiders: [bo, anonymous()],
@@ -48,8 +48,8 @@ test "nobody can tell a member's sizes or scales, or whose a difference is" with
   two_worlds.run(play, worlds => {
     admin = signed_in("admin")
     (ghost, pegasus) = (list_model(admin, "Brooks Ghost"), list_model(admin, "Nike Pegasus"))
-    (ann, _) = (joined("ann"), runner("di", [("Ghost", 20), ("Pegasus", 20)]))
-    (bo, cy) = (runner("bo", [("Ghost", 18)]), joined("cy"))
+    (ann, _) = (invited("ann"), runner("di", [("Ghost", 20), ("Pegasus", 20)]))
+    (bo, cy) = (runner("bo", [("Ghost", 18)]), invited("cy"))
 
     // Either Ann or Cy goes up a size in the Pegasus, and their feet and scales differ.
     _ = worlds.secretly_either(
@@ -68,7 +68,8 @@ test "nobody can tell a member's sizes or scales, or whose a difference is" with
 test "a moderator can't learn a member's sizes or scales by disabling them" with scenarios {
   set_time_limit(5m)
   two_worlds.run(play, worlds => {
-    (admin, (ann, ann_id)) = (signed_in("admin"), invited("ann"))
+    (admin, ann) = (signed_in("admin"), invited("ann"))
+    ann_id = id_of(admin, "ann")
     (ghost, pegasus) = (list_model(admin, "Brooks Ghost"), list_model(admin, "Nike Pegasus"))
     _ = worlds.secretly_either(
       owner: ann,
@@ -105,7 +106,7 @@ test "nobody can tell that a member has marked a best fit" with scenarios {
 test "only moderators can tell what a member has asked for" with scenarios {
   set_time_limit(5m)
   two_worlds.run(play, worlds => {
-    (admin, ann, bo) = (signed_in("admin"), joined("ann"), joined("bo"))
+    (admin, ann, bo) = (signed_in("admin"), invited("ann"), invited("bo"))
     asking = Server.requests.ask(road_shoe("Hoka Mach"))
     _ = worlds.secretly(owner: ann, outsiders: [bo], () => ann.post_call(asking))
     bo.send(Server.requests.withdraw(ask_for(bo, "Hoka Mach")))
@@ -128,18 +129,18 @@ const only_for_members = """
 // This is called for each of two users, on one server. If the test can't make an export work, it
 // prints a line to add here, and a release waits for that.
 fn set_up_users(name: Str) -> Customer {
-  (user, signed_out, admin) = (joined(name), joined("old-{name}"), signed_in("admin"))
+  (user, signed_out, admin) = (invited(name), invited("old-{name}"), signed_in("admin"))
   expect signed_out.post("/_calls/sign_out", "").status() == 204
-  ((clerk, _), (leaver, leaver_id)) =
-    (invited("clerk-{name}", :moderator), invited("left-{name}", :moderator))
+  (clerk, leaver) = (invited("clerk-{name}", :moderator), invited("left-{name}", :moderator))
+  leaver_id = id_of(admin, "left-{name}")
 
   // Models belong to the whole club, so they aren't named after this user.
   version = admin.send(Server.models.list()).size
   ghost = list_model(admin, "Brooks Ghost {version}")
-  (gone, gone_id) = invited("gone-{name}", :admin)
+  gone = invited("gone-{name}", :admin)
   in_uk(gone).send(Server.fits.report(ghost, uk(19)))
   _ = ask_for(gone, "Puma {name}")
-  admin.send(Server.people.set_disabled(gone_id, true))
+  admin.send(Server.people.set_disabled(id_of(admin, "gone-{name}"), true))
 
   in_uk(user).send(Server.fits.report(ghost, uk(19)))
   try_a_pair(user, list_model(admin, "Hoka Clifton {version}"))
@@ -182,9 +183,7 @@ fn try_a_pair(member: TestClient, model_id: Str) {
 }
 
 fn use_a_mailed_link(sender: TestClient, admin: TestClient, name: Str) {
-  since = checkpoint()
-  admin.send(Server.people.invite(name, "{name}@example.com", :member))
-  sender.send(Server.reset.set_password(mailed_code(name, since), "a-password"))
+  sender.send(Server.reset.set_password(invite(admin, name), "a-password"))
 }
 
 fn try_removing_each_model(admin: TestClient) {

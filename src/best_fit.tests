@@ -3,10 +3,10 @@ import calls { Edit, Seen }
 import test_tabs { BrowserTab, css }
 import server/scenarios { TestClient, becomes_true, kill, start }
 import ../share/sizes { InEachScale }
-import ./account { signed_in }
 import ./club { model_id, runner }
 import ./conversions { told, womens }
 import ./fits { fits_of, uk }
+import ./helpers/accounts { signed_in }
 import ./main { play }
 import ./models { list_model }
 import ./network { advice_for, find, marked }

@@ -5,8 +5,8 @@
 //                     (+½)--> Boston <--(+1½)
 import server/scenarios { TestClient }
 import ../share/sizes { ShoeSize }
-import ./account { joined, signed_in }
 import ./fits { in_uk, uk }
+import ./helpers/accounts { invited, signed_in }
 import ./models { list_model }
 
 const titles: [Str] = [
@@ -28,7 +28,7 @@ pub fn small_club() -> TestClient {
 
 // Has someone join, choose UK and report these fits, each by its model's name and in half sizes.
 pub fn runner(name: Str, worn: [(Str, ShoeSize)]) -> TestClient {
-  member = in_uk(joined(name))
+  member = in_uk(invited(name))
   for (model, size) in worn {
     member.send(Server.fits.report(model_id(member, model), uk(size)))
   }

@@ -3,9 +3,9 @@ import calls { Edit }
 import test_tabs { BrowserTab, css }
 import server/scenarios { TestClient, becomes_true, kill, start }
 import ../share/sizes { Label, PrintedSize, Scale, ShoeSize }
-import ./account { joined, signed_in }
 import ./club { model_id }
 import ./fits { fits_of, uk }
+import ./helpers/accounts { invited, signed_in }
 import ./labels { set_label }
 import ./main { play }
 import ./models { Details, assumed, road_shoe }
@@ -26,7 +26,7 @@ fn list_three_models() {
 }
 
 fn member(name: Str, scale: Scale, worn: [(Str, PrintedSize)]) -> TestClient {
-  client = joined(name)
+  client = invited(name)
   client.send(Server.fits.choose_scale(scale))
   for (model, size) in worn {
     client.send(Server.fits.report(model_id(client, model), size))

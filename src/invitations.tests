@@ -2,43 +2,19 @@
 import tasks
 import test_tabs { css }
 import server/scenarios { TestClient, anonymous, checkpoint, kill, start, wait }
-import ./account { mailed_code, signed_in }
 import ./fits { fits_of, in_uk, uk }
+import ./helpers/accounts { accepts, id_of, invite, invited, mailed_code, signed_in, waiting }
 import ./main { play }
 import ./models { list_model }
-import ./people { id_of, invited }
+import ./network
 import ./reset
 import ./roles { Role }
-import ./network
-
-// Returns the code in their link.
-pub fn invite(sender: TestClient, name: Str, role: Role = :member) -> Text {
-  since = checkpoint()
-  sender.send(Server.people.invite(name, "{name}@example.com", role))
-  mailed_code(name, since)
-}
-
-// Uses a link, and returns whether it worked.
-pub fn accepts(code: Str) -> Bool {
-  anonymous().send(Server.reset.set_password(code, "a-password")) catch e {
-    expect e.message == "This link has been used or has expired."
-    return false
-  }
-
-  true
-}
-
-// The invitations that People lists, each as "cy by lee".
-pub fn waiting() -> List<Text> {
-  signed_in("admin")
-    .send(Server.people.list())
-    .filter(it => it.is_invited)
-    .map(it => "{it.name} by {it.invited_by else "nobody"}")
-}
+import ./people
 
 test "an admin who is removed can't come back by inviting a second address" with scenarios {
   play(() => {
-    (admin, (lee, lee_id)) = (signed_in("admin"), invited("lee", :admin))
+    (admin, lee) = (signed_in("admin"), invited("lee", :admin))
+    lee_id = id_of(admin, "lee")
     link = invite(lee, "lee2", :admin)
     admin.send(
       each(
@@ -54,7 +30,7 @@ test "an admin who is removed can't come back by inviting a second address" with
 test "disabling someone ends their invitations for good, but not those that were accepted"
     with scenarios, test_tabs {
   play(() => {
-    (admin, (lee, _)) = (signed_in("admin"), invited("lee", :admin))
+    (admin, lee) = (signed_in("admin"), invited("lee", :admin))
     (second_link, cy_link) = (invite(lee, "lee2", :admin), invite(lee, "cy"))
     office = admin.open_tab("/people")
     expect office.is_visible("Disabling or demoting someone can end their waiting invitations.")
@@ -76,7 +52,8 @@ test "disabling someone ends their invitations for good, but not those that were
 
 test "a forgotten password neither takes over an invitation nor revives one" with scenarios {
   play(() => {
-    (admin, (lee, lee_id)) = (signed_in("admin"), invited("lee", :admin))
+    (admin, lee) = (signed_in("admin"), invited("lee", :admin))
+    lee_id = id_of(admin, "lee")
     _ = invite(lee, "lee2", :admin)
     wait(1h)
     while_waiting = checkpoint()
@@ -96,7 +73,8 @@ test "a forgotten password neither takes over an invitation nor revives one" wit
 
 test "demoting someone ends just the invitations that they could no longer send" with scenarios {
   play(() => {
-    (admin, (lee, lee_id)) = (signed_in("admin"), invited("lee", :admin))
+    (admin, lee) = (signed_in("admin"), invited("lee", :admin))
+    lee_id = id_of(admin, "lee")
     (di_link, ed_link) = (invite(lee, "di"), invite(lee, "ed", :moderator))
     kill()
     start([])
@@ -115,9 +93,9 @@ test "demoting someone ends just the invitations that they could no longer send"
 test "an invitation belongs to whoever sent it last" with scenarios {
   (sender_role, role) = each((Role.moderator, Role.member), (Role.admin, Role.admin))
   play(() => {
-    (admin, (mo, mo_id)) = (signed_in("admin"), invited("mo", sender_role))
+    (admin, mo) = (signed_in("admin"), invited("mo", sender_role))
     (older_link, newer_link) = (invite(mo, "fay", role), invite(admin, "fay", role))
-    admin.send(Server.people.set_disabled(mo_id, true))
+    admin.send(Server.people.set_disabled(id_of(admin, "mo"), true))
     expect waiting() == ["fay by Admin"]
     expect not accepts(older_link) and accepts(newer_link)
   })
@@ -125,21 +103,21 @@ test "an invitation belongs to whoever sent it last" with scenarios {
 
 test "an invitation belongs to whoever last changed its role" with scenarios {
   play(() => {
-    (admin, (mo, _), (lee, lee_id)) =
-      (signed_in("admin"), invited("mo", :moderator), invited("lee", :admin))
+    (admin, mo, lee) = (signed_in("admin"), invited("mo", :moderator), invited("lee", :admin))
     link = invite(mo, "gus")
     lee.send(Server.people.set_role(id_of(lee, "gus"), :member))
     expect waiting() == ["gus by mo"]
     lee.send(Server.people.set_role(id_of(lee, "gus"), :admin))
     expect waiting() == ["gus by lee"]
-    admin.send(Server.people.set_disabled(lee_id, true))
+    admin.send(Server.people.set_disabled(id_of(admin, "lee"), true))
     expect not accepts(link)
   })
 }
 
 test "an invitation that's sent just as its sender is removed doesn't last" with scenarios {
   play(() => {
-    (admin, (lee, lee_id)) = (signed_in("admin"), invited("lee", :admin))
+    (admin, lee) = (signed_in("admin"), invited("lee", :admin))
+    lee_id = id_of(admin, "lee")
     removal =
       each(Server.people.set_disabled(lee_id, true), Server.people.set_role(lee_id, :moderator))
     inviting = Server.people.invite("lee2", "lee2@example.com", :admin)
@@ -158,7 +136,8 @@ test "an invitation that's sent just as its sender is removed doesn't last" with
 
 test "an invitation that's accepted just as it ends is either kept or refused" with scenarios {
   play(() => {
-    (admin, (lee, lee_id)) = (signed_in("admin"), invited("lee", :admin))
+    (admin, lee) = (signed_in("admin"), invited("lee", :admin))
+    lee_id = id_of(admin, "lee")
     accepting = Server.reset.set_password(invite(lee, "cy"), "a-password")
     removal = Server.people.set_disabled(lee_id, true)
     replies = simulate(only: [], () => {
@@ -178,7 +157,8 @@ test "an invitation that's accepted just as it ends is either kept or refused" w
 
 test "a crash never leaves someone disabled with their invitation waiting" with scenarios {
   play(() => {
-    (admin, (lee, lee_id)) = (signed_in("admin"), invited("lee", :admin))
+    (admin, lee) = (signed_in("admin"), invited("lee", :admin))
+    lee_id = id_of(admin, "lee")
     link = invite(lee, "lee2", :admin)
     _ = simulate(() => admin.post_call(Server.people.set_disabled(lee_id, true)))
     is_disabled = admin.send(Server.people.list()).any(it => it.is_disabled)

@@ -3,7 +3,7 @@ import calls { Edit }
 import test_tabs { BrowserTab, css }
 import server/scenarios { TestClient }
 import ../share/sizes { Label }
-import ./account { joined, signed_in }
+import ./helpers/accounts { invited, signed_in }
 import ./main { play }
 import ./models { Details, assumed, list_model, road_shoe }
 import ./requests { ask_for }
@@ -21,7 +21,7 @@ fn labels(member: TestClient) -> List<Label?> {
 
 test "a member can't set a label, by a correction or by asking for a model" with scenarios {
   play(() => {
-    (admin, ann, label) = (signed_in("admin"), joined("ann"), Label { men: 1, women: 5 })
+    (admin, ann, label) = (signed_in("admin"), invited("ann"), Label { men: 1, women: 5 })
     _ = list_model(admin, "Nike Pegasus")
     expect set_label(ann, "Pegasus", label) fails e and e.kind is :forbidden
     ann.send(Server.requests.ask(Details { ..road_shoe("Hoka Mach"), label }))
@@ -68,7 +68,7 @@ test "a moderator lists a model with its label, and a member sees it" with scena
     office.type("US women's, above UK", "+1½")
     office.click("List it")
 
-    tab = joined("ann").open_tab("/models")
+    tab = invited("ann").open_tab("/models")
     expect shown(tab) == ["US men's +½, women's +1½"]
     tab.click("Ask for a model")
     expect not tab.is_visible("I know what its size label says")
@@ -77,7 +77,7 @@ test "a moderator lists a model with its label, and a member sees it" with scena
 
 test "an accepted request's label is assumed until a moderator sets it" with scenarios, test_tabs {
   play(() => {
-    _ = ask_for(joined("ann"), "Hoka Mack")
+    _ = ask_for(invited("ann"), "Hoka Mack")
     office = signed_in("admin").open_tab("/models")
     office.click("List Hoka Mack")
     expect shown(office) == [assumed]

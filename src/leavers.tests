@@ -2,13 +2,14 @@
 import calls { Edit, Seen }
 import server/scenarios { TestClient, anonymous, checkpoint, kill, start, wait }
 import ../share/sizes { FitSize }
-import ./account { mailed_code, signed_in }
 import ./fits { Fit, in_uk, uk }
+import ./helpers/accounts { id_of, invited, mailed_code, signed_in }
 import ./main { play }
 import ./models { ListedModel, list_model, road_shoe }
-import ./people { id_of, invited }
 import ./requests { ask_for }
 import ./reset
+import ./people
+import ./account
 
 fn listed(moderator: TestClient, title: Str) -> ListedModel {
   ListedModel { id: list_model(moderator, title), details: road_shoe(title) }
@@ -16,8 +17,8 @@ fn listed(moderator: TestClient, title: Str) -> ListedModel {
 
 test "none of a leaver's ids works until they're enabled and sign in again" with scenarios {
   play(() => {
-    (admin, (leaver, leaver_id), (bo, bo_id)) =
-      (signed_in("admin"), invited("lee", :admin), invited("bo"))
+    (admin, leaver, bo) = (signed_in("admin"), invited("lee", :admin), invited("bo"))
+    (leaver_id, bo_id) = (id_of(admin, "lee"), id_of(admin, "bo"))
     (ghost, mach, cloud) =
       (listed(leaver, "Brooks Ghost"), listed(leaver, "Hoka Mach"), listed(leaver, "On Cloud"))
     in_uk(leaver).send(Server.fits.report(ghost.id, uk(18)))
@@ -58,12 +59,12 @@ test "none of a leaver's ids works until they're enabled and sign in again" with
 // If one did, they could report fits that don't count, since only set_disabled tells the network.
 test "neither an old link nor a new invitation lets a leaver back in" with scenarios {
   play(() => {
-    (admin, (_, lee_id)) = (signed_in("admin"), invited("lee"))
+    (admin, _) = (signed_in("admin"), invited("lee"))
     wait(1h)
     since = checkpoint()
     anonymous().send(Server.reset.send_link("lee@example.com"))
     code = mailed_code("lee", since)
-    admin.send(Server.people.set_disabled(lee_id, true))
+    admin.send(Server.people.set_disabled(id_of(admin, "lee"), true))
 
     expect anonymous().send(Server.reset.set_password(code, "a-password")) fails _
     expect admin.send(Server.people.invite("Lee", "lee@example.com", :member)) fails _
@@ -73,7 +74,7 @@ test "neither an old link nor a new invitation lets a leaver back in" with scena
 
 test "a restart doesn't let the first admin back in" with scenarios {
   play(() => {
-    (ann, _) = invited("ann", :admin)
+    ann = invited("ann", :admin)
     ann.send(Server.people.set_disabled(id_of(ann, "admin"), true))
     kill()
     start([])

@@ -1,9 +1,8 @@
 import test_tabs { css, open_tab, wait }
 import server/scenarios { TestClient, anonymous, becomes_true }
-import ./account { joined, sign_in_by_form, signed_in }
 import ./club { runner, small_club }
+import ./helpers/accounts { invited, sign_in_by_form, signed_in }
 import ./main { play }
-import ./people { invited }
 import ./requests
 
 // Describes a road shoe whose brand is the first word of `title`.
@@ -18,7 +17,7 @@ pub fn list_model(moderator: TestClient, title: Str) -> Text {
 
 test "only a moderator lists a model, and only members see it" with scenarios {
   play(() => {
-    ((mo, _), ann) = (invited("mo", :moderator), joined("ann"))
+    (mo, ann) = (invited("mo", :moderator), invited("ann"))
     expect list_model(ann, "Nike Pegasus") fails e and e.kind is :forbidden
     id = list_model(mo, "Brooks Ghost")
     expect ann.send(Server.models.list())
@@ -105,7 +104,7 @@ test "a correction may respell a model, but not give it another's title" with sc
     expect admin.send(Server.models.correct(id, Edit.of(was, road_shoe("Asics Kayano")))) fails e
       and e.message == "The Asics Kayano is already listed."
     respelling = Server.models.correct(id, Edit.of(was, road_shoe("ASICS Nimbus")))
-    expect joined("ann").send(respelling) fails e and e.kind is :forbidden
+    expect invited("ann").send(respelling) fails e and e.kind is :forbidden
     expect admin.send(respelling).brand == "ASICS"
   })
 }
@@ -129,7 +128,7 @@ pub const assumed = "US men's +1, women's +2 assumed"
 test "a model that a moderator lists appears on a member's screen" with scenarios, test_tabs {
   play(() => {
     (office, ann) = (signed_in("admin").open_tab("/models"), open_tab("/models", browser: "phone"))
-    _ = joined("ann")
+    _ = invited("ann")
     sign_in_by_form(ann, "ann", "a-password")
     expect ann.is_visible("No models have been listed yet.") and not ann.is_visible("List a model")
 

@@ -1,12 +1,12 @@
 import calls { Edit, Seen }
 import test_tabs { BrowserTab, css }
 import server/scenarios { TestClient, anonymous, becomes_true, wait }
-import ./account { signed_in }
 import ./club { model_id, runner, small_club }
 import ./fits { in_uk, uk }
+import ./helpers/accounts { id_of, invited, signed_in }
 import ./main { play }
 import ./models { list_model }
-import ./people { invited }
+import ./people
 
 // What a member is told about a model, in UK, as in "Ghost 9 > Pegasus 9½".
 pub fn advice_for(member: TestClient, name: Str) -> Text {
@@ -145,12 +145,12 @@ test "an open suggestion follows other members' reports" with scenarios, test_ta
 
 test "a disabled member's fits stop counting until they're enabled" with scenarios, test_tabs {
   play(() => {
-    (tab, admin, (mal, mal_id)) = (small_club().open_tab("/"), signed_in("admin"), invited("mal"))
+    (tab, admin, mal) = (small_club().open_tab("/"), signed_in("admin"), invited("mal"))
     find(tab, "clifton")
     in_uk(mal).send(Server.fits.report(model_id(mal, "Ghost"), uk(10)))
     mal.send(Server.fits.report(model_id(mal, "Clifton"), uk(20)))
     for (is_disabled, size) in [(true, "8½"), (false, "14"), (true, "8½")] {
-      admin.send(Server.people.set_disabled(mal_id, is_disabled))
+      admin.send(Server.people.set_disabled(id_of(admin, "mal"), is_disabled))
       wait(3s)
       expect answer(tab)[0] == size
     }

@@ -6,17 +6,17 @@ import tasks
 import test_tabs { css }
 import server/scenarios { becomes_true, day, kill, start, wait }
 import ../share/sizes { Label, Scale }
-import ./account { signed_in }
 import ./best_fit { best_boxes, best_fit_of }
 import ./club { model_id }
 import ./conversions { chain, told }
 import ./fits { fits_of, uk }
-import ./invitations { accepts, invite, waiting }
+import ./helpers/accounts { accepts, id_of, invite, signed_in, waiting }
 import ./labels { set_label }
 import ./main { play_on }
-import ./network { advice_for }
-import ./people { id_of }
 import ./models
+import ./network { advice_for }
+import ./people
+import ./account
 
 const bo_link = "27913a13907ed9344dc33d96cbc0b4bn"
 

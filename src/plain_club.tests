@@ -3,13 +3,13 @@
 import calls { Edit, Seen }
 import server/scenarios { kill, start }
 import ../share/sizes { Label, PrintedSize, Scale, ShoeSize }
-import ./account { signed_in }
 import ./fits
+import ./helpers/accounts { id_of, invited, signed_in }
 import ./labels { set_label }
 import ./main { play }
 import ./models { list_model }
 import ./network { Comparison }
-import ./people { invited }
+import ./people
 
 type Member = ann | bo | cy
 type Shoe = ghost | pegasus | clifton
@@ -97,12 +97,12 @@ test "the server agrees with a plain list of fits" (actions: Actions) with scena
     admin = signed_in("admin")
     ids = Shoe.all.map(shoe => list_model(admin, "Brand {shoe.name}"))
     var members = Member.all.map(member => invited(member.name)), plain = PlainClub {}
-    for (client, _) in members { client.send(Server.fits.choose_scale(:uk)) }
+    for client in members { client.send(Server.fits.choose_scale(:uk)) }
     for action in opening + actions {
       match action {
         :wear(member, shoe, number, scale) => {
           size = PrintedSize(number, scale)
-          (client, id) = (members[Int(member)].0, ids[Int(shoe)])
+          (client, id) = (members[Int(member)], ids[Int(shoe)])
           reply = match plain.sizes.get((member, shoe)) {
             some(was) => client.post_call(Server.fits.change(id, Edit.of(was, size)))
             none => client.post_call(Server.fits.report(id, size))
@@ -112,7 +112,7 @@ test "the server agrees with a plain list of fits" (actions: Actions) with scena
           if not plain.disabled.has(member) { plain.sizes[(member, shoe)] = size }
         }
         :remove(member, shoe) => if not plain.disabled.has(member) {
-          client = members[Int(member)].0
+          client = members[Int(member)]
           for fit in client.send(Server.fits.mine()) {
             if fit.model.id == ids[Int(shoe)] { client.send(Server.fits.remove(Seen.of(fit))) }
           }
@@ -121,16 +121,16 @@ test "the server agrees with a plain list of fits" (actions: Actions) with scena
           plain.unmark(member, shoe)
         }
         :mark(member, shoe) => if not plain.disabled.has(member) {
-          reply = members[Int(member)].0.post_call(Server.fits.mark_best_fit(ids[Int(shoe)]))
+          reply = members[Int(member)].post_call(Server.fits.mark_best_fit(ids[Int(shoe)]))
           expect reply.status() == if plain.sizes.has((member, shoe)) { 200 } else { 404 }
           if plain.sizes.has((member, shoe)) { plain.best_fits[member] = shoe }
         }
         :unmark(member, shoe) => if not plain.disabled.has(member) {
-          members[Int(member)].0.send(Server.fits.clear_best_fit(ids[Int(shoe)]))
+          members[Int(member)].send(Server.fits.clear_best_fit(ids[Int(shoe)]))
           plain.unmark(member, shoe)
         }
         :choose(member, scale) => if not plain.disabled.has(member) {
-          members[Int(member)].0.send(Server.fits.choose_scale(scale))
+          members[Int(member)].send(Server.fits.choose_scale(scale))
         }
         :relabel(shoe, label) => {
           set_label(admin, shoe.name, label)
@@ -141,12 +141,12 @@ test "the server agrees with a plain list of fits" (actions: Actions) with scena
           }
         }
         :disable(member) => {
-          admin.send(Server.people.set_disabled(members[Int(member)].1, true))
+          admin.send(Server.people.set_disabled(id_of(admin, member.name), true))
           _ = plain.disabled.add(member)
         }
         :enable(member) => {
-          admin.send(Server.people.set_disabled(members[Int(member)].1, false))
-          members[Int(member)].0 = signed_in(member.name)
+          admin.send(Server.people.set_disabled(id_of(admin, member.name), false))
+          members[Int(member)] = signed_in(member.name)
           _ = plain.disabled.swap_remove(member)
         }
         :restart => {
@@ -161,7 +161,7 @@ test "the server agrees with a plain list of fits" (actions: Actions) with scena
     }
 
     for member in Member.all.filter(it => not plain.disabled.has(it)) {
-      overview = members[Int(member)].0.send(Server.network.overview())
+      overview = members[Int(member)].send(Server.network.overview())
       shoes = overview.shoes
       expect shoes.map(it => if it.advice is :owned(size) { size.printed() } else { none })
         == Shoe.all.map(shoe => plain.sizes.get((member, shoe)))

@@ -1,10 +1,9 @@
 // Compares the server with a plain list of people, as staff invite, promote and disable each other.
 import server/scenarios { Reply, checkpoint, kill, start }
-import ./account { mailed_code, signed_in }
-import ./invitations { accepts }
+import ./helpers/accounts { accepts, id_of, invite, mailed_code, signed_in }
 import ./main { play }
-import ./people { id_of }
 import ./roles { Role }
+import ./people
 
 type Name = admin | lee | mo | cy | di | ed
 type Deed = invite(Role) | set_role(Role) | disable | enable | delete

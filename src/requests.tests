@@ -1,6 +1,6 @@
 import test_tabs { css, wait }
 import server/scenarios { TestClient }
-import ./account { joined, signed_in }
+import ./helpers/accounts { invited, signed_in }
 import ./main { play }
 import ./models { list_model, road_shoe }
 
@@ -12,7 +12,7 @@ pub fn ask_for(member: TestClient, title: Str) -> Text {
 
 test "listing a model answers everyone who asked for it" with scenarios {
   play(() => {
-    (ann, bo, admin) = (joined("ann"), joined("bo"), signed_in("admin"))
+    (ann, bo, admin) = (invited("ann"), invited("bo"), signed_in("admin"))
     (first, second) = (ask_for(ann, "Hoka Mach"), ask_for(bo, "HOKA mach"))
     _ = ask_for(bo, "Nike Vomero")
     admin.send(Server.requests.accept(first))
@@ -27,7 +27,7 @@ test "listing a model answers everyone who asked for it" with scenarios {
 
 test "only a moderator answers a request, and only its asker withdraws it" with scenarios {
   play(() => {
-    (ann, bo, admin) = (joined("ann"), joined("bo"), signed_in("admin"))
+    (ann, bo, admin) = (invited("ann"), invited("bo"), signed_in("admin"))
     id = ask_for(ann, "Hoka Mach")
     expect ann.send(Server.requests.accept(id)) fails e and e.kind is :forbidden
     expect bo.send(Server.requests.decline(id)) fails e and e.kind is :forbidden
@@ -41,7 +41,7 @@ test "only a moderator answers a request, and only its asker withdraws it" with 
 
 test "nobody asks for what's listed, asks twice, or has more than ten requests" with scenarios {
   play(() => {
-    (ann, _) = (joined("ann"), list_model(signed_in("admin"), "Nike Vomero"))
+    (ann, _) = (invited("ann"), list_model(signed_in("admin"), "Nike Vomero"))
     expect ask_for(ann, "nike vomero") fails e and e.message == "The Nike Vomero is already listed."
     for version in 1..=10 { _ = ask_for(ann, "Hoka Mach {version}") }
     expect ask_for(ann, "Hoka Mach 1") fails e and e.message.contains("already asked")
@@ -52,7 +52,7 @@ test "nobody asks for what's listed, asks twice, or has more than ten requests" 
 test "a member asks for two models, and sees one listed and one declined"
     with scenarios, test_tabs {
   play(() => {
-    (ann, office) = (joined("ann").open_tab("/models"), signed_in("admin").open_tab("/models"))
+    (ann, office) = (invited("ann").open_tab("/models"), signed_in("admin").open_tab("/models"))
     for name in ["Mach", "Slipper"] {
       ann.click("Ask for a model")
       ann.type("Brand", "Hoka")

@@ -2,14 +2,14 @@
 import test_tabs { css }
 import server/scenarios
 import ../share/sizes { Scale }
-import ./account { joined, signed_in }
 import ./fits { fits_of, uk }
+import ./helpers/accounts { invited, signed_in }
 import ./main { play }
 import ./models { list_model }
 
 test "a member can't add a fit until they've chosen a scale on My shoes" with scenarios, test_tabs {
   play(() => {
-    (ann, ghost) = (joined("ann"), list_model(signed_in("admin"), "Brooks Ghost"))
+    (ann, ghost) = (invited("ann"), list_model(signed_in("admin"), "Brooks Ghost"))
     expect ann.send(Server.fits.report(ghost, uk(19))) fails e
       and e.message == "Choose your scale on My shoes first."
 
@@ -28,7 +28,7 @@ test "a member can't add a fit until they've chosen a scale on My shoes" with sc
 
 test "a new fit's dialog asks for the scale first, on either screen" with scenarios, test_tabs {
   play(() => {
-    (ann, ghost) = (joined("ann"), list_model(signed_in("admin"), "Brooks Ghost"))
+    (ann, ghost) = (invited("ann"), list_model(signed_in("admin"), "Brooks Ghost"))
     tab = ann.open_tab("/?shoe={ghost}")
     if each(false, true) {
       tab.click("I've worn this one")
@@ -49,7 +49,7 @@ test "a new fit's dialog asks for the scale first, on either screen" with scenar
 
 test "a fit keeps the number and the scale that were entered" with scenarios, test_tabs {
   play(() => {
-    (bo, _) = (joined("bo"), list_model(signed_in("admin"), "Nike Pegasus"))
+    (bo, _) = (invited("bo"), list_model(signed_in("admin"), "Nike Pegasus"))
     bo.send(Server.fits.choose_scale(:us_women))
     tab = bo.open_tab("/my-shoes")
     tab.type("Add a pair", "pegasus")
