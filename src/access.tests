@@ -3,14 +3,14 @@ import server/access_test { Customer }
 import server/scenarios { Reply, TestClient, anonymous, checkpoint }
 import server/two_worlds
 import ../share/sizes { Label, PrintedSize, Scale, ShoeSize }
-import ./club { runner }
-import ./fits { in_uk, uk }
+import ./fits
 import ./helpers/accounts { id_of, invite, invited, signed_in }
+import ./helpers/shoes { ask_for, list_model, road_shoe, runner, uk, with_scale }
 import ./main { play }
-import ./models { Details, list_model, road_shoe }
-import ./requests { ask_for }
-import ./reset
+import ./models { Details }
 import ./people
+import ./requests
+import ./reset
 
 // This fails if a user can see or change what's another's, or use what's only for moderators. It
 // finds each export by itself, and the list has what the whole club is meant to share.
@@ -138,11 +138,11 @@ fn set_up_users(name: Str) -> Customer {
   version = admin.send(Server.models.list()).size
   ghost = list_model(admin, "Brooks Ghost {version}")
   gone = invited("gone-{name}", :admin)
-  in_uk(gone).send(Server.fits.report(ghost, uk(19)))
+  with_scale(gone, :uk).send(Server.fits.report(ghost, uk(19)))
   _ = ask_for(gone, "Puma {name}")
   admin.send(Server.people.set_disabled(id_of(admin, "gone-{name}"), true))
 
-  in_uk(user).send(Server.fits.report(ghost, uk(19)))
+  with_scale(user, :uk).send(Server.fits.report(ghost, uk(19)))
   try_a_pair(user, list_model(admin, "Hoka Clifton {version}"))
   user.send(Server.fits.mark_best_fit(ghost))
   _ = ask_for(user, "Nike {name}")
@@ -173,7 +173,7 @@ fn set_up_users(name: Str) -> Customer {
 
 // Sends the writes whose arguments the tests above can't make up.
 fn try_a_pair(member: TestClient, model_id: Str) {
-  in_uk(member).send(Server.fits.report(model_id, uk(18)))
+  with_scale(member, :uk).send(Server.fits.report(model_id, uk(18)))
   _ = member.send(Server.fits.change(model_id, Edit.of(uk(18), uk(20))))
   member.send(Server.fits.mark_best_fit(model_id))
   member.send(Server.fits.clear_best_fit(model_id))

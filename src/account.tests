@@ -2,13 +2,11 @@ import test_tabs { BrowserTab, css, open_tab, wait }
 import server/scenarios {
   Checkpoint, TestClient, anonymous, as_user, becomes_true, checkpoint, last_as_reply,
 }
-import ./club { list_models, runner }
 import ./helpers/accounts { accepts, invite, invited, sign_in_by_form, signed_in }
+import ./helpers/shoes { advice_for, list_model, list_models, runner }
 import ./main { play, play_on }
-import ./models { list_model }
-import ./network { advice_for }
-import ./reset
 import ./people
+import ./reset
 
 test "signing in takes the right password, which its owner can change" with scenarios, test_tabs {
   play(() => {

@@ -3,22 +3,17 @@ import calls { Edit, Seen }
 import test_tabs { BrowserTab, css }
 import server/scenarios { TestClient, becomes_true, kill, start }
 import ../share/sizes { InEachScale }
-import ./club { model_id, runner }
-import ./conversions { told, womens }
-import ./fits { fits_of, uk }
+import ./conversions { told }
+import ./fits
 import ./helpers/accounts { signed_in }
-import ./main { play }
-import ./models { list_model }
-import ./network { advice_for, find, marked }
-
-// The name of the model that a member has marked.
-pub fn best_fit_of(member: TestClient) -> Text? {
-  id = try member.send(Server.fits.my_best_fit())
-  listed = member.send(Server.models.list())
-  Text((listed.first_where(model => model.id == id) else panic("not listed")).details.name)
+import ./helpers/shoes {
+  advice_for, best_fit_of, fits_of, list_model, model_id, report, runner, uk, womens,
 }
+import ./main { play }
+import ./models
+import ./network { find, marked }
 
-pub fn mark(member: TestClient, name: Str) {
+fn mark(member: TestClient, name: Str) {
   member.send(Server.fits.mark_best_fit(model_id(member, name)))
 }
 
@@ -148,7 +143,7 @@ test "removing the pair clears the mark, and reporting it again doesn't bring it
     ann = ann_with_best_ghost()
     remove(ann, "Ghost")
     expect best_fit_of(ann) is none and advice_for(ann, "Pegasus") == from_clifton
-    ann.send(Server.fits.report(model_id(ann, "Ghost"), uk(16)))
+    report(ann, "Ghost", uk(16))
     expect best_fit_of(ann) is none and advice_for(ann, "Pegasus") == from_clifton
   })
 }

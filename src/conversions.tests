@@ -3,16 +3,14 @@ import calls { Edit }
 import test_tabs { BrowserTab, css }
 import server/scenarios { TestClient, becomes_true, kill, start }
 import ../share/sizes { Label, PrintedSize, Scale, ShoeSize }
-import ./club { model_id }
-import ./fits { fits_of, uk }
-import ./helpers/accounts { invited, signed_in }
-import ./labels { set_label }
+import ./fits
+import ./helpers/accounts { signed_in }
+import ./helpers/shoes {
+  fits_of, mens, model_id, report, road_shoe, runner, set_label, uk, with_scale, womens,
+}
 import ./main { play }
-import ./models { Details, assumed, road_shoe }
+import ./models { Details, assumed }
 import ./network { find, marked }
-
-pub fn mens(number: ShoeSize) -> PrintedSize { PrintedSize(number, :us_men) }
-pub fn womens(number: ShoeSize) -> PrintedSize { PrintedSize(number, :us_women) }
 
 fn list_three_models() {
   admin = signed_in("admin")
@@ -25,20 +23,12 @@ fn list_three_models() {
   }
 }
 
-fn member(name: Str, scale: Scale, worn: [(Str, PrintedSize)]) -> TestClient {
-  client = invited(name)
-  client.send(Server.fits.choose_scale(scale))
-  for (model, size) in worn {
-    client.send(Server.fits.report(model_id(client, model), size))
-  }
-
-  client
-}
-
 fn ann_and_bo() -> (TestClient, TestClient) {
   list_three_models()
-  bo = member("bo", :uk, [("Ghost", womens(18)), ("Pegasus", mens(17))])
-  (member("ann", :us_women, [("Ghost", womens(20))]), bo)
+  bo = runner("bo")
+  report(bo, "Ghost", womens(18))
+  report(bo, "Pegasus", mens(17))
+  (runner("ann", [("Ghost", 20)], scale: :us_women), bo)
 }
 
 // The large size, and those beside it.
@@ -115,9 +105,9 @@ test "a later choice of scale changes the cards, and not the fits" with scenario
 test "runners in three scales can all agree on a link" with scenarios, test_tabs {
   play(() => {
     (ann, bo) = ann_and_bo()
-    _ = member("cy", :uk, [("Pegasus", uk(18)), ("Boston", uk(19))])
-    _ = member("di", :us_women, [("Pegasus", womens(17)), ("Boston", womens(16))])
-    _ = member("ed", :us_men, [("Pegasus", mens(22)), ("Boston", mens(22))])
+    _ = runner("cy", [("Pegasus", 18), ("Boston", 19)])
+    _ = runner("di", [("Pegasus", 17), ("Boston", 16)], scale: :us_women)
+    _ = runner("ed", [("Pegasus", 22), ("Boston", 22)], scale: :us_men)
     (hers, his) = (ann.open_tab("/"), bo.open_tab("/"))
     expect marked(hers) == ["Pegasus", "Boston"] and marked(his).is_empty()
     find(hers, "boston")
@@ -159,14 +149,15 @@ test "an assumed label is marked beside the suggestion" with scenarios, test_tab
 test "a size outside 1 to 18 counts, and is a dash in just that scale" with scenarios, test_tabs {
   play(() => {
     list_three_models()
-    flo = member("flo", :uk, [("Ghost", womens(2)), ("Pegasus", womens(4))]).open_tab("/")
+    child = runner("flo", [("Ghost", 2), ("Pegasus", 4)], scale: :us_women)
+    flo = with_scale(child, :uk).open_tab("/")
     expect cards(flo) == ["–", "–", "?"] and flo.texts(css(".difference text")) == ["+½"]
 
-    hal = member("hal", :us_women, [("Ghost", womens(4))]).open_tab("/")
+    hal = runner("hal", [("Ghost", 4)], scale: :us_women).open_tab("/")
     find(hal, "pegasus")
     expect told(hal) == "US women's | 3 | UK – · US men's 1½"
 
-    gus = member("gus", :us_women, [("Ghost", uk(32))]).open_tab("/")
+    gus = with_scale(runner("gus", [("Ghost", 32)]), :us_women).open_tab("/")
     expect cards(gus) == ["18", "–", "?"]
     expect gus.is_visible("From your 1 pair, the club can size you in 1 more model.")
     find(gus, "pegasus")

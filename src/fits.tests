@@ -1,28 +1,14 @@
 import test_tabs { css }
 import server/scenarios { TestClient }
-import ../share/sizes { ShoeSize }
 import ./helpers/accounts { id_of, invited, signed_in }
+import ./helpers/shoes { fits_of, list_model, runner, uk, with_scale }
 import ./main { play }
-import ./models { list_model }
 import ./network
 import ./people
 
-// A member's fits, each as "Ghost UK 9½".
-pub fn fits_of(member: TestClient) -> List<Text> {
-  member.send(Server.fits.mine()).map(fit => "{fit.model.details.name} {fit.size.in_words()}")
-}
-
-pub fn uk(number: ShoeSize) -> PrintedSize { PrintedSize(number, :uk) }
-
-// Has a member choose UK as their scale.
-pub fn in_uk(take member: TestClient) -> TestClient {
-  member.send(Server.fits.choose_scale(:uk))
-  member
-}
-
 test "a member reports a fit once, and can then change or remove it" with scenarios {
   play(() => {
-    (ann, ghost) = (in_uk(invited("ann")), list_model(signed_in("admin"), "Brooks Ghost"))
+    (ann, ghost) = (runner("ann"), list_model(signed_in("admin"), "Brooks Ghost"))
     ann.send(Server.fits.report(ghost, uk(19)))
     expect ann.send(Server.fits.report(ghost, uk(20))) fails e
       and e.message == "You've already reported size UK 9½ in this model."
@@ -36,11 +22,11 @@ test "a member reports a fit once, and can then change or remove it" with scenar
 
 test "nobody else sees or changes a member's fit, not even an admin" with scenarios {
   play(() => {
-    (ann, admin) = (in_uk(invited("ann")), signed_in("admin"))
+    (ann, admin) = (runner("ann"), signed_in("admin"))
     ghost = list_model(admin, "Brooks Ghost")
     ann.send(Server.fits.report(ghost, uk(19)))
     anns_fit = Seen.of(ann.send(Server.fits.mine())[0])
-    for other in [in_uk(invited("bo")), in_uk(admin)] {
+    for other in [runner("bo"), with_scale(admin, :uk)] {
       expect fits_of(other).is_empty()
       expect other.send(Server.fits.change(ghost, Edit.of(uk(19), uk(24)))) fails e
         and e.kind is :not_found
@@ -54,7 +40,7 @@ test "nobody else sees or changes a member's fit, not even an admin" with scenar
 
 test "a fit isn't changed or removed from a screen that's out of date" with scenarios {
   play(() => {
-    (ann, ghost) = (in_uk(invited("ann")), list_model(signed_in("admin"), "Brooks Ghost"))
+    (ann, ghost) = (runner("ann"), list_model(signed_in("admin"), "Brooks Ghost"))
     ann.send(Server.fits.report(ghost, uk(19)))
     as_it_was = Seen.of(ann.send(Server.fits.mine())[0])
     _ = ann.send(Server.fits.change(ghost, Edit.of(uk(19), uk(20))))
@@ -67,7 +53,7 @@ test "a fit isn't changed or removed from a screen that's out of date" with scen
 
 test "a fit needs a listed model and a real size" with scenarios {
   play(() => {
-    (ann, ghost) = (in_uk(invited("ann")), list_model(signed_in("admin"), "Brooks Ghost"))
+    (ann, ghost) = (runner("ann"), list_model(signed_in("admin"), "Brooks Ghost"))
     expect ann.send(Server.fits.report("unlisted", uk(19))) fails e
       and e.message == "That model is no longer listed."
     no_scale = "\{\"model_id\":\"{ghost}\",\"size\":\{\"number\":18}}"
@@ -83,7 +69,7 @@ const has_fits_refusal = "Someone has reported their size in this model, so it c
 
 test "a model can't be removed while anyone has a fit in it" with scenarios {
   play(() => {
-    (ann, admin) = (in_uk(invited("ann")), signed_in("admin"))
+    (ann, admin) = (runner("ann"), signed_in("admin"))
     ann.send(Server.fits.report(list_model(admin, "Brooks Ghost"), uk(19)))
     fit = copy ann.send(Server.fits.mine())[0]
     expect admin.send(Server.models.remove(Seen.of(fit.model))) fails e
@@ -99,7 +85,7 @@ test "a member adds two pairs, changes one and removes the other" with scenarios
   play(() => {
     admin = signed_in("admin")
     for title in ["Nike Pegasus", "Brooks Ghost"] { _ = list_model(admin, title) }
-    tab = in_uk(invited("ann")).open_tab("/my-shoes")
+    tab = runner("ann").open_tab("/my-shoes")
     expect tab.is_visible("Add a pair that fits you, and your suggestions will start from it.")
     for (search, size) in [("peg nike", "9½"), ("GHO", "9")] {
       tab.type("Add a pair", search)
@@ -126,7 +112,7 @@ test "a member adds two pairs, changes one and removes the other" with scenarios
 
 test "a pair isn't added until a size is chosen" with scenarios, test_tabs {
   play(() => {
-    (ann, _) = (in_uk(invited("ann")), list_model(signed_in("admin"), "Brooks Ghost"))
+    (ann, _) = (runner("ann"), list_model(signed_in("admin"), "Brooks Ghost"))
     tab = ann.open_tab("/my-shoes")
     tab.type("Add a pair", "ghost")
     tab.press("enter")
@@ -137,8 +123,8 @@ test "a pair isn't added until a size is chosen" with scenarios, test_tabs {
 test "a disabled account's fit keeps a model listed, in the same words as anyone's"
     with scenarios, test_tabs {
   play(() => {
-    (admin, lee) = (signed_in("admin"), invited("lee"))
-    in_uk(lee).send(Server.fits.report(list_model(admin, "Hoka Mach"), uk(18)))
+    (admin, lee) = (signed_in("admin"), runner("lee"))
+    lee.send(Server.fits.report(list_model(admin, "Hoka Mach"), uk(18)))
     admin.send(Server.people.set_disabled(id_of(admin, "lee"), true))
     expect admin.send(Server.network.overview()).shoes.map(it => it.runners) == [0]
 

@@ -2,14 +2,14 @@
 import tasks
 import test_tabs { css }
 import server/scenarios { TestClient, anonymous, checkpoint, kill, start, wait }
-import ./fits { fits_of, in_uk, uk }
+import ./fits
 import ./helpers/accounts { accepts, id_of, invite, invited, mailed_code, signed_in, waiting }
+import ./helpers/shoes { fits_of, list_model, uk, with_scale }
 import ./main { play }
-import ./models { list_model }
 import ./network
+import ./people
 import ./reset
 import ./roles { Role }
-import ./people
 
 test "an admin who is removed can't come back by inviting a second address" with scenarios {
   play(() => {
@@ -38,7 +38,8 @@ test "disabling someone ends their invitations for good, but not those that were
       == ["admin", "admin", "admin, invited by lee", "member, invited by lee"]
 
     expect accepts(cy_link)
-    in_uk(signed_in("cy")).send(Server.fits.report(list_model(admin, "Brooks Ghost"), uk(18)))
+    with_scale(signed_in("cy"), :uk)
+      .send(Server.fits.report(list_model(admin, "Brooks Ghost"), uk(18)))
     office.click("Disable lee@example.com")
     expect office.texts(css("li small")) == ["admin", "admin, disabled", "member"]
     expect not accepts(second_link)

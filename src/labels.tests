@@ -4,16 +4,10 @@ import test_tabs { BrowserTab, css }
 import server/scenarios { TestClient }
 import ../share/sizes { Label }
 import ./helpers/accounts { invited, signed_in }
+import ./helpers/shoes { ask_for, list_model, road_shoe, set_label }
 import ./main { play }
-import ./models { Details, assumed, list_model, road_shoe }
-import ./requests { ask_for }
-
-pub fn set_label(moderator: TestClient, name: Str, label: Label?) {
-  listed = moderator.send(Server.models.list())
-  model = listed.first_where(it => it.details.name == name) else panic("not listed")
-  change = Edit.of(model.details, Details { ..model.details, label })
-  _ = moderator.send(Server.models.correct(model.id, change))
-}
+import ./models { Details, assumed }
+import ./requests
 
 fn labels(member: TestClient) -> List<Label?> {
   member.send(Server.models.list()).map(model => model.details.label)

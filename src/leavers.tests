@@ -2,14 +2,15 @@
 import calls { Edit, Seen }
 import server/scenarios { TestClient, anonymous, checkpoint, kill, start, wait }
 import ../share/sizes { FitSize }
-import ./fits { Fit, in_uk, uk }
-import ./helpers/accounts { id_of, invited, mailed_code, signed_in }
-import ./main { play }
-import ./models { ListedModel, list_model, road_shoe }
-import ./requests { ask_for }
-import ./reset
-import ./people
 import ./account
+import ./fits { Fit }
+import ./helpers/accounts { id_of, invited, mailed_code, signed_in }
+import ./helpers/shoes { ask_for, list_model, road_shoe, uk, with_scale }
+import ./main { play }
+import ./models { ListedModel }
+import ./people
+import ./requests
+import ./reset
 
 fn listed(moderator: TestClient, title: Str) -> ListedModel {
   ListedModel { id: list_model(moderator, title), details: road_shoe(title) }
@@ -21,7 +22,7 @@ test "none of a leaver's ids works until they're enabled and sign in again" with
     (leaver_id, bo_id) = (id_of(admin, "lee"), id_of(admin, "bo"))
     (ghost, mach, cloud) =
       (listed(leaver, "Brooks Ghost"), listed(leaver, "Hoka Mach"), listed(leaver, "On Cloud"))
-    in_uk(leaver).send(Server.fits.report(ghost.id, uk(18)))
+    with_scale(leaver, :uk).send(Server.fits.report(ghost.id, uk(18)))
     admin.send(Server.people.invite("Cy", "cy@example.com", :member))
     (own_request, cy_id) = (ask_for(leaver, "Puma Velocity"), id_of(leaver, "cy"))
     (wanted, unwanted) = (ask_for(bo, "Nike Vomero"), ask_for(bo, "Nike Slipper"))

@@ -3,20 +3,21 @@ import calls { Edit, Seen }
 import tasks
 import test_tabs { css, wait }
 import server/scenarios { kill, start }
-import ./best_fit { best_fit_of }
-import ./club { small_club }
-import ./conversions { womens }
-import ./fits { fits_of, in_uk, uk }
+import ./fits
 import ./helpers/accounts { invited, signed_in }
+import ./helpers/clubs { small_club }
+import ./helpers/shoes {
+  advice_for, best_fit_of, fits_of, list_model, road_shoe, runner, uk, womens,
+}
 import ./main { play }
-import ./models { list_model, road_shoe }
-import ./network { advice_for }
+import ./models
+import ./network
 
 test "members who each report twice at the same moment count once" with scenarios {
   play(() => {
     admin = signed_in("admin")
     (ghost, pegasus) = (list_model(admin, "Brooks Ghost"), list_model(admin, "Nike Pegasus"))
-    members = ["ann", "bo", "cy"].map(name => in_uk(invited(name)))
+    members = ["ann", "bo", "cy"].map(name => runner(name))
     for member in members { member.send(Server.fits.report(ghost, uk(18))) }
     replies = simulate(only: [], () => {
       tasks.map_index(6, i => members[i / 2].post_call(Server.fits.report(pegasus, uk(19 + i % 2))))
@@ -29,7 +30,7 @@ test "members who each report twice at the same moment count once" with scenario
 
 test "if a model is removed just as a fit is reported, exactly one of them happens" with scenarios {
   play(() => {
-    (ann, admin) = (in_uk(invited("ann")), signed_in("admin"))
+    (ann, admin) = (runner("ann"), signed_in("admin"))
     ghost = list_model(admin, "Brooks Ghost")
     removal = Server.models.remove(Seen.of(admin.send(Server.models.list())[0]))
     replies = simulate(only: [], () => {
@@ -79,7 +80,7 @@ test "two moderators who list the same model at once list it once" with scenario
 
 test "a fit is saved once, even if the server crashes or its disk fails" with scenarios {
   play(() => {
-    (ann, ghost) = (in_uk(invited("ann")), list_model(signed_in("admin"), "Brooks Ghost"))
+    (ann, ghost) = (runner("ann"), list_model(signed_in("admin"), "Brooks Ghost"))
     same_call = ann.with_header("idempotency-key", "first-fit")
     _ = simulate(() => same_call.post_call(Server.fits.report(ghost, uk(18))))
     same_call.send(Server.fits.report(ghost, uk(18)))
@@ -100,7 +101,7 @@ test "the network and its suggestions are the same after a restart" with scenari
 
 test "a pair is added with no complaint, whatever the network does" with scenarios, test_tabs {
   play(() => {
-    (ann, _) = (in_uk(invited("ann")), list_model(signed_in("admin"), "Brooks Ghost"))
+    (ann, _) = (runner("ann"), list_model(signed_in("admin"), "Brooks Ghost"))
     tab = ann.open_tab("/my-shoes")
     tab.type("Add a pair", "ghost")
     tab.press("enter")
@@ -115,7 +116,7 @@ test "a pair is added with no complaint, whatever the network does" with scenari
 test "a size from another device isn't overwritten until the member says so"
     with scenarios, test_tabs {
   play(() => {
-    ann = in_uk(invited("ann"))
+    ann = runner("ann")
     ann.send(Server.fits.report(list_model(signed_in("admin"), "Brooks Ghost"), uk(18)))
     (laptop, phone) = (ann.open_tab("/my-shoes"), ann.open_tab("/my-shoes", browser: "phone"))
     phone.click("Change Brooks Ghost")
@@ -134,7 +135,7 @@ test "a size from another device isn't overwritten until the member says so"
 test "a number from one device is never paired with a scale from another"
     with scenarios, test_tabs {
   play(() => {
-    (ann, ghost) = (in_uk(invited("ann")), list_model(signed_in("admin"), "Brooks Ghost"))
+    (ann, ghost) = (runner("ann"), list_model(signed_in("admin"), "Brooks Ghost"))
     ann.send(Server.fits.report(ghost, uk(18)))
     phone = ann.open_tab("/my-shoes")
     phone.click("Change Brooks Ghost")

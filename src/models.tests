@@ -1,19 +1,10 @@
 import test_tabs { css, open_tab, wait }
 import server/scenarios { TestClient, anonymous, becomes_true }
-import ./club { runner, small_club }
 import ./helpers/accounts { invited, sign_in_by_form, signed_in }
+import ./helpers/clubs { small_club }
+import ./helpers/shoes { list_model, road_shoe, runner }
 import ./main { play }
 import ./requests
-
-// Describes a road shoe whose brand is the first word of `title`.
-pub fn road_shoe(title: Str) -> Details {
-  (brand, name) = title.cut(' ')
-  Details { brand, name: name else panic("a title has a brand and a name") }
-}
-
-pub fn list_model(moderator: TestClient, title: Str) -> Text {
-  moderator.send(Server.models.add(road_shoe(title)))
-}
 
 test "only a moderator lists a model, and only members see it" with scenarios {
   play(() => {

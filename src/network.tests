@@ -1,30 +1,11 @@
 import calls { Edit, Seen }
 import test_tabs { BrowserTab, css }
 import server/scenarios { TestClient, anonymous, becomes_true, wait }
-import ./club { model_id, runner, small_club }
-import ./fits { in_uk, uk }
-import ./helpers/accounts { id_of, invited, signed_in }
+import ./helpers/accounts { id_of, signed_in }
+import ./helpers/clubs { small_club }
+import ./helpers/shoes { advice_for, list_model, model_id, report, runner, uk }
 import ./main { play }
-import ./models { list_model }
 import ./people
-
-// What a member is told about a model, in UK, as in "Ghost 9 > Pegasus 9½".
-pub fn advice_for(member: TestClient, name: Str) -> Text {
-  shoes = member.send(Server.network.overview()).shoes
-  match (shoes.first_where(it => it.model.details.name == name) else panic("not listed")).advice {
-    :owned(size) => "owned in {size.in_words()}"
-    :unconnected => "unconnected"
-    :suggested(why) => {
-      expect why.size.uk == why.steps.last()?.uk_size
-      later = why.steps.map(step => stop(step.model, step.uk_size))
-      "{stop(why.start.model, ShoeSize.of(why.start.in_uk()))} > {later.join(" > ")}"
-    }
-  }
-}
-
-fn stop(model: ListedModel, size: ShoeSize?) -> Text {
-  "{model.details.name} {size.map(it => sizes.text(it)) else "none"}"
-}
 
 test "a member gets a size and a chain for every connected model, and for no other" with scenarios {
   play(() => {
@@ -42,9 +23,9 @@ test "a member gets a size and a chain for every connected model, and for no oth
 test "a new fit can shorten a chain, and removing it takes that link away" with scenarios {
   play(() => {
     (ann, flo) = (small_club(), signed_in("flo"))
-    flo.send(Server.fits.report(model_id(flo, "Clifton"), uk(12)))
+    report(flo, "Clifton", uk(12))
     expect advice_for(ann, "Phantom") == "Ghost 9 > Pegasus 9½ > Clifton 8½ > Phantom 9½"
-    flo.send(Server.fits.report(model_id(flo, "Ghost"), uk(11)))
+    report(flo, "Ghost", uk(11))
     expect advice_for(ann, "Phantom") == "Ghost 9 > Phantom 10½"
     for fit in flo.send(Server.fits.mine()) { flo.send(Server.fits.remove(Seen.of(fit))) }
     expect advice_for(ann, "Phantom") == "unconnected"
@@ -145,10 +126,9 @@ test "an open suggestion follows other members' reports" with scenarios, test_ta
 
 test "a disabled member's fits stop counting until they're enabled" with scenarios, test_tabs {
   play(() => {
-    (tab, admin, mal) = (small_club().open_tab("/"), signed_in("admin"), invited("mal"))
+    (tab, admin) = (small_club().open_tab("/"), signed_in("admin"))
     find(tab, "clifton")
-    in_uk(mal).send(Server.fits.report(model_id(mal, "Ghost"), uk(10)))
-    mal.send(Server.fits.report(model_id(mal, "Clifton"), uk(20)))
+    _ = runner("mal", [("Ghost", 10), ("Clifton", 20)])
     for (is_disabled, size) in [(true, "8½"), (false, "14"), (true, "8½")] {
       admin.send(Server.people.set_disabled(id_of(admin, "mal"), is_disabled))
       wait(3s)

@@ -2,8 +2,8 @@
 import test_tabs { BrowserTab, css }
 import server/scenarios { TestClient }
 import ../share/sizes { ShoeSize }
-import ./club { list_models, model_id, runner, runners }
-import ./fits { uk }
+import ./helpers/clubs { ann_and_zed }
+import ./helpers/shoes { list_models, report, runner, runners, uk }
 import ./main { play }
 import ./network { find }
 
@@ -24,10 +24,6 @@ fn panel(tab: BrowserTab, name: Str) -> List<Text> {
   [Text(lean)] + tab.texts(css(".answer strong, .advice .warning"))
 }
 
-fn report(member: TestClient, name: Str, size: ShoeSize) {
-  member.send(Server.fits.report(model_id(member, name), uk(size)))
-}
-
 test "one fit from a runner with ten pairs doesn't outweigh eight runners"
     with scenarios, test_tabs {
   set_time_limit(120s)
@@ -39,7 +35,7 @@ test "one fit from a runner with ten pairs doesn't outweigh eight runners"
     runners("same", 2, all_in_nine)
     (zed, tab) = (runner("zed", all_in_nine), runner("ann", [("Ghost", 18)]).open_tab("/"))
     for has_reported in [false, true] {
-      if has_reported { report(zed, "Pegasus", 16) }
+      if has_reported { report(zed, "Pegasus", uk(16)) }
       expect atypical(tab) == ["Pegasus: Runs ½ small"]
       expect lanes(tab) == ["Runs ½ small", "Typical fit"]
       expect panel(tab, "pegasus") == ["Runs ½ small", "9½"]
@@ -55,25 +51,15 @@ test "one runner's third pair doesn't flip two models" with scenarios, test_tabs
     runners("boston", 10, [("Ghost", 18), ("Boston", 18)])
     runners("pegasus", 8, [("Clifton", 18), ("Pegasus", 19)])
     runners("vomero", 8, [("Pegasus", 19), ("Vomero", 19)])
-    (zed, tab) = (runner("zed", []), runner("ann", [("Clifton", 18)]).open_tab("/"))
+    (zed, tab) = (runner("zed"), runner("ann", [("Clifton", 18)]).open_tab("/"))
     for (name, size) in [("Ghost", 20), ("Pegasus", 17), ("Vomero", 17)] {
-      report(zed, name, ShoeSize(size))
+      report(zed, name, uk(ShoeSize(size)))
       expect atypical(tab) == ["Pegasus: Runs ½ small", "Vomero: Runs ½ small"]
       expect lanes(tab) == ["Runs ½ small", "Typical fit"]
       expect panel(tab, "pegasus") == ["Runs ½ small", "9½"]
       expect panel(tab, "vomero") == ["Runs ½ small", "9½"]
     }
   })
-}
-
-// Returns Ann, who has just the Ghost. Only Zed links it straight to the Pegasus, and he's odd.
-pub fn ann_and_zed() -> TestClient {
-  list_models(["Ghost", "Clifton", "Pegasus", "Vomero", "Torin"])
-  runners("clifton", 3, [("Ghost", 18), ("Clifton", 19)])
-  runners("vomero", 3, [("Clifton", 19), ("Pegasus", 19), ("Vomero", 19)])
-  _ = runner("zed", [("Ghost", 20), ("Pegasus", 17)])
-  runners("torin", 4, [("Ghost", 18), ("Torin", 18)])
-  runner("ann", [("Ghost", 18)])
 }
 
 test "a report on the Torin moves nothing on the other side of the Ghost"

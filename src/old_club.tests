@@ -6,17 +6,15 @@ import tasks
 import test_tabs { css }
 import server/scenarios { becomes_true, day, kill, start, wait }
 import ../share/sizes { Label, Scale }
-import ./best_fit { best_boxes, best_fit_of }
-import ./club { model_id }
+import ./account
+import ./best_fit { best_boxes }
 import ./conversions { chain, told }
-import ./fits { fits_of, uk }
+import ./fits
 import ./helpers/accounts { accepts, id_of, invite, signed_in, waiting }
-import ./labels { set_label }
+import ./helpers/shoes { advice_for, best_fit_of, fits_of, model_id, set_label, uk }
 import ./main { play_on }
 import ./models
-import ./network { advice_for }
 import ./people
-import ./account
 
 const bo_link = "27913a13907ed9344dc33d96cbc0b4bn"
 

@@ -5,9 +5,8 @@ import server/scenarios { kill, start }
 import ../share/sizes { Label, PrintedSize, Scale, ShoeSize }
 import ./fits
 import ./helpers/accounts { id_of, invited, signed_in }
-import ./labels { set_label }
+import ./helpers/shoes { list_model, set_label }
 import ./main { play }
-import ./models { list_model }
 import ./network { Comparison }
 import ./people
 

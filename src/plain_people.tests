@@ -2,8 +2,8 @@
 import server/scenarios { Reply, checkpoint, kill, start }
 import ./helpers/accounts { accepts, id_of, invite, mailed_code, signed_in }
 import ./main { play }
-import ./roles { Role }
 import ./people
+import ./roles { Role }
 
 type Name = admin | lee | mo | cy | di | ed
 type Deed = invite(Role) | set_role(Role) | disable | enable | delete

@@ -1,14 +1,8 @@
 import test_tabs { css, wait }
 import server/scenarios { TestClient }
 import ./helpers/accounts { invited, signed_in }
+import ./helpers/shoes { ask_for, list_model, road_shoe }
 import ./main { play }
-import ./models { list_model, road_shoe }
-
-// Returns the request's id.
-pub fn ask_for(member: TestClient, title: Str) -> Text {
-  member.send(Server.requests.ask(road_shoe(title)))
-  copy (member.send(Server.requests.mine()).last() else panic("it wasn't saved")).id
-}
 
 test "listing a model answers everyone who asked for it" with scenarios {
   play(() => {

@@ -2,10 +2,10 @@
 import test_tabs { css }
 import server/scenarios
 import ../share/sizes { Scale }
-import ./fits { fits_of, uk }
+import ./fits
 import ./helpers/accounts { invited, signed_in }
+import ./helpers/shoes { fits_of, list_model, runner, uk }
 import ./main { play }
-import ./models { list_model }
 
 test "a member can't add a fit until they've chosen a scale on My shoes" with scenarios, test_tabs {
   play(() => {
@@ -49,8 +49,7 @@ test "a new fit's dialog asks for the scale first, on either screen" with scenar
 
 test "a fit keeps the number and the scale that were entered" with scenarios, test_tabs {
   play(() => {
-    (bo, _) = (invited("bo"), list_model(signed_in("admin"), "Nike Pegasus"))
-    bo.send(Server.fits.choose_scale(:us_women))
+    (bo, _) = (runner("bo", scale: :us_women), list_model(signed_in("admin"), "Nike Pegasus"))
     tab = bo.open_tab("/my-shoes")
     tab.type("Add a pair", "pegasus")
     tab.press("enter")

@@ -3,12 +3,11 @@ import random { Rng }
 import test_tabs { BrowserTab, css }
 import server/scenarios { TestClient, becomes_true }
 import ../share/sizes { ShoeSize }
-import ./club { list_models, model_id, runner }
-import ./conversions { mens }
-import ./fits { uk }
+import ./fits
+import ./helpers/clubs { ann_and_zed }
+import ./helpers/shoes { list_models, mens, model_id, runner, uk }
 import ./main { play }
 import ./network { find }
-import ./odd_runners { ann_and_zed }
 
 // Returns Ann. The club contradicts her size in the Pegasus, and only Bo links her to the Boston.
 fn ann_with_two_doubts() -> TestClient {
@@ -137,9 +136,7 @@ test "a size has the same kind of warning wherever it's shown" with scenarios, t
     (seed, own_size) = each((1, uk(18)), (2, uk(18)), (3, mens(36)), (4, uk(36)), (5, uk(36)))
     var rng = random.new(seed)
     list_models(names)
-    ann = runner("ann", [])
-    ann.send(Server.fits.choose_scale(own_size.scale))
-    ann.send(Server.fits.report(model_id(ann, "Ghost"), own_size))
+    ann = runner("ann", [("Ghost", own_size.number)], scale: own_size.scale)
     tab = ann.open_tab("/")
     for batch in 0..3 {
       for number in 0..5 { _ = runner("runner{batch}{number}", draw_fits(edit rng)) }
