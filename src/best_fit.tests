@@ -3,15 +3,15 @@ import calls { Edit, Seen }
 import test_tabs { BrowserTab, css }
 import server/scenarios { TestClient, becomes_true, kill, start }
 import ../share/sizes { InEachScale }
-import ./conversions { told }
 import ./fits
 import ./helpers/accounts { signed_in }
+import ./helpers/screens { best_boxes, column, find, panel, warned_cards }
 import ./helpers/shoes {
   advice_for, best_fit_of, fits_of, list_model, model_id, report, runner, uk, womens,
 }
 import ./main { play }
 import ./models
-import ./network { find, marked }
+import ./network
 
 fn mark(member: TestClient, name: Str) {
   member.send(Server.fits.mark_best_fit(model_id(member, name)))
@@ -164,19 +164,14 @@ test "a model that isn't among their shoes can't be marked, and the mark stays" 
 
 // ## Through the page
 
-// The pairs that say "Best fit" on My shoes.
-pub fn best_boxes(tab: BrowserTab) -> List<Text> {
-  expect tab.texts(css(".box .badge")).all(words => words == "Best fit")
-  tab.texts(css(".box:has(.badge) h2"))
-}
-
 fn head_of_chain(tab: BrowserTab) -> List<Text> { tab.texts(css(".stop.owned > *")) }
 
 test "marking a pair changes the size on every screen, and its warning" with scenarios, test_tabs {
   play(() => {
     tab = ann_with_two_pairs().open_tab("/")
     find(tab, "pegasus")
-    expect told(tab) == "UK | 9 | US men's 10 · US women's 11" and marked(tab).is_empty()
+    expect panel(tab).sizes == "UK | 9 | US men's 10 · US women's 11"
+      and warned_cards(tab).is_empty()
     expect head_of_chain(tab) == ["UK 8½", "Hoka Clifton", "Yours"]
     expect tab.count(css(".advice .warning, .other-start")) == 0
     tab.click("My shoes")
@@ -190,14 +185,14 @@ test "marking a pair changes the size on every screen, and its warning" with sce
 
     expect best_boxes(tab) == ["Brooks Ghost"]
     tab.click("Find my size")
-    expect tab.texts(css(".bib:has(.doubt) .size")) == ["8½"] and marked(tab) == ["Pegasus"]
+    expect tab.texts(css(".bib:has(.doubt) .size")) == ["8½"] and warned_cards(tab) == ["Pegasus"]
     find(tab, "pegasus")
-    expect told(tab) == "UK | 8½ | US men's 9½ · US women's 10½"
+    expect panel(tab).sizes == "UK | 8½ | US men's 9½ · US women's 10½"
     expect head_of_chain(tab) == ["UK 8", "Brooks Ghost", "Best fit"]
     expect tab.texts(css(".advice .warning, .other-start"))
       == ["A link here rests on just one runner, so try the shoe on if you can."]
     tab.click("Models")
-    expect tab.texts(css("tbody td:nth-child(5)")) == [
+    expect column(tab, :size) == [
       "No suggestion",
       "You wear 8",
       "You wear 8½",
@@ -218,7 +213,7 @@ test "a mark is moved and cleared on My shoes, and other devices follow" with sc
     tab.click("Clear: Hoka Clifton")
     expect best_boxes(tab).is_empty()
     expect becomes_true(3s, () => head_of_chain(phone) == ["UK 8½", "Hoka Clifton", "Yours"])
-    expect told(phone) == "UK | 9 | US men's 10 · US women's 11"
+    expect panel(phone).sizes == "UK | 9 | US men's 10 · US women's 11"
   })
 }
 
@@ -244,7 +239,7 @@ test "a model that only another pair leads to keeps its size, and says why"
     ann = ann_with_best_ghost()
     remove(signed_in("bo"), "Ghost")
     tab = ann.open_tab("/?shoe={model_id(ann, "Pegasus")}")
-    expect told(tab) == "UK | 9 | US men's 10 · US women's 11"
+    expect panel(tab).sizes == "UK | 9 | US men's 10 · US women's 11"
     expect head_of_chain(tab) == ["UK 8½", "Hoka Clifton", "Yours"]
     expect tab.is_visible("No chain this short leads here from your best fit.")
   })

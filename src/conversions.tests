@@ -5,12 +5,13 @@ import server/scenarios { TestClient, becomes_true, kill, start }
 import ../share/sizes { Label, PrintedSize, Scale, ShoeSize }
 import ./fits
 import ./helpers/accounts { signed_in }
+import ./helpers/screens { assumed, card_sizes, column, find, panel, warned_cards }
 import ./helpers/shoes {
   fits_of, mens, model_id, report, road_shoe, runner, set_label, uk, with_scale, womens,
 }
 import ./main { play }
-import ./models { Details, assumed }
-import ./network { find, marked }
+import ./models { Details }
+import ./network
 
 fn list_three_models() {
   admin = signed_in("admin")
@@ -31,25 +32,16 @@ fn ann_and_bo() -> (TestClient, TestClient) {
   (runner("ann", [("Ghost", 20)], scale: :us_women), bo)
 }
 
-// The large size, and those beside it.
-pub fn told(tab: BrowserTab) -> Text { tab.texts(css(".answer > :not(.caption)")).join(" | ") }
-
-fn cards(tab: BrowserTab) -> List<Text> { tab.texts(css(".bib .size")) }
-
-pub fn chain(tab: BrowserTab) -> List<Text> {
-  tab.texts(css(".conversion, .stop b, .comparison > *"))
-}
-
 test "a suggestion is in the member's scale, and its chain is in UK" with scenarios, test_tabs {
   play(() => {
     tab = ann_and_bo().0.open_tab("/")
-    expect cards(tab) == ["10", "11", "?"] and tab.texts(css(".difference text")) == ["+½"]
+    expect card_sizes(tab) == ["10", "11", "?"] and tab.texts(css(".difference text")) == ["+½"]
     expect tab.texts(css(".units"))
       == ["Cards are in US women's sizes. Differences, and how models run, are in UK sizes."]
     find(tab, "pegasus")
-    expect told(tab) == "US women's | 11 | UK 8½ · US men's 9½"
+    expect panel(tab).sizes == "US women's | 11 | UK 8½ · US men's 9½"
     expect tab.texts(css(".advice .label")) == ["Label: US men's +1, women's +2½"]
-    expect chain(tab) == [
+    expect panel(tab).chain == [
       "Your US women's 10 is UK 8",
       "UK 8",
       "Go up ½, from 1 runner",
@@ -59,8 +51,7 @@ test "a suggestion is in the member's scale, and its chain is in UK" with scenar
 
     tab.click("Models")
     expect tab.is_visible("Your US women's size")
-    expect tab.texts(css("tbody td:nth-child(5)"))
-      == ["No suggestion", "You wear 10", "Try 11 rests on one runner"]
+    expect column(tab, :size) == ["No suggestion", "You wear 10", "Try 11 rests on one runner"]
   })
 }
 
@@ -95,10 +86,10 @@ test "a later choice of scale changes the cards, and not the fits" with scenario
     tab.click("UK")
     expect tab.texts(css(".box .size")) == ["US women's 10"]
     tab.click("Find my size")
-    expect cards(tab) == ["8", "8½", "?"]
+    expect card_sizes(tab) == ["8", "8½", "?"]
     expect tab.texts(css(".units")) == ["All sizes and differences are in UK."]
     find(tab, "ghost")
-    expect told(tab) == "US women's | 10 | UK 8 · US men's 9"
+    expect panel(tab).sizes == "US women's | 10 | UK 8 · US men's 9"
   })
 }
 
@@ -109,12 +100,13 @@ test "runners in three scales can all agree on a link" with scenarios, test_tabs
     _ = runner("di", [("Pegasus", 17), ("Boston", 16)], scale: :us_women)
     _ = runner("ed", [("Pegasus", 22), ("Boston", 22)], scale: :us_men)
     (hers, his) = (ann.open_tab("/"), bo.open_tab("/"))
-    expect marked(hers) == ["Pegasus", "Boston"] and marked(his).is_empty()
+    expect warned_cards(hers) == ["Pegasus", "Boston"] and warned_cards(his).is_empty()
     find(hers, "boston")
-    expect told(hers) == "US women's | 10½ | UK 9 · US men's 9½"
+    expect panel(hers).sizes == "US women's | 10½ | UK 9 · US men's 9½"
     find(his, "boston")
-    expect told(his) == "UK | 8 | US men's 8½ · US women's 9½"
-    expect chain(his) == ["Your US men's 8½ is UK 7½", "UK 7½", "Go up ½, from 3 runners", "UK 8"]
+    expect panel(his).sizes == "UK | 8 | US men's 8½ · US women's 9½"
+    expect panel(his).chain
+      == ["Your US men's 8½ is UK 7½", "UK 7½", "Go up ½, from 3 runners", "UK 8"]
   })
 }
 
@@ -126,11 +118,11 @@ test "correcting a label changes links and suggestions at once, and no fit"
     find(tab, "pegasus")
     set_label(admin, "Pegasus", Label { men: 1, women: 5 })
     corrected = "US women's | 11½ | UK 9 · US men's 9½"
-    expect becomes_true(3s, () => told(tab) == corrected)
+    expect becomes_true(3s, () => panel(tab).sizes == corrected)
     kill()
     start([])
     tab.reload()
-    expect told(tab) == corrected and tab.texts(css(".difference text")) == ["+1"]
+    expect panel(tab).sizes == corrected and tab.texts(css(".difference text")) == ["+1"]
     expect fits_of(bo) == ["Ghost US women's 9", "Pegasus US men's 8½"]
   })
 }
@@ -151,17 +143,17 @@ test "a size outside 1 to 18 counts, and is a dash in just that scale" with scen
     list_three_models()
     child = runner("flo", [("Ghost", 2), ("Pegasus", 4)], scale: :us_women)
     flo = with_scale(child, :uk).open_tab("/")
-    expect cards(flo) == ["–", "–", "?"] and flo.texts(css(".difference text")) == ["+½"]
+    expect card_sizes(flo) == ["–", "–", "?"] and flo.texts(css(".difference text")) == ["+½"]
 
     hal = runner("hal", [("Ghost", 4)], scale: :us_women).open_tab("/")
     find(hal, "pegasus")
-    expect told(hal) == "US women's | 3 | UK – · US men's 1½"
+    expect panel(hal).sizes == "US women's | 3 | UK – · US men's 1½"
 
     gus = with_scale(runner("gus", [("Ghost", 32)]), :us_women).open_tab("/")
-    expect cards(gus) == ["18", "–", "?"]
+    expect card_sizes(gus) == ["18", "–", "?"]
     expect gus.is_visible("From your 1 pair, the club can size you in 1 more model.")
     find(gus, "pegasus")
-    expect told(gus) == "US women's | – | UK 16½ · US men's 17½"
+    expect panel(gus).sizes == "US women's | – | UK 16½ · US men's 17½"
     expect gus.is_visible("Outside sizes 1 to 18 in your scale")
     gus.click("Models")
     expect gus.is_visible("Try – (UK 16½ · US men's 17½)")

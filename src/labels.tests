@@ -4,9 +4,10 @@ import test_tabs { BrowserTab, css }
 import server/scenarios { TestClient }
 import ../share/sizes { Label }
 import ./helpers/accounts { invited, signed_in }
+import ./helpers/screens { assumed, column }
 import ./helpers/shoes { ask_for, list_model, road_shoe, set_label }
 import ./main { play }
-import ./models { Details, assumed }
+import ./models { Details }
 import ./requests
 
 fn labels(member: TestClient) -> List<Label?> {
@@ -49,8 +50,6 @@ test "each half of a label is from 0 to 3" with scenarios {
 
 // ## Through the page
 
-fn shown(tab: BrowserTab) -> List<Text> { tab.texts(css("tbody td:nth-child(6)")) }
-
 test "a moderator lists a model with its label, and a member sees it" with scenarios, test_tabs {
   play(() => {
     office = signed_in("admin").open_tab("/models")
@@ -63,7 +62,7 @@ test "a moderator lists a model with its label, and a member sees it" with scena
     office.click("List it")
 
     tab = invited("ann").open_tab("/models")
-    expect shown(tab) == ["US men's +½, women's +1½"]
+    expect column(tab, :label) == ["US men's +½, women's +1½"]
     tab.click("Ask for a model")
     expect not tab.is_visible("I know what its size label says")
   })
@@ -74,20 +73,20 @@ test "an accepted request's label is assumed until a moderator sets it" with sce
     _ = ask_for(invited("ann"), "Hoka Mack")
     office = signed_in("admin").open_tab("/models")
     office.click("List Hoka Mack")
-    expect shown(office) == [assumed]
+    expect column(office, :label) == [assumed]
 
     office.click("Change Hoka Mack")
     office.click("Correct it")
     office.type("Model and version", "Mach")
     office.click("Save")
-    expect shown(office) == [assumed]
+    expect column(office, :label) == [assumed]
 
     for expected in ["US men's +1, women's +2", assumed] {
       office.click("Change Hoka Mach")
       office.click("Correct it")
       office.click("I know what its size label says")
       office.click("Save")
-      expect shown(office) == [expected]
+      expect column(office, :label) == [expected]
     }
   })
 }

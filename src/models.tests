@@ -2,6 +2,7 @@ import test_tabs { css, open_tab, wait }
 import server/scenarios { TestClient, anonymous, becomes_true }
 import ./helpers/accounts { invited, sign_in_by_form, signed_in }
 import ./helpers/clubs { small_club }
+import ./helpers/screens { assumed, panel }
 import ./helpers/shoes { list_model, road_shoe, runner }
 import ./main { play }
 import ./requests
@@ -114,8 +115,6 @@ test "a model isn't corrected or removed from a screen that's out of date" with 
 
 // ## Through the page
 
-pub const assumed = "US men's +1, women's +2 assumed"
-
 test "a model that a moderator lists appears on a member's screen" with scenarios, test_tabs {
   play(() => {
     (office, ann) = (signed_in("admin").open_tab("/models"), open_tab("/models", browser: "phone"))
@@ -205,7 +204,7 @@ test "the table says how each model runs, and the member's size in it" with scen
     tab.click(css("th button", text: "How it runs"))
     expect tab.texts(css("tbody a"))[0] == "Hoka Clifton"
     tab.click("Hoka Clifton")
-    expect tab.texts(css(".answer strong")) == ["8½"]
+    expect panel(tab).size == "8½"
 
     office = signed_in("admin").open_tab("/models")
     office.click("Change Brooks Ghost")

@@ -3,6 +3,7 @@ import test_tabs { BrowserTab, css }
 import server/scenarios { TestClient, anonymous, becomes_true, wait }
 import ./helpers/accounts { id_of, signed_in }
 import ./helpers/clubs { small_club }
+import ./helpers/screens { Panel, card_sizes, find, lanes, panel, warned_cards }
 import ./helpers/shoes { advice_for, list_model, model_id, report, runner, uk }
 import ./main { play }
 import ./people
@@ -46,23 +47,13 @@ test "a member counts once, however often they change or report a fit" with scen
 
 // ## Through the page
 
-pub fn find(tab: BrowserTab, words: Str) {
-  tab.type("Find a shoe", words)
-  tab.press("enter")
-}
-
-fn answer(tab: BrowserTab) -> List<Text> { tab.texts(css(".answer strong, .answer .caption")) }
-
-// The models whose cards are marked as doubtful.
-pub fn marked(tab: BrowserTab) -> List<Text> { tab.texts(css(".bib:has(.doubt) .name")) }
-
 test "a member picks a shoe, and reads their size and each step to it" with scenarios, test_tabs {
   play(() => {
     tab = small_club().open_tab("/")
     expect tab.is_visible("From your 1 pair, the club can size you in 3 more models.")
     find(tab, "clifton")
-    expect answer(tab) == ["8½", "Your suggested size"]
-    expect tab.texts(css(".facts")) == ["Road · 1 runner · Runs 1 large"]
+    expect panel(tab) is Panel { size: "8½", caption: "Your suggested size", .. }
+    expect panel(tab).facts == "Road · 1 runner · Runs 1 large"
     expect tab.texts(css(".stop span")) == ["Brooks Ghost", "Nike Pegasus", "Hoka Clifton"]
     expect tab.texts(css(".stop b")) == ["UK 9", "UK 9½", "UK 8½"]
     expect tab.texts(css(".comparison > *")) == [
@@ -74,8 +65,8 @@ test "a member picks a shoe, and reads their size and each step to it" with scen
 
     find(tab, "pegasus")
     tab.reload()
-    expect tab.texts(css(".facts")) == ["Road · 4 runners · Typical fit"]
-    expect answer(tab)[0] == "9½" and not tab.has_text(css(".advice"), "just one runner")
+    expect panel(tab).facts == "Road · 4 runners · Typical fit"
+    expect panel(tab).size == "9½" and not tab.has_text(css(".advice"), "just one runner")
   })
 }
 
@@ -84,7 +75,8 @@ test "a shoe with no suggestion says why" with scenarios, test_tabs {
     tab = small_club().open_tab("/?shoe=gone")
     expect tab.is_visible("That model is no longer listed.")
     find(tab, "torin")
-    expect answer(tab) == ["?", "No suggestion yet"] and tab.has_text(css(".excuse"), "No chain")
+    expect panel(tab) is Panel { size: "?", caption: "No suggestion yet", .. }
+      and tab.has_text(css(".excuse"), "No chain")
     find(tab, "cloud")
     expect tab.has_text(css(".excuse"), "nothing to compare")
 
@@ -96,7 +88,7 @@ test "a shoe with no suggestion says why" with scenarios, test_tabs {
     giant = runner("gus", [("Ghost", 36)]).open_tab("/")
     expect giant.is_visible("From your 1 pair, the club can size you in 1 more model.")
     find(giant, "pegasus")
-    expect answer(giant) == ["–", "This would be outside sizes 1 to 18"]
+    expect panel(giant) is Panel { size: "–", caption: "This would be outside sizes 1 to 18", .. }
   })
 }
 
@@ -107,11 +99,11 @@ test "a member's own report replaces the suggestion" with scenarios, test_tabs {
     tab.click("I've worn this one")
     tab.click("11")
     tab.click("Add to my shoes")
-    expect answer(tab) == ["11", "The size that you reported"]
+    expect panel(tab) is Panel { size: "11", caption: "The size that you reported", .. }
     tab.click("Change my size")
     tab.click("7½")
     tab.click("Save")
-    expect answer(tab)[0] == "7½"
+    expect panel(tab).size == "7½"
   })
 }
 
@@ -120,7 +112,10 @@ test "an open suggestion follows other members' reports" with scenarios, test_ta
     tab = small_club().open_tab("/")
     find(tab, "cloud")
     _ = runner("gus", [("Ghost", 24), ("Cloud", 26)])
-    expect becomes_true(3s, () => answer(tab) == ["10", "Your suggested size"])
+    expect becomes_true(
+      3s,
+      () => panel(tab) is Panel { size: "10", caption: "Your suggested size", .. },
+    )
   })
 }
 
@@ -132,7 +127,7 @@ test "a disabled member's fits stop counting until they're enabled" with scenari
     for (is_disabled, size) in [(true, "8½"), (false, "14"), (true, "8½")] {
       admin.send(Server.people.set_disabled(id_of(admin, "mal"), is_disabled))
       wait(3s)
-      expect answer(tab)[0] == size
+      expect panel(tab).size == size
     }
   })
 }
@@ -158,11 +153,11 @@ test "the shortest chain is followed, with a warning, though the rest disagree"
     _ = runner("hal", [("Ghost", 20), ("Clifton", odd_size)])
     tab = ann.open_tab("/")
     find(tab, "clifton")
-    expect answer(tab)[0] == suggested and tab.has_text(css(".advice"), hint)
+    expect panel(tab).size == suggested and tab.has_text(css(".advice"), hint)
 
     // Hal's bigger size also moves the Ghost, so the Pegasus is in doubt despite its three runners.
     is_moved = odd_size == 22
-    expect marked(tab).join(" ")
+    expect warned_cards(tab).join(" ")
       == if is_moved { "Pegasus Clifton Boston" } else { "Clifton Boston" }
     find(tab, "pegasus")
     expect tab.has_text(css(".advice"), "a bigger size") == is_moved
@@ -176,9 +171,9 @@ test "the map shows each model with the member's size, and each link with its di
     with scenarios, test_tabs {
   play(() => {
     tab = small_club().open_tab("/")
-    expect tab.texts(css(".bib .size")) == ["9", "9½", "8½", "10", "?", "?", "?"]
+    expect card_sizes(tab) == ["9", "9½", "8½", "10", "?", "?", "?"]
     expect tab.texts(css(".bib.owned .name")) == ["Ghost"]
-    expect marked(tab) == ["Clifton", "Boston"]
+    expect warned_cards(tab) == ["Clifton", "Boston"]
     expect tab.texts(css(".legend li:has(.doubt)"))
       == ["The club points to another size", "A size that rests on one runner"]
     expect tab.count(css(".resting .line")) == 5
@@ -189,7 +184,7 @@ test "the map shows each model with the member's size, and each link with its di
 test "each model is drawn in the lane that says how it runs" with scenarios, test_tabs {
   play(() => {
     tab = small_club().open_tab("/")
-    expect tab.texts(css(".lane-label")) == [
+    expect lanes(tab) == [
       "Runs ½ small", "Typical fit", "Runs ½ large", "Runs 1 large", "Runs ½ small", "Runs ½ large",
       "Not compared yet",
     ]
@@ -236,7 +231,7 @@ test "picking a model on the map lights its chain, and pointing at one lights it
   play(() => {
     tab = small_club().open_tab("/")
     tab.click("Hoka Clifton: try 8½, rests on one runner")
-    expect answer(tab)[0] == "8½"
+    expect panel(tab).size == "8½"
     expect tab.texts(css(".bib:not(.faded) .name")) == ["Ghost", "Pegasus", "Clifton"]
     expect tab.texts(css(".difference text")) == ["+½", "−1"] and tab.count(css(".lit .line")) == 2
     expect tab.texts(css(".bib.on-chain .name")) == ["Ghost", "Pegasus", "Clifton"]
@@ -250,7 +245,7 @@ test "picking a model on the map lights its chain, and pointing at one lights it
     expect tab.count(css(".on-chain, .chain-link")) == 0 and tab.count(css(".lit .line")) == 2
 
     tab.click("Close")
-    expect tab.count(css(".faded")) == 0 and answer(tab).is_empty()
+    expect tab.count(css(".faded")) == 0 and panel(tab) is Panel { size: "", caption: "", .. }
   })
 }
 
@@ -260,7 +255,7 @@ test "a new club's map is empty until a model is listed" with scenarios, test_ta
     tab = admin.open_tab("/")
     expect tab.is_visible("The club's map will grow here")
     _ = list_model(admin, "Brooks Ghost")
-    expect becomes_true(3s, () => tab.texts(css(".bib .size")) == ["?"])
+    expect becomes_true(3s, () => card_sizes(tab) == ["?"])
   })
 }
 

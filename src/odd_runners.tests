@@ -3,25 +3,17 @@ import test_tabs { BrowserTab, css }
 import server/scenarios { TestClient }
 import ../share/sizes { ShoeSize }
 import ./helpers/clubs { ann_and_zed }
+import ./helpers/screens { Panel, column, find, lanes, panel }
 import ./helpers/shoes { list_models, report, runner, runners, uk }
 import ./main { play }
-import ./network { find }
 
 // Each model on Models that isn't a typical fit, as in "Pegasus: Runs ½ small".
 fn atypical(tab: BrowserTab) -> List<Text> {
   tab.click("Models")
-  rows = tab.texts(css("tbody td")).chunks(6).filter(cells => cells[3] != "Typical fit")
+  (titles, runs) = (column(tab, :model), column(tab, :runs))
   tab.click("Find my size")
-  rows.map(cells => "{cells[0].replace("Acme ", "")}: {cells[3]}")
-}
-
-fn lanes(tab: BrowserTab) -> List<Text> { tab.texts(css(".lane-label")) }
-
-// How the panel says that a model runs, the size that it suggests, and any warning.
-fn panel(tab: BrowserTab, name: Str) -> List<Text> {
-  find(tab, name)
-  lean = tab.texts(css(".facts"))[0].split_text(" · ").list()[2]
-  [Text(lean)] + tab.texts(css(".answer strong, .advice .warning"))
+  rows = List.filled_by(titles.size, i => "{titles[i].replace("Acme ", "")}: {runs[i]}")
+  rows.filter(row => not row.ends_with(": Typical fit"))
 }
 
 test "one fit from a runner with ten pairs doesn't outweigh eight runners"
@@ -38,7 +30,8 @@ test "one fit from a runner with ten pairs doesn't outweigh eight runners"
       if has_reported { report(zed, "Pegasus", uk(16)) }
       expect atypical(tab) == ["Pegasus: Runs ½ small"]
       expect lanes(tab) == ["Runs ½ small", "Typical fit"]
-      expect panel(tab, "pegasus") == ["Runs ½ small", "9½"]
+      find(tab, "pegasus")
+      expect panel(tab) is Panel { runs: "Runs ½ small", size: "9½", warning: "", .. }
     }
   })
 }
@@ -56,8 +49,10 @@ test "one runner's third pair doesn't flip two models" with scenarios, test_tabs
       report(zed, name, uk(ShoeSize(size)))
       expect atypical(tab) == ["Pegasus: Runs ½ small", "Vomero: Runs ½ small"]
       expect lanes(tab) == ["Runs ½ small", "Typical fit"]
-      expect panel(tab, "pegasus") == ["Runs ½ small", "9½"]
-      expect panel(tab, "vomero") == ["Runs ½ small", "9½"]
+      find(tab, "pegasus")
+      expect panel(tab) is Panel { runs: "Runs ½ small", size: "9½", warning: "", .. }
+      find(tab, "vomero")
+      expect panel(tab) is Panel { runs: "Runs ½ small", size: "9½", warning: "", .. }
     }
   })
 }
@@ -70,8 +65,10 @@ test "a report on the Torin moves nothing on the other side of the Ghost"
       if has_reported { _ = runner("last", [("Ghost", 18), ("Torin", each(19, 18))]) }
       expect atypical(tab) == ["Ghost: Runs ½ large", "Torin: Runs ½ large"]
       expect lanes(tab) == ["Typical fit", "Runs ½ large"]
-      expect panel(tab, "clifton") == ["Typical fit", "9½"]
-      expect panel(tab, "vomero") == ["Typical fit", "9½"]
+      find(tab, "clifton")
+      expect panel(tab) is Panel { runs: "Typical fit", size: "9½", warning: "", .. }
+      find(tab, "vomero")
+      expect panel(tab) is Panel { runs: "Typical fit", size: "9½", warning: "", .. }
     }
   })
 }
@@ -87,10 +84,9 @@ test "three lone runners' links together outweigh a fourth's" with scenarios, te
     _ = runner("zed", [("Ghost", 18), ("Pegasus", 16)])
     tab = runner("ann", [("Ghost", 18)]).open_tab("/")
     expect atypical(tab) == ["Pegasus: Runs ½ small"]
-    expect panel(tab, "pegasus") == [
-      "Runs ½ small",
-      "8",
-      "The club's other comparisons point to a bigger size, so try the shoe on if you can.",
-    ]
+    find(tab, "pegasus")
+    expect panel(tab) is Panel { runs: "Runs ½ small", size: "8", .. }
+    expect panel(tab).warning
+      == "The club's other comparisons point to a bigger size, so try the shoe on if you can."
   })
 }

@@ -7,10 +7,9 @@ import test_tabs { css }
 import server/scenarios { becomes_true, day, kill, start, wait }
 import ../share/sizes { Label, Scale }
 import ./account
-import ./best_fit { best_boxes }
-import ./conversions { chain, told }
 import ./fits
 import ./helpers/accounts { accepts, id_of, invite, signed_in, waiting }
+import ./helpers/screens { best_boxes, panel }
 import ./helpers/shoes { advice_for, best_fit_of, fits_of, model_id, set_label, uk }
 import ./main { play_on }
 import ./models
@@ -74,10 +73,11 @@ test "a member with old fits sees bare numbers, and is asked to choose" with sce
     set_label(admin, "Pegasus", Label { men: 2, women: 5 })
     address = "/?shoe={model_id(ann, "Pegasus")}"
     tab = ann.open_tab(address)
-    expect told(tab) == "10½" and chain(tab) == ["10", "Go up ½, from 2 runners", "10½"]
+    expect panel(tab).sizes == "10½"
+      and panel(tab).chain == ["10", "Go up ½, from 2 runners", "10½"]
     expect tab.texts(css(".units")) == ["Differences, and how models run, are in UK sizes."]
     for name in ["cy", "di"] { signed_in(name).send(Server.fits.choose_scale(:us_women)) }
-    expect becomes_true(3s, () => told(tab) == "10")
+    expect becomes_true(3s, () => panel(tab).sizes == "10")
 
     tab.click("Choose yours on My shoes")
     warning = "gives its scale to all of your pairs at once, keeping their numbers"
@@ -91,7 +91,8 @@ test "a member with old fits sees bare numbers, and is asked to choose" with sce
     expect tab.texts(css(".box .size")) == ["US women's 10"]
 
     tab.visit(address)
-    expect told(tab) == "US women's | 10½ | UK 8 · US men's 9" and tab.count(css(".reminder")) == 0
+    expect panel(tab).sizes == "US women's | 10½ | UK 8 · US men's 9"
+      and tab.count(css(".reminder")) == 0
   })
 }
 

@@ -5,9 +5,9 @@ import server/scenarios { TestClient, becomes_true }
 import ../share/sizes { ShoeSize }
 import ./fits
 import ./helpers/clubs { ann_and_zed }
+import ./helpers/screens { Shape, column, find, panel, warned_cards }
 import ./helpers/shoes { list_models, mens, model_id, runner, uk }
 import ./main { play }
-import ./network { find }
 
 // Returns Ann. The club contradicts her size in the Pegasus, and only Bo links her to the Boston.
 fn ann_with_two_doubts() -> TestClient {
@@ -17,15 +17,11 @@ fn ann_with_two_doubts() -> TestClient {
   ann
 }
 
-fn cards_with(tab: BrowserTab, shape: Str) -> List<Text> {
-  tab.texts(css(".bib:has(.{shape}) .name"))
-}
-
 test "a size that the club contradicts has the triangle, and a lone runner's has a quieter mark"
     with scenarios, test_tabs {
   play(() => {
     tab = ann_with_two_doubts().open_tab("/")
-    expect cards_with(tab, "triangle") == ["Pegasus"] and cards_with(tab, "disc") == ["Boston"]
+    expect warned_cards(tab, :triangle) == ["Pegasus"] and warned_cards(tab, :disc) == ["Boston"]
     expect tab.is_visible("Acme Pegasus: try 7½, the club points to a bigger size")
     expect tab.is_visible("Acme Boston: try 9½, rests on one runner")
     expect tab.texts(css(".legend li:has(.triangle)")) == ["The club points to another size"]
@@ -33,18 +29,16 @@ test "a size that the club contradicts has the triangle, and a lone runner's has
   })
 }
 
-// On Models, these are the Boston, Clifton, Cloud, Ghost, Pegasus, Torin and Vomero.
-fn size_cells(tab: BrowserTab) -> List<Text> { tab.texts(css("tbody td:nth-child(5)")) }
-
-fn rows_with(tab: BrowserTab, shape: Str) -> List<Text> {
-  tab.texts(css("tbody tr:has(.{shape}) a"))
+fn warned_rows(tab: BrowserTab, shape: Shape) -> List<Text> {
+  tab.texts(css("tbody tr:has(.{shape.name}) a"))
 }
 
+// The rows are the Boston, Clifton, Cloud, Ghost, Pegasus, Torin and Vomero.
 test "Models marks a size as its card does, and says why, on a phone too"
     with scenarios, test_tabs {
   play(() => {
     tab = ann_with_two_doubts().open_tab("/models")
-    expect size_cells(tab) == [
+    expect column(tab, :size) == [
       "Try 9½ rests on one runner",
       "Try 9½",
       "No suggestion",
@@ -54,9 +48,9 @@ test "Models marks a size as its card does, and says why, on a phone too"
       "Try 9½",
     ]
 
-    expect rows_with(tab, "triangle") == ["Acme Pegasus"]
-    expect rows_with(tab, "disc") == ["Acme Boston"]
-    expect tab.texts(css("tbody td:nth-child(4)"))[0] == "Typical fit"
+    expect warned_rows(tab, :triangle) == ["Acme Pegasus"]
+    expect warned_rows(tab, :disc) == ["Acme Boston"]
+    expect column(tab, :runs)[0] == "Typical fit"
 
     tab.resize(360, 800)
     notes = tab.bounding_boxes(css("tbody .caveat"))
@@ -70,13 +64,16 @@ test "marks follow other members' reports, and stay in another scale" with scena
     ann = ann_with_two_doubts()
     (map, table) = (ann.open_tab("/"), ann.open_tab("/models"))
     _ = runner("cy", [("Ghost", 16), ("Boston", 17)])
-    expect becomes_true(3s, () => size_cells(table)[0] == "Try 9½")
+    expect becomes_true(3s, () => column(table, :size)[0] == "Try 9½")
     expect becomes_true(3s, () => map.is_visible("Acme Boston: try 9½"))
-    expect rows_with(table, "disc").is_empty() and cards_with(map, "disc").is_empty()
+    expect warned_rows(table, :disc).is_empty() and warned_cards(map, :disc).is_empty()
 
     ann.send(Server.fits.choose_scale(:us_women))
-    expect becomes_true(3s, () => size_cells(table)[4] == "Try 9½ the club points to a bigger size")
-    expect rows_with(table, "triangle") == ["Acme Pegasus"]
+    expect becomes_true(
+      3s,
+      () => column(table, :size)[4] == "Try 9½ the club points to a bigger size",
+    )
+    expect warned_rows(table, :triangle) == ["Acme Pegasus"]
   })
 }
 
@@ -113,7 +110,7 @@ fn shapes_in(tab: BrowserTab, part: Str) -> Text {
 fn mark_due(tab: BrowserTab, name: Str) -> (Text, Text) {
   find(tab, name)
   if tab.is_visible("This would be outside sizes 1 to 18") { return ("", "") }
-  warning = tab.texts(css(".advice .warning")).join("")
+  warning = panel(tab).warning
   if warning.contains("smaller") { return ("triangle", "the club points to a smaller size") }
   if warning.contains("bigger") { return ("triangle", "the club points to a bigger size") }
   if warning.contains("one runner") { ("disc", "rests on one runner") } else { ("", "") }
