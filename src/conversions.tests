@@ -6,9 +6,7 @@ import ../share/sizes { Label, PrintedSize, Scale, ShoeSize }
 import ./fits
 import ./helpers/accounts { signed_in }
 import ./helpers/screens { assumed, card_sizes, column, find, panel, warned_cards }
-import ./helpers/shoes {
-  fits_of, mens, model_id, report, road_shoe, runner, set_label, uk, with_scale, womens,
-}
+import ./helpers/shoes { fits_of, mens, model_id, report, road_shoe, runner, set_label, uk, with_scale, womens }
 import ./main { play }
 import ./models { Details }
 import ./network

@@ -1,9 +1,9 @@
 // Whose a waiting invitation is, and when it ends.
-import tasks
 import test_tabs { css }
 import server/scenarios { TestClient, anonymous, checkpoint, kill, start, wait }
 import ./fits
 import ./helpers/accounts { accepts, id_of, invite, invited, mailed_code, signed_in, waiting }
+import ./helpers/races { race }
 import ./helpers/shoes { fits_of, list_model, uk, with_scale }
 import ./main { play }
 import ./network
@@ -122,15 +122,7 @@ test "an invitation that's sent just as its sender is removed doesn't last" with
     removal =
       each(Server.people.set_disabled(lee_id, true), Server.people.set_role(lee_id, :moderator))
     inviting = Server.people.invite("lee2", "lee2@example.com", :admin)
-    replies = simulate(only: [], () => {
-      tasks.map_index(2, i => if i == 0 {
-        admin.post_call(removal)
-      } else {
-        lee.post_call(inviting)
-      })
-    })
-
-    expect replies[0].status() == 200 and replies[1].status() is 200 | 401 | 403
+    expect race([admin.new_call(removal), lee.new_call(inviting)]) is [200, 200 | 401 | 403]
     expect waiting().is_empty()
   })
 }
@@ -141,17 +133,9 @@ test "an invitation that's accepted just as it ends is either kept or refused" w
     lee_id = id_of(admin, "lee")
     accepting = Server.reset.set_password(invite(lee, "cy"), "a-password")
     removal = Server.people.set_disabled(lee_id, true)
-    replies = simulate(only: [], () => {
-      tasks.map_index(2, i => if i == 0 {
-        admin.post_call(removal)
-      } else {
-        anonymous().post_call(accepting)
-      })
-    })
-
+    statuses = race([admin.new_call(removal), anonymous().new_call(accepting)])
     is_listed = admin.send(Server.people.list()).any(it => it.name == "cy")
-    expect (replies[0].status(), replies[1].status(), is_listed) is (200, 200, true)
-      | (200, 400, false)
+    expect (statuses[0], statuses[1], is_listed) is (200, 200, true) | (200, 400, false)
     expect waiting().is_empty()
   })
 }

@@ -1,11 +1,11 @@
 // What happens when people act at once, the network misbehaves or the server stops.
 import calls { Edit, Seen }
-import tasks
 import test_tabs { css, wait }
 import server/scenarios { kill, start }
 import ./fits
 import ./helpers/accounts { invited, signed_in }
 import ./helpers/clubs { small_club }
+import ./helpers/races { race }
 import ./helpers/shoes {
   advice_for, best_fit_of, fits_of, list_model, road_shoe, runner, uk, womens,
 }
@@ -19,11 +19,11 @@ test "members who each report twice at the same moment count once" with scenario
     (ghost, pegasus) = (list_model(admin, "Brooks Ghost"), list_model(admin, "Nike Pegasus"))
     members = ["ann", "bo", "cy"].map(name => runner(name))
     for member in members { member.send(Server.fits.report(ghost, uk(18))) }
-    replies = simulate(only: [], () => {
-      tasks.map_index(6, i => members[i / 2].post_call(Server.fits.report(pegasus, uk(19 + i % 2))))
+    reports = members.flat_map(member => {
+      [uk(19), uk(20)].map(size => member.new_call(Server.fits.report(pegasus, size)))
     })
 
-    expect replies.map(reply => reply.status()).sorted() == [200, 200, 200, 400, 400, 400]
+    expect race(reports).sorted() == [200, 200, 200, 400, 400, 400]
     expect admin.send(Server.network.overview()).comparisons.map(it => it.runners) == [3]
   })
 }
@@ -33,19 +33,9 @@ test "if a model is removed just as a fit is reported, exactly one of them happe
     (ann, admin) = (runner("ann"), signed_in("admin"))
     ghost = list_model(admin, "Brooks Ghost")
     removal = Server.models.remove(Seen.of(admin.send(Server.models.list())[0]))
-    replies = simulate(only: [], () => {
-      tasks.map_index(2, i => {
-        if i == 0 {
-          ann.post_call(Server.fits.report(ghost, uk(18)))
-        } else {
-          admin.post_call(removal)
-        }
-      })
-    })
-
+    statuses = race([ann.new_call(Server.fits.report(ghost, uk(18))), admin.new_call(removal)])
     counts = (fits_of(ann).size, ann.send(Server.models.list()).size)
-    expect (replies[0].status(), replies[1].status(), counts) is (200, 400, (1, 1))
-      | (404, 200, (0, 0))
+    expect (statuses[0], statuses[1], counts) is (200, 400, (1, 1)) | (404, 200, (0, 0))
   })
 }
 
@@ -53,17 +43,9 @@ test "a pair that's removed just as it's marked leaves no mark" with scenarios {
   play(() => {
     ann = small_club()
     ghost = copy ann.send(Server.fits.mine())[0]
-    replies = simulate(only: [], () => {
-      tasks.map_index(2, i => {
-        if i == 0 {
-          ann.post_call(Server.fits.mark_best_fit(ghost.model.id))
-        } else {
-          ann.post_call(Server.fits.remove(Seen.of(ghost)))
-        }
-      })
-    })
-
-    expect (replies[0].status(), replies[1].status()) is (200, 200) | (404, 200)
+    (marking, removal) =
+      (Server.fits.mark_best_fit(ghost.model.id), Server.fits.remove(Seen.of(ghost)))
+    expect race([ann.new_call(marking), ann.new_call(removal)]) is [200, 200] | [404, 200]
     expect fits_of(ann).is_empty() and best_fit_of(ann) is none
   })
 }
@@ -72,8 +54,7 @@ test "two moderators who list the same model at once list it once" with scenario
   play(() => {
     moderators = [signed_in("admin"), invited("mo", :moderator)]
     listing = Server.models.add(road_shoe("Hoka Mach"))
-    replies = simulate(only: [], () => tasks.map_index(2, i => moderators[i].post_call(listing)))
-    expect replies.map(reply => reply.status()).sorted() == [200, 400]
+    expect race(moderators.map(it => it.new_call(listing))).sorted() == [200, 400]
     expect moderators[0].send(Server.models.list()).size == 1
   })
 }

@@ -2,13 +2,13 @@
 // invitations had no sender. Ann, Cy and Di joined by themselves. Ann has 10 in the Ghost, and the
 // other two have 9 in the Ghost and 9½ in the Pegasus. Lee, an admin, has invited Bo as a member.
 import calls { Edit, Seen }
-import tasks
 import test_tabs { css }
 import server/scenarios { becomes_true, day, kill, start, wait }
 import ../share/sizes { Label, Scale }
 import ./account
 import ./fits
 import ./helpers/accounts { accepts, id_of, invite, signed_in, waiting }
+import ./helpers/races { race }
 import ./helpers/screens { best_boxes, panel }
 import ./helpers/shoes { advice_for, best_fit_of, fits_of, model_id, set_label, uk }
 import ./main { play_on }
@@ -115,10 +115,7 @@ test "an old pair is marked without a scale, and keeps the mark once it has one"
 test "two first choices at once give all of a member's fits the same scale" with scenarios {
   play_a_day_later(() => {
     cy = signed_in("cy")
-    _ = simulate(only: [], () => {
-      tasks.map_index(2, i => cy.post_call(Server.fits.choose_scale(Scale.all[i])))
-    })
-
+    _ = race([Scale.uk, Scale.us_men].map(scale => cy.new_call(Server.fits.choose_scale(scale))))
     expect fits_of(cy).join(", ") is "Ghost UK 9, Pegasus UK 9½"
       | "Ghost US men's 9, Pegasus US men's 9½"
   })
