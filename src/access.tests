@@ -1,6 +1,6 @@
 import calls { Edit, Seen }
 import server/access_test { Customer }
-import server/scenarios { Reply, TestClient, anonymous, checkpoint }
+import server/scenarios { Reply, TestClient, anonymous }
 import server/two_worlds
 import ../share/sizes { Label, PrintedSize, Scale, ShoeSize }
 import ./fits

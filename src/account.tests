@@ -1,7 +1,5 @@
-import test_tabs { BrowserTab, css, open_tab, wait }
-import server/scenarios {
-  Checkpoint, TestClient, anonymous, as_user, becomes_true, checkpoint, last_as_reply,
-}
+import test_tabs { css, open_tab, wait }
+import server/scenarios { anonymous, checkpoint }
 import ./helpers/accounts { accepts, invite, invited, sign_in_by_form, signed_in }
 import ./helpers/shoes { advice_for, list_model, list_models, runner }
 import ./main { play, play_on }

@@ -6,7 +6,9 @@ import ../share/sizes { InEachScale }
 import ./fits
 import ./helpers/accounts { signed_in }
 import ./helpers/screens { best_boxes, column, find, panel, warned_cards }
-import ./helpers/shoes { advice_for, best_fit_of, fits_of, list_model, model_id, report, runner, uk, womens }
+import ./helpers/shoes {
+  advice_for, best_fit_of, fits_of, list_model, model_id, report, runner, uk, womens,
+}
 import ./main { play }
 import ./models
 import ./network

@@ -1,4 +1,4 @@
-import ./links { Shoe }
+import ./helpers/shelves { Shoe }
 
 fn link(from: Str, to: Str, runners: Size = 1) -> Link {
   Link { from, to, reports: List.filled(runners, 0), difference: 0 }

@@ -1,12 +1,14 @@
 // What members are told when their fits are in different scales. The numbers are in half sizes.
 import calls { Edit }
-import test_tabs { BrowserTab, css }
+import test_tabs { css }
 import server/scenarios { TestClient, becomes_true, kill, start }
-import ../share/sizes { Label, PrintedSize, Scale, ShoeSize }
+import ../share/sizes { Label }
 import ./fits
 import ./helpers/accounts { signed_in }
 import ./helpers/screens { assumed, card_sizes, column, find, panel, warned_cards }
-import ./helpers/shoes { fits_of, mens, model_id, report, road_shoe, runner, set_label, uk, with_scale, womens }
+import ./helpers/shoes {
+  fits_of, mens, model_id, report, road_shoe, runner, set_label, uk, with_scale, womens,
+}
 import ./main { play }
 import ./models { Details }
 import ./network

@@ -1,5 +1,5 @@
 import test_tabs { css }
-import server/scenarios { TestClient }
+import server/scenarios
 import ./helpers/accounts { id_of, invited, signed_in }
 import ./helpers/shoes { fits_of, list_model, runner, uk, with_scale }
 import ./main { play }

@@ -1,6 +1,6 @@
 // Whose a waiting invitation is, and when it ends.
 import test_tabs { css }
-import server/scenarios { TestClient, anonymous, checkpoint, kill, start, wait }
+import server/scenarios { anonymous, checkpoint, kill, start, wait }
 import ./fits
 import ./helpers/accounts { accepts, id_of, invite, invited, mailed_code, signed_in, waiting }
 import ./helpers/races { race }

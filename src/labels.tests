@@ -1,6 +1,6 @@
 // Who can set a model's label, and when it's assumed.
 import calls { Edit }
-import test_tabs { BrowserTab, css }
+import test_tabs
 import server/scenarios { TestClient }
 import ../share/sizes { Label }
 import ./helpers/accounts { invited, signed_in }

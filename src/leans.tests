@@ -1,6 +1,7 @@
 import random { Rng }
-import ./links { Shelf, Shoe, Worn, links_of }
 import ../share/sizes { UkSize }
+import ./helpers/shelves { Shoe, Worn, links_of, shelf_of }
+import ./links { Shelf }
 
 fn leans_in(club: [Worn]) -> List<Text> {
   groups(links_of(club)).map(group => group.map((id, lean) => "{id} {lean}").sorted().join(", "))
@@ -67,7 +68,7 @@ fn beyond(joint: Shoe, club: [Worn], second: [Worn]) -> (List<Int>, List<Int>) {
     (if shoe is :a { Text(joint.name) } else { "other {shoe.name}" }, size)
   }))
 
-  found = groups(links.between_models(club.map(links.shelf_of) + shelves))
+  found = groups(links.between_models(club.map(shelf_of) + shelves))
   own_links = links.between_models(shelves)
   gaps = own_links.flat_map(link => {
     found.filter(group => group.has(link.from)).map(group => group[link.to] - group[link.from])

@@ -1,10 +1,4 @@
-// Generated clubs have few models, so that members' shelves often overlap.
-pub type Shoe = a | b | c | d | e | f
-pub type Worn = List<(Shoe, UkSize)>
-
-pub fn shelf_of(worn: Worn) -> Shelf { Map.of(worn, ((shoe, size)) => (Text(shoe.name), size)) }
-
-pub fn links_of(club: [Worn]) -> List<Link> { between_models(club.map(shelf_of)) }
+import ./helpers/shelves { Worn, links_of }
 
 fn summaries(club: [Worn]) -> List<Text> {
   links_of(club).map(link => "{link.from}{link.to} {link.difference} by {link.reports.size}")

@@ -1,5 +1,5 @@
 import test_tabs { css, open_tab, wait }
-import server/scenarios { TestClient, anonymous, becomes_true }
+import server/scenarios { anonymous, becomes_true }
 import ./helpers/accounts { invited, sign_in_by_form, signed_in }
 import ./helpers/clubs { small_club }
 import ./helpers/screens { assumed, panel }

@@ -1,6 +1,6 @@
 import calls { Edit, Seen }
 import test_tabs { BrowserTab, css }
-import server/scenarios { TestClient, anonymous, becomes_true, wait }
+import server/scenarios { anonymous, becomes_true, wait }
 import ./helpers/accounts { id_of, signed_in }
 import ./helpers/clubs { small_club }
 import ./helpers/screens { Panel, card_sizes, find, lanes, panel, warned_cards }

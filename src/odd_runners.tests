@@ -1,6 +1,6 @@
 // What a member reads about how models run, in clubs where one runner is at odds with the rest.
-import test_tabs { BrowserTab, css }
-import server/scenarios { TestClient }
+import test_tabs { BrowserTab }
+import server/scenarios
 import ../share/sizes { ShoeSize }
 import ./helpers/clubs { ann_and_zed }
 import ./helpers/screens { Panel, column, find, lanes, panel }

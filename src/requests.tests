@@ -1,5 +1,5 @@
 import test_tabs { css, wait }
-import server/scenarios { TestClient }
+import server/scenarios
 import ./helpers/accounts { invited, signed_in }
 import ./helpers/shoes { ask_for, list_model, road_shoe }
 import ./main { play }

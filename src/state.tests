@@ -1,7 +1,7 @@
 // These tests break each rule in `State.rules` on purpose. The mutations never do, so nothing else
 // would notice if a rule were weakened or removed. The same works for a rule that you add.
 
-fn road_shoe(name: ModelName) -> Model { Model { brand: "Brooks", name, category: :road } }
+fn brooks(name: ModelName) -> Model { Model { brand: "Brooks", name, category: :road } }
 
 fn uk_fit(owner: Str, number: ShoeSize) -> Private<SavedSize> {
   Private(owner, SavedSize { number, scale: :uk })
@@ -18,12 +18,12 @@ fn is_allowed(
   make_edit: fn(edit State),
 ) -> Bool {
   var before = State {}
-  before.models.insert("ghost", road_shoe("Ghost"))
-  before.models.insert("glycerin", road_shoe("Glycerin"))
+  before.models.insert("ghost", brooks("Ghost"))
+  before.models.insert("glycerin", brooks("Glycerin"))
   before.scales.insert("ann", Private("ann", Scale.uk))
   before.fits.insert(("ann", "glycerin"), uk_fit("ann", 18))
   if is_marked { before.best_fits.insert("ann", mark("ann", "glycerin")) }
-  before.requests.insert("launch", Request { asker_id: "ann", model: road_shoe("Launch") })
+  before.requests.insert("launch", Request { asker_id: "ann", model: brooks("Launch") })
   var after = copy before, tx = saved_state.fake_tx(user_id, Moment.epoch(), role)
   make_edit(edit after)
   saved_state.run_rules(before, after, edit tx)
@@ -39,7 +39,7 @@ test "only a moderator can set someone else's name" {
 test "only a moderator can list, correct or remove a model" {
   (role, id) = (each(Role.member, Role.moderator, Role.admin), each("ghost", "new"))
   may = role is not :member
-  expect is_allowed("bo", role.rank(), current => current.models.put(id, road_shoe("Beast"))) == may
+  expect is_allowed("bo", role.rank(), current => current.models.put(id, brooks("Beast"))) == may
   expect is_allowed("bo", role.rank(), current => current.models.remove("ghost")) == may
 }
 
@@ -96,7 +96,7 @@ test "a new fit never takes its member over 300" {
   total = each(300, 301)
   may = is_allowed("ann", Role.admin.rank(), current => {
     for version in 1..total {
-      current.models.put("spare {version}", road_shoe("Spare {version}"))
+      current.models.put("spare {version}", brooks("Spare {version}"))
       current.fits.put(("ann", "spare {version}"), uk_fit("ann", 18))
     }
   })
@@ -117,7 +117,7 @@ test "only a moderator decides whose fits count" {
 
 test "a request is in its asker's name, and only they or a moderator can change it" {
   (user, role) = (each("ann", "bo"), each(Role.member, Role.moderator))
-  for_ann = Request { asker_id: "ann", model: road_shoe("Trace") }
+  for_ann = Request { asker_id: "ann", model: brooks("Trace") }
   may_add = is_allowed(user, role.rank(), current => current.requests.put("new", for_ann))
   may_remove = is_allowed(user, role.rank(), current => current.requests.remove("launch"))
   expect may_add == (user == "ann") and may_remove == (user == "ann" or role is :moderator)
@@ -125,14 +125,14 @@ test "a request is in its asker's name, and only they or a moderator can change 
 
 test "a request can be declined, but what it asks for never changes" {
   name = each("Launch", "Trace")
-  edited = Request { asker_id: "ann", model: road_shoe(name), is_declined: true }
+  edited = Request { asker_id: "ann", model: brooks(name), is_declined: true }
   may = is_allowed("ann", Role.admin.rank(), current => current.requests.put("launch", edited))
   expect may == (name == "Launch")
 }
 
 test "a request has no label" {
   label = each(none, some(Label {}))
-  request = Request { asker_id: "ann", model: Model { ..road_shoe("Trace"), label } }
+  request = Request { asker_id: "ann", model: Model { ..brooks("Trace"), label } }
   expect is_allowed("ann", current => current.requests.put("new", request)) == (label is none)
 }
 

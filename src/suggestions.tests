@@ -1,5 +1,5 @@
 import ../share/sizes { ShoeSize }
-import ./links { Shoe, Worn, links_of, shelf_of }
+import ./helpers/shelves { Shoe, Worn, links_of, shelf_of }
 
 // B takes a half size more than A, and C a size more than B. D and E are only linked to each other.
 const club: List<Worn> = [[(:a, 16), (:b, 17)], [(:b, 22), (:c, 24)], [(:d, 20), (:e, 20)]]
@@ -46,18 +46,19 @@ test "the same reports give the same chains, whatever order they came in" (
   expect routes(own, members, best_fit) == routes(own.reversed(), backward, best_fit)
 }
 
-fn runners(count: Size, one: Shoe, other: Shoe) -> List<Worn> {
+// This many members, who each take the same size in both models.
+fn linking(count: Size, one: Shoe, other: Shoe) -> List<Worn> {
   worn: Worn = [(one, 18), (other, 18)]
   List.filled(count, worn)
 }
 
 test "of the chains from the best fit, the one with the stronger weakest link wins" {
   (via_c, via_d, route) = each((2, 1, "ace"), (1, 2, "ade"))
-  members = runners(via_c, :a, :c)
-    + runners(via_d, :a, :d)
-    + runners(9, :b, :c)
-    + runners(9, :c, :e)
-    + runners(9, :d, :e)
+  members = linking(via_c, :a, :c)
+    + linking(via_d, :a, :d)
+    + linking(9, :b, :c)
+    + linking(9, :c, :e)
+    + linking(9, :d, :e)
   own: Worn = [(:a, 18), (:b, 18)]
   expect routes(own, members).has("bce") and routes(own, members, :a).has(route)
 }
