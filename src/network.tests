@@ -4,7 +4,7 @@ import server/scenarios { anonymous, becomes_true, wait }
 import ./helpers/accounts { id_of, signed_in }
 import ./helpers/clubs { small_club }
 import ./helpers/screens { Panel, card_sizes, find, lanes, panel, warned_cards }
-import ./helpers/shoes { advice_for, list_model, model_id, report, runner, uk }
+import ./helpers/shoes { advice_for, list_model, list_models, model_id, report, runner, uk }
 import ./main { play }
 import ./people
 
@@ -196,6 +196,27 @@ test "each model is drawn in the lane that says how it runs" with scenarios, tes
 
     // Every label reads upward, toward the model that takes the bigger size.
     expect tab.count(css(`.difference path[transform^="rotate(-"]`)) == 5
+  })
+}
+
+test "a separate group and the unlinked models each have a heading" with scenarios, test_tabs {
+  play(() => {
+    list_models(["Ghost", "Pegasus", "Clifton", "Torin", "Phantom", "Cloud"])
+    _ = runner("bo", [("Ghost", 18), ("Pegasus", 18), ("Clifton", 18)])
+    _ = runner("cy", [("Torin", 12), ("Phantom", 14)])
+    tab = runner("ann", [("Ghost", 18)]).open_tab("/")
+    expect tab.texts(css(".heading, .lane-label")) == [
+      "Typical fit",
+      "A separate group, linked only to each other",
+      "Runs ½ small",
+      "Runs ½ large",
+      "Worn one of these? Your fit could link it up",
+      "Not compared yet",
+    ]
+
+    find(tab, "torin")
+    expect panel(tab).facts == "Road · 1 runner · Runs ½ large for its group"
+    expect panel(tab).caption == "No suggestion yet"
   })
 }
 

@@ -1,9 +1,9 @@
-// What a member reads about how models run, in clubs where one runner is at odds with the rest.
+// What a member reads about how models run, mostly where one runner is at odds with the rest.
 import test_tabs { BrowserTab }
 import server/scenarios
 import ../share/sizes { ShoeSize }
 import ./helpers/clubs { ann_and_zed }
-import ./helpers/screens { Panel, column, find, lanes, panel }
+import ./helpers/screens { Panel, card_sizes, column, find, lanes, panel }
 import ./helpers/shoes { list_models, report, runner, runners, uk }
 import ./main { play }
 
@@ -88,5 +88,22 @@ test "three lone runners' links together outweigh a fourth's" with scenarios, te
     expect panel(tab) is Panel { runs: "Runs ½ small", size: "8", .. }
     expect panel(tab).warning
       == "The club's other comparisons point to a bigger size, so try the shoe on if you can."
+  })
+}
+
+test "where the middle of the map is a tie, the most worn model's side is the typical one"
+    with scenarios, test_tabs {
+  play(() => {
+    list_models(["Ghost", "Clifton", "Pegasus", "Vomero"])
+    runners("clifton", 3, [("Ghost", 18), ("Clifton", 18)])
+    _ = runner("bo", [("Ghost", 18), ("Pegasus", 19)])
+    _ = runner("cy", [("Pegasus", 19), ("Vomero", 19)])
+    tab = runner("ann", [("Ghost", 18)]).open_tab("/")
+    expect atypical(tab) == ["Pegasus: Runs ½ small", "Vomero: Runs ½ small"]
+    expect card_sizes(tab) == ["9", "9", "9½", "9½"]
+
+    runners("vomero", 3, [("Pegasus", 19), ("Vomero", 19)])
+    expect atypical(tab) == ["Clifton: Runs ½ large", "Ghost: Runs ½ large"]
+    expect card_sizes(tab) == ["9", "9", "9½", "9½"]
   })
 }

@@ -1,3 +1,4 @@
+import calls { Edit }
 import test_tabs { css, wait }
 import server/scenarios
 import ./helpers/accounts { invited, signed_in }
@@ -16,6 +17,19 @@ test "listing a model answers everyone who asked for it" with scenarios {
     expect bo.send(Server.requests.mine()).size == 1
     _ = list_model(admin, "Nike Vomero")
     expect admin.send(Server.requests.waiting()).is_empty()
+  })
+}
+
+test "correcting a model to the name that was asked for clears even a declined request"
+    with scenarios {
+  play(() => {
+    (ann, bo, mo) = (invited("ann"), invited("bo"), invited("mo", :moderator))
+    id = list_model(mo, "Hoka Mack")
+    _ = ask_for(ann, "Hoka Mach")
+    mo.send(Server.requests.decline(ask_for(bo, "Hoka Mach")))
+    _ = mo.send(Server.models.correct(id, Edit.of(road_shoe("Hoka Mack"), road_shoe("Hoka Mach"))))
+    for asker in [ann, bo] { expect asker.send(Server.requests.mine()).is_empty() }
+    expect mo.send(Server.requests.waiting()).is_empty()
   })
 }
 

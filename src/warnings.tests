@@ -5,8 +5,8 @@ import server/scenarios { TestClient, becomes_true }
 import ../share/sizes { ShoeSize }
 import ./fits
 import ./helpers/clubs { ann_and_zed }
-import ./helpers/screens { Shape, column, find, panel, warned_cards }
-import ./helpers/shoes { list_models, mens, model_id, runner, uk }
+import ./helpers/screens { Shape, card_sizes, column, find, panel, warned_cards }
+import ./helpers/shoes { list_models, mens, model_id, runner, uk, with_scale }
 import ./main { play }
 
 // Returns Ann. The club contradicts her size in the Pegasus, and only Bo links her to the Boston.
@@ -85,6 +85,47 @@ test "Models is sorted and searched without regard to marks" with scenarios, tes
       == ["Pegasus", "Ghost", "Torin", "Clifton", "Vomero", "Boston", "Cloud"]
     tab.type(css("input[type=search]"), "runner")
     expect becomes_true(3s, () => tab.count(css("tbody a")) == 0)
+  })
+}
+
+// ## Sizes that are off the scale
+
+fn link_by_lone_runners() {
+  list_models(["Ghost", "Pegasus", "Clifton"])
+  _ = runner("bo", [("Ghost", 18), ("Pegasus", 19)])
+  _ = runner("cy", [("Pegasus", 20), ("Clifton", 18)])
+}
+
+test "a size that no scale has is warned of only in its panel, and a chain goes on past it"
+    with scenarios, test_tabs {
+  play(() => {
+    link_by_lone_runners()
+    tab = runner("gus", [("Ghost", 36)]).open_tab("/")
+    expect card_sizes(tab) == ["18", "–", "17½"] and tab.is_visible("Acme Pegasus: no suggestion")
+    expect warned_cards(tab) == ["Clifton"] and warned_cards(tab, :disc) == ["Clifton"]
+    find(tab, "pegasus")
+    expect panel(tab).caption == "This would be outside sizes 1 to 18"
+    expect panel(tab).warning.starts_with("A link here rests on just one runner")
+    find(tab, "clifton")
+    expect panel(tab).size == "17½"
+      and panel(tab).chain
+        == ["UK 18", "Go up ½, from 1 runner", "UK –", "Go down 1, from 1 runner", "UK 17½"]
+    tab.click("Models")
+    expect column(tab, :size) == ["Try 17½ rests on one runner", "You wear 18", "No suggestion"]
+  })
+}
+
+test "a size that only other scales have is given in those, with its warning"
+    with scenarios, test_tabs {
+  play(() => {
+    link_by_lone_runners()
+    tab = with_scale(runner("hal", [("Ghost", 32)]), :us_women).open_tab("/")
+    expect card_sizes(tab)[1] == "–" and warned_cards(tab, :disc).has("Pegasus")
+    expect tab.is_visible("Acme Pegasus: try UK 16½ · US men's 17½, rests on one runner")
+    expect tab.is_visible("Acme Ghost: you wear 18")
+    tab.click("Models")
+    expect column(tab, :size)[2] == "Try – (UK 16½ · US men's 17½) rests on one runner"
+    expect warned_rows(tab, :disc).has("Acme Pegasus")
   })
 }
 
