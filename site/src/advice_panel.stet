@@ -4,7 +4,8 @@ import ../../share/sizes { InEachScale, Label, Scale, ShoeSize }
 import ../../src/fits { Fit }
 import ../../src/models { ListedModel }
 import ../../src/network { Network, Reasoning, Shoe, Step }
-import ./doubts { runners_behind }
+import ./chain_steps { runners_behind }
+import ./doubts
 import ./fit_forms { ChangeFitDialog, NewFitDialog }
 import ./label_text { LabelText }
 import ./link_list { LinkList }
@@ -29,13 +30,8 @@ pub view AdvicePanel(shoe: Shoe, network: Network) {
         <Answer size={size} scale={reported.scale} caption="The size that you reported"/>
       }
       :suggested(why) => {
-        <Suggestion
-          why={why}
-          label={shoe.model.details.label}
-          scale={network.scale}
-          best_fit={network.best_fit}
-        />
-        if doubts.by_model(network.shoes).get(shoe.model.id) is some(doubt) {
+        <Suggestion shoe={shoe} why={why} scale={network.scale} best_fit={network.best_fit}/>
+        if doubts.about_chain(why, shoe, network.shoes) is some(doubt) {
           <p class="alert warning">"{doubt.in_full()}, so try the shoe on if you can."</p>
         }
       }
@@ -92,19 +88,19 @@ view Answer(size: InEachScale, scale: Scale?, caption: Str) {
   </p>
 }
 
-fn caption_for(size: InEachScale, scale: Scale?) -> Text {
-  if size.get(scale) is not none { return "Your suggested size" }
-  if your_size.is_given(size, scale) { return "Outside sizes 1 to 18 in your scale" }
-  "This would be outside sizes 1 to 18"
+fn caption_for(shoe: Shoe, scale: Scale?) -> Text {
+  given = your_size.given(shoe, scale) else return "This would be outside sizes 1 to 18"
+  if given.number is none { "Outside sizes 1 to 18 in your scale" } else { "Your suggested size" }
 }
 
-view Suggestion(why: Reasoning, label: Label?, scale: Scale?, best_fit: Text?) {
+view Suggestion(shoe: Shoe, why: Reasoning, scale: Scale?, best_fit: Text?) {
+  live label = shoe.model.details.label
   live is_from_best = best_fit == why.start.model.id
   live start_label = why.start.model.details.label
   live start = ShoeSize.of(why.start.size.in_uk(@start_label))
 
-  <Answer size={why.size} scale={scale} caption={caption_for(why.size, scale)}/>
-  <small class="label muted">"Label: "<LabelText label={label}/></small>
+  <Answer size={why.size} scale={scale} caption={caption_for(shoe, scale)}/>
+  <small class="label muted">"Label: "<LabelText label={@label}/></small>
   <ol class="chain" aria-label="Chain of comparisons">
     if why.start.size.scale is some(entered) and entered is not :uk {
       <Conversion
@@ -131,7 +127,7 @@ view Suggestion(why: Reasoning, label: Label?, scale: Scale?, best_fit: Text?) {
       <Conversion
         from={on_chain(why.size.uk, scale)}
         to={wording.named_size(why.size.get(own), own)}
-        label={label}
+        label={@label}
       />
     }
   </ol>

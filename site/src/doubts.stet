@@ -1,5 +1,6 @@
 // The warnings that go with suggestions, and the marks that stand for them.
-import ../../src/network { Network, Reasoning, Shoe, Standing, Step }
+import ../../src/network { Network, Reasoning, Shoe, Standing }
+import ./chain_steps { runners_behind }
 import ./your_size
 
 pub type Doubt = club_says_smaller | club_says_bigger | one_runner
@@ -16,26 +17,21 @@ pub table Doubt.in_brief(self) -> Str {
   :one_runner        => "rests on one runner"
 }
 
-// The doubt about each suggestion that has one, by its model's id.
-pub fn by_model(shoes: [Shoe]) -> Map<Text, Doubt> {
-  standings = Map.of(shoes, shoe => (shoe.model.id, shoe.standing))
-  var found = Map<Text, Doubt>()
-  for shoe in shoes {
-    :suggested(why) = shoe.advice else continue
-    doubt = doubt_about(why, standings[why.start.model.id], shoe.standing) else continue
-    found[shoe.model.id] = doubt
-  }
-
-  found
+// For the panel, which shows a shoe's chain even if it leads to no size.
+pub fn about_chain(why: Reasoning, shoe: Shoe, shoes: [Shoe]) -> Doubt? {
+  start = shoes.first_where(it => it.model.id == why.start.model.id)
+  doubt_about(why, start?.standing, shoe.standing)
 }
 
-// The same, but only where the member is given a size to put a mark on.
-pub fn to_mark(network: Network) -> Map<Text, Doubt> {
-  var found = by_model(network.shoes)
+// For the map and Models, where a doubt goes on a size that the member is given. By the model's id.
+pub fn on_sizes(network: Network) -> Map<Text, Doubt> {
+  standings = Map.of(network.shoes, shoe => (shoe.model.id, shoe.standing))
+  var found = Map<Text, Doubt>()
   for shoe in network.shoes {
-    if shoe.advice is :suggested(why) and not your_size.is_given(why.size, network.scale) {
-      _ = found.swap_remove(shoe.model.id)
-    }
+    :suggested(why) = shoe.advice else continue
+    if your_size.given(shoe, network.scale) is none { continue }
+    doubt = doubt_about(why, standings[why.start.model.id], shoe.standing) else continue
+    found[shoe.model.id] = doubt
   }
 
   found
@@ -50,4 +46,24 @@ fn doubt_about(why: Reasoning, start: Standing?, end: Standing?) -> Doubt? {
   if why.steps.any(step => runners_behind(step) == 1) { :one_runner } else { none }
 }
 
-pub fn runners_behind(step: Step) -> Int { step.votes.sum(vote => vote.runners) }
+// A warning triangle, or a gray disc with a 1 in it, around the origin.
+pub view DoubtMark(doubt: Doubt) {
+  if doubt is :one_runner {
+    <g class="doubt quiet">
+      <circle class="disc" r="7"/>
+      <path d="M -2 -2 L 0.5 -3.5 V 3.5" fill="none" stroke-width="1.5"/>
+    </g>
+  } else {
+    <g class="doubt">
+      <path class="triangle" d="M 0 -9 L 10 8 H -10 Z"/>
+      <path d="M 0 -3 V 1.5 M 0 5 V 5.1" stroke-width="2"/>
+    </g>
+  }
+}
+
+// The same mark, to go beside words that explain it.
+pub view DoubtIcon(doubt: Doubt) {
+  <svg class="doubt-icon" viewBox="-11 -10 22 20" width="20" aria-hidden="true">
+    <DoubtMark doubt={doubt}/>
+  </svg>
+}

@@ -55,7 +55,7 @@ fn pick(id: Str) {
 view Introduction(shoes: List<Shoe>, scale: Scale?) {
   live pairs = shoes.count(shoe => shoe.advice is :owned(_))
   live sized =
-    shoes.count(shoe => shoe.advice is :suggested(why) and your_size.is_given(why.size, scale))
+    shoes.count(shoe => your_size.given(shoe, scale) is some(given) and not given.is_owned)
 
   <div class="card stack">
     if shoes.is_empty() {

@@ -19,13 +19,7 @@
 .maker { font-size: 9px; letter-spacing: 0.05em; text-transform: uppercase }
 .bib .size { fill: var(--number); font-size: 24px; font-weight: 800 }
 .name { font-size: 11.5px; font-weight: 600 }
-
-.doubt { stroke: #2b2100; stroke-linecap: round; stroke-linejoin: round }
-.doubt .triangle { fill: #ffc933 }
-.doubt.quiet { stroke: var(--muted-foreground) }
-.doubt .disc { fill: var(--card) }
-.doubt-icon { display: inline-block; flex: none; vertical-align: text-bottom }
-.bib.faded .doubt { opacity: 0.45 }
+.bib.faded :global(.doubt) { opacity: 0.45 }
 
 .line { fill: none; stroke: currentColor }
 .casing { fill: none; stroke: var(--card) }

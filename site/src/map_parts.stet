@@ -1,7 +1,7 @@
 // The pieces that the map is drawn from.
 import ../../share/sizes { Scale }
 import ../../src/network { Shoe }
-import ./doubts { Doubt }
+import ./doubts { Doubt, DoubtIcon, DoubtMark }
 import ./map_arcs { Arc, Curve }
 import ./map_layout { Lane, Point, bib_height, bib_width }
 import ./wording
@@ -92,33 +92,9 @@ pub view Bib(
   </g>
 }
 
-// A warning triangle, or a gray disc with a 1 in it, around the origin.
-view DoubtMark(doubt: Doubt) {
-  if doubt is :one_runner {
-    <g class="doubt quiet">
-      <circle class="disc" r="7"/>
-      <path d="M -2 -2 L 0.5 -3.5 V 3.5" fill="none" stroke-width="1.5"/>
-    </g>
-  } else {
-    <g class="doubt">
-      <path class="triangle" d="M 0 -9 L 10 8 H -10 Z"/>
-      <path d="M 0 -3 V 1.5 M 0 5 V 5.1" stroke-width="2"/>
-    </g>
-  }
-}
-
-// The same mark, to go beside words that explain it.
-pub view DoubtIcon(doubt: Doubt) {
-  <svg class="doubt-icon" viewBox="-11 -10 22 20" width="20" aria-hidden="true">
-    <DoubtMark doubt={doubt}/>
-  </svg>
-}
-
 fn spoken(shoe: Shoe, scale: Scale?) -> Text {
-  size = your_size.of(shoe) else return "no suggestion"
-  if not your_size.is_given(size, scale) { return "no suggestion" }
-  number = size.get(scale).map(it => sizes.text(it)) else your_size.in_other_scales(size, scale)
-  if shoe.advice is :owned(_) { "you wear {number}" } else { "try {number}" }
+  given = your_size.given(shoe, scale) else return "no suggestion"
+  "{given.verb().lower_ascii()} {given.instead else wording.size(given.number)}"
 }
 
 const line_length = 15

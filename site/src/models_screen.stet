@@ -5,10 +5,9 @@ import extra/data_table { DataTable }
 import ../../share/sizes { Scale, ShoeSize }
 import ../../src/account
 import ../../src/network { Shoe }
-import ./doubts { Doubt }
+import ./doubts { Doubt, DoubtIcon }
 import ./label_text { LabelText }
 import ./layout { Shell }
-import ./map_parts { DoubtIcon }
 import ./model_forms { CorrectionDialog, ModelMenu, NewModelDialog }
 import ./request_lists { OwnRequests, WaitingRequests }
 import ./scale_choice { ScaleReminder }
@@ -62,7 +61,7 @@ view ModelsScreen() at "/models" in Shell {
   live overview = await Server.network.overview()
   live is_moderator = await Server.account.is_moderator()
   live shoes = @overview.shoes
-  live marks = doubts.to_mark(@overview)
+  live marks = doubts.on_sizes(@overview)
   live rows = @shoes.map(shoe => row_for(shoe, @overview.scale))
   live columns = columns_for(@is_moderator, @overview.scale)
   live table = data_table.table(@rows, row => row.id, @columns, default_sort: "title")
@@ -121,12 +120,12 @@ view LeanCell(shoe: Shoe) {
 }
 
 view SizeCell(shoe: Shoe, scale: Scale?, doubt: Doubt?) {
-  if your_size.of(shoe) is some(size) and your_size.is_given(size, scale) {
+  if your_size.given(shoe, scale) is some(given) {
     <div>
       <span>
-        if shoe.advice is :owned(_) { "You wear " } else { "Try " }
-        <strong>{wording.size(size.get(scale))}</strong>
-        if size.get(scale) is none { " ({your_size.in_other_scales(size, scale)})" }
+        "{given.verb()} "
+        <strong>{wording.size(given.number)}</strong>
+        if given.instead is some(others) { " ({others})" }
       </span>
       if doubt is some(kind) {
         <small class="caveat"><DoubtIcon doubt={kind}/>" {kind.in_brief()}"</small>

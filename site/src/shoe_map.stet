@@ -1,5 +1,6 @@
 // The models, drawn as a network that's joined by their size differences.
-import ../../src/network { Comparison, Network, Reasoning, Shoe }
+import ../../src/network { Comparison, Network }
+import ./chain_steps { links_along }
 import ./doubts
 import ./map_arcs { Arc }
 import ./map_layout { ColumnCount, Node }
@@ -26,7 +27,7 @@ table columns_for(width: Int) -> ColumnCount {
 pub view ShoeMap(network: Network, picked_id: Str, on.pick: Text) {
   var pointed_id: Text? = none
   live nodes = network.shoes.map(shoe => Node { id: shoe.model.id, standing: shoe.standing })
-  live marks = doubts.to_mark(network)
+  live marks = doubts.on_sizes(network)
   live drawn_links = map_arcs.worth_drawing(network.comparisons).map(going_up)
   live columns = columns_for(@window_width)
   live layout = map_layout.arrange(@nodes, @drawn_links, @columns)
@@ -100,13 +101,4 @@ fn chain_to_light(network: Network, picked_id: Str, pointed_id: Text?) -> List<C
   if (pointed_id else picked_id) != picked_id { return none }
   shoe = try network.shoes.first_where(it => it.model.id == picked_id)
   if shoe.advice is :suggested(why) { links_along(why) } else { none }
-}
-
-fn links_along(why: Reasoning) -> List<Comparison> {
-  List.filled_by(why.steps.size, i => Comparison {
-    from: if i == 0 { why.start.model.id } else { why.steps[i - 1].model.id },
-    to: why.steps[i].model.id,
-    difference: why.steps[i].difference,
-    runners: why.steps[i].votes.sum(vote => vote.runners),
-  })
 }

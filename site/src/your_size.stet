@@ -1,9 +1,9 @@
-// A member's size in one model, and the scales in which they're shown it.
-import ../../share/sizes { InEachScale, Scale }
+// A member's size in one model, whether they're given it, and the scales in which they're shown it.
+import ../../share/sizes { InEachScale, Scale, ShoeSize }
 import ../../src/network { Shoe }
 import ./wording
 
-// The size that they reported or are suggested, if there is either.
+// The size that they reported or are suggested, if there is either. It may be outside 1 to 18.
 pub fn of(shoe: Shoe) -> InEachScale? {
   label = shoe.model.details.label
   match shoe.advice {
@@ -13,13 +13,25 @@ pub fn of(shoe: Shoe) -> InEachScale? {
   }
 }
 
+// `number` is in the member's scale. If that has no such size, `instead` has it in the others.
+pub data Given { is_owned: Bool, number: ShoeSize?, instead: Text? }
+
+// A member is given a size in a model if any scale that they're shown has one. Every screen goes by
+// this.
+pub fn given(shoe: Shoe, scale: Scale?) -> Given? {
+  (size, is_owned) = (try of(shoe), shoe.advice is :owned(_))
+  if size.get(scale) is some(number) { return Given { is_owned, number, instead: none } }
+  if other_scales(scale).all(other => size.get(other) is none) { return none }
+  Given { is_owned, number: none, instead: in_other_scales(size, scale) }
+}
+
+pub fn Given.verb(self) -> Str {
+  if @is_owned { "You wear" } else { "Try" }
+}
+
 // A number that has no scale isn't converted.
 fn other_scales(scale: Scale?) -> List<Scale> {
   if scale is none { [] } else { Scale.all.filter(other => other != scale) }
-}
-
-pub fn is_given(size: InEachScale, scale: Scale?) -> Bool {
-  size.get(scale) is not none or other_scales(scale).any(other => size.get(other) is not none)
 }
 
 // As in "UK 8½ · US men's 9½".
