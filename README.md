@@ -2,7 +2,7 @@
 
 A web app for one running club, written in Stet. Members report the size that fits them in each shoe that they've owned. Anyone who has worn two models links them by a size difference, and the app draws those links as a map of what runs large or small. Pick a shoe that you haven't worn, and it suggests your size, with the chain of comparisons that leads there from a pair of yours. Mark one pair as your best fit, and the chain starts there whenever no other pair has a shorter one.
 
-On the map and on Models, a size that the club's other comparisons contradict has a yellow triangle. One that only rests on a single runner has a quieter mark.
+On the map and on Models, a size that the club's other comparisons contradict has a yellow triangle. One that only rests on a single runner has a gray disc with a 1.
 
 Sizes are entered as they're printed on the shoe, in UK, US men's or US women's, and each member chooses the scale that they see. Each model's label, which moderators set, says how it converts. Links are worked out in UK.
 

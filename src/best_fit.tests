@@ -185,7 +185,8 @@ test "marking a pair changes the size on every screen, and its warning" with sce
 
     expect best_boxes(tab) == ["Brooks Ghost"]
     tab.click("Find my size")
-    expect tab.texts(css(".bib:has(.doubt) .size")) == ["8½"] and warned_cards(tab) == ["Pegasus"]
+    expect tab.texts(css(".bib:has(.warning-shape) .size")) == ["8½"]
+      and warned_cards(tab) == ["Pegasus"]
     find(tab, "pegasus")
     expect panel(tab).sizes == "UK | 8½ | US men's 9½ · US women's 10½"
     expect head_of_chain(tab) == ["UK 8", "Brooks Ghost", "Best fit"]

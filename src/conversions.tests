@@ -127,7 +127,7 @@ test "correcting a label changes links and suggestions at once, and no fit"
   })
 }
 
-test "an assumed label is marked beside the suggestion" with scenarios, test_tabs {
+test "an assumed label says so beside the suggestion" with scenarios, test_tabs {
   play(() => {
     ann = ann_and_bo().0
     set_label(signed_in("admin"), "Pegasus", none)

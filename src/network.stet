@@ -61,9 +61,9 @@ export query overview(user: User, db: State) -> Network {
   claim succeeds and result.scale == access.saved_scale(db, user.id) and result.best_fit == marked
 
   (listed, club, own) = (access.models(db), access.club_fits(db), access.own_sizes(db, user))
-  (in_uk, best_fit) = (shelf_of(own, listed), access.own_best_fit(db, user))
+  (own_shelf, best_fit) = (shelf_of(own, listed), access.own_best_fit(db, user))
   (groups, suggested) =
-    (leans.groups(club.links), suggestions.for_shelf(in_uk, best_fit, club.links))
+    (leans.groups(club.links), suggestions.for_shelf(own_shelf, best_fit, club.links))
   shoes = listed.map((id, model) => Shoe {
     model: models.listed(id, model),
     runners: club.wearer_counts.get(id) else 0,
@@ -73,7 +73,7 @@ export query overview(user: User, db: State) -> Network {
 
   // This saves the prover a long search.
   prove every shoe in shoes {
-    is_right(shoe.advice, shoe.model.id, own, in_uk, best_fit, club.links, listed)
+    is_right(shoe.advice, shoe.model.id, own, own_shelf, best_fit, club.links, listed)
   }
 
   Network {

@@ -155,7 +155,8 @@ test "the shortest chain is followed, with a warning, though the rest disagree"
     find(tab, "clifton")
     expect panel(tab).size == suggested and tab.has_text(css(".advice"), hint)
 
-    // Hal's bigger size also moves the Ghost, so the Pegasus is in doubt despite its three runners.
+    // Hal's bigger size also moves the Ghost, so the Pegasus has a warning despite its three
+    // runners.
     is_moved = odd_size == 22
     expect warned_cards(tab).join(" ")
       == if is_moved { "Pegasus Clifton Boston" } else { "Clifton Boston" }
@@ -174,7 +175,7 @@ test "the map shows each model with the member's size, and each link with its di
     expect card_sizes(tab) == ["9", "9½", "8½", "10", "?", "?", "?"]
     expect tab.texts(css(".bib.owned .name")) == ["Ghost"]
     expect warned_cards(tab) == ["Clifton", "Boston"]
-    expect tab.texts(css(".legend li:has(.doubt)"))
+    expect tab.texts(css(".legend li:has(.warning-shape)"))
       == ["The club points to another size", "A size that rests on one runner"]
     expect tab.count(css(".resting .line")) == 5
     expect tab.texts(css(".difference text")) == ["+½", "+1", "+½", "+1½", "+1"]

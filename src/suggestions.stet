@@ -36,12 +36,15 @@ fn best_chains(shelf: Shelf, best_fit: Text?, links: [Link]) -> Map<Text, Chain>
   var best = chains.shortest(shelf.keys(), links)
   if best_fit is some(start) and shelf.has(start) {
     spec nearest = best
-    marked = chains.shortest([start], links)
-    for id, chain in marked {
+    from_best_fit = chains.shortest([start], links)
+    for id, chain in from_best_fit {
       invariant every model: Text {
-        spec is_as_short = marked.get(model)?.links.size == nearest.get(model)?.links.size
+        spec is_as_short = from_best_fit.get(model)?.links.size == nearest.get(model)?.links.size
         spec is_replaced = is_as_short and not _rest.has(model)
-        identical(best.get(model), if is_replaced { marked.get(model) } else { nearest.get(model) })
+        identical(
+          best.get(model),
+          if is_replaced { from_best_fit.get(model) } else { nearest.get(model) },
+        )
       }
 
       if chain.links.size == best[id].links.size { best[id] = chain }

@@ -1,26 +1,26 @@
-// The marks that say why a suggested size is in doubt.
+// The warnings that go with suggested sizes.
 import random { Rng }
 import test_tabs { BrowserTab, css }
 import server/scenarios { TestClient, becomes_true }
 import ../share/sizes { ShoeSize }
 import ./fits
 import ./helpers/clubs { ann_and_zed }
-import ./helpers/screens { Shape, card_sizes, column, find, panel, warned_cards }
+import ./helpers/screens { Panel, Shape, card_sizes, column, find, panel, warned_cards }
 import ./helpers/shoes { list_models, mens, model_id, runner, uk, with_scale }
 import ./main { play }
 
 // Returns Ann. The club contradicts her size in the Pegasus, and only Bo links her to the Boston.
-fn ann_with_two_doubts() -> TestClient {
+fn ann_with_two_warnings() -> TestClient {
   ann = ann_and_zed()
   list_models(["Boston", "Cloud"])
   _ = runner("bo", [("Ghost", 18), ("Boston", 19)])
   ann
 }
 
-test "a size that the club contradicts has the triangle, and a lone runner's has a quieter mark"
+test "a size that the club contradicts has the triangle, and a lone runner's has the disc"
     with scenarios, test_tabs {
   play(() => {
-    tab = ann_with_two_doubts().open_tab("/")
+    tab = ann_with_two_warnings().open_tab("/")
     expect warned_cards(tab, :triangle) == ["Pegasus"] and warned_cards(tab, :disc) == ["Boston"]
     expect tab.is_visible("Acme Pegasus: try 7½, the club points to a bigger size")
     expect tab.is_visible("Acme Boston: try 9½, rests on one runner")
@@ -34,10 +34,10 @@ fn warned_rows(tab: BrowserTab, shape: Shape) -> List<Text> {
 }
 
 // The rows are the Boston, Clifton, Cloud, Ghost, Pegasus, Torin and Vomero.
-test "Models marks a size as its card does, and says why, on a phone too"
+test "Models warns of a size as its card does, and says why, on a phone too"
     with scenarios, test_tabs {
   play(() => {
-    tab = ann_with_two_doubts().open_tab("/models")
+    tab = ann_with_two_warnings().open_tab("/models")
     expect column(tab, :size) == [
       "Try 9½ rests on one runner",
       "Try 9½",
@@ -53,15 +53,15 @@ test "Models marks a size as its card does, and says why, on a phone too"
     expect column(tab, :runs)[0] == "Typical fit"
 
     tab.resize(360, 800)
-    notes = tab.bounding_boxes(css("tbody .caveat"))
+    notes = tab.bounding_boxes(css("tbody .size-warning"))
     expect notes.size == 2 and notes.all(box => box.width > 0.0 and box.x + box.width <= 360.0)
     expect not tab.overflows_horizontally(css("main"))
   })
 }
 
-test "marks follow other members' reports, and stay in another scale" with scenarios, test_tabs {
+test "warnings follow other members' reports, and stay in another scale" with scenarios, test_tabs {
   play(() => {
-    ann = ann_with_two_doubts()
+    ann = ann_with_two_warnings()
     (map, table) = (ann.open_tab("/"), ann.open_tab("/models"))
     _ = runner("cy", [("Ghost", 16), ("Boston", 17)])
     expect becomes_true(3s, () => column(table, :size)[0] == "Try 9½")
@@ -77,9 +77,9 @@ test "marks follow other members' reports, and stay in another scale" with scena
   })
 }
 
-test "Models is sorted and searched without regard to marks" with scenarios, test_tabs {
+test "Models is sorted and searched without regard to warnings" with scenarios, test_tabs {
   play(() => {
-    tab = ann_with_two_doubts().open_tab("/models")
+    tab = ann_with_two_warnings().open_tab("/models")
     tab.click(css("th button", text: "Your UK size"))
     expect tab.texts(css("tbody a")).map(title => title.replace("Acme ", ""))
       == ["Pegasus", "Ghost", "Torin", "Clifton", "Vomero", "Boston", "Cloud"]
@@ -147,24 +147,24 @@ fn shapes_in(tab: BrowserTab, part: Str) -> Text {
   ["triangle", "disc"].filter(shape => tab.count(css("{part} .{shape}")) > 0).join(" and ")
 }
 
-// The mark and the words that go with the panel's warning. Where there's no size, there are none.
-fn mark_due(tab: BrowserTab, name: Str) -> (Text, Text) {
+// The shape and the words that go with the panel's warning. Where there's no size, there are none.
+fn warning_due(tab: BrowserTab, name: Str) -> (Text, Text) {
   find(tab, name)
-  if tab.is_visible("This would be outside sizes 1 to 18") { return ("", "") }
-  warning = panel(tab).warning
+  Panel { caption, warning, .. } = panel(tab)
+  if caption == "This would be outside sizes 1 to 18" { return ("", "") }
   if warning.contains("smaller") { return ("triangle", "the club points to a smaller size") }
   if warning.contains("bigger") { return ("triangle", "the club points to a bigger size") }
   if warning.contains("one runner") { ("disc", "rests on one runner") } else { ("", "") }
 }
 
-fn mark_on_map(tab: BrowserTab, name: Str) -> (Text, Text) {
+fn warning_on_map(tab: BrowserTab, name: Str) -> (Text, Text) {
   card = ".bib[aria-label*={name}]"
   (shapes_in(tab, card), Text(tab.name_of(css(card)).cut_text(", ").1 else ""))
 }
 
-fn mark_on_models(tab: BrowserTab, id: Str) -> (Text, Text) {
+fn warning_on_models(tab: BrowserTab, id: Str) -> (Text, Text) {
   row = "tbody tr:has(a[href$='={id}'])"
-  (shapes_in(tab, row), tab.texts(css("{row} .caveat")).join(""))
+  (shapes_in(tab, row), tab.texts(css("{row} .size-warning")).join(""))
 }
 
 test "a size has the same kind of warning wherever it's shown" with scenarios, test_tabs {
@@ -179,10 +179,10 @@ test "a size has the same kind of warning wherever it's shown" with scenarios, t
     for batch in 0..3 {
       for number in 0..5 { _ = runner("runner{batch}{number}", draw_fits(edit rng)) }
       tab.reload()
-      due = names.map(name => mark_due(tab, name))
-      expect names.map(name => mark_on_map(tab, name)) == due
+      due = names.map(name => warning_due(tab, name))
+      expect names.map(name => warning_on_map(tab, name)) == due
       tab.click("Models")
-      expect names.map(name => mark_on_models(tab, model_id(ann, name))) == due
+      expect names.map(name => warning_on_models(tab, model_id(ann, name))) == due
       tab.click("Find my size")
     }
   })

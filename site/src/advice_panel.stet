@@ -5,10 +5,10 @@ import ../../src/fits { Fit }
 import ../../src/models { ListedModel }
 import ../../src/network { Network, Reasoning, Shoe, Step }
 import ./chain_steps { runners_behind }
-import ./doubts
 import ./fit_forms { ChangeFitDialog, NewFitDialog }
 import ./label_text { LabelText }
 import ./link_list { LinkList }
+import ./warnings
 import ./wording
 import ./your_size
 
@@ -31,8 +31,8 @@ pub view AdvicePanel(shoe: Shoe, network: Network) {
       }
       :suggested(why) => {
         <Suggestion shoe={shoe} why={why} scale={network.scale} best_fit={network.best_fit}/>
-        if doubts.about_chain(why, shoe, network.shoes) is some(doubt) {
-          <p class="alert warning">"{doubt.in_full()}, so try the shoe on if you can."</p>
+        if warnings.about_chain(why, shoe, network.shoes) is some(warning) {
+          <p class="alert warning">"{warning.in_full()}, so try the shoe on if you can."</p>
         }
       }
       :unconnected => {

@@ -1,4 +1,4 @@
-// A model's label, with a mark if no moderator has set it.
+// A model's label, which says "assumed" if no moderator has set it.
 import ../../share/sizes { Label }
 import ./wording
 

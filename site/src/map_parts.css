@@ -19,7 +19,7 @@
 .maker { font-size: 9px; letter-spacing: 0.05em; text-transform: uppercase }
 .bib .size { fill: var(--number); font-size: 24px; font-weight: 800 }
 .name { font-size: 11.5px; font-weight: 600 }
-.bib.faded :global(.doubt) { opacity: 0.45 }
+.bib.faded :global(.warning-shape) { opacity: 0.45 }
 
 .line { fill: none; stroke: currentColor }
 .casing { fill: none; stroke: var(--card) }

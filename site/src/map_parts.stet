@@ -1,9 +1,9 @@
 // The pieces that the map is drawn from.
 import ../../share/sizes { Scale }
 import ../../src/network { Shoe }
-import ./doubts { Doubt, DoubtIcon, DoubtMark }
 import ./map_arcs { Arc, Curve }
 import ./map_layout { Lane, Point, bib_height, bib_width }
+import ./warnings { Warning, WarningIcon, WarningShape }
 import ./wording
 import ./your_size
 
@@ -40,11 +40,12 @@ pub view LaneLabel(lane: Lane) {
   }
 }
 
+// A model's card, which is drawn as a race bib.
 pub view Bib(
   shoe: Shoe,
   scale: Scale?,
   place: Point,
-  doubt: Doubt?,
+  warning: Warning?,
   is_picked: Bool,
   is_on_chain: Bool,
   is_faded: Bool,
@@ -52,7 +53,7 @@ pub view Bib(
 ) {
   live details = shoe.model.details
   live name = in_two_lines(@details.name)
-  live caveat = doubt.map(it => ", {it.in_brief()}") else ""
+  live spoken_warning = warning.map(it => ", {it.in_brief()}") else ""
 
   <g transform="translate({place.x} {place.y})">
     <a
@@ -62,7 +63,7 @@ pub view Bib(
       class.on-chain={is_on_chain}
       class.faded={is_faded}
       href="/?shoe={shoe.model.id}"
-      aria-label="{wording.title(@details)}: {spoken(shoe, scale)}{@caveat}"
+      aria-label="{wording.title(@details)}: {spoken(shoe, scale)}{@spoken_warning}"
       aria-current={if is_picked { "true" }}
       ...
     >
@@ -79,8 +80,8 @@ pub view Bib(
       <text class="size" y={if @name.1 is none { 6 } else { 2 }}>
         {your_size.of(shoe).map(size => wording.size(size.get(scale))) else "?"}
       </text>
-      if doubt is some(kind) {
-        <g transform="translate(50 -33)"><DoubtMark doubt={kind}/></g>
+      if warning is some(kind) {
+        <g transform="translate(50 -33)"><WarningShape warning={kind}/></g>
       }
       if @name.1 is some(second_line) {
         <text class="name" y="17">{@name.0}</text>
@@ -179,8 +180,8 @@ pub view Legend(scale: Scale?, is_thinned: Bool) {
     </li>
     <li><span class="swatch owned"></span>"Your pairs"</li>
     <li><span class="swatch"></span>"Suggested for you"</li>
-    <li><DoubtIcon doubt={:club_says_bigger}/>"The club points to another size"</li>
-    <li><DoubtIcon doubt={:one_runner}/>"A size that rests on one runner"</li>
+    <li><WarningIcon warning={:club_says_bigger}/>"The club points to another size"</li>
+    <li><WarningIcon warning={:one_runner}/>"A size that rests on one runner"</li>
     <li><span class="swatch stroke"></span>"A size difference, thicker with more runners"</li>
     if is_thinned {
       <li>"Only each model's strongest links are drawn. Point at one to see the rest."</li>

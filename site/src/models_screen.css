@@ -1,3 +1,3 @@
 .runs-small { background: color-mix(in oklab, var(--runs-small) 22%, transparent) }
 .runs-large { background: color-mix(in oklab, var(--runs-large) 22%, transparent) }
-.caveat { display: block }
+.size-warning { display: block }

@@ -5,12 +5,12 @@ import extra/data_table { DataTable }
 import ../../share/sizes { Scale, ShoeSize }
 import ../../src/account
 import ../../src/network { Shoe }
-import ./doubts { Doubt, DoubtIcon }
 import ./label_text { LabelText }
 import ./layout { Shell }
 import ./model_forms { CorrectionDialog, ModelMenu, NewModelDialog }
 import ./request_lists { OwnRequests, WaitingRequests }
 import ./scale_choice { ScaleReminder }
+import ./warnings { Warning, WarningIcon }
 import ./wording
 import ./your_size
 
@@ -61,7 +61,7 @@ view ModelsScreen() at "/models" in Shell {
   live overview = await Server.network.overview()
   live is_moderator = await Server.account.is_moderator()
   live shoes = @overview.shoes
-  live marks = doubts.on_sizes(@overview)
+  live size_warnings = warnings.on_sizes(@overview)
   live rows = @shoes.map(shoe => row_for(shoe, @overview.scale))
   live columns = columns_for(@is_moderator, @overview.scale)
   live table = data_table.table(@rows, row => row.id, @columns, default_sort: "title")
@@ -88,7 +88,11 @@ view ModelsScreen() at "/models" in Shell {
       match field {
         "title" => <a href="/?shoe={row.id}">{row.title}</a>
         "lean" => <LeanCell shoe={shoe}/>
-        "size" => <SizeCell shoe={shoe} scale={@overview.scale} doubt={@marks.get(row.id)}/>
+        "size" => <SizeCell
+          shoe={shoe}
+          scale={@overview.scale}
+          warning={@size_warnings.get(row.id)}
+        />
         "label" => <LabelText label={shoe.model.details.label}/>
         "actions" => <ModelMenu
           model={shoe.model}
@@ -119,7 +123,7 @@ view LeanCell(shoe: Shoe) {
   }
 }
 
-view SizeCell(shoe: Shoe, scale: Scale?, doubt: Doubt?) {
+view SizeCell(shoe: Shoe, scale: Scale?, warning: Warning?) {
   if your_size.given(shoe, scale) is some(given) {
     <div>
       <span>
@@ -127,8 +131,8 @@ view SizeCell(shoe: Shoe, scale: Scale?, doubt: Doubt?) {
         <strong>{wording.size(given.number)}</strong>
         if given.instead is some(others) { " ({others})" }
       </span>
-      if doubt is some(kind) {
-        <small class="caveat"><DoubtIcon doubt={kind}/>" {kind.in_brief()}"</small>
+      if warning is some(kind) {
+        <small class="size-warning"><WarningIcon warning={kind}/>" {kind.in_brief()}"</small>
       }
     </div>
   } else {

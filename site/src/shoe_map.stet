@@ -1,10 +1,10 @@
 // The models, drawn as a network that's joined by their size differences.
 import ../../src/network { Comparison, Network }
 import ./chain_steps { links_along }
-import ./doubts
 import ./map_arcs { Arc }
 import ./map_layout { ColumnCount, Node }
 import ./map_parts { Bib, ChainLine, LaneBand, LaneLabel, Legend, LinkLabel, LinkLine }
+import ./warnings
 
 var window_width = Window.size().0
 
@@ -27,7 +27,7 @@ table columns_for(width: Int) -> ColumnCount {
 pub view ShoeMap(network: Network, picked_id: Str, on.pick: Text) {
   var pointed_id: Text? = none
   live nodes = network.shoes.map(shoe => Node { id: shoe.model.id, standing: shoe.standing })
-  live marks = doubts.on_sizes(network)
+  live size_warnings = warnings.on_sizes(network)
   live drawn_links = map_arcs.worth_drawing(network.comparisons).map(going_up)
   live columns = columns_for(@window_width)
   live layout = map_layout.arrange(@nodes, @drawn_links, @columns)
@@ -60,7 +60,7 @@ pub view ShoeMap(network: Network, picked_id: Str, on.pick: Text) {
           shoe={shoe}
           scale={network.scale}
           place={@layout.places[id]}
-          doubt={@marks.get(id)}
+          warning={@size_warnings.get(id)}
           is_picked={id == picked_id}
           is_on_chain={@chain is some(chain) and not is_left_out(id, chain)}
           is_faded={is_left_out(id, @lit_links)}

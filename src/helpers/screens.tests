@@ -42,7 +42,7 @@ pub type Shape = triangle | disc
 
 // The models whose cards have a warning of this shape, or of any.
 pub fn warned_cards(tab: BrowserTab, shape: Shape? = none) -> List<Text> {
-  tab.texts(css(".bib:has(.{shape?.name else "doubt"}) .name"))
+  tab.texts(css(".bib:has(.{shape?.name else "warning-shape"}) .name"))
 }
 
 // How the models in each of the map's lanes run, from the top.
