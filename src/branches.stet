@@ -5,8 +5,8 @@ import graph
 pub data Branch { stem: Size, models: Set<Int> }
 
 // Takes these links in order, and leaves out any whose models are joined already. Returns a branch
-// for each that's taken, in that order. Each tree's root is its lowest model, which is in no
-// branch.
+// for each that's taken, in that order. Each tree's root is the model with the lowest number,
+// which is in no branch.
 pub fn grow(model_count: Size, links: [(Int, Int)]) -> List<Branch> {
   var joined = graph.UnionFind(), stems = List<Size>()
   for stem, (from, to) in links {
