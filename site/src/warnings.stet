@@ -19,8 +19,8 @@ pub table Warning.in_brief(self) -> Str {
 
 // For the panel, which shows a shoe's chain even if it leads to no size.
 pub fn about_chain(why: Reasoning, shoe: Shoe, shoes: [Shoe]) -> Warning? {
-  start = shoes.first_where(it => it.model.id == why.start.model.id)
-  warning_for(why, start?.standing, shoe.standing)
+  start = shoes.first_where(it => it.model.id == why.start.model.id) else return none
+  warning_for(why, start.standing, shoe.standing)
 }
 
 // For the map and Models, which warn only of sizes that the member is given. They're by model id.
