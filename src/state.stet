@@ -112,91 +112,108 @@ pub State is saved_state.Stored {
   keeps_jobs = true
   staff_role = Role.moderator.rank()  // The lowest rank for an export that takes `Staff`.
 
-  // This runs after every change, whichever mutation, job or sign-up made it. If a rule is broken,
-  // nothing is saved.
+  // This runs after every change, whichever mutation or job made it. If a rule is broken, nothing
+  // is saved. A `keeps_rule` is also proved of every change, by the `proved require` after it. That
+  // only works in this function, so the subjects have headings, and not functions of their own.
   fn rules(before: State, after: State, edit tx: saved_state.Tx) {
     State { names, models, fits, scales, requests, best_fits, disabled_since, invited_by } = after
     is_moderator = tx.role >= Role.moderator.rank()
 
-    only_own_name = names.all_changes(before.names, (member_id, _, _) => member_id == tx.user_id)
-    tx.guard_rule("only a moderator can set someone else's name", only_own_name or is_moderator)
+    // ## Models
 
-    models_are_unchanged = models.all_changes(before.models, (_, _, _) => false)
-    kept_models = tx.keeps_rule(
+    only_moderators_change_models = tx.keeps_rule(
       "only a moderator can list, correct or remove a model",
-      models_are_unchanged or is_moderator,
+      models.all_changes(before.models, (_, _, _) => false) or is_moderator,
     )
-    proved require kept_models
+    proved require only_moderators_change_models
 
-    only_own_fits = fits.all_changes(before.fits, (key, _, new_fit) => {
-      key.0 == tx.user_id and (new_fit is none or new_fit?.owner == tx.user_id)
-    })
+    // ## A member's fits, scale and best fit
 
-    kept_fits = tx.keeps_rule("members can change only their own fits", only_own_fits)
-    proved require kept_fits
+    only_own_fits = tx.keeps_rule(
+      "members can change only their own fits",
+      fits.all_changes(before.fits, (key, _, new_fit) => {
+        key.0 == tx.user_id and (new_fit is none or new_fit?.owner == tx.user_id)
+      }),
+    )
+    proved require only_own_fits
 
-    only_own_scale = scales.all_changes(before.scales, (member_id, _, new_scale) => {
-      member_id == tx.user_id and new_scale?.owner == tx.user_id
-    })
+    only_own_scale = tx.keeps_rule(
+      "members can choose only their own scale",
+      scales.all_changes(before.scales, (member_id, _, new_scale) => {
+        member_id == tx.user_id and new_scale?.owner == tx.user_id
+      }),
+    )
+    proved require only_own_scale
 
-    kept_scales = tx.keeps_rule("members can choose only their own scale", only_own_scale)
-    proved require kept_scales
+    only_own_mark = tx.keeps_rule(
+      "members can mark or clear only their own best fit",
+      best_fits.all_changes(before.best_fits, (member_id, _, new_mark) => {
+        member_id == tx.user_id and (new_mark is none or new_mark?.owner == tx.user_id)
+      }),
+    )
+    proved require only_own_mark
 
-    only_own_mark = best_fits.all_changes(before.best_fits, (member_id, _, new_mark) => {
-      member_id == tx.user_id and (new_mark is none or new_mark?.owner == tx.user_id)
-    })
-
-    kept_marks = tx.keeps_rule("members can mark or clear only their own best fit", only_own_mark)
-    proved require kept_marks
-
-    have_chosen =
-      fits.all_changes(before.fits, (key, _, new_fit) => new_fit is none or scales.has(key.0))
-    kept_chosen = tx.keeps_rule("nobody adds or changes a fit until they have a scale", have_chosen)
-    proved require kept_chosen
+    scale_comes_first = tx.keeps_rule(
+      "nobody adds or changes a fit until they have a scale",
+      fits.all_changes(before.fits, (key, _, new_fit) => new_fit is none or scales.has(key.0)),
+    )
+    proved require scale_comes_first
 
     // Someone who already has more can still change or remove them.
     adds_no_fit = fits.all_changes(before.fits, (_, old_fit, _) => old_fit is not none)
-    kept_limit = tx.keeps_rule(
+    stays_within_limit = tx.keeps_rule(
       "a new fit never takes its member over the limit",
       adds_no_fit or fits.count_under(tx.user_id) <= max_fits_per_member,
     )
-    proved require kept_limit
+    proved require stays_within_limit
 
-    same_are_disabled = disabled_since.all_changes(before.disabled_since, (_, _, _) => false)
-    kept_disabled =
-      tx.keeps_rule("only a moderator decides whose fits count", same_are_disabled or is_moderator)
-    proved require kept_disabled
+    // ## Requests for models
 
     asks_as_self =
       requests.all_new_values(before.requests, it => it.asker_id, id => id == tx.user_id)
-    only_own_requests = requests.all_old_rows(before.requests, it => it.asker_id == tx.user_id)
-    kept_requests = tx.keeps_rule(
+    changes_own = requests.all_old_rows(before.requests, it => it.asker_id == tx.user_id)
+    only_asker_or_moderator = tx.keeps_rule(
       "a request is in its asker's name, and only they or a moderator can change it",
-      asks_as_self and (only_own_requests or is_moderator),
+      asks_as_self and (changes_own or is_moderator),
     )
-    proved require kept_requests
+    proved require only_asker_or_moderator
 
     // A moderator accepts a request by its id, so it has to be the one that they read.
-    ask_the_same = requests.all_changes(before.requests, (_, old_request, new_request) => {
-      old_request is none or new_request is none or old_request?.model == new_request?.model
-    })
-
-    kept_asking = tx.keeps_rule("what a request asks for never changes", ask_the_same)
-    proved require kept_asking
+    requested_model_is_fixed = tx.keeps_rule(
+      "what a request asks for never changes",
+      requests.all_changes(before.requests, (_, old_request, new_request) => {
+        old_request is none or new_request is none or old_request?.model == new_request?.model
+      }),
+    )
+    proved require requested_model_is_fixed
 
     // Accepting a request lists what it asks for, and a moderator isn't shown a label there.
-    ask_for_no_label =
-      requests.all_new_values(before.requests, it => it.model, it => it.label is none)
-    kept_unlabeled = tx.keeps_rule("a request has no label", ask_for_no_label)
-    proved require kept_unlabeled
+    requests_have_no_label = tx.keeps_rule(
+      "a request has no label",
+      requests.all_new_values(before.requests, it => it.model, it => it.label is none),
+    )
+    proved require requests_have_no_label
 
-    invites_as_self = invited_by.all_changes(before.invited_by, (_, _, sender_id) => {
-      sender_id is none or (sender_id == tx.user_id and is_moderator)
-    })
+    // ## People and invitations
 
-    kept_sender =
-      tx.keeps_rule("an invitation only passes to the moderator who acts on it", invites_as_self)
-    proved require kept_sender
+    tx.guard_rule(
+      "only a moderator can set someone else's name",
+      names.all_changes(before.names, (member_id, _, _) => member_id == tx.user_id) or is_moderator,
+    )
+
+    only_moderators_disable = tx.keeps_rule(
+      "only a moderator decides whose fits count",
+      disabled_since.all_changes(before.disabled_since, (_, _, _) => false) or is_moderator,
+    )
+    proved require only_moderators_disable
+
+    invites_as_self = tx.keeps_rule(
+      "an invitation only passes to the moderator who acts on it",
+      invited_by.all_changes(before.invited_by, (_, _, sender_id) => {
+        sender_id is none or (sender_id == tx.user_id and is_moderator)
+      }),
+    )
+    proved require invites_as_self
 
     tx.guard_rule(
       "whoever a waiting invitation belongs to is enabled, and could send it today",
@@ -204,37 +221,42 @@ pub State is saved_state.Stored {
     )
   }
 
+  // How rows have to agree with each other, whoever changes them.
   fn invariants(before: State, after: State, edit checks: saved_state.Checks) {
     State { models, fits, best_fits, .. } = after
 
-    are_listed = fits.all_changes(before.fits, (key, old_fit, new_fit) => {
-      old_fit is not none or new_fit is none or models.has(key.1)
-    })
+    fits_are_listed = checks.keeps_rule(
+      "a new fit is in a model that's listed",
+      fits.all_changes(before.fits, (key, old_fit, new_fit) => {
+        old_fit is not none or new_fit is none or models.has(key.1)
+      }),
+    )
+    proved require fits_are_listed
 
-    kept_listed = checks.keeps_rule("a new fit is in a model that's listed", are_listed)
-    proved require kept_listed
+    worn_models_stay = checks.keeps_rule(
+      "a model that has fits isn't removed",
+      models.all_changes(before.models, (id, _, _) => {
+        models.has(id) or fits.count_by(it => it.model, id) == 0
+      }),
+    )
+    proved require worn_models_stay
 
-    none_are_stranded = models.all_changes(before.models, (id, _, _) => {
-      models.has(id) or fits.count_by(it => it.model, id) == 0
-    })
+    marks_are_on_own_pairs = checks.keeps_rule(
+      "a new mark is on a pair that its member has",
+      best_fits.all_changes(before.best_fits, (member_id, _, new_mark) => {
+        mark = new_mark else return true
+        mark.read(private_rows.read_as(member_id)) is some(id) and fits.has((member_id, id))
+      }),
+    )
+    proved require marks_are_on_own_pairs
 
-    kept_worn = checks.keeps_rule("a model that has fits isn't removed", none_are_stranded)
-    proved require kept_worn
-
-    are_owned = best_fits.all_changes(before.best_fits, (member_id, _, new_mark) => {
-      mark = new_mark else return true
-      mark.read(private_rows.read_as(member_id)) is some(id) and fits.has((member_id, id))
-    })
-
-    kept_owned = checks.keeps_rule("a new mark is on a pair that its member has", are_owned)
-    proved require kept_owned
-
-    leave_no_mark = fits.all_changes(before.fits, (key, _, new_fit) => {
-      new_fit is not none or best_fits.get(key.0) != Private(key.0, key.1)
-    })
-
-    kept_cleared = checks.keeps_rule("a pair that's removed leaves no mark", leave_no_mark)
-    proved require kept_cleared
+    marks_go_with_pairs = checks.keeps_rule(
+      "a pair that's removed leaves no mark",
+      fits.all_changes(before.fits, (key, _, new_fit) => {
+        new_fit is not none or best_fits.get(key.0) != Private(key.0, key.1)
+      }),
+    )
+    proved require marks_go_with_pairs
 
     proved require if before.lists_every_fit() and checks.have_passed() { after.lists_every_fit() }
     proved require if before.has_every_best_fit() and checks.have_passed() {
