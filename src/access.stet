@@ -1,14 +1,34 @@
-// Who may see and do what. Queries and mutations get their rows from these functions, and don't
-// test the user themselves.
+// Who may see and do what. Every test that a query or a mutation makes of its user is here, and so
+// is each of their reads of a private row. Three other things limit a call:
+// - An export that takes `Staff` is refused to anyone below a moderator.
+// - Stet's accounts refuse a change to someone who is beyond the caller's rank (people.stet).
+// - `State.rules` refuses any change to the tables that its user may not make (state.stet).
 import calls
 import server/backend { Staff, User }
+import server/members { Member }
 import server/private_rows
 import ../share/sizes { FitSize, Scale, UkSize }
 import ./links { Link, Shelf }
 import ./roles { Role }
 import ./state { Model, Request, SavedSize, State }
 
+// ## Roles
+
 pub fn is_moderator(user: User) -> Bool { user.role >= Role.moderator.rank() }
+pub fn is_admin(user: User) -> Bool { user.role >= Role.admin.rank() }
+
+pub fn check_may_invite(staff: Staff, role: Role) { check_at_least(staff, role.least_inviter()) }
+pub fn check_may_give_roles(staff: Staff) { check_at_least(staff, :admin) }
+
+fn check_at_least(staff: Staff, least: Role) {
+  if staff.role < least.rank() { fail calls.forbidden("You aren't allowed to do that.") }
+}
+
+// Whether People offers to change this account. It foretells what Stet's accounts will allow.
+pub fn may_change(staff: Staff, member: Member) -> Bool {
+  member.role < staff.role
+    or (member.role == staff.role and staff.role >= Role.admin.rank() and member.id != staff.id)
+}
 
 // ## Models
 

@@ -2,7 +2,6 @@
 import calls
 import server/backend { Password, Session, User }
 import ./access
-import ./roles { Role }
 import ./state { database, State }
 
 pub type UserName = state.UserName
@@ -12,7 +11,7 @@ pub fn name_of(db: State, user_id: Str) -> Text { db.names.get(user_id) else "" 
 export query my_name(user: User, db: State) -> Text { name_of(db, user.id) }
 
 export query is_moderator(user: User) -> Bool { access.is_moderator(user) }
-export query is_admin(user: User) -> Bool { user.role >= Role.admin.rank() }
+export query is_admin(user: User) -> Bool { access.is_admin(user) }
 
 // The page never calls this. It tells anyone who asks to join that they need an invitation.
 export mutation join(

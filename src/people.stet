@@ -7,6 +7,7 @@
 import server/backend { After, Staff, Tx }
 import server/members
 import server/password_reset
+import ./access
 import ./account
 import ./account { UserName }
 import ./account_mail
@@ -47,8 +48,7 @@ export query list(staff: Staff) -> List<Person> {
     is_invited: member.invited,
     invited_by: inviter_name(database.state(), member.id),
     is_disabled: member.disabled,
-    may_change: member.role < staff.role
-      or (member.role == staff.role and staff.role >= Role.admin.rank() and member.id != staff.id),
+    may_change: access.may_change(staff, member),
   })
 }
 
@@ -66,7 +66,7 @@ data Invitation { name: UserName, email: Text, role: Role }
 
 Invitation is backend.Change {
   fn save(self, staff: Staff, edit db: State, edit tx: Tx) {
-    roles.check_at_least(staff.role, @role.least_inviter())
+    access.check_may_invite(staff, @role)
     member = password_reset.invite(edit tx, @email, members.as_staff(staff), database)
     members.set_role(edit tx, member.id, @role.rank(), members.as_staff(staff), database)
     db.names.put(member.id, @name)
@@ -80,7 +80,7 @@ export mutation withdraw(staff: Staff, edit db: State, edit tx: Tx, id: Text) {
 }
 
 export mutation set_role(staff: Staff, edit db: State, edit tx: Tx, id: Text, role: Role) {
-  roles.check_at_least(staff.role, :admin)
+  access.check_may_give_roles(staff)
   changes_invitation =
     tx.members.get(id) is some(member) and member.invited and member.role != role.rank()
   members.set_role(edit tx, id, role.rank(), members.as_staff(staff), database)

@@ -1,5 +1,5 @@
 import test_tabs { open_tab }
-import server/scenarios { checkpoint }
+import server/scenarios { TestClient, checkpoint }
 import ./helpers/accounts { accepts, id_of, invited, mailed_code, signed_in }
 import ./main { play }
 import ./people
@@ -43,4 +43,17 @@ test "an admin can disable another, even the first, but not themselves" with sce
     expect ann.send(Server.people.set_disabled(id_of(ann, "ann"), true)) fails e
       and e.kind is :forbidden
   })
+}
+
+test "People offers to change those of a lower rank, and an admin's equals" with scenarios {
+  play(() => {
+    (ann, mo) = (invited("ann", :admin), invited("mo", :moderator))
+    _ = (invited("lee", :moderator), invited("bo"))
+    expect changeable_by(ann) == ["Admin", "bo", "lee", "mo"] and changeable_by(mo) == ["bo"]
+    expect ann.send(Server.account.is_admin()) and not mo.send(Server.account.is_admin())
+  })
+}
+
+fn changeable_by(staff: TestClient) -> List<Text> {
+  staff.send(Server.people.list()).filter(it => it.may_change).map(it => it.name).sorted()
 }

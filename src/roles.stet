@@ -1,6 +1,5 @@
 // Each account has one role, which is saved as its rank (`user.role`). An export that takes `Staff`
 // in place of `User` refuses anyone whose rank is below a moderator's.
-import calls
 import server/members { Members }
 
 pub type Role = member | moderator | admin
@@ -27,8 +26,4 @@ pub fn could_invite(accounts: Members, sender_id: Str, invitee_id: Str) -> Bool 
   sender = accounts.get(sender_id) else return false
   invitee = accounts.get(invitee_id) else return false
   not sender.disabled and sender.role >= with_rank(invitee.role).least_inviter().rank()
-}
-
-pub fn check_at_least(rank: Int, least: Role) {
-  if rank < least.rank() { fail calls.forbidden("You aren't allowed to do that.") }
 }
