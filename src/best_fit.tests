@@ -5,7 +5,7 @@ import server/scenarios { TestClient, becomes_true, kill, start }
 import ../share/sizes { InEachScale }
 import ./fits
 import ./helpers/accounts { signed_in }
-import ./helpers/screens { best_boxes, column, find, panel, warned_cards }
+import ./helpers/screens { add_pair, best_boxes, column, find, panel, warned_cards }
 import ./helpers/shoes {
   advice_for, best_fit_of, fits_of, list_model, model_id, report, runner, uk, womens,
 }
@@ -225,10 +225,7 @@ test "a pair that has just been marked can be removed, and comes back unmarked"
     tab.click("Mark as best fit: Brooks Ghost")
     tab.click("Remove Brooks Ghost")
     tab.click("Remove")
-    tab.type("Add a pair", "ghost")
-    tab.press("enter")
-    tab.click("8")
-    tab.click("Add to my shoes")
+    add_pair(tab, "ghost", "8")
     expect tab.texts(css(".box h2")) == ["Brooks Ghost", "Hoka Clifton"]
     expect best_boxes(tab).is_empty()
   })

@@ -1,6 +1,7 @@
 import test_tabs { css }
 import server/scenarios
 import ./helpers/accounts { id_of, invited, signed_in }
+import ./helpers/screens { add_pair }
 import ./helpers/shoes { fits_of, list_model, runner, uk, with_scale }
 import ./main { play }
 import ./network
@@ -87,13 +88,8 @@ test "a member adds two pairs, changes one and removes the other" with scenarios
     for title in ["Nike Pegasus", "Brooks Ghost"] { _ = list_model(admin, title) }
     tab = runner("ann").open_tab("/my-shoes")
     expect tab.is_visible("Add a pair that fits you, and your suggestions will start from it.")
-    for (search, size) in [("peg nike", "9½"), ("GHO", "9")] {
-      tab.type("Add a pair", search)
-      tab.press("enter")
-      tab.click(size)
-      tab.click("Add to my shoes")
-    }
-
+    add_pair(tab, "peg nike", "9½")
+    add_pair(tab, "GHO", "9")
     expect tab.texts(css(".box h2")) == ["Brooks Ghost", "Nike Pegasus"]
     expect tab.texts(css(".box .size")) == ["UK 9", "UK 9½"]
 

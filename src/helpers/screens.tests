@@ -1,4 +1,4 @@
-// Reads back what the page shows.
+// Uses the page's screens, and reads back what they show.
 import test_tabs { BrowserTab, css }
 
 // ## Find my size
@@ -67,6 +67,13 @@ pub fn column(tab: BrowserTab, which: Column) -> List<Text> {
 pub const assumed = "US men's +1, women's +2 assumed"
 
 // ## My shoes
+
+pub fn add_pair(tab: BrowserTab, search: Str, size: Str) {
+  tab.type("Add a pair", search)
+  tab.press("enter")
+  tab.click(size)
+  tab.click("Add to my shoes")
+}
 
 // The pairs that say "Best fit".
 pub fn best_boxes(tab: BrowserTab) -> List<Text> {
